@@ -1,0 +1,51 @@
+// The services that a cluster runs, and the copies of them that need a machine.
+import json { Json }
+import ./resources { Need, Percent }
+
+pub const max_services = 12
+pub const max_copies = 500
+
+pub type Copies = Int where 1 <= it <= max_copies
+
+// A service that `surges` is updated by starting new copies before its old ones stop.
+pub data Service { key id: Int, name: Text, copies: Copies, need: Need, surges: Bool = true }
+pub Service is Json
+
+// One whole copy. `service` is a position in the list of services, and an extra copy is one that
+// only runs during a rolling update.
+pub data Replica { service: Size, need: Need, is_extra: Bool }
+
+// How many more copies run during a rolling update. Part of a copy counts as a whole one.
+pub fn Service.extra_copies(self, surge: Percent) -> Size {
+  claim if @surges { (result - 1) * 100 < @copies * surge <= result * 100 } else { result == 0 }
+
+  if @surges { (@copies * surge).ceil_div(100) } else { 0 }
+}
+
+// All the copies that run while every service is being updated. With a surge of 0, they're the
+// ones that run on an ordinary day.
+pub fn replicas(services: [Service], surge: Percent) -> List<Replica> {
+  claim are_copies_of(result, services, surge)
+
+  var all = List<Replica>()
+  for position, service in services {
+    invariant are_copies_of(all, services[..position], surge)
+
+    running = Replica { service: position, need: service.need, is_extra: false }
+    all.append(List.filled(service.copies, running))
+    all.append(List.filled(service.extra_copies(surge), Replica { ..running, is_extra: true }))
+  }
+
+  all
+}
+
+// Whether `all` has the right number of copies of each service, at its full need, and no others.
+pub spec fn are_copies_of(all: [Replica], services: [Service], surge: Percent) -> Bool {
+  (every replica in all {
+    replica.service < services.size and replica.need == services[replica.service].need
+  })
+    and every i in 0..services.size {
+      all.count(it => it.service == i and not it.is_extra) == services[i].copies
+        and all.count(it => it.service == i and it.is_extra) == services[i].extra_copies(surge)
+    }
+}
