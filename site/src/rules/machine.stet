@@ -1,0 +1,32 @@
+// One machine, and the whole copies that it runs.
+import ./resources { Resources }
+import ./workload { Replica }
+
+// `room` is what the overhead leaves of the machine, and `free` is what the copies leave of that.
+// Other files can't write these fields, so no machine anywhere on the page is over its limits.
+pub type Machine {
+  pub readonly room: Resources,
+  pub readonly free: Resources,
+  pub readonly replicas: List<Replica>,
+}
+  claim @replicas.sum(it => it.need.cpu) <= @room.cpu
+  claim @replicas.sum(it => it.need.memory) <= @room.memory
+  claim @free.cpu == @room.cpu - @replicas.sum(it => it.need.cpu)
+  claim @free.memory == @room.memory - @replicas.sum(it => it.need.memory)
+
+pub fn Machine.new(room: Resources) -> Machine { Machine { room, free: room, replicas: [] } }
+
+pub fn Machine.has_room_for(self, replica: Replica) -> Bool { replica.need.fits_in(@free) }
+
+pub fn Machine.add(edit self, replica: Replica) {
+  proved require @has_room_for(replica)
+
+  @free = Resources {
+    cpu: @free.cpu - replica.need.cpu,
+    memory: @free.memory - replica.need.memory,
+  }
+
+  @replicas.push(replica)
+}
+
+pub spec fn replicas_on(machines: [Machine]) -> [Replica] { machines.flat_map(it => it.replicas) }
