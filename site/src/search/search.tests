@@ -1,0 +1,59 @@
+import ../rules/packing { pack }
+
+const room = Resources { cpu: 12, memory: 12 }
+
+type Side = Int where 1 <= it <= 12
+type Few = Int where 1 <= it <= 3
+data Batch { cpu: Side, memory: Side, count: Few }
+
+fn copies(count: Int, cpu: Int, memory: Int) -> List<Replica> {
+  List.filled(count, Replica { service: 0, need: Resources { cpu, memory }, is_extra: false })
+}
+
+fn copies_of(batches: [Batch]) -> List<Replica> {
+  batches[..min(batches.size, 4)].flat_map(it => copies(it.count, it.cpu, it.memory))
+}
+
+fn machines_found(all: [Replica]) -> Int { pack(all, room, propose(all, room).homes).machines.size }
+
+// The slow model, which tries every copy on every machine. `gaps` is what's free on each so far.
+fn fewest_possible(all: [Replica], gaps: [(Int, Int)] = [], to_beat: Int = 99) -> Int {
+  if gaps.size >= to_beat { return to_beat }
+  need = all.first()?.need else return gaps.size
+
+  var best = to_beat
+  for machine in 0..=gaps.size {
+    var after: List<(Int, Int)> = gaps
+    if machine == gaps.size { after.push((room.cpu, room.memory)) }
+    after[machine] = (after[machine].0 - need.cpu, after[machine].1 - need.memory)
+    if after[machine].0 >= 0 and after[machine].1 >= 0 {
+      best = fewest_possible(all[1..], gaps: after, to_beat: best)
+    }
+  }
+
+  best
+}
+
+test "copies that want opposite resources share machines" {
+  expect machines_found(copies(6, 9, 2) + copies(6, 2, 9)) == 6
+}
+
+test "copies of over half a machine get one each, and the bound knows it" {
+  expect machines_found(copies(5, 7, 1)) == 5
+  expect propose(copies(5, 7, 1), room).at_least == 5
+}
+
+test "the bound is never above the true minimum" (batches: List<Batch>) {
+  all = copies_of(batches)
+  expect propose(all, room).at_least <= fewest_possible(all) <= machines_found(all)
+}
+
+test "no copy would have fitted on an earlier machine" (batches: List<Batch>) {
+  all = copies_of(batches)
+  machines = pack(all, room, propose(all, room).homes).machines
+  for later, machine in machines {
+    for earlier in machines[..later] {
+      expect not machine.replicas.any(it => earlier.has_room_for(it))
+    }
+  }
+}
