@@ -3,6 +3,7 @@
 import ../rules/resources { Need, Resources }
 import ../rules/workload { Replica }
 import ./mixes { Backlog, Mix }
+import ./relaxation
 
 // `homes` has a machine's number for each copy. No packing has fewer than `at_least` machines.
 pub data Proposal { homes: List<Int>, at_least: Int }
@@ -12,9 +13,19 @@ pub fn propose(replicas: [Replica], room: Resources) -> Proposal {
   if replicas.is_empty() { return Proposal { homes: [], at_least: 0 } }
 
   kinds = positions_by_need(replicas)
-  backlog = Backlog { room, needs: kinds.keys(), counts: kinds.values().map(it => Int(it.size)) }
-  best = shorter(mixes.largest_first(backlog), mixes.share_evenly(backlog))
-  Proposal { homes: deal(best, kinds.values(), replicas.size), at_least: backlog.plain_bound() }
+  backlog = backlog_of(kinds, room)
+  var best = greedy(backlog), at_least = backlog.plain_bound()
+  if best.size > at_least {
+    rounded = relaxation.round_relaxation(backlog)
+    best = shorter(best, rounded.mixes)
+    at_least = max(at_least, rounded.at_least)
+  }
+
+  Proposal { homes: deal(best, kinds.values(), replicas.size), at_least }
+}
+
+fn greedy(backlog: Backlog) -> List<Mix> {
+  shorter(mixes.largest_first(backlog), mixes.share_evenly(backlog))
 }
 
 fn shorter(take first: List<Mix>, take second: List<Mix>) -> List<Mix> {
@@ -25,6 +36,10 @@ fn positions_by_need(replicas: [Replica]) -> Map<Need, List<Size>> {
   var positions = Map<Need, List<Size>>()
   for position, replica in replicas { positions.get_or_insert(replica.need, []).push(position) }
   positions
+}
+
+fn backlog_of(kinds: Map<Need, List<Size>>, room: Resources) -> Backlog {
+  Backlog { room, needs: kinds.keys(), counts: kinds.values().map(it => Int(it.size)) }
 }
 
 // Hands out the copies of each kind to the machines, as many to each as its mix says.

@@ -1,3 +1,4 @@
+import random
 import ../rules/packing { pack }
 
 const room = Resources { cpu: 12, memory: 12 }
@@ -56,4 +57,30 @@ test "no copy would have fitted on an earlier machine" (batches: List<Batch>) {
       expect not machine.replicas.any(it => earlier.has_room_for(it))
     }
   }
+}
+
+test "the search finds the true minimum of 300 small problems, where greedy rules miss some" {
+  set_time_limit(120s)
+
+  var rng = random.new(7), missed_by_greed = 0
+  for _ in 0..300 {
+    var all = List<Replica>()
+    for _ in 0..4 {
+      all.append(copies(1 + rng.below(3), 1 + rng.below(8), 1 + rng.below(8)))
+    }
+
+    fewest = fewest_possible(all)
+    expect machines_found(all) == fewest
+    expect propose(all, room).at_least <= fewest
+
+    backlog = backlog_of(positions_by_need(all), room)
+    if greedy(backlog).size > fewest { missed_by_greed += 1 }
+  }
+
+  expect missed_by_greed > 0
+}
+
+test "the bound sees that copies of different kinds can't share" {
+  // The totals would fit on five machines, and each kind on four.
+  expect propose(copies(4, 7, 1) + copies(4, 8, 2), room).at_least == 8
 }
