@@ -1,0 +1,54 @@
+// How many machines each zone has, and how many it takes to spare a zone.
+
+pub const max_zones = 6
+
+pub type Zones = Int where 1 <= it <= max_zones
+
+// Machines are dealt to the zones in turn, so the first zones get any that are left over.
+pub data Cluster { zones: Zones, size: Size }
+
+pub fn Cluster.zone_of(self, position: Size) -> Size { position % @zones }
+
+pub fn Cluster.size_of_zone(self, zone: Size) -> Size {
+  proved require zone < @zones
+  claim result <= @size
+
+  @size / @zones + (if zone < @size % @zones { 1 } else { 0 })
+}
+
+// A zone's size is the number of positions that are dealt to it.
+pub proof fn zone_sizes_count_positions(cluster: Cluster, zone: Size) {
+  require zone < cluster.zones
+  claim cluster.size_of_zone(zone)
+    == range_list(0, cluster.size).count(position => position % cluster.zones == zone)
+  decreases cluster.size
+
+  if cluster.size > 0 {
+    zone_sizes_count_positions(Cluster { ..cluster, size: cluster.size - 1 }, zone)
+  }
+}
+
+// How many machines are still running when a zone is lost, or when none is.
+pub fn Cluster.survivors(self, lost: Size?) -> Size {
+  zone = lost else return @size
+  if zone < @zones { @size - @size_of_zone(zone) } else { @size }
+}
+
+// The smallest cluster that still has `needed` machines after it loses any one zone.
+pub fn sparing_a_zone(needed: Size, zones: Zones) -> Cluster {
+  proved require zones > 1
+  claim result.zones == zones and result.size >= needed
+  claim every zone in 0..zones { result.survivors(zone) >= needed }
+  claim every size in 0..result.size { Cluster { zones, size }.survivors(0) < needed }
+
+  Cluster { zones, size: needed + needed.ceil_div(zones - 1) }
+}
+
+// The same cluster, with machines added until its zones are all as large as the largest.
+pub fn Cluster.evened(self) -> Cluster {
+  claim result.zones == @zones and result.size >= @size
+  claim every zone in 0..@zones { result.size_of_zone(zone) == @size_of_zone(0) }
+  claim every zone in 0..@zones { result.survivors(zone) >= @survivors(0) }
+
+  Cluster { zones: @zones, size: @size_of_zone(0) * @zones }
+}
