@@ -1,0 +1,81 @@
+// The recommended count for one size of machine, with the packing that backs it.
+import json { Json }
+import ../search/search
+import ./cluster { Cluster, Zones, sparing_a_zone }
+import ./layout { lose_each_zone }
+import ./machine { replicas_on }
+import ./packing { Packing }
+import ./resources { Overhead, Percent, Resources }
+import ./workload { Replica, Service, are_copies_of, max_services }
+
+pub data Requirements {
+  services: List<Service>,
+  overhead: Overhead,
+  surge: Percent,
+  zones: Zones,
+  has_even_zones: Bool,
+} where services.size <= max_services
+
+pub Requirements is Json
+
+// `packing` is of the busiest moment, when every service is being updated. The search found that no
+// packing could use fewer than `at_least` machines.
+pub type Plan {
+  pub readonly requirements: Requirements,
+  pub readonly size: Resources,
+  pub readonly packing: Packing,
+  pub readonly at_least: Int,
+  pub readonly cluster: Cluster,
+}
+  claim @packing.room == @requirements.overhead.room_in(@size)
+  claim are_copies_of(replicas_on(@packing.machines), @requirements.services, @requirements.surge)
+  claim @cluster == cluster_for(@packing.machines.size, @requirements)
+
+  // The count has room for the packing, even with any one zone lost.
+  claim @cluster.zones == @requirements.zones and @cluster.size >= @packing.machines.size
+  claim if @cluster.zones > 1 {
+    every zone in 0..@cluster.zones { @cluster.survivors(zone) >= @packing.machines.size }
+  }
+
+// `too_large` has the services of which even one copy doesn't fit on a machine.
+pub type Outcome = planned(Plan) | too_large(List<Service>)
+
+pub fn recommend(requirements: Requirements, size: Resources) -> Outcome {
+  spec usable = requirements.overhead.room_in(size)
+  spec misfits =
+    requirements.services.filter(it => it.need.cpu > usable.cpu or it.need.memory > usable.memory)
+  claim match result {
+    :planned(plan) => misfits.is_empty() and plan.requirements == requirements and plan.size == size
+    :too_large(named) => not misfits.is_empty() and named == misfits
+  }
+
+  room = requirements.overhead.room_in(size)
+  too_large = requirements.services.filter(service => not service.need.fits_in(room))
+  if not too_large.is_empty() { return :too_large(too_large) }
+
+  (packed, at_least) =
+    pack_tightly(workload.replicas(requirements.services, requirements.surge), room)
+  cluster = cluster_for(packed.machines.size, requirements)
+  :planned(Plan { requirements, size, packing: packed, at_least, cluster })
+}
+
+// Gives the packing, and the search's bound on how few machines one could use.
+pub fn pack_tightly(replicas: [Replica], room: Resources) -> (Packing, Int) {
+  proved require every replica in replicas { replica.need.fits_in(room) }
+  claim result.0.room == room and is_permutation(replicas_on(result.0.machines), replicas)
+
+  proposal = search.propose(replicas, room)
+  (packing.pack(replicas, room, proposal.homes), proposal.at_least)
+}
+
+// With one zone, no count can survive losing it, so there are no spare machines.
+fn cluster_for(needed: Size, requirements: Requirements) -> Cluster {
+  if requirements.zones == 1 { return Cluster { zones: 1, size: needed } }
+  smallest = sparing_a_zone(needed, requirements.zones)
+  if requirements.has_even_zones { smallest.evened() } else { smallest }
+}
+
+// The recommended count passes the same test of resilience that the page puts any count to.
+pub proof fn plans_are_resilient(plan: Plan) {
+  claim if plan.cluster.zones > 1 { lose_each_zone(plan.packing, plan.cluster).is_resilient() }
+}

@@ -1,0 +1,67 @@
+// The steps that lead from the naive total to a plan's count.
+import ./cluster { sparing_a_zone }
+import ./machine { replicas_on }
+import ./packing { Packing, pack_in_order }
+import ./plan { Plan, pack_tightly }
+import ./resources { Resource, Resources }
+import ./workload { Service }
+
+pub type Stage = naive | overhead | whole_copies | updates | zone_loss | even_zones
+
+// The count after a stage, and how many machines that stage has added.
+pub data Step { key stage: Stage, machines: Int, added: Int }
+
+// `ordinary` is the packing between updates, which has no extra copies.
+pub data Working { ordinary: Packing, steps: List<Step> }
+
+pub fn work_out(plan: Plan) -> Working {
+  claim result.steps.last()?.machines == plan.cluster.size
+
+  (services, zones) = (plan.requirements.services, plan.requirements.zones)
+  ordinary = ordinary_packing(plan)
+
+  var steps = List<Step>()
+  add_step(edit steps, :naive, by_totals(services, plan.size))
+  add_step(edit steps, :overhead, by_totals(services, plan.packing.room))
+  add_step(edit steps, :whole_copies, ordinary.machines.size)
+  add_step(edit steps, :updates, plan.packing.machines.size)
+  if zones > 1 {
+    add_step(edit steps, :zone_loss, sparing_a_zone(plan.packing.machines.size, zones).size)
+    if plan.requirements.has_even_zones { add_step(edit steps, :even_zones, plan.cluster.size) }
+  }
+
+  Working { ordinary, steps }
+}
+
+fn add_step(edit steps: List<Step>, stage: Stage, machines: Int) {
+  steps.push(Step { stage, machines, added: machines - (steps.last()?.machines else 0) })
+}
+
+// What all the copies need of a resource between updates.
+pub fn total_need(services: [Service], resource: Resource) -> Int {
+  services.sum(service => service.copies * service.need.of(resource))
+}
+
+// The count if copies could be poured into machines like water.
+fn by_totals(services: [Service], each: Resources) -> Int {
+  if services.is_empty() { return 0 }
+  max(
+    total_need(services, :cpu).ceil_div(each.cpu),
+    total_need(services, :memory).ceil_div(each.memory),
+  )
+}
+
+// A search can do worse with fewer copies. If it does, the plan's own order is kept, so that an
+// update never seems to save machines.
+fn ordinary_packing(plan: Plan) -> Packing {
+  claim result.room == plan.packing.room
+  claim is_permutation(
+    replicas_on(result.machines),
+    replicas_on(plan.packing.machines).filter(it => not it.is_extra),
+  )
+
+  running = plan.packing.machines.flat_map(it => it.replicas).filter(it => not it.is_extra)
+  (searched, _) = pack_tightly(running, plan.packing.room)
+  if searched.machines.size <= plan.packing.machines.size { return searched }
+  pack_in_order(running, plan.packing.room)
+}

@@ -1,0 +1,29 @@
+import ./plan { Requirements }
+
+type Cpu = Int where 1 <= it <= 70
+type Memory = Int where 1 <= it <= 30
+type Few = Int where 1 <= it <= 20
+
+fn counts(requirements: Requirements) -> List<Int> {
+  work_out(plan.plan_for(requirements)).steps.map(step => step.machines)
+}
+
+test "each stage adds its own machines" {
+  // 25 cores are 4 machines of 8, and 4 of 7. Two copies fit on each, so it's 5, and then 7.
+  api = plan.requiring([plan.service("api", 10, 2500, 1000)])
+  expect counts(api) == [4, 4, 5, 7, 11]
+  expect counts(Requirements { ..api, has_even_zones: true }) == [4, 4, 5, 7, 11, 12]
+  expect counts(Requirements { ..api, zones: 1 }) == [4, 4, 5, 7]
+  expect work_out(plan.plan_for(api)).steps.map(step => step.added) == [4, 0, 1, 2, 4]
+}
+
+test "memory can be what sets the totals" {
+  // 128 GiB are 4 machines of 32, and 5 of 30.
+  expect counts(plan.requiring([plan.service("cache", 8, 100, 16_000)])) == [4, 5, 8, 10, 15]
+}
+
+test "no stage takes machines away" (rows: List<(Few, Cpu, Memory)>) {
+  services =
+    rows[..min(rows.size, 6)].map(row => plan.service("x", row.0, row.1 * 100, row.2 * 1000))
+  expect work_out(plan.plan_for(plan.requiring(services))).steps.all(step => step.added >= 0)
+}
