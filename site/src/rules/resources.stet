@@ -12,6 +12,10 @@ pub type Percent = Int where 0 <= it <= 100
 
 pub type Resource = cpu | memory
 
+pub fn Resource.other(self) -> Resource {
+  if self == :cpu { :memory } else { :cpu }
+}
+
 pub data Resources { cpu: Amount, memory: Amount }
 pub Resources is Json
 
