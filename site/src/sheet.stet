@@ -1,0 +1,17 @@
+// The person's inputs, and the answers that follow from them.
+import ./examples
+import ./inputs { Inputs }
+import ./rules/plan { Plan }
+import ./rules/quotes { Quote, quote_each }
+
+pub var inputs: Inputs = examples.shop
+
+// These are values of their own, so that picking another size doesn't repeat every search.
+pub live requirements = @inputs.requirements
+pub live catalog = @inputs.catalog
+
+pub live services = @requirements.services
+pub live quotes = quote_each(@catalog.offers(), @requirements)
+
+pub live chosen: Quote = @quotes.first_where(quote => quote.offer.model == @inputs.model)
+  else panic("every model has a quote")

@@ -1,0 +1,34 @@
+// The answer in a few lines.
+import icons { Icon }
+import ../rules/layout { lose_each_zone }
+import ../rules/plan { Plan }
+import ../rules/quotes { Quote }
+import ../rules/working { Working }
+import ../words
+
+pub view Verdict(quote: Quote, plan: Plan, working: Working) {
+  live is_resilient = lose_each_zone(plan.packing, plan.cluster).is_resilient()
+
+  <section class="verdict" aria-label="Recommendation">
+    <div>
+      <h2>
+        <strong>{plan.cluster.size.with_commas()}</strong>
+        {if plan.cluster.size == 1 { " machine" } else { " machines" }}
+      </h2>
+      <p class="size">"{quote.offer.name}, with {words.both(quote.offer.size)} each"</p>
+      <p class="resilience" class.success={@is_resilient} class.danger={not @is_resilient}>
+        if @is_resilient {
+          <Icon name={icons.shield_check}/>
+          "Resilient: every copy fits with any one of the {plan.cluster.zones} zones down"
+        } else {
+          <Icon name={icons.shield_off}/>
+          "Not resilient: with only one zone, losing it stops everything"
+        }
+      </p>
+    </div>
+    <dl>
+      <div><dt>"The naive total says"</dt><dd>{words.machines(working.steps[0].machines)}</dd></div>
+      <div><dt>"A month costs"</dt><dd>{words.money(quote.cost() else 0)}</dd></div>
+    </dl>
+  </section>
+}
