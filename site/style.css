@@ -18,3 +18,44 @@
 .masthead p { margin: 0; color: var(--muted-foreground); font-size: 0.8125rem }
 
 .results { display: grid; grid-template-columns: minmax(0, 1fr); gap: 1.5rem; align-content: start; padding: 1.25rem 1.5rem 3rem }
+
+main { display: grid; grid-template-columns: 27rem minmax(0, 1fr) }
+h2 { font-size: 1.0625rem }
+
+.inputs {
+  position: sticky;
+  top: 0;
+  display: grid;
+  grid-template-columns: minmax(0, 1fr);
+  gap: 1.25rem;
+  align-content: start;
+  height: 100dvh;
+  padding: 1.1rem 1.25rem 2rem;
+  overflow-y: auto;
+  border-right: 1px solid var(--border);
+  background: var(--sidebar);
+}
+.inputs section { display: grid; grid-template-columns: minmax(0, 1fr); gap: 0.4rem; outline: none }
+.inputs h2 { font-size: 0.9375rem }
+
+@media (max-width: 60rem) {
+  main { grid-template-columns: minmax(0, 1fr) }
+  .inputs { position: static; height: auto; padding: 1rem; border-right: 0 }
+  .results { padding: 1.25rem 1rem 3rem }
+}
+
+/* Amber is kept for stranded capacity, and red for a zone that's down. */
+.service-0 { --color: #5aa9ff }
+.service-1 { --color: #3ed0a2 }
+.service-2 { --color: #b18cff }
+.service-3 { --color: #ff8fc0 }
+.service-4 { --color: #62dcf0 }
+.service-5 { --color: #a5d95c }
+.service-6 { --color: #7f86f5 }
+.service-7 { --color: #e07be8 }
+.service-8 { --color: #d9bfa5 }
+.service-9 { --color: #2fa7b3 }
+.service-10 { --color: #c4d3f7 }
+.service-11 { --color: #5cab5f }
+
+.swatch { display: inline-block; flex: none; width: 0.75rem; height: 0.75rem; border-radius: 3px; background: var(--color) }

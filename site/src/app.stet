@@ -5,6 +5,8 @@ import ./rules/plan { Plan }
 import ./rules/quotes { Quote }
 import ./rules/working { work_out }
 import ./sheet
+import ./views/services { Services }
+import ./views/too_large { TooLarge }
 import ./views/verdict { Verdict }
 
 view Page() {
@@ -16,8 +18,15 @@ view Page() {
     </hgroup>
   </header>
   <main>
+    <div class="inputs"><Services/></div>
     <div class="results">
-      if sheet.chosen.outcome is :planned(plan) { <Answer quote={sheet.chosen} plan={plan}/> }
+      match sheet.chosen.outcome {
+        _ if sheet.services.is_empty() => <p class="empty">
+          "Add a service to see how many machines it needs."
+        </p>
+        :planned(plan) => <Answer quote={sheet.chosen} plan={plan}/>
+        :too_large(services) => <TooLarge offer={sheet.chosen.offer} services={services}/>
+      }
     </div>
   </main>
 }

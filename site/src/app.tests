@@ -1,4 +1,4 @@
-import test_tabs { css, open_tab }
+import test_tabs { BrowserTab, css, open_tab }
 
 with test_tabs
 
@@ -11,4 +11,62 @@ test "the first screen answers for the shop" {
   expect tab.texts(css(".verdict dd")) == ["5 machines", "$3,360"]
   expect tab.is_visible("General 8, with 8 cores and 32 GiB each")
   expect tab.is_visible("Resilient: every copy fits with any one of the 3 zones down")
+}
+
+fn count_shown(tab: BrowserTab) -> List<Text> { tab.texts(css(".verdict h2")) }
+
+// Leaves only api, with 10 copies of 2.5 cores and 4 GiB. Two fit on a machine, so with the
+// update's 3 extra copies they take 7 machines, and 11 over three zones.
+fn keep_only_api(tab: BrowserTab) {
+  for name in ["web", "search", "cache"] { tab.click("Remove {name}") }
+  tab.type("Copies of api", "10")
+  tab.type("Cores for api", "2500m")
+}
+
+test "the count follows each field of a service" {
+  tab = open_tab("/")
+  keep_only_api(tab)
+  expect count_shown(tab) == ["11 machines"]
+  expect tab.value("Cores for api") == "2500m"
+  tab.click("Surge api in updates")
+  expect count_shown(tab) == ["8 machines"]
+  expect tab.value("Cores for api") == "2.5"
+  tab.type("GiB for api", "15")
+  expect count_shown(tab) == ["15 machines"]
+}
+
+test "a mistyped number stays in its field, and the page says which number it's using" {
+  tab = open_tab("/")
+  tab.type("Copies of web", "2.5")
+  tab.focus("Copies of api")
+  expect tab.value("Copies of web") == "2.5"
+  expect tab.texts(css(".advice"))
+    == ["Copies of web: Enter a whole number from 1 to 500. Still using 6."]
+  expect count_shown(tab) == ["12 machines"]
+  tab.press_in("Copies of web", "escape")
+  expect tab.value("Copies of web") == "6" and tab.count(css(".advice")) == 0
+}
+
+test "copies that are too large are named, and no count is given" {
+  tab = open_tab("/")
+  tab.type("Cores for web", "7.351")
+  tab.type("Cores for api", "7.35")
+  tab.type("GiB for cache", "600")
+  expect count_shown(tab).is_empty()
+  expect tab.has_text(css(".too-large"), "the overhead leaves 7.35 cores and 29.4 GiB on each.")
+  expect tab.texts(css(".too-large li")) == [
+    "One copy of web needs 7.351 cores.",
+    "One copy of cache needs 600 GiB. It's too large for every size of machine.",
+  ]
+}
+
+test "services can all be removed, and added up to the limit" {
+  tab = open_tab("/")
+  for name in ["web", "api", "search", "cache"] { tab.click("Remove {name}") }
+  expect tab.is_visible("Add a service to see how many machines it needs.")
+  tab.click("Add a service")
+  expect tab.is_focused("Name of service 1")
+  expect count_shown(tab) == ["2 machines"]
+  for _ in 0..11 { tab.click("Add a service") }
+  expect tab.is_disabled("Add a service") and tab.is_visible("12 services is the limit.")
 }

@@ -1,4 +1,5 @@
 // The person's inputs, and the answers that follow from them.
+import ./changes { Change, ServiceChange }
 import ./examples
 import ./inputs { Inputs }
 import ./rules/plan { Plan }
@@ -15,3 +16,7 @@ pub live quotes = quote_each(@catalog.offers(), @requirements)
 
 pub live chosen: Quote = @quotes.first_where(quote => quote.offer.model == @inputs.model)
   else panic("every model has a quote")
+
+pub fn change(wanted: Change) { changes.apply(edit @inputs, wanted) }
+
+pub fn change_service(id: Int, detail: ServiceChange) { change(:service(id, detail)) }

@@ -1,0 +1,23 @@
+test "amounts are read as decimals, or as Kubernetes writes them" {
+  expect Entry.cores.read(" 0.25 ") == 250 and Entry.cores.read("250m") == 250
+  expect Entry.gib.read("512Mi") == 500 and Entry.gib.read("1.5Gi") == 1500
+  expect Entry.dollars.read("23.5") == 23_50
+}
+
+test "mebibytes are never rounded down" {
+  expect Entry.gib.read("64Mi") == 63 and Entry.gib.read("1Mi") == 1
+  expect Entry.machine_gib.read("64Mi") is none
+}
+
+test "text that could be misread is refused" {
+  expect Entry.cores.read(each("", "0", "-1", "1,5", "0.0001", "2Gi", "10001", "9e99", "-5m"))
+    is none
+  expect Entry.gib.read(each("512m", "Mi", "99999999999999999Mi")) is none
+  expect Entry.copies.read(each("0", "2.5", "501", "two")) is none
+  expect Entry.dollars.read("1.005") is none
+}
+
+test "what a field shows reads back the same" (entry: Entry, number: Int) {
+  valid = number.clamp(entry.low, entry.high)
+  expect entry.read(entry.write(valid)) == valid
+}

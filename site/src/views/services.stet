@@ -1,0 +1,93 @@
+// The list of services, which is edited in place.
+import icons { Icon }
+import ../inputs { label_of }
+import ../rules/workload { Service, max_services }
+import ../sheet
+import ./number_field { NumberField }
+
+pub view Services() {
+  live is_full = sheet.services.size == max_services
+
+  fn add() {
+    sheet.change(:add_service)
+    if sheet.services.last() is some(added) { Window.focus("service-{added.id}") }
+  }
+
+  <section aria-labelledby="services" tabindex="-1">
+    <h2 id="services">"Services"</h2>
+    if not sheet.services.is_empty() {
+      <div class="service heading" aria-hidden="true">
+        <span>"Name"</span>
+        <span>"Copies"</span>
+        <span>"Cores"</span>
+        <span>"GiB"</span>
+        <span data-tip="Starts new copies before the old ones stop, in a rolling update">
+          "Surge"
+        </span>
+      </div>
+    }
+    for service in sheet.services { <ServiceRow service={service}/> }
+    <div class="row">
+      <button class="small" disabled={@is_full} on.click={add()}>
+        <Icon name={icons.plus}/>"Add a service"
+      </button>
+      <small class="muted">
+        if @is_full {
+          "{max_services} services is the limit."
+        } else {
+          "Cores and GiB are for one copy."
+        }
+      </small>
+    </div>
+  </section>
+}
+
+view ServiceRow(service: Service) {
+  live name = label_of(service)
+
+  <div class="service" role="group" aria-label={@name}>
+    <span class="input name service-{service.id}">
+      <i class="swatch"></i>
+      <input
+        id="service-{service.id}"
+        aria-label="Name of service {service.id + 1}"
+        placeholder={@name}
+        maxlength="40"
+        autocomplete="off"
+        value={service.name}
+        on.input={sheet.change_service(service.id, :name(value))}
+      />
+    </span>
+    <NumberField
+      entry={:copies}
+      number={service.copies}
+      label="Copies of {@name}"
+      on.enter={sheet.change_service(service.id, :copies(value))}
+    />
+    <NumberField
+      entry={:cores}
+      number={service.need.cpu}
+      label="Cores for {@name}"
+      on.enter={sheet.change_service(service.id, :cpu(value))}
+    />
+    <NumberField
+      entry={:gib}
+      number={service.need.memory}
+      label="GiB for {@name}"
+      on.enter={sheet.change_service(service.id, :memory(value))}
+    />
+    <input
+      type="checkbox"
+      aria-label="Surge {@name} in updates"
+      checked={service.surges}
+      on.change={sheet.change_service(service.id, :surges(checked))}
+    />
+    <button
+      class="ghost icon small"
+      aria-label="Remove {@name}"
+      on.click={sheet.change(:remove_service(service.id))}
+    >
+      <Icon name={icons.x}/>
+    </button>
+  </div>
+}
