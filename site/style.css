@@ -38,6 +38,12 @@ h2 { font-size: 1.0625rem }
 .inputs section { display: grid; grid-template-columns: minmax(0, 1fr); gap: 0.4rem; outline: none }
 .inputs h2 { font-size: 0.9375rem }
 
+.setting { display: grid; grid-template-columns: 4.5rem repeat(3, minmax(0, 1fr)); gap: 0.3rem; align-items: center }
+.setting .segmented { display: flex; grid-column: 2 / -1 }
+.setting .segmented button { flex: 1; min-width: 0; padding-inline: 0 }
+.setting .beside { grid-column: span 2; padding-left: 0.25rem; line-height: 1.25 }
+.indented { margin-left: 4.8rem }
+
 @media (max-width: 60rem) {
   main { grid-template-columns: minmax(0, 1fr) }
   .inputs { position: static; height: auto; padding: 1rem; border-right: 0 }

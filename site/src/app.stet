@@ -6,6 +6,7 @@ import ./rules/quotes { Quote }
 import ./rules/working { work_out }
 import ./sheet
 import ./views/services { Services }
+import ./views/settings { HeadroomSettings, MachineSettings, PriceSettings }
 import ./views/too_large { TooLarge }
 import ./views/verdict { Verdict }
 
@@ -18,7 +19,12 @@ view Page() {
     </hgroup>
   </header>
   <main>
-    <div class="inputs"><Services/></div>
+    <div class="inputs">
+      <Services/>
+      <MachineSettings/>
+      <HeadroomSettings/>
+      <PriceSettings/>
+    </div>
     <div class="results">
       match sheet.chosen.outcome {
         _ if sheet.services.is_empty() => <p class="empty">

@@ -70,3 +70,54 @@ test "services can all be removed, and added up to the limit" {
   for _ in 0..11 { tab.click("Add a service") }
   expect tab.is_disabled("Add a service") and tab.is_visible("12 services is the limit.")
 }
+
+fn choose(tab: BrowserTab, setting: Str, option: Str) {
+  tab.click(css("[role=group][aria-label={setting}] button", text: option))
+}
+
+test "the count follows the zones, and one zone is never called resilient" {
+  tab = open_tab("/")
+  keep_only_api(tab)
+  tab.click("Keep every zone the same size")
+  expect count_shown(tab) == ["12 machines"]
+  choose(tab, "Zones", "2")
+  expect count_shown(tab) == ["14 machines"]
+  choose(tab, "Zones", "1")
+  expect count_shown(tab) == ["7 machines"]
+  expect tab.texts(css(".resilience"))
+    == ["Not resilient: with only one zone, losing it stops everything"]
+}
+
+test "the count follows the overhead and the surge" {
+  tab = open_tab("/")
+  keep_only_api(tab)
+
+  // With 7.6 cores, three copies fit on a machine, so 13 take 5.
+  tab.type("Overhead in cores", "0")
+  expect count_shown(tab) == ["8 machines"]
+  tab.type("Overhead in percent", "10")
+  tab.type("Overhead in GiB", "2")
+  expect tab.has_text(css(".inputs"), "which leaves 7.2 cores and 26.8 GiB for copies.")
+  tab.type("Surge in percent", "100")
+  expect count_shown(tab) == ["15 machines"]
+}
+
+test "the cost follows the size and the prices" {
+  tab = open_tab("/")
+  keep_only_api(tab)
+
+  // Five copies fit on 16 cores, so 13 take 3 machines, and 5 over three zones.
+  choose(tab, "Cores", "16")
+  choose(tab, "Kind", "Compute")
+  tab.type("Price of a core", "20")
+  tab.type("Price of a GiB", "2.51")
+  expect tab.is_visible("Compute 16, with 16 cores and 32 GiB each")
+  expect tab.texts(css(".verdict dd")) == ["2 machines", "$2,001.60"]
+
+  choose(tab, "Kind", "Custom")
+  tab.type("Custom cores", "40")
+  tab.type("Custom GiB", "64")
+  tab.type("Custom price a month", "1000")
+  expect tab.is_visible("Custom, with 40 cores and 64 GiB each")
+  expect tab.texts(css(".verdict dd")) == ["1 machine", "$2,000"]
+}

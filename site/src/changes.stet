@@ -1,11 +1,27 @@
 // Each way that the person can change the inputs.
 import ./inputs { Inputs }
+import ./rules/catalog { Model }
 import ./rules/resources { Resources }
 import ./rules/workload { Service, max_services }
 
 pub type ServiceChange = name(Text) | copies(Int) | cpu(Int) | memory(Int) | surges(Bool)
 
-pub type Change = add_service | remove_service(id: Int) | service(id: Int, change: ServiceChange)
+pub type Change =
+  | add_service
+  | remove_service(id: Int)
+  | service(id: Int, change: ServiceChange)
+  | model(Model)
+  | zones(Int)
+  | even_zones(Bool)
+  | surge(Int)
+  | overhead_cpu(Int)
+  | overhead_memory(Int)
+  | overhead_share(Int)
+  | custom_cpu(Int)
+  | custom_memory(Int)
+  | custom_price(Int)
+  | per_core(Int)
+  | per_gib(Int)
 
 // The numbers have been checked by the fields that they came from.
 pub fn apply(edit inputs: Inputs, change: Change) {
@@ -18,6 +34,18 @@ pub fn apply(edit inputs: Inputs, change: Change) {
         if service.id == id { change_service(edit service, detail) }
       }
     }
+    :model(model) => inputs.model = model
+    :zones(zones) => requirements.zones = zones
+    :even_zones(is_on) => requirements.has_even_zones = is_on
+    :surge(percent) => requirements.surge = percent
+    :overhead_cpu(cpu) => requirements.overhead.fixed.cpu = cpu
+    :overhead_memory(memory) => requirements.overhead.fixed.memory = memory
+    :overhead_share(percent) => requirements.overhead.share = percent
+    :custom_cpu(cpu) => inputs.catalog.custom_size.cpu = cpu
+    :custom_memory(memory) => inputs.catalog.custom_size.memory = memory
+    :custom_price(cents) => inputs.catalog.custom_price = cents
+    :per_core(cents) => inputs.catalog.per_core = cents
+    :per_gib(cents) => inputs.catalog.per_gib = cents
   }
 
   inputs.requirements = requirements
