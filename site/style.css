@@ -65,3 +65,21 @@ h2 { font-size: 1.0625rem }
 .service-11 { --color: #5cab5f }
 
 .swatch { display: inline-block; flex: none; width: 0.75rem; height: 0.75rem; border-radius: 3px; background: var(--color) }
+
+:root { --stranded: #ffbf47 }
+
+.gauge { display: flex; gap: 0.35rem; align-items: center }
+.caption { width: 1.6rem; color: #8e9bb7; font-size: 0.625rem; font-weight: 600; line-height: 1 }
+.bar { display: flex; flex: 1; height: 0.95rem; overflow: hidden; border-radius: 3px; background: #0a0f1b }
+.part { flex: none; transition: width 0.25s }
+.part:not(.batch) { box-shadow: inset -1px 0 #0a0f1b }
+@media (prefers-reduced-motion: reduce) { .part { transition: none } }
+
+.use-overhead { background: #56627d }
+.use-running { background: #d5def2 }
+.use-extra { background: #d5def233; outline: 1.5px solid #d5def2; outline-offset: -1.5px }
+.use-stranded { background: repeating-linear-gradient(-45deg, var(--stranded) 0 2px, #ffbf4726 2px 6px) }
+.use-offcut { background: repeating-linear-gradient(45deg, #66748f 0 1px, transparent 1px 3px) }
+.use-free { background: #0a0f1b }
+.use-spare { background: #24406e }
+.use-down { background: #7a2833 }

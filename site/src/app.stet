@@ -1,10 +1,12 @@
 // A calculator for how many machines a cluster needs after overhead, rolling updates and the loss
 // of a zone.
 import icons { Icon }
+import widgets/tooltips
 import ./rules/plan { Plan }
 import ./rules/quotes { Quote }
 import ./rules/working { work_out }
 import ./sheet
+import ./views/floor { Floor }
 import ./views/services { Services }
 import ./views/settings { HeadroomSettings, MachineSettings, PriceSettings }
 import ./views/too_large { TooLarge }
@@ -35,10 +37,12 @@ view Page() {
       }
     </div>
   </main>
+  <tooltips.Tooltips/>
 }
 
 view Answer(quote: Quote, plan: Plan) {
   live working = work_out(plan)
 
   <Verdict quote={quote} plan={plan} working={@working}/>
+  <Floor plan={plan}/>
 }

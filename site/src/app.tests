@@ -1,4 +1,5 @@
-import test_tabs { BrowserTab, css, open_tab }
+import test_tabs { css, open_tab }
+import ./helpers { choose, count_shown, keep_only_api }
 
 with test_tabs
 
@@ -11,16 +12,6 @@ test "the first screen answers for the shop" {
   expect tab.texts(css(".verdict dd")) == ["5 machines", "$3,360"]
   expect tab.is_visible("General 8, with 8 cores and 32 GiB each")
   expect tab.is_visible("Resilient: every copy fits with any one of the 3 zones down")
-}
-
-fn count_shown(tab: BrowserTab) -> List<Text> { tab.texts(css(".verdict h2")) }
-
-// Leaves only api, with 10 copies of 2.5 cores and 4 GiB. Two fit on a machine, so with the
-// update's 3 extra copies they take 7 machines, and 11 over three zones.
-fn keep_only_api(tab: BrowserTab) {
-  for name in ["web", "search", "cache"] { tab.click("Remove {name}") }
-  tab.type("Copies of api", "10")
-  tab.type("Cores for api", "2500m")
 }
 
 test "the count follows each field of a service" {
@@ -69,10 +60,6 @@ test "services can all be removed, and added up to the limit" {
   expect count_shown(tab) == ["2 machines"]
   for _ in 0..11 { tab.click("Add a service") }
   expect tab.is_disabled("Add a service") and tab.is_visible("12 services is the limit.")
-}
-
-fn choose(tab: BrowserTab, setting: Str, option: Str) {
-  tab.click(css("[role=group][aria-label={setting}] button", text: option))
 }
 
 test "the count follows the zones, and one zone is never called resilient" {

@@ -1,0 +1,59 @@
+// Arranges a layout for drawing: machines into racks, and each machine's copies into batches.
+import ./rules/layout { Layout }
+import ./rules/machine { Machine }
+import ./rules/resources { Need, Resource, Resources }
+import ./rules/usage { Usage, machine_usage }
+import ./rules/workload { Replica, Service }
+import ./words
+
+// In a larger cluster than this, a zone's machines that carry the same load are drawn as one.
+pub const most_drawn_singly = 36
+
+// `size` is a machine's before overhead.
+pub data Scene { layout: Layout, size: Resources, services: List<Service> }
+
+// Copies of one service, which are either all extra or all not.
+pub data Batch { key replica: Replica, count: Int }
+
+// One drawn machine, which stands for `count` of them. The first of those is at `position`.
+pub data Unit { key position: Size, count: Int, has_taken_over: Bool, batches: List<Batch> }
+
+pub fn Scene.needs(self) -> List<Need> { @services.map(service => service.need) }
+
+pub fn Scene.usage(self, machine: Machine, resource: Resource) -> Usage {
+  machine_usage(machine, @size, @needs(), resource)
+}
+
+// Such as "B3", for the third machine in the second zone.
+pub fn Scene.name_of(self, position: Size) -> Text {
+  cluster = @layout.cluster
+  "{words.zone_letter(cluster.zone_of(position))}{position / cluster.zones + 1}"
+}
+
+pub fn Scene.rack(self, zone: Size) -> List<Unit> {
+  var units = List<Unit>()
+  for position, machine in @layout.machines {
+    if @layout.cluster.zone_of(position) != zone { continue }
+    has_taken_over = position >= @layout.first_spare and not machine.replicas.is_empty()
+    units.push(Unit { position, count: 1, has_taken_over, batches: batches_of(machine.replicas) })
+  }
+
+  if @layout.cluster.size > most_drawn_singly { merge_alike(units) } else { units }
+}
+
+fn merge_alike(units: [Unit]) -> List<Unit> {
+  var merged = Map<(Bool, List<Batch>), Unit>()
+  for unit in units {
+    merged.get_or_insert((unit.has_taken_over, unit.batches), Unit { ..unit, count: 0 }).count += 1
+  }
+
+  merged.values()
+}
+
+// The ordinary copies come first, in the order of their services, and then the extra ones.
+pub fn batches_of(replicas: [Replica]) -> List<Batch> {
+  var counts = Map<Replica, Int>()
+  for replica in replicas { counts.get_or_insert(replica, 0) += 1 }
+  batches = counts.map((replica, count) => Batch { replica, count })
+  batches.sorted_by(batch => (batch.replica.is_extra, batch.replica.service))
+}

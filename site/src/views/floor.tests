@@ -1,0 +1,62 @@
+import test_tabs { BrowserTab, css, open_tab }
+import ../helpers { keep_only_api }
+
+with test_tabs
+
+// What each part of one of a machine's bars says that it is, and how wide it's drawn.
+fn parts(tab: BrowserTab, machine: Str, resource: Str) -> List<Text> {
+  bar = "[data-machine={machine}] .{resource} .bar"
+  List.filled_by(tab.count(css("{bar} > *")), i => {
+    part = css("{bar} > :nth-child({i + 1})")
+    "{tab.attribute(part, "data-tip") else ""}, {tab.attribute(part, "style") else ""}"
+  })
+}
+
+test "a machine with full processors shows its stranded memory, to scale" {
+  tab = open_tab("/")
+  keep_only_api(tab)
+  expect tab.texts(css(".rack h3"))
+    == ["Zone A 4 machines", "Zone B 4 machines", "Zone C 3 machines"]
+  expect tab.texts(css("[data-machine=A1] .note")) == ["21.4 GiB stranded"]
+  expect parts(tab, "A1", "cpu") == [
+    "System overhead: 0.65 cores, width: 8.125%;",
+    "2 × api: 5 cores, width: 62.5%;",
+    "Too small for any copy: 2.35 cores, width: 29.375%;",
+  ]
+  expect parts(tab, "A1", "memory") == [
+    "System overhead: 2.6 GiB, width: 8.125%;",
+    "2 × api: 8 GiB, width: 25%;",
+    "Stranded: 21.4 GiB, width: 66.875%;",
+  ]
+
+  // Each of the 13 copies is drawn once, and 4 of the 11 machines are empty.
+  expect tab.count(css(".cpu .batch i")) == 13 and tab.count(css(".cpu .batch.extra i")) == 3
+  expect tab.count(css(".machine.spare")) == 4
+}
+
+test "a machine with full memory shows its stranded cores, and explains them" {
+  tab = open_tab("/")
+  for name in ["web", "api", "search"] { tab.click("Remove {name}") }
+  expect tab.texts(css("[data-machine=B1] .note")) == ["6.85 cores stranded"]
+  expect tab.count(css(".batch.service-3")) == 8
+
+  tab.click(css("[data-machine=B1]"))
+  expect tab.texts(css(".details li span")) == [
+    "System overhead", "0.65 cores", "2.6 GiB",
+    "1 × cache", "0.5 cores", "20 GiB",
+    "Left over", "6.85 cores", "9.4 GiB",
+    "In all", "8 cores", "32 GiB",
+  ]
+  expect tab.texts(css(".details p"))
+    == ["The memory runs out first, so no further copies could use 6.85 cores of its processors."]
+}
+
+test "a large cluster draws machines with the same load as one" {
+  tab = open_tab("/")
+  keep_only_api(tab)
+
+  // 400 copies fill 200 machines, 100 extra ones fill 50, and 125 more machines are spare.
+  tab.type("Copies of api", "400")
+  expect tab.texts(css("[aria-label='Zone A'] .alike")) == ["×67", "×17", "×41"]
+  expect tab.texts(css("[aria-label='Zone C'] .alike")) == ["×66", "×17", "×42"]
+}
