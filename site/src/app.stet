@@ -44,5 +44,5 @@ view Answer(quote: Quote, plan: Plan) {
   live working = work_out(plan)
 
   <Verdict quote={quote} plan={plan} working={@working}/>
-  <Floor plan={plan}/>
+  <Floor plan={plan} ordinary={@working.ordinary}/>
 }

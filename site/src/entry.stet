@@ -9,6 +9,7 @@ type Thousandths = Decimal(3)
 // A kind of field. Its numbers are kept in units of its last decimal place.
 pub table Entry  | places: Int | low: Int | high: Int {
   copies         | 0           | 1        | max_copies
+  machines       | 0           | 1        | 30_000
   percent        | 0           | 0        | 100
   cores          | 3           | 1        | max_amount
   gib            | 3           | 1        | max_amount
@@ -55,7 +56,7 @@ pub fn Entry.write(self, number: Int) -> Text {
 pub fn Entry.advice(self) -> Text {
   range = "from {words.decimal(@low, places: @places)} to {words.decimal(@high, places: @places)}"
   match self {
-    :copies | :percent => "Enter a whole number {range}."
+    :copies | :machines | :percent => "Enter a whole number {range}."
     :cores | :reserved_cores => "Enter cores {range}, such as 0.25 or 250m."
     :gib | :reserved_gib => "Enter GiB {range}, such as 0.5 or 512Mi."
     :machine_gib => "Enter GiB {range}, such as 15.5."

@@ -14,3 +14,6 @@ pub fn keep_only_api(tab: BrowserTab) {
 pub fn choose(tab: BrowserTab, setting: Str, option: Str) {
   tab.click(css("[role=group][aria-label={setting}] button", text: option))
 }
+
+// Takes a zone down in the drawing.
+pub fn lose(tab: BrowserTab, zone: Str) { tab.click(css("[role=tab]", text: "{zone} down")) }

@@ -34,6 +34,13 @@ pub fn copies(count: Int) -> Text { count.with_noun("copy", "copies") }
 
 pub fn zone_letter(zone: Size) -> Text { "{Char(u8('A' + zone))}" }
 
+// Such as "A, B or C".
+pub fn either(choices: [Text]) -> Text {
+  if choices.size < 2 { return choices.join("") }
+  "{choices[..choices.size - 1].join(", ")} or {choices[choices.size - 1]}"
+}
+
+expect either(["A"]) == "A" and either(["A", "B", "C"]) == "A, B or C"
 expect decimal(1_234_500) == "1,234.5" and decimal(50) == "0.05" and decimal(10_000) == "10"
 expect decimal(100_000, places: 2, has_commas: false) == "1000"
 expect amount(1000, :cpu) == "1 core" and amount(1001, :cpu) == "1.001 cores"

@@ -8,7 +8,18 @@
   border-radius: 0.875rem;
   background: #0e1422;
   color: #e6ebf5;
+  --background: #0e1422;
+  --card: #131a2b;
+  --popover: #1d263b;
+  --secondary: #2a3550;
+  --accent: #364365;
+  --border: #2f3a56;
+  --input: #5d6b8c;
 }
+
+.controls { display: flex; flex-wrap: wrap; gap: 0.6rem 1.25rem; align-items: center }
+.controls :global([role="tablist"]) { margin-right: auto }
+.panel { display: grid; grid-template-columns: minmax(0, 1fr); gap: 0.6rem; margin: 0; padding: 0 }
 
 .racks { display: grid; grid-template-columns: repeat(auto-fit, minmax(min(100%, 12.5rem), 1fr)); gap: 0.75rem }
 .rack {

@@ -1,23 +1,49 @@
 // The drawn cluster, with a rack for each zone.
+import widgets/tabs
+import ../drill
 import ../inputs { label_of }
-import ../rules/layout { lay_out }
+import ../rules/layout { lay_out, lose_each_zone }
+import ../rules/packing { Packing }
 import ../rules/plan { Plan }
 import ../rules/usage { Use }
 import ../scene { Scene }
 import ../words
 import ./bar { name_of }
+import ./drill_controls { CountStepper, Fit, Trial, ZoneTabs }
 import ./machine { DownCard, MachineCard }
 
-pub view Floor(plan: Plan) {
+// `ordinary` is the packing between updates.
+pub view Floor(plan: Plan, ordinary: Packing) {
+  live cluster = drill.cluster_in_place_of(plan.cluster)
+  live packing = if drill.is_updating { plan.packing } else { ordinary }
+  live all_up = lay_out(@packing, @cluster, none)
+  live outages = lose_each_zone(@packing, @cluster)
   live scene = Scene {
-    layout: lay_out(plan.packing, plan.cluster, none),
+    layout: if drill.lost is some(zone) { @outages.layouts[zone] } else { @all_up },
     size: plan.size,
     services: plan.requirements.services,
   }
 
-  <section class="floor dark" aria-label="The machines">
-    <Racks scene={@scene}/>
-    <Legend scene={@scene}/>
+  <section id="floor" class="floor dark" aria-label="The machines">
+    <div class="controls">
+      <ZoneTabs all_up={@all_up} outages={@outages}/>
+      <label>
+        <input
+          type="checkbox"
+          role="switch"
+          checked={drill.is_updating}
+          on.change={drill.set_updating(checked)}
+        />
+        "During an update"
+      </label>
+      <CountStepper count={@cluster.size} recommended={plan.cluster.size}/>
+    </div>
+    <tabs.Panel id="outage" class="panel">
+      if @cluster != plan.cluster { <Trial plan={plan} count={@cluster.size}/> }
+      <Fit scene={@scene}/>
+      <Racks scene={@scene}/>
+      <Legend scene={@scene}/>
+    </tabs.Panel>
   </section>
 }
 
