@@ -11,6 +11,7 @@ import ../words
 import ./bar { name_of }
 import ./drill_controls { CountStepper, Fit, Trial, ZoneTabs }
 import ./machine { DownCard, MachineCard }
+import ./totals { Totals }
 
 // `ordinary` is the packing between updates.
 pub view Floor(plan: Plan, ordinary: Packing) {
@@ -43,6 +44,7 @@ pub view Floor(plan: Plan, ordinary: Packing) {
       <Fit scene={@scene}/>
       <Racks scene={@scene}/>
       <Legend scene={@scene}/>
+      <Totals scene={@scene}/>
     </tabs.Panel>
   </section>
 }
