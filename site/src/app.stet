@@ -9,6 +9,7 @@ import ./sheet
 import ./views/floor { Floor }
 import ./views/services { Services }
 import ./views/settings { HeadroomSettings, MachineSettings, PriceSettings }
+import ./views/steps { Steps }
 import ./views/too_large { TooLarge }
 import ./views/verdict { Verdict }
 
@@ -45,4 +46,5 @@ view Answer(quote: Quote, plan: Plan) {
 
   <Verdict quote={quote} plan={plan} working={@working}/>
   <Floor plan={plan} ordinary={@working.ordinary}/>
+  <Steps plan={plan} steps={@working.steps} price={quote.offer.price}/>
 }

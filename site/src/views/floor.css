@@ -6,6 +6,7 @@
   padding: 1rem;
   border: 1px solid #232c42;
   border-radius: 0.875rem;
+  outline: none;
   background: #0e1422;
   color: #e6ebf5;
   --background: #0e1422;

@@ -25,7 +25,7 @@ pub view Floor(plan: Plan, ordinary: Packing) {
     services: plan.requirements.services,
   }
 
-  <section id="floor" class="floor dark" aria-label="The machines">
+  <section id="floor" class="floor dark" aria-label="The machines" tabindex="-1">
     <div class="controls">
       <ZoneTabs all_up={@all_up} outages={@outages}/>
       <label>

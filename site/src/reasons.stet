@@ -1,0 +1,68 @@
+// Puts each step of the working into words.
+import ./rules/cluster { Cluster }
+import ./rules/plan { Plan }
+import ./rules/resources { Resources }
+import ./rules/working { Stage, Step, total_need }
+import ./words
+
+pub table title_of(stage: Stage) -> Str {
+  :naive        => "Add it all up"
+  :overhead     => "Subtract the overhead"
+  :whole_copies => "Pack whole copies"
+  :updates      => "Roll out an update"
+  :zone_loss    => "Lose a zone"
+  :even_zones   => "Even out the zones"
+}
+
+pub fn reason_for(step: Step, plan: Plan) -> Text {
+  services = plan.requirements.services
+  match step.stage {
+    :naive => {
+      (cpu, memory) = (total_need(services, :cpu), total_need(services, :memory))
+      "The copies need {words.amount(cpu, :cpu)} and {words.amount(memory, :memory)}. {shares(plan, plan.size)}"
+    }
+    :overhead =>
+      "Each machine has {words.both(plan.packing.room)} left. {shares(plan, plan.packing.room)}"
+    :whole_copies if step.added > 0 =>
+      "A copy can't be split between machines, so some gaps go unused."
+    :whole_copies => "A copy can't be split between machines, but they all still fit."
+    :updates => surge_reason(plan)
+    :zone_loss => {
+      cluster = Cluster { ..plan.cluster, size: step.machines }
+      "Zones of {zone_sizes(cluster)} leave {words.machines(cluster.survivors(0))} when the largest is down."
+    }
+    :even_zones => "Each zone gets {words.machines(plan.cluster.size_of_zone(0))}."
+  }
+}
+
+// How many machines of this size the totals come to. The shares are rounded up, so that one that's
+// just over a whole number doesn't read as that number.
+fn shares(plan: Plan, each: Resources) -> Text {
+  services = plan.requirements.services
+  by_cpu = (total_need(services, :cpu) * 100).ceil_div(each.cpu)
+  by_memory = (total_need(services, :memory) * 100).ceil_div(each.memory)
+  "That's {words.decimal(by_cpu, places: 2)} by processors and {words.decimal(by_memory, places: 2)} by memory."
+}
+
+fn surge_reason(plan: Plan) -> Text {
+  extra = plan.requirements.services.sum(service => service.extra_copies(plan.requirements.surge))
+  if extra == 0 {
+    return "Every service is updated in place, with no extra copies."
+  }
+
+  "Updating every service at once starts {extra.with_noun("extra copy", "extra copies")}."
+}
+
+fn zone_sizes(cluster: Cluster) -> Text {
+  List.filled_by(cluster.zones, zone => cluster.size_of_zone(zone).with_commas()).join(" + ")
+}
+
+// Says how good the packing is known to be.
+pub fn tightness(plan: Plan) -> Text {
+  found = words.machines(plan.packing.machines.size)
+  if plan.at_least >= plan.packing.machines.size {
+    "The update's packing uses {found}, and no packing could use fewer."
+  } else {
+    "The update's packing uses {found}. A longer search might find a tighter one, but none with fewer than {plan.at_least.with_commas()}."
+  }
+}
