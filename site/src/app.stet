@@ -9,6 +9,7 @@ import ./sheet
 import ./views/floor { Floor }
 import ./views/services { Services }
 import ./views/settings { HeadroomSettings, MachineSettings, PriceSettings }
+import ./views/sizes { Sizes }
 import ./views/steps { Steps }
 import ./views/too_large { TooLarge }
 import ./views/verdict { Verdict }
@@ -28,7 +29,7 @@ view Page() {
       <HeadroomSettings/>
       <PriceSettings/>
     </div>
-    <div class="results">
+    <div id="results" class="results">
       match sheet.chosen.outcome {
         _ if sheet.services.is_empty() => <p class="empty">
           "Add a service to see how many machines it needs."
@@ -36,6 +37,7 @@ view Page() {
         :planned(plan) => <Answer quote={sheet.chosen} plan={plan}/>
         :too_large(services) => <TooLarge offer={sheet.chosen.offer} services={services}/>
       }
+      if not sheet.services.is_empty() { <Sizes/> }
     </div>
   </main>
   <tooltips.Tooltips/>

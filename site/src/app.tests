@@ -9,7 +9,7 @@ with test_tabs
 test "the first screen answers for the shop" {
   tab = open_tab("/")
   expect tab.texts(css(".verdict h2")) == ["12 machines"]
-  expect tab.texts(css(".verdict dd")) == ["5 machines", "$3,360"]
+  expect tab.texts(css(".verdict div:not(.saving) > dd")) == ["5 machines", "$3,360"]
   expect tab.is_visible("General 8, with 8 cores and 32 GiB each")
   expect tab.is_visible("Resilient: every copy fits with any one of the 3 zones down")
 }
@@ -99,12 +99,12 @@ test "the cost follows the size and the prices" {
   tab.type("Price of a core", "20")
   tab.type("Price of a GiB", "2.51")
   expect tab.is_visible("Compute 16, with 16 cores and 32 GiB each")
-  expect tab.texts(css(".verdict dd")) == ["2 machines", "$2,001.60"]
+  expect tab.texts(css(".verdict div:not(.saving) > dd")) == ["2 machines", "$2,001.60"]
 
   choose(tab, "Kind", "Custom")
   tab.type("Custom cores", "40")
   tab.type("Custom GiB", "64")
   tab.type("Custom price a month", "1000")
   expect tab.is_visible("Custom, with 40 cores and 64 GiB each")
-  expect tab.texts(css(".verdict dd")) == ["1 machine", "$2,000"]
+  expect tab.texts(css(".verdict div:not(.saving) > dd")) == ["1 machine", "$2,000"]
 }

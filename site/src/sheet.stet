@@ -2,7 +2,6 @@
 import ./changes { Change, ServiceChange }
 import ./examples
 import ./inputs { Inputs }
-import ./rules/plan { Plan }
 import ./rules/quotes { Quote, quote_each }
 
 pub var inputs: Inputs = examples.shop
@@ -16,6 +15,8 @@ pub live quotes = quote_each(@catalog.offers(), @requirements)
 
 pub live chosen: Quote = @quotes.first_where(quote => quote.offer.model == @inputs.model)
   else panic("every model has a quote")
+
+pub live cheapest: Quote? = quotes.cheapest(@quotes).map(position => @quotes[position])
 
 pub fn change(wanted: Change) { changes.apply(edit @inputs, wanted) }
 

@@ -23,6 +23,11 @@ pub view TooLarge(offer: Offer, services: [Service]) {
         </li>
       }
     </ul>
+    if sheet.cheapest is some(quote) {
+      <button class="primary" on.click={sheet.change(:model(quote.offer.model))}>
+        "Use {quote.offer.name}, the cheapest size that fits"
+      </button>
+    }
   </section>
 }
 

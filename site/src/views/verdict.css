@@ -9,3 +9,5 @@ dl { display: flex; flex-wrap: wrap; gap: 0.75rem 1.5rem; margin: 0 }
 dl div { padding-left: 0.85rem; border-left: 2px solid var(--border) }
 dt { color: var(--muted-foreground); font-size: 0.8125rem }
 dd { margin: 0; font-size: 1.25rem; font-weight: 650; font-variant-numeric: tabular-nums }
+dd button { font: inherit }
+dd small { color: var(--muted-foreground); font-size: 0.8125rem; font-weight: 400 }

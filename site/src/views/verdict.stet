@@ -4,6 +4,7 @@ import ../rules/layout { lose_each_zone }
 import ../rules/plan { Plan }
 import ../rules/quotes { Quote }
 import ../rules/working { Working }
+import ../sheet
 import ../words
 
 pub view Verdict(quote: Quote, plan: Plan, working: Working) {
@@ -29,6 +30,26 @@ pub view Verdict(quote: Quote, plan: Plan, working: Working) {
     <dl>
       <div><dt>"The naive total says"</dt><dd>{words.machines(working.steps[0].machines)}</dd></div>
       <div><dt>"A month costs"</dt><dd>{words.money(quote.cost() else 0)}</dd></div>
+      <Saving cost={quote.cost() else 0}/>
     </dl>
   </section>
+}
+
+view Saving(cost: Int) {
+  cheapest = sheet.cheapest else return
+  saving = cost - (cheapest.cost() else return)
+
+  <div class="saving">
+    <dt>"The cheapest size is"</dt>
+    <dd>
+      if saving > 0 {
+        <button class="link" on.click={sheet.change(:model(cheapest.offer.model))}>
+          {cheapest.offer.name}
+        </button>
+        <small>" saves {words.money(saving)}"</small>
+      } else {
+        "This one"
+      }
+    </dd>
+  </div>
 }

@@ -1,0 +1,52 @@
+// A row for each size of machine, for the table that compares them.
+import fields
+import ./inputs { label_of }
+import ./rules/catalog { Model }
+import ./rules/plan { Plan }
+import ./rules/quotes { Quote }
+import ./rules/resources { Resource }
+import ./rules/usage { machine_usage }
+
+// A size that some copy doesn't fit has no figures, and `misfits` names those copies' services.
+pub data SizeRow {
+  model: Model,
+  name: Text,
+  cpu: Int,
+  memory: Int,
+  machines: Int? = none,
+  stranded_cpu: Int? = none,
+  stranded_memory: Int? = none,
+  cost: Int? = none,
+  misfits: Text = "",
+}
+
+pub SizeRow is fields.Fields
+
+pub fn row_for(quote: Quote) -> SizeRow {
+  offer = quote.offer
+  row = SizeRow {
+    model: offer.model,
+    name: offer.name,
+    cpu: offer.size.cpu,
+    memory: offer.size.memory,
+  }
+
+  match quote.outcome {
+    :too_large(services) => SizeRow {
+      ..row,
+      misfits: services.map(service => label_of(service)).join(", "),
+    }
+    :planned(plan) => SizeRow {
+      ..row,
+      machines: Int(plan.cluster.size),
+      stranded_cpu: stranded(plan, :cpu),
+      stranded_memory: stranded(plan, :memory),
+      cost: quote.cost(),
+    }
+  }
+}
+
+fn stranded(plan: Plan, resource: Resource) -> Int {
+  needs = plan.requirements.services.map(service => service.need)
+  plan.packing.machines.sum(machine => machine_usage(machine, plan.size, needs, resource).stranded)
+}

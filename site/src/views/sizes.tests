@@ -1,0 +1,44 @@
+import test_tabs { BrowserTab, css, open_tab }
+import ../helpers { count_shown, keep_only_api }
+
+with test_tabs
+
+fn row(tab: BrowserTab, number: Int) -> List<Text> {
+  tab.texts(css(".sizes tbody tr:nth-child({number}) > *"))
+}
+
+test "the sizes are listed from the cheapest, and those that are too small come last" {
+  tab = open_tab("/")
+  keep_only_api(tab)
+  expect tab.count(css(".sizes tbody tr")) == 19
+
+  // Compute 4 holds one copy, so 13 + 7 machines cost $116 each.
+  expect row(tab, 1) == ["Compute 4 Cheapest", "4", "8", "20", "0", "0", "$2,320"]
+  expect tab.texts(css(".sizes tr:has([aria-current=true]) > *"))
+    == ["General 8", "8", "32", "11", "0", "146.04", "$3,080"]
+  expect row(tab, 19) == ["Memory 2", "2", "16", "–", "–", "–", "Too small for api"]
+
+  // Compute 16 holds five copies, so 5 machines cost $464 each, which is a tie.
+  expect tab.texts(css(".sizes tr:has(.badge) button")) == ["Compute 4", "Compute 16"]
+  tab.click("Compute 16")
+  expect count_shown(tab) == ["5 machines"]
+  expect tab.texts(css(".saving dd")) == ["This one"]
+}
+
+test "the recommendation points to a cheaper size" {
+  tab = open_tab("/")
+  keep_only_api(tab)
+  expect tab.texts(css(".saving dd")) == ["Compute 4 saves $760"]
+  tab.click(css(".saving button"))
+  expect count_shown(tab) == ["20 machines"]
+}
+
+test "a copy that's too large leads to a size that it fits, if there is one" {
+  tab = open_tab("/")
+  tab.type("GiB for cache", "400")
+  tab.click("Use Memory 64, the cheapest size that fits")
+  expect count_shown(tab) == ["6 machines"]
+  tab.type("GiB for cache", "500")
+  expect tab.count(css(".too-large")) == 1 and tab.count(css(".too-large button")) == 0
+  expect tab.count(css(".misfit")) == 19
+}
