@@ -1,12 +1,12 @@
 // A calculator for how many machines a cluster needs after overhead, rolling updates and the loss
 // of a zone.
-import icons { Icon }
 import widgets/tooltips
 import ./rules/plan { Plan }
 import ./rules/quotes { Quote }
 import ./rules/working { work_out }
 import ./sheet
 import ./views/floor { Floor }
+import ./views/masthead { Masthead }
 import ./views/services { Services }
 import ./views/settings { HeadroomSettings, MachineSettings, PriceSettings }
 import ./views/sizes { Sizes }
@@ -15,15 +15,9 @@ import ./views/too_large { TooLarge }
 import ./views/verdict { Verdict }
 
 view Page() {
-  <header class="masthead">
-    <Icon name={icons.server_off}/>
-    <hgroup>
-      <h1>"Servers With One Zone Down"</h1>
-      <p>"How many machines do you need after overhead, rolling updates and the loss of a site?"</p>
-    </hgroup>
-  </header>
+  <Masthead/>
   <main>
-    <div class="inputs">
+    <div class="inputs" on.focusout={sheet.stop_typing()}>
       <Services/>
       <MachineSettings/>
       <HeadroomSettings/>

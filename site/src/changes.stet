@@ -7,6 +7,7 @@ import ./rules/workload { Service, max_services }
 pub type ServiceChange = name(Text) | copies(Int) | cpu(Int) | memory(Int) | surges(Bool)
 
 pub type Change =
+  | everything(Inputs)
   | add_service
   | remove_service(id: Int)
   | service(id: Int, change: ServiceChange)
@@ -27,6 +28,7 @@ pub type Change =
 pub fn apply(edit inputs: Inputs, change: Change) {
   var requirements = inputs.requirements
   match change {
+    :everything(others) => (inputs, requirements) = (others, others.requirements)
     :add_service => add_service(edit requirements.services)
     :remove_service(id) => requirements.services.retain(service => service.id != id)
     :service(id, detail) => {

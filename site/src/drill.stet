@@ -16,7 +16,7 @@ pub live lost: Size? = if @zone_picked is some(zone) and zone < sheet.requiremen
 
 // A count of one size of machine means nothing for another.
 task forget_count {
-  restart on sheet.inputs.model
+  restart on sheet.chosen.offer.size
 
   @count_tried = none
 }
@@ -32,4 +32,8 @@ pub fn set_updating(is_on: Bool) { @is_updating = is_on }
 // Coming back to the recommended count goes back to following it.
 pub fn try_count(count: Size, recommended: Size) {
   @count_tried = if count == recommended { none } else { count }
+}
+
+pub fn start_over() {
+  (@is_updating, @zone_picked, @count_tried) = (true, none, none)
 }

@@ -17,3 +17,8 @@ pub fn choose(tab: BrowserTab, setting: Str, option: Str) {
 
 // Takes a zone down in the drawing.
 pub fn lose(tab: BrowserTab, zone: Str) { tab.click(css("[role=tab]", text: "{zone} down")) }
+
+pub fn open_example(tab: BrowserTab, title: Str) {
+  tab.click("Examples")
+  tab.click(title)
+}

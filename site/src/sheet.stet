@@ -1,10 +1,22 @@
-// The person's inputs, and the answers that follow from them.
-import ./changes { Change, ServiceChange }
-import ./examples
+// The person's inputs, which are saved in the browser, and the answers that follow from them.
+import storage
+import extra/undo
+import ./changes { Change }
+import ./examples { Example }
 import ./inputs { Inputs }
 import ./rules/quotes { Quote, quote_each }
 
-pub var inputs: Inputs = examples.shop
+// Undoing past another tab's change would erase it.
+live store = storage.slot("cluster", Example.shop.inputs(), on.outside_change: forget_history())
+
+var history = undo.History<Inputs>.new(max_steps: 200)
+
+// Whether the last step in the history is for the field that's being typed in.
+var is_typing = false
+
+pub live inputs = @store.value
+pub live can_undo = @history.can_undo()
+pub live can_redo = @history.can_redo()
 
 // These are values of their own, so that picking another size doesn't repeat every search.
 pub live requirements = @inputs.requirements
@@ -18,6 +30,42 @@ pub live chosen: Quote = @quotes.first_where(quote => quote.offer.model == @inpu
 
 pub live cheapest: Quote? = quotes.cheapest(@quotes).map(position => @quotes[position])
 
-pub fn change(wanted: Change) { changes.apply(edit @inputs, wanted) }
+pub fn change(wanted: Change) {
+  stop_typing()
+  make(wanted)
+}
 
-pub fn change_service(id: Int, detail: ServiceChange) { change(:service(id, detail)) }
+// All the keys that are typed in one visit to a field are one step to undo.
+pub fn type_in(wanted: Change) {
+  if make(wanted) { @is_typing = true }
+}
+
+pub fn stop_typing() { @is_typing = false }
+
+// Returns false if the change made no difference.
+fn make(wanted: Change) -> ignorable Bool {
+  var changed = copy @inputs
+  changes.apply(edit changed, wanted)
+  if changed == @inputs { return false }
+
+  if not @is_typing { @history.record(@inputs) }
+  @store.set(changed)
+  true
+}
+
+pub fn undo_change() {
+  var earlier = copy @inputs
+  if @history.undo(edit earlier) { @store.set(earlier) }
+  stop_typing()
+}
+
+pub fn redo_change() {
+  var later = copy @inputs
+  if @history.redo(edit later) { @store.set(later) }
+  stop_typing()
+}
+
+fn forget_history() {
+  @history.clear()
+  stop_typing()
+}

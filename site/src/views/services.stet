@@ -55,32 +55,32 @@ view ServiceRow(service: Service) {
         maxlength="40"
         autocomplete="off"
         value={service.name}
-        on.input={sheet.change_service(service.id, :name(value))}
+        on.input={sheet.type_in(:service(service.id, :name(value)))}
       />
     </span>
     <NumberField
       entry={:copies}
       number={service.copies}
       label="Copies of {@name}"
-      on.enter={sheet.change_service(service.id, :copies(value))}
+      on.enter={sheet.type_in(:service(service.id, :copies(value)))}
     />
     <NumberField
       entry={:cores}
       number={service.need.cpu}
       label="Cores for {@name}"
-      on.enter={sheet.change_service(service.id, :cpu(value))}
+      on.enter={sheet.type_in(:service(service.id, :cpu(value)))}
     />
     <NumberField
       entry={:gib}
       number={service.need.memory}
       label="GiB for {@name}"
-      on.enter={sheet.change_service(service.id, :memory(value))}
+      on.enter={sheet.type_in(:service(service.id, :memory(value)))}
     />
     <input
       type="checkbox"
       aria-label="Surge {@name} in updates"
       checked={service.surges}
-      on.change={sheet.change_service(service.id, :surges(checked))}
+      on.change={sheet.change(:service(service.id, :surges(checked)))}
     />
     <button
       class="ghost icon small"

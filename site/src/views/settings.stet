@@ -44,21 +44,21 @@ view CustomSize() {
       number={sheet.catalog.custom_size.cpu}
       label="Custom cores"
       unit="cores"
-      on.enter={sheet.change(:custom_cpu(value))}
+      on.enter={sheet.type_in(:custom_cpu(value))}
     />
     <NumberField
       entry={:machine_gib}
       number={sheet.catalog.custom_size.memory}
       label="Custom GiB"
       unit="GiB"
-      on.enter={sheet.change(:custom_memory(value))}
+      on.enter={sheet.type_in(:custom_memory(value))}
     />
     <NumberField
       entry={:dollars}
       number={sheet.catalog.custom_price}
       label="Custom price a month"
       unit="$/mo"
-      on.enter={sheet.change(:custom_price(value))}
+      on.enter={sheet.type_in(:custom_price(value))}
     />
   </div>
 }
@@ -97,21 +97,21 @@ pub view HeadroomSettings() {
         number={@overhead.fixed.cpu}
         label="Overhead in cores"
         unit="cores"
-        on.enter={sheet.change(:overhead_cpu(value))}
+        on.enter={sheet.type_in(:overhead_cpu(value))}
       />
       <NumberField
         entry={:reserved_gib}
         number={@overhead.fixed.memory}
         label="Overhead in GiB"
         unit="GiB"
-        on.enter={sheet.change(:overhead_memory(value))}
+        on.enter={sheet.type_in(:overhead_memory(value))}
       />
       <NumberField
         entry={:percent}
         number={@overhead.share}
         label="Overhead in percent"
         unit="%"
-        on.enter={sheet.change(:overhead_share(value))}
+        on.enter={sheet.type_in(:overhead_share(value))}
       />
     </div>
     <small class="indented muted">
@@ -124,7 +124,7 @@ pub view HeadroomSettings() {
         number={sheet.requirements.surge}
         label="Surge in percent"
         unit="%"
-        on.enter={sheet.change(:surge(value))}
+        on.enter={sheet.type_in(:surge(value))}
       />
       <small class="beside muted">"more copies run during a rolling update, rounded up."</small>
     </div>
@@ -141,14 +141,14 @@ pub view PriceSettings() {
         number={sheet.catalog.per_core}
         label="Price of a core"
         unit="$/core"
-        on.enter={sheet.change(:per_core(value))}
+        on.enter={sheet.type_in(:per_core(value))}
       />
       <NumberField
         entry={:dollars}
         number={sheet.catalog.per_gib}
         label="Price of a GiB"
         unit="$/GiB"
-        on.enter={sheet.change(:per_gib(value))}
+        on.enter={sheet.type_in(:per_gib(value))}
       />
     </div>
     <small class="indented muted">

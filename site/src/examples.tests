@@ -1,0 +1,18 @@
+import ./comparison { row_for }
+import ./rules/quotes { Quote }
+
+fn row_of(example: Example) -> comparison.SizeRow {
+  inputs = example.inputs()
+  offer = inputs.catalog.offer(inputs.model)
+  row_for(Quote { offer, outcome: plan.recommend(inputs.requirements, offer.size) })
+}
+
+test "every example fits on its own size of machine" {
+  expect row_of(each(Example.all)).machines is not none
+}
+
+test "the examples strand what their titles say" {
+  expect (row_of(:encoding).stranded_memory else 0) > 100_000
+    and row_of(:encoding).stranded_cpu == 0
+  expect (row_of(:caching).stranded_cpu else 0) > 10_000 and row_of(:caching).stranded_memory == 0
+}

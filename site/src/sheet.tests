@@ -1,0 +1,65 @@
+import test_tabs { css, open_tab }
+import ./helpers { choose, count_shown, keep_only_api, open_example }
+
+with test_tabs
+
+test "the inputs are still there after a reload" {
+  tab = open_tab("/")
+  keep_only_api(tab)
+  tab.type("Name of service 2", "billing")
+  tab.reload()
+  expect count_shown(tab) == ["11 machines"] and tab.value("Cores for billing") == "2.5"
+}
+
+test "saved text that can't be read gives way to the shop" {
+  tab = open_tab("/")
+  keep_only_api(tab)
+  saved = tab.stored(:local, "cluster") else panic("nothing was saved")
+  tab.store(:local, "cluster", saved.replace("2500", "0"))
+  tab.reload()
+  expect count_shown(tab) == ["12 machines"]
+}
+
+test "each visit to a field, and each click, is one step to undo" {
+  tab = open_tab("/")
+  expect tab.is_disabled("Undo")
+  tab.type("Copies of web", "120")
+  tab.type("Copies of api", "15")
+  tab.click("Remove search")
+
+  tab.click("Undo")
+  expect tab.value("Copies of search") == "4" and tab.value("Copies of api") == "15"
+  tab.click("Undo")
+  expect tab.value("Copies of api") == "8" and tab.value("Copies of web") == "120"
+  tab.click("Undo")
+  expect tab.value("Copies of web") == "6" and tab.is_disabled("Undo")
+  tab.click("Redo")
+  expect tab.value("Copies of web") == "120"
+}
+
+test "undoing replaces a mistyped number" {
+  tab = open_tab("/")
+  tab.type("Copies of web", "7")
+  tab.focus("Copies of api")
+  tab.type("Copies of web", "x")
+  tab.click("Undo")
+  expect tab.value("Copies of web") == "6" and tab.count(css(".advice")) == 0
+}
+
+test "another tab's change shows here, and can't be undone from here" {
+  (first, second) = (open_tab("/"), open_tab("/"))
+  first.click("Remove web")
+  choose(second, "Zones", "1")
+  expect first.has_text(css(".resilience"), "Not resilient") and first.is_disabled("Undo")
+}
+
+test "an example is drawn at its own count, and opening it can be undone" {
+  tab = open_tab("/")
+  tab.click("One machine fewer")
+
+  // Each of the monolith's 6 + 2 copies needs its own machine, and 3 + 3 + 3 + 2 always leave 8.
+  open_example(tab, "Copies of just over half a machine")
+  expect count_shown(tab) == ["11 machines"] and tab.count(css(".rack")) == 4
+  tab.click("Undo")
+  expect count_shown(tab) == ["12 machines"] and tab.count(css(".trial")) == 0
+}
