@@ -1,5 +1,6 @@
 // A calculator for how many machines a cluster needs after overhead, rolling updates and the loss
 // of a zone.
+import widgets/toasts
 import widgets/tooltips
 import ./rules/plan { Plan }
 import ./rules/quotes { Quote }
@@ -34,6 +35,7 @@ view Page() {
       if not sheet.services.is_empty() { <Sizes/> }
     </div>
   </main>
+  <toasts.ToastList/>
   <tooltips.Tooltips/>
 }
 

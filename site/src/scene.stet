@@ -44,7 +44,8 @@ pub fn Scene.rack(self, zone: Size) -> List<Unit> {
 fn merge_alike(units: [Unit]) -> List<Unit> {
   var merged = Map<(Bool, List<Batch>), Unit>()
   for unit in units {
-    merged.get_or_insert((unit.has_taken_over, unit.batches), Unit { ..unit, count: 0 }).count += 1
+    look = (unit.has_taken_over, copy unit.batches)
+    merged.get_or_insert(look, Unit { ..unit, count: 0 }).count += 1
   }
 
   merged.values()

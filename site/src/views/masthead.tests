@@ -1,0 +1,45 @@
+import test_tabs { BrowserTab, css, open_tab }
+import ../helpers { choose, count_shown }
+
+with test_tabs
+
+// Someone whose own cluster is 8 machines in one zone opens a link to one of 16 in two.
+fn open_a_friends_link() -> BrowserTab {
+  friend = open_tab("/", browser: "friend")
+  choose(friend, "Zones", "2")
+  friend.click("Copy link")
+  expect friend.is_visible("Copied a link to this cluster.")
+
+  tab = open_tab("/")
+  choose(tab, "Zones", "1")
+  address = friend.copied() else panic("nothing was copied")
+  (_, fragment) = address.cut('#')
+  tab.visit("/#{fragment else panic("the link has no inputs")}")
+  expect count_shown(tab) == ["16 machines"] and tab.is_disabled("Undo")
+  tab
+}
+
+test "a shared cluster can be changed without touching the saved one" {
+  tab = open_a_friends_link()
+  choose(tab, "Zones", "5")
+  expect count_shown(tab) == ["10 machines"]
+  tab.click("Back to mine")
+  expect count_shown(tab) == ["8 machines"] and tab.is_disabled("Undo")
+  tab.reload()
+  expect count_shown(tab) == ["8 machines"]
+}
+
+test "a shared cluster can be saved, and that can be undone" {
+  tab = open_a_friends_link()
+  tab.click("Save it in place of mine")
+  expect not tab.is_visible("Back to mine")
+  expect count_shown(open_tab("/")) == ["16 machines"]
+  tab.click("Undo")
+  expect count_shown(tab) == ["8 machines"]
+}
+
+test "a damaged link says so" {
+  tab = open_tab("/#cluster=eyJyZXF1")
+  expect tab.is_visible("That link is damaged, so this is your own cluster.")
+  expect count_shown(tab) == ["12 machines"] and tab.count(css(".shared")) == 0
+}
