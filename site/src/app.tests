@@ -1,4 +1,4 @@
-import test_tabs { css, open_tab }
+import test_tabs { css, open_tab, wait }
 import ./helpers { choose, count_shown, keep_only_api }
 
 with test_tabs
@@ -29,7 +29,9 @@ test "the count follows each field of a service" {
 test "a mistyped number stays in its field, and the page says which number it's using" {
   tab = open_tab("/")
   tab.type("Copies of web", "2.5")
+  expect tab.count(css(".advice")) == 0
   tab.focus("Copies of api")
+  wait(1s)
   expect tab.value("Copies of web") == "2.5"
   expect tab.texts(css(".advice"))
     == ["Copies of web: Enter a whole number from 1 to 500. Still using 6."]

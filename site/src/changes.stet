@@ -36,7 +36,10 @@ pub fn apply(edit inputs: Inputs, change: Change) {
         if service.id == id { change_service(edit service, detail) }
       }
     }
-    :model(model) => inputs.model = model
+    :model(model) => {
+      if model == :custom { inputs.catalog.has_custom = true }
+      inputs.model = model
+    }
     :zones(zones) => requirements.zones = zones
     :even_zones(is_on) => requirements.has_even_zones = is_on
     :surge(percent) => requirements.surge = percent

@@ -5,7 +5,7 @@ import ./rules/plan { Requirements }
 import ./rules/workload { Service, max_services }
 
 pub data Inputs { requirements: Requirements, catalog: Catalog, model: Model }
-  where has_sound_ids(requirements.services)
+  where has_sound_ids(requirements.services) and (model != :custom or catalog.has_custom)
 
 pub Inputs is Json
 

@@ -1,4 +1,4 @@
-import test_tabs { css, open_tab }
+import test_tabs { css, open_tab, wait }
 import ./helpers { choose, count_shown, keep_only_api, open_example }
 
 with test_tabs
@@ -42,6 +42,8 @@ test "undoing replaces a mistyped number" {
   tab.type("Copies of web", "7")
   tab.focus("Copies of api")
   tab.type("Copies of web", "x")
+  wait(1s)
+  expect tab.count(css(".advice")) == 1
   tab.click("Undo")
   expect tab.value("Copies of web") == "6" and tab.count(css(".advice")) == 0
 }

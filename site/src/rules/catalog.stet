@@ -20,7 +20,16 @@ pub type Model = listed(family: Family, cores: Cores) | custom
 pub Model is Json
 
 // The listed sizes are priced by the core and the GiB, and the custom size has its own price.
-pub data Catalog { per_core: Cents, per_gib: Cents, custom_size: Need, custom_price: Cents }
+// That size is only on offer once it `has_custom`, so that nobody is told to use one they never
+// chose.
+pub data Catalog {
+  per_core: Cents,
+  per_gib: Cents,
+  custom_size: Need,
+  custom_price: Cents,
+  has_custom: Bool = false,
+}
+
 pub Catalog is Json
 
 pub data Offer { model: Model, name: Text, size: Resources, price: Int }
@@ -40,5 +49,5 @@ pub fn Catalog.offer(self, model: Model) -> Offer {
 
 pub fn Catalog.offers(self) -> List<Offer> {
   listed = Family.all.flat_map(family => core_counts.map(cores => @offer(:listed(family, cores))))
-  listed + [@offer(:custom)]
+  if @has_custom { listed + [@offer(:custom)] } else { listed }
 }

@@ -20,7 +20,8 @@ test "a listed size is priced by its cores and its memory" {
   offer = prices.offer(:listed(:memory, 4))
   expect (offer.name, offer.size, offer.price)
     == ("Memory 4", Resources { cpu: 4000, memory: 32_000 }, 188_00)
-  expect prices.offers().size == 19
+  expect prices.offers().size == 18
+  expect Catalog { ..prices, has_custom: true }.offers().size == 19
 }
 
 test "the cheapest quote is never a size that a copy doesn't fit" {

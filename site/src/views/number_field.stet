@@ -11,6 +11,7 @@ data Draft { typed: Text, before: Int, sent: Int }
 // Its parts are laid out by its parent's grid, so that the advice can have a line of its own.
 pub view NumberField(entry: Entry, number: Int, label: Str, unit: Str = "", on.enter: Int) {
   var draft: Draft? = none
+  var is_advising = false
   var advice_id: HtmlName = "advice-{page.uuid()}"
 
   live text = @draft?.typed else entry.write(number)
@@ -21,6 +22,14 @@ pub view NumberField(entry: Entry, number: Int, label: Str, unit: Str = "", on.e
     restart on number
 
     if @draft?.sent != number { @draft = none }
+  }
+
+  // The advice waits for a pause, since "0.5" is wrong too until its last key.
+  task advise {
+    restart on @text
+
+    if @is_wrong { await sleep(800ms) }
+    @is_advising = @is_wrong
   }
 
   fn hear(typed: Text) {
@@ -37,8 +46,8 @@ pub view NumberField(entry: Entry, number: Int, label: Str, unit: Str = "", on.e
   <span class="input">
     <input
       aria-label={label}
-      aria-invalid={@is_wrong}
-      aria-describedby={if @is_wrong { @advice_id }}
+      aria-invalid={@is_advising}
+      aria-describedby={if @is_advising { @advice_id }}
       inputmode={if entry.places == 0 { "numeric" } else { "decimal" }}
       autocomplete="off"
       value={@text}
@@ -48,7 +57,7 @@ pub view NumberField(entry: Entry, number: Int, label: Str, unit: Str = "", on.e
     />
     if not unit.is_empty() { <span>{unit}</span> }
   </span>
-  if @is_wrong {
+  if @is_advising {
     <small class="advice" id={@advice_id}>
       "{label}: {entry.advice()} Still using {entry.write(number)}."
     </small>

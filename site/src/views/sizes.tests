@@ -1,5 +1,5 @@
 import test_tabs { BrowserTab, css, open_tab }
-import ../helpers { count_shown, keep_only_api }
+import ../helpers { choose, count_shown, keep_only_api }
 
 with test_tabs
 
@@ -10,13 +10,13 @@ fn row(tab: BrowserTab, number: Int) -> List<Text> {
 test "the sizes are listed from the cheapest, and those that are too small come last" {
   tab = open_tab("/")
   keep_only_api(tab)
-  expect tab.count(css(".sizes tbody tr")) == 19
+  expect tab.count(css(".sizes tbody tr")) == 18
 
   // Compute 4 holds one copy, so 13 + 7 machines cost $116 each.
   expect row(tab, 1) == ["Compute 4 Cheapest", "4", "8", "20", "0", "0", "$2,320"]
   expect tab.texts(css(".sizes tr:has([aria-current=true]) > *"))
     == ["General 8", "8", "32", "11", "0", "146.04", "$3,080"]
-  expect row(tab, 19) == ["Memory 2", "2", "16", "–", "–", "–", "Too small for api"]
+  expect row(tab, 18) == ["Memory 2", "2", "16", "–", "–", "–", "Too small for api"]
 
   // Compute 16 holds five copies, so 5 machines cost $464 each, which is a tie.
   expect tab.texts(css(".sizes tr:has(.badge) button")) == ["Compute 4", "Compute 16"]
@@ -40,5 +40,16 @@ test "a copy that's too large leads to a size that it fits, if there is one" {
   expect count_shown(tab) == ["6 machines"]
   tab.type("GiB for cache", "500")
   expect tab.count(css(".too-large")) == 1 and tab.count(css(".too-large button")) == 0
-  expect tab.count(css(".misfit")) == 19
+  expect tab.count(css(".misfit")) == 18
+}
+
+test "the custom size is compared only once it has been chosen" {
+  tab = open_tab("/")
+  expect tab.count(css(".sizes button", text: "Custom")) == 0
+  choose(tab, "Kind", "Custom")
+  tab.type("Custom price a month", "600")
+  choose(tab, "Kind", "General")
+
+  // An update needs 50 cores, which is 3 machines of 22.55, and 5 over three zones.
+  expect tab.texts(css(".saving dd")) == ["Custom saves $360"]
 }
