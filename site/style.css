@@ -4,7 +4,7 @@
 
 :root { --font-size: 14px }
 
-.results { display: grid; grid-template-columns: minmax(0, 1fr); gap: 1.5rem; align-content: start; padding: 1.25rem 1.5rem 3rem }
+.results { display: grid; max-width: 90rem; grid-template-columns: minmax(0, 1fr); gap: 1.5rem; align-content: start; padding: 1.25rem 1.5rem 3rem }
 
 main { display: grid; grid-template-columns: 27rem minmax(0, 1fr) }
 h2 { font-size: 1.0625rem }
@@ -16,6 +16,7 @@ h2 { font-size: 1.0625rem }
   grid-template-columns: minmax(0, 1fr);
   gap: 1.25rem;
   align-content: start;
+  box-sizing: border-box;
   height: 100dvh;
   padding: 1.1rem 1.25rem 2rem;
   overflow-y: auto;
@@ -33,8 +34,14 @@ h2 { font-size: 1.0625rem }
 
 @media (max-width: 60rem) {
   main { grid-template-columns: minmax(0, 1fr) }
-  .inputs { position: static; height: auto; padding: 1rem; border-right: 0 }
+  .inputs { position: static; height: auto; padding: 1rem; overflow: visible; border-right: 0 }
   .results { padding: 1.25rem 1rem 3rem }
+}
+
+@media (max-width: 28rem) {
+  .setting { grid-template-columns: repeat(3, minmax(0, 1fr)) }
+  .setting > :first-child, .setting .segmented { grid-column: 1 / -1 }
+  .indented { margin-left: 0 }
 }
 
 /* Amber is kept for stranded capacity, and red for a zone that's down. */

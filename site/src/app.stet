@@ -6,6 +6,7 @@ import ./rules/plan { Plan }
 import ./rules/quotes { Quote }
 import ./rules/working { work_out }
 import ./sheet
+import ./views/assumptions { Assumptions }
 import ./views/floor { Floor }
 import ./views/masthead { Masthead }
 import ./views/services { Services }
@@ -13,7 +14,7 @@ import ./views/settings { HeadroomSettings, MachineSettings, PriceSettings }
 import ./views/sizes { Sizes }
 import ./views/steps { Steps }
 import ./views/too_large { TooLarge }
-import ./views/verdict { Verdict }
+import ./views/verdict { Peek, Verdict }
 
 view Page() {
   <Masthead/>
@@ -23,6 +24,7 @@ view Page() {
       <MachineSettings/>
       <HeadroomSettings/>
       <PriceSettings/>
+      <Peek/>
     </div>
     <div id="results" class="results">
       match sheet.chosen.outcome {
@@ -33,6 +35,7 @@ view Page() {
         :too_large(services) => <TooLarge offer={sheet.chosen.offer} services={services}/>
       }
       if not sheet.services.is_empty() { <Sizes/> }
+      <Assumptions/>
     </div>
   </main>
   <toasts.ToastList/>

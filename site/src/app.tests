@@ -110,3 +110,18 @@ test "the cost follows the size and the prices" {
   expect tab.is_visible("Custom, with 40 cores and 64 GiB each")
   expect tab.texts(css(".verdict div:not(.saving) > dd")) == ["1 machine", "$2,000"]
 }
+
+test "the page fits a phone, and keeps the count in sight of the inputs" {
+  tab = open_tab("/")
+  tab.resize(360, 740)
+  choose(tab, "Zones", "6")
+  expect not tab.overflows_horizontally(css("html"))
+  expect tab.texts(css(".peek")) == ["10 machines, $2,800 a month"]
+  expect tab.bounding_box(css(".peek")).y < 740.0
+}
+
+test "nothing that someone clicks or types makes the page panic" {
+  set_time_limit(120s)
+
+  open_tab("/").run_random_steps(80)
+}

@@ -6,6 +6,7 @@ import ./rules/plan { Plan }
 import ./rules/quotes { Quote }
 import ./rules/resources { Resource }
 import ./rules/usage { machine_usage }
+import ./rules/workload { Service }
 
 // A size that some copy doesn't fit has no figures, and `misfits` names those copies' services.
 pub data SizeRow {
@@ -32,10 +33,7 @@ pub fn row_for(quote: Quote) -> SizeRow {
   }
 
   match quote.outcome {
-    :too_large(services) => SizeRow {
-      ..row,
-      misfits: services.map(service => label_of(service)).join(", "),
-    }
+    :too_large(services) => SizeRow { ..row, misfits: name_misfits(services) }
     :planned(plan) => SizeRow {
       ..row,
       machines: Int(plan.cluster.size),
@@ -44,6 +42,12 @@ pub fn row_for(quote: Quote) -> SizeRow {
       cost: quote.cost(),
     }
   }
+}
+
+// A row has room for one name. Picking its size lists them all.
+fn name_misfits(services: [Service]) -> Text {
+  first = label_of(services[0])
+  if services.size == 1 { first } else { "{first} and {services.size - 1} more" }
 }
 
 fn stranded(plan: Plan, resource: Resource) -> Int {

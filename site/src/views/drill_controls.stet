@@ -27,7 +27,7 @@ pub view ZoneTabs(all_up: Layout, outages: Outages) {
         "{words.zone_letter(zone)} down"
       } else {
         <Mark fits={all_up.waiting.is_empty()}/>
-        "All zones up"
+        "All up"
       }
     }
   </tabs.Tabs>

@@ -3,7 +3,7 @@ import ../helpers { choose, count_shown, keep_only_api, lose }
 
 with test_tabs
 
-// Whether each tab is marked as fitting, starting with "All zones up".
+// Whether each tab is marked as fitting, starting with "All up".
 fn marks(tab: BrowserTab) -> List<Bool> {
   List.filled_by(tab.count(css("[role=tab]")), i => {
     tab.attribute(css("[role=tab]:nth-child({i + 1}) .mark"), "aria-label") == "Fits:"
@@ -63,7 +63,7 @@ test "taking away the zone that's down brings the others back up" {
   tab = open_tab("/")
   lose(tab, "C")
   choose(tab, "Zones", "1")
-  expect tab.texts(css("[role=tab][aria-selected=true]")) == ["All zones up"]
+  expect tab.texts(css("[role=tab][aria-selected=true]")) == ["All up"]
   expect marks(tab) == [true, false]
   lose(tab, "A")
   expect fit(tab) == ["No room for 27 of 27 copies on the 0 machines running:"]

@@ -19,10 +19,12 @@
 }
 
 .controls { display: flex; flex-wrap: wrap; gap: 0.6rem 1.25rem; align-items: center }
-.controls :global([role="tablist"]) { margin-right: auto }
+.controls :global([role="tablist"]) { flex-wrap: wrap; gap: 0 0.75rem; margin-right: auto }
+.what-if { display: flex; flex-wrap: wrap; gap: 0.5rem 1rem; align-items: center }
 .panel { display: grid; grid-template-columns: minmax(0, 1fr); gap: 0.6rem; margin: 0; padding: 0 }
 
 .racks { display: grid; grid-template-columns: repeat(auto-fit, minmax(min(100%, 12.5rem), 1fr)); gap: 0.75rem }
+@media screen and (width > 60rem) { .racks { max-height: 52rem; overflow-y: auto } }
 .rack {
   display: grid;
   grid-template-columns: repeat(auto-fill, minmax(min(100%, 14rem), 1fr));

@@ -28,16 +28,18 @@ pub view Floor(plan: Plan, ordinary: Packing) {
   <section id="floor" class="floor dark" aria-label="The machines" tabindex="-1">
     <div class="controls">
       <ZoneTabs all_up={@all_up} outages={@outages}/>
-      <label>
-        <input
-          type="checkbox"
-          role="switch"
-          checked={drill.is_updating}
-          on.change={drill.set_updating(checked)}
-        />
-        "During an update"
-      </label>
-      <CountStepper count={@cluster.size} recommended={plan.cluster.size}/>
+      <div class="what-if">
+        <label>
+          <input
+            type="checkbox"
+            role="switch"
+            checked={drill.is_updating}
+            on.change={drill.set_updating(checked)}
+          />
+          "During an update"
+        </label>
+        <CountStepper count={@cluster.size} recommended={plan.cluster.size}/>
+      </div>
     </div>
     <tabs.Panel id="outage" class="panel">
       if @cluster != plan.cluster { <Trial plan={plan} count={@cluster.size}/> }
@@ -50,7 +52,7 @@ pub view Floor(plan: Plan, ordinary: Packing) {
 }
 
 view Racks(scene: Scene) {
-  <div class="racks zones-{scene.layout.cluster.zones}">
+  <div class="racks">
     for zone in 0..scene.layout.cluster.zones { <Rack scene={scene} zone={zone}/> }
   </div>
 }

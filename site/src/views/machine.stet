@@ -29,7 +29,9 @@ pub view MachineCard(scene: Scene, unit: Unit) {
       <span class="plate">
         <Nameplate name={@name} count={unit.count}/>
         if unit.has_taken_over {
-          <span class="moved"><Icon name={icons.corner_down_right}/>"Took over"</span>
+          <span class="moved" data-tip="Took over from the zone that's down">
+            <Icon name={icons.corner_down_right}/><span>"Took over"</span>
+          </span>
         }
         if @is_spare { <span class="note">"Spare"</span> }
         if not @stranded.is_empty() { <span class="note stranded">"{@stranded} stranded"</span> }

@@ -7,5 +7,6 @@
 .service > input { justify-self: center }
 .heading { color: var(--muted-foreground); font-size: 0.75rem }
 .name { min-width: 0 }
+.name .swatch { margin-left: 0.35rem }
 .name input { width: 100%; min-width: 0 }
 .row { margin-top: 0.25rem }

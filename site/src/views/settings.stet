@@ -151,8 +151,6 @@ pub view PriceSettings() {
         on.enter={sheet.type_in(:per_gib(value))}
       />
     </div>
-    <small class="indented muted">
-      "The first prices are only typical ones, so put in your own."
-    </small>
+    <small class="indented muted">"The starting prices are only typical. Use your own."</small>
   </section>
 }

@@ -1,4 +1,5 @@
-.sizes { display: grid; grid-template-columns: minmax(0, 1fr); gap: 0.5rem }
+.sizes { display: grid; grid-template-columns: minmax(0, 1fr); gap: 0.5rem; container-type: inline-size }
+h2 { margin: 0 }
 p { margin: 0; font-size: 0.8125rem }
 .badge { margin-left: 0.25rem }
 .sizes :global(tbody :is(td, th)) { height: 2.25rem; padding-block: 0.25rem }
@@ -7,6 +8,9 @@ p { margin: 0; font-size: 0.8125rem }
 .cost b { min-width: 4rem; font-weight: 600 }
 .track { width: 7rem; height: 0.6rem }
 .track i { display: block; height: 100%; border-radius: 2px; background: var(--primary) }
-.misfit { display: inline-block; max-width: 13rem; color: var(--muted-foreground); white-space: normal }
+.misfit { display: inline-block; max-width: 14rem; color: var(--muted-foreground); white-space: normal }
 
-@media (max-width: 78rem) { .track { width: 3rem } }
+/* As room runs out, the columns that matter least go first, so that no figure is cut off. */
+@container (max-width: 52rem) { .track { width: 4rem } }
+@container (max-width: 46rem) { .sizes :global(tr > :nth-child(n + 6)) { display: none } }
+@container (max-width: 32rem) { .sizes :global(tr > :nth-child(n + 4)), .track, .badge { display: none } }

@@ -10,21 +10,21 @@ pub view Sizes() {
   live dearest = @rows.filter_map(row => row.cost).max() else 0
   live columns = [
     column("name", "Size"),
+    column("machines", "Machines"),
+    column("cost", "A month"),
     column("cpu", "Cores"),
     column("memory", "GiB"),
-    column("machines", "Machines"),
     column("stranded_cpu", "Stranded cores"),
     column("stranded_memory", "Stranded GiB"),
-    column("cost", "A month"),
   ]
   live table = data_table.table(@rows, row => row.name, @columns, default_sort: "cost")
 
   <section class="sizes" aria-labelledby="sizes">
     <h2 id="sizes">"The same services on other sizes"</h2>
     <p class="muted">
-      "Small machines lose more to overhead and gaps, and large ones are dearer to keep spare. Pick a size to see its packing."
+      "Small machines lose more to overhead and gaps, and large ones are costlier to keep spare. Pick a size to see its packing."
     </p>
-    <data_table.Table table={@table} label="Sizes of machine" cards={false} class="pin-first">
+    <data_table.Table table={@table} label="Sizes of machine" cards={false}>
       view cell(row, field) {
         match field {
           "name" => <Name row={row}/>

@@ -13,10 +13,10 @@ test "the sizes are listed from the cheapest, and those that are too small come 
   expect tab.count(css(".sizes tbody tr")) == 18
 
   // Compute 4 holds one copy, so 13 + 7 machines cost $116 each.
-  expect row(tab, 1) == ["Compute 4 Cheapest", "4", "8", "20", "0", "0", "$2,320"]
+  expect row(tab, 1) == ["Compute 4 Cheapest", "20", "$2,320", "4", "8", "0", "0"]
   expect tab.texts(css(".sizes tr:has([aria-current=true]) > *"))
-    == ["General 8", "8", "32", "11", "0", "146.04", "$3,080"]
-  expect row(tab, 18) == ["Memory 2", "2", "16", "–", "–", "–", "Too small for api"]
+    == ["General 8", "11", "$3,080", "8", "32", "0", "146.04"]
+  expect row(tab, 18) == ["Memory 2", "–", "Too small for api", "2", "16", "–", "–"]
 
   // Compute 16 holds five copies, so 5 machines cost $464 each, which is a tie.
   expect tab.texts(css(".sizes tr:has(.badge) button")) == ["Compute 4", "Compute 16"]
@@ -41,6 +41,7 @@ test "a copy that's too large leads to a size that it fits, if there is one" {
   tab.type("GiB for cache", "500")
   expect tab.count(css(".too-large")) == 1 and tab.count(css(".too-large button")) == 0
   expect tab.count(css(".misfit")) == 18
+  expect tab.texts(css(".misfit")).first() == "Too small for api and 2 more"
 }
 
 test "the custom size is compared only once it has been chosen" {

@@ -7,4 +7,5 @@
   background: var(--destructive-soft);
 }
 h2 { color: var(--destructive); font-size: 1.375rem }
+h2, p { margin: 0 }
 ul { margin: 0; padding-left: 1.25rem; overflow-wrap: anywhere }

@@ -11,27 +11,27 @@ pub view Verdict(quote: Quote, plan: Plan, working: Working) {
   live is_resilient = lose_each_zone(plan.packing, plan.cluster).is_resilient()
 
   <section class="verdict" aria-label="Recommendation">
-    <div>
+    <div class="headline">
       <h2>
         <strong>{plan.cluster.size.with_commas()}</strong>
         {if plan.cluster.size == 1 { " machine" } else { " machines" }}
       </h2>
       <p class="size">"{quote.offer.name}, with {words.both(quote.offer.size)} each"</p>
-      <p class="resilience" class.success={@is_resilient} class.danger={not @is_resilient}>
-        if @is_resilient {
-          <Icon name={icons.shield_check}/>
-          "Resilient: every copy fits with any one of the {plan.cluster.zones} zones down"
-        } else {
-          <Icon name={icons.shield_off}/>
-          "Not resilient: with only one zone, losing it stops everything"
-        }
-      </p>
     </div>
     <dl>
-      <div><dt>"The naive total says"</dt><dd>{words.machines(working.steps[0].machines)}</dd></div>
-      <div><dt>"A month costs"</dt><dd>{words.money(quote.cost() else 0)}</dd></div>
+      <div><dt>"Naive total"</dt><dd>{words.machines(working.steps[0].machines)}</dd></div>
+      <div><dt>"Cost a month"</dt><dd>{words.money(quote.cost() else 0)}</dd></div>
       <Saving cost={quote.cost() else 0}/>
     </dl>
+    <p class="resilience" class.success={@is_resilient} class.danger={not @is_resilient}>
+      if @is_resilient {
+        <Icon name={icons.shield_check}/>
+        "Resilient: every copy fits with any one of the {plan.cluster.zones} zones down"
+      } else {
+        <Icon name={icons.shield_off}/>
+        "Not resilient: with only one zone, losing it stops everything"
+      }
+    </p>
   </section>
 }
 
@@ -40,7 +40,7 @@ view Saving(cost: Int) {
   saving = cost - (cheapest.cost() else return)
 
   <div class="saving">
-    <dt>"The cheapest size is"</dt>
+    <dt>"Cheapest size"</dt>
     <dd>
       if saving > 0 {
         <button class="link" on.click={sheet.change(:model(cheapest.offer.model))}>
@@ -52,4 +52,19 @@ view Saving(cost: Int) {
       }
     </dd>
   </div>
+}
+
+// On a narrow screen the results are below the inputs, so this keeps the count in sight.
+pub view Peek() {
+  if sheet.services.is_empty() { return }
+
+  <button class="peek primary" on.click={Window.scroll_to("results")}>
+    match sheet.chosen.outcome {
+      :planned(
+        plan
+      ) => "{words.machines(plan.cluster.size)}, {words.money(sheet.chosen.cost() else 0)} a month"
+      :too_large(_) => "A copy is too large for this size"
+    }
+    <Icon name={icons.arrow_down}/>
+  </button>
 }
