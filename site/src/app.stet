@@ -19,7 +19,7 @@ import ./views/verdict { Peek, Verdict }
 view Page() {
   <Masthead/>
   <main>
-    <div class="inputs" on.focusout={sheet.stop_typing()}>
+    <div class="inputs" on.focusout={sheet.end_step()}>
       <Services/>
       <MachineSettings/>
       <HeadroomSettings/>

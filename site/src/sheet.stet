@@ -21,13 +21,14 @@ var shared: Inputs? = none
 
 var history = undo.History<Inputs>.new(max_steps: 200)
 
-// Whether the last step in the history is for the field that's being typed in.
-var is_typing = false
+// The inputs from before the step that's under way, which isn't in the history yet.
+var step_start: Inputs? = none
 
 pub live is_shared = @shared is not none
 pub live inputs = @shared else @store.value
-pub live can_undo = @history.can_undo()
-pub live can_redo = @history.can_redo()
+live is_mid_step = @step_start is some(before) and before != @inputs
+pub live can_undo = @history.can_undo() or @is_mid_step
+pub live can_redo = @history.can_redo() and not @is_mid_step
 
 // These are values of their own, so that picking another size doesn't repeat every search.
 pub live requirements = @inputs.requirements
@@ -42,38 +43,34 @@ pub live chosen: Quote = @quotes.first_where(quote => quote.offer.model == @inpu
 pub live cheapest: Quote? = quotes.cheapest(@quotes).map(position => @quotes[position])
 
 pub fn change(wanted: Change) {
-  stop_typing()
-  make(wanted)
+  end_step()
+  type_in(wanted)
+  end_step()
 }
 
 // All the keys that are typed in one visit to a field are one step to undo.
 pub fn type_in(wanted: Change) {
-  if make(wanted) { @is_typing = true }
-}
-
-pub fn stop_typing() { @is_typing = false }
-
-// Returns false if the change made no difference.
-fn make(wanted: Change) -> ignorable Bool {
+  if @step_start is none { @step_start = @inputs }
   var changed = copy @inputs
   changes.apply(edit changed, wanted)
-  if changed == @inputs { return false }
-
-  if not @is_typing { @history.record(@inputs) }
   put(changed)
-  true
+}
+
+// A step that ends where it began isn't kept, so that Undo always does something.
+pub fn end_step() {
+  if @step_start.take() is some(before) and before != @inputs { @history.record(before) }
 }
 
 pub fn undo_change() {
+  end_step()
   var earlier = copy @inputs
   if @history.undo(edit earlier) { put(earlier) }
-  stop_typing()
 }
 
 pub fn redo_change() {
+  end_step()
   var later = copy @inputs
   if @history.redo(edit later) { put(later) }
-  stop_typing()
 }
 
 fn put(replacement: Inputs) {
@@ -82,7 +79,7 @@ fn put(replacement: Inputs) {
 
 fn forget_history() {
   @history.clear()
-  stop_typing()
+  @step_start = none
 }
 
 task follow_link {

@@ -37,6 +37,15 @@ test "each visit to a field, and each click, is one step to undo" {
   expect tab.value("Copies of web") == "120"
 }
 
+test "an edit that's abandoned leaves nothing to undo" {
+  tab = open_tab("/")
+  tab.type("Copies of web", "25")
+  expect not tab.is_disabled("Undo")
+  tab.press("escape")
+  choose(tab, "Zones", "3")
+  expect tab.value("Copies of web") == "6" and tab.is_disabled("Undo")
+}
+
 test "undoing replaces a mistyped number" {
   tab = open_tab("/")
   tab.type("Copies of web", "7")
