@@ -27,3 +27,22 @@ test "no stage takes machines away" (rows: List<(Few, Cpu, Memory)>) {
     rows[..min(rows.size, 6)].map(row => plan.service("x", row.0, row.1 * 100, row.2 * 1000))
   expect work_out(plan.plan_for(plan.requiring(services))).steps.all(step => step.added >= 0)
 }
+
+test "any amounts within the limits get an answer that the bound doesn't contradict" (
+  rows: List<(workload.Copies, resources.Need)>,
+  size: resources.Need,
+  surge: resources.Percent,
+) {
+  set_time_limit(120s)
+
+  // The needs are scaled into the machine, since one that's too large would skip the search.
+  services = rows[..min(rows.size, 12)].map(((copies, need)) => {
+    plan.service("x", copies, 1 + need.cpu % size.cpu, 1 + need.memory % size.memory)
+  })
+
+  overhead = resources.Overhead { fixed: Resources { cpu: 0, memory: 0 }, share: 0 }
+  requirements = Requirements { ..plan.requiring(services), overhead, surge }
+  :planned(found) = plan.recommend(requirements, size) else panic("every copy fits")
+  expect found.at_least <= found.packing.machines.size
+  expect work_out(found).steps.all(step => step.added >= 0)
+}

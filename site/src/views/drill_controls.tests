@@ -68,3 +68,11 @@ test "taking away the zone that's down brings the others back up" {
   lose(tab, "A")
   expect fit(tab) == ["No room for 27 of 27 copies on the 0 machines running:"]
 }
+
+test "bringing back a zone that was down draws it as down" {
+  tab = open_tab("/")
+  lose(tab, "C")
+  choose(tab, "Zones", "2")
+  choose(tab, "Zones", "4")
+  expect tab.texts(css(".rack.down h3")) == ["Zone C 3 machines"]
+}

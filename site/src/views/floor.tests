@@ -1,5 +1,10 @@
 import test_tabs { BrowserTab, css, open_tab }
+import ../examples
 import ../helpers { keep_only_api }
+import ../link
+import ../rules/plan { Requirements }
+import ../rules/resources { Resources }
+import ../rules/workload { Service }
 
 with test_tabs
 
@@ -59,4 +64,19 @@ test "a large cluster draws machines with the same load as one" {
   tab.type("Copies of api", "400")
   expect tab.texts(css("[aria-label='Zone A'] .alike")) == ["×67", "×17", "×41"]
   expect tab.texts(css("[aria-label='Zone C'] .alike")) == ["×66", "×17", "×42"]
+}
+
+test "the largest cluster that can be entered is drawn" {
+  set_time_limit(120s)
+
+  // Each of 12 × 1,000 copies needs a machine, and two zones double that.
+  var largest = examples.Example.shop.inputs()
+  need = Resources { cpu: 4000, memory: 1000 }
+  services = List.filled_by(12, id => Service { id, name: "", copies: 500, need })
+  largest.requirements = Requirements { ..largest.requirements, services, surge: 100, zones: 2 }
+
+  tab = open_tab("/#{link.fragment_for(largest)}")
+  expect tab.texts(css(".verdict h2")) == ["24,000 machines"]
+  expect tab.texts(css(".fit p")) == ["All 12,000 copies fit on the 24,000 machines running."]
+  expect tab.count(css(".machine")) == 2 * (12 * 2 + 1)
 }
