@@ -10,15 +10,14 @@ pub data Cluster { zones: Zones, size: Size }
 pub fn Cluster.zone_of(self, position: Size) -> Size { position % @zones }
 
 pub fn Cluster.size_of_zone(self, zone: Size) -> Size {
-  proved require zone < @zones
   claim result <= @size
 
+  if zone >= @zones { return 0 }
   @size / @zones + (if zone < @size % @zones { 1 } else { 0 })
 }
 
 // A zone's size is the number of positions that are dealt to it.
 pub proof fn zone_sizes_count_positions(cluster: Cluster, zone: Size) {
-  require zone < cluster.zones
   claim cluster.size_of_zone(zone)
     == range_list(0, cluster.size).count(position => position % cluster.zones == zone)
   decreases cluster.size
@@ -31,7 +30,7 @@ pub proof fn zone_sizes_count_positions(cluster: Cluster, zone: Size) {
 // How many machines are still running when a zone is lost, or when none is.
 pub fn Cluster.survivors(self, lost: Size?) -> Size {
   zone = lost else return @size
-  if zone < @zones { @size - @size_of_zone(zone) } else { @size }
+  @size - @size_of_zone(zone)
 }
 
 // The smallest cluster that still has `needed` machines after it loses any one zone.
