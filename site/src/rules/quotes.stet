@@ -27,9 +27,6 @@ fn lowest(costs: [Int?]) -> Size? {
   var best: Size? = none, least = 0
   for position, known in costs {
     invariant if best is some(found) { found < position and costs[found] == least }
-    invariant every i in 0..position {
-      if costs[i] is some(cost) { best is not none and least <= cost }
-    }
 
     cost = known else continue
     if best is none or cost < least { (best, least) = (position, cost) }

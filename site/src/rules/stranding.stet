@@ -40,17 +40,18 @@ pub proof fn nothing_is_used_beyond_reach(
 
   most = reach(gap, needs, resource)
   other = resource.other()
-  prove more.sum(it => it.of(resource)) <= gap.of(resource) by { cases resource }
-  prove more.sum(it => it.of(other)) <= gap.of(other) by { cases resource }
+  prove more.sum(it => it.of(resource)) <= gap.of(resource)
+  prove more.sum(it => it.of(other)) <= gap.of(other)
   if most < gap.of(resource) and not more.is_empty() {
     prove every need in more { need.fits_in(gap) }
-    prove every need in more { gap.of(other) * need.of(resource) / need.of(other) <= most }
+
+    // Each copy takes less of the resource for its share of the other than `most + 1` would allow,
+    // and so do all of them together.
     prove every need in more {
       gap.of(other) * need.of(resource) < (most + 1) * need.of(other)
     }
 
     ratios_add_up(more, resource, gap.of(other), most + 1)
-    prove (most + 1) * more.sum(it => it.of(other)) <= (most + 1) * gap.of(other)
   }
 }
 

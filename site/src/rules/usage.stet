@@ -74,8 +74,6 @@ pub fn cluster_usage(layout: Layout, size: Resources, needs: [Need], resource: R
 
   var total = Usage {}
   for position, machine in layout.machines {
-    invariant total.total() == position * size.of(resource)
-
     if layout.cluster.zone_of(position) == layout.lost {
       total.down += size.of(resource)
     } else {
