@@ -22,3 +22,11 @@ pub fn open_example(tab: BrowserTab, title: Str) {
   tab.click("Examples")
   tab.click(title)
 }
+
+// The widths that the children of an element are drawn at.
+pub fn widths(tab: BrowserTab, parent: Str) -> List<Text> {
+  List.filled_by(tab.count(css("{parent} > *")), i => {
+    style = tab.attribute(css("{parent} > :nth-child({i + 1})"), "style") else ""
+    style.replace("width: ", "").replace(";", "")
+  })
+}

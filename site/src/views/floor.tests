@@ -80,3 +80,10 @@ test "the largest cluster that can be entered is drawn" {
   expect tab.texts(css(".fit p")) == ["All 12,000 copies fit on the 24,000 machines running."]
   expect tab.count(css(".machine")) == 2 * (12 * 2 + 1)
 }
+
+test "a service keeps its color in the legend when another is removed" {
+  tab = open_tab("/")
+  tab.click("Remove web")
+  expect [1, 2, 3].flat_map(id => tab.texts(css(".legend li:has(.service-{id})")))
+    == ["api", "search", "cache"]
+}

@@ -1,5 +1,5 @@
 import test_tabs { BrowserTab, css, open_tab }
-import ../helpers { choose, count_shown, keep_only_api }
+import ../helpers { choose, count_shown, keep_only_api, widths }
 
 with test_tabs
 
@@ -53,4 +53,9 @@ test "the custom size is compared only once it has been chosen" {
 
   // An update needs 50 cores, which is 3 machines of 22.55, and 5 over three zones.
   expect tab.texts(css(".saving dd")) == ["Custom saves $360"]
+}
+
+test "a size's cost is drawn to the scale of the highest" {
+  // The shop costs $3,360 on its own size, and $6,016 on two of Memory 64.
+  expect widths(open_tab("/"), ".sizes tr:has([aria-current=true]) .track") == ["55.851%"]
 }

@@ -1,5 +1,5 @@
 import test_tabs { css, open_tab }
-import ../helpers { choose, keep_only_api }
+import ../helpers { choose, keep_only_api, widths }
 
 with test_tabs
 
@@ -37,4 +37,10 @@ test "trying a step's count shows what it does and doesn't hold" {
   expect tab.has_text(css(".fit"), "No room for")
   tab.click("During an update")
   expect tab.texts(css(".fit p")) == ["All 22 copies fit on the 7 machines running."]
+}
+
+test "each stair is drawn to the scale of the final count" {
+  tab = open_tab("/")
+  expect widths(tab, ".step:nth-child(2) .stair") == ["41.667%", "8.333%"]
+  expect widths(tab, ".step:last-child .stair") == ["66.667%", "33.333%"]
 }
