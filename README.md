@@ -13,7 +13,7 @@ It's written in Stet, whose pages are experimental. It has only been tried in Ch
 
 ## The rules, and what's proved
 
-These are proved for every input, in site/src/rules.
+These are proved in site/src/rules, for every answer that's given. That the search always ends with one is only tested.
 
 - **Every recommended count comes with a packing of whole copies that exceeds no machine's limits.** The packing has exactly the copies that the services and their update need. On each machine, they add up to no more than the overhead leaves, of processors and of memory.
 - **A cluster is called resilient only if it fits with each zone removed in turn.** For each zone there's a layout with every copy on a machine and none in that zone. With two zones or more, the recommended count always passes that test.

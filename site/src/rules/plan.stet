@@ -37,6 +37,13 @@ pub type Plan {
     every zone in 0..@cluster.zones { @cluster.survivors(zone) >= @packing.machines.size }
   }
 
+  // Unless the zones are kept even, no smaller count would do for this packing.
+  claim if @cluster.zones > 1 and not @requirements.has_even_zones {
+    every size in 0..@cluster.size {
+      Cluster { ..@cluster, size }.survivors(0) < @packing.machines.size
+    }
+  }
+
 // `too_large` has the services of which even one copy doesn't fit on a machine.
 pub type Outcome = planned(Plan) | too_large(List<Service>)
 
