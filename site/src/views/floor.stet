@@ -1,4 +1,5 @@
 // The drawn cluster, with a rack for each zone.
+import icons { Icon }
 import widgets/tabs
 import ../drill
 import ../inputs { label_of }
@@ -83,6 +84,9 @@ view Legend(scene: Scene) {
     }
     for use in [Use.extra, :overhead, :stranded, :offcut] {
       <li><i class="swatch use-{use.name}"></i>{name_of(use)}</li>
+    }
+    if scene.layout.lost is not none {
+      <li><Icon name={icons.corner_down_right}/>"Took over"</li>
     }
   </ul>
 }

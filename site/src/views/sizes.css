@@ -1,6 +1,7 @@
 .sizes { display: grid; grid-template-columns: minmax(0, 1fr); gap: 0.5rem; container-type: inline-size }
 h2 { margin: 0 }
 p { margin: 0; font-size: 0.8125rem }
+.sizes :global(tbody tr > :first-child) { overflow: visible }
 .badge { margin-left: 0.25rem }
 .sizes :global(tbody :is(td, th)) { height: 2.25rem; padding-block: 0.25rem }
 
@@ -10,7 +11,9 @@ p { margin: 0; font-size: 0.8125rem }
 .track i { display: block; height: 100%; border-radius: 2px; background: var(--primary) }
 .misfit { display: inline-block; max-width: 14rem; color: var(--muted-foreground); white-space: normal }
 
+@container (min-width: 56rem) { .misfit { min-width: 13rem } }
+
 /* As room runs out, the columns that matter least go first, so that no figure is cut off. */
-@container (max-width: 52rem) { .track { width: 4rem } }
-@container (max-width: 46rem) { .sizes :global(tr > :nth-child(n + 6)) { display: none } }
-@container (max-width: 32rem) { .sizes :global(tr > :nth-child(n + 4)), .track, .badge { display: none } }
+@container (max-width: 56rem) { .track { width: 3rem } }
+@container (max-width: 49.5rem) { .sizes :global(tr > :nth-child(n + 6)) { display: none } }
+@container (max-width: 35rem) { .sizes :global(tr > :nth-child(n + 4)), .track, .badge { display: none } }

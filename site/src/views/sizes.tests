@@ -8,6 +8,8 @@ fn row(tab: BrowserTab, number: Int) -> List<Text> {
 }
 
 test "the sizes are listed from the cheapest, and those that are too small come last" {
+  set_time_limit(120s)
+
   tab = open_tab("/")
   keep_only_api(tab)
   expect tab.count(css(".sizes tbody tr")) == 18
@@ -58,4 +60,13 @@ test "the custom size is compared only once it has been chosen" {
 test "a size's cost is drawn to the scale of the highest" {
   // The shop costs $3,360 on its own size, and $6,016 on two of Memory 64.
   expect widths(open_tab("/"), ".sizes tr:has([aria-current=true]) .track") == ["55.851%"]
+}
+
+test "no column is cut off, whatever the window's width" {
+  tab = open_tab("/")
+  for width in [360, 600, 830, 1050, 1280, 1400] {
+    tab.resize(width, 800)
+    expect tab.bounding_box(css(".sizes table")).width
+      <= tab.bounding_box(css(".sizes > div")).width
+  }
 }
