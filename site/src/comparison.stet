@@ -24,6 +24,16 @@ pub data SizeRow {
 pub SizeRow is fields.Fields
 
 pub fn row_for(quote: Quote) -> SizeRow {
+  claim result.model == quote.offer.model and result.name == quote.offer.name
+  claim result.cpu == quote.offer.size.cpu and result.memory == quote.offer.size.memory
+  claim match quote.outcome {
+    :planned(plan) => result.machines is some(count)
+      and count == plan.cluster.size
+      and result.cost is some(cost)
+      and cost == count * quote.offer.price
+    :too_large(_) => result.machines is none and result.cost is none
+  }
+
   offer = quote.offer
   row = SizeRow {
     model: offer.model,

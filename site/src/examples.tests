@@ -3,8 +3,7 @@ import ./rules/quotes { Quote }
 
 fn row_of(example: Example) -> comparison.SizeRow {
   inputs = example.inputs()
-  offer = inputs.catalog.offer(inputs.model)
-  row_for(Quote { offer, outcome: plan.recommend(inputs.requirements, offer.size) })
+  row_for(Quote(inputs.catalog.offer(inputs.model), inputs.requirements))
 }
 
 test "every example fits on its own size of machine" {

@@ -7,7 +7,7 @@ import ./changes { Change }
 import ./examples { Example }
 import ./inputs { Inputs }
 import ./link
-import ./rules/quotes { Quote, quote_each }
+import ./rules/quotes { Quote, quote_each, quote_for }
 
 // Undoing past another tab's change would erase it.
 live store = storage.slot(
@@ -37,8 +37,7 @@ pub live catalog = @inputs.catalog
 pub live services = @requirements.services
 pub live quotes = quote_each(@catalog.offers(), @requirements)
 
-pub live chosen: Quote = @quotes.first_where(quote => quote.offer.model == @inputs.model)
-  else panic("every model has a quote")
+pub live chosen: Quote = quote_for(@inputs.model, @quotes) else panic("every model has a quote")
 
 pub live cheapest: Quote? = quotes.cheapest(@quotes).map(position => @quotes[position])
 

@@ -35,6 +35,14 @@ pub Catalog is Json
 pub data Offer { model: Model, name: Text, size: Resources, price: Int }
 
 pub fn Catalog.offer(self, model: Model) -> Offer {
+  claim result.model == model
+  claim match model {
+    :custom => result.size == @custom_size and result.price == @custom_price
+    :listed(family, cores) => result.size.cpu == cores * unit
+      and result.size.memory == result.size.cpu * family.gib_per_core
+      and result.price * unit == result.size.cpu * @per_core + result.size.memory * @per_gib
+  }
+
   :listed(family, cores) = model
     else return Offer { model, name: "Custom", size: @custom_size, price: @custom_price }
 
@@ -48,6 +56,11 @@ pub fn Catalog.offer(self, model: Model) -> Offer {
 }
 
 pub fn Catalog.offers(self) -> List<Offer> {
+  claim every offer in result { offer == @offer(offer.model) }
+  claim every model: Model {
+    result.any(offer => offer.model == model) == (model != :custom or @has_custom)
+  }
+
   listed = Family.all.flat_map(family => core_counts.map(cores => @offer(:listed(family, cores))))
   if @has_custom { listed + [@offer(:custom)] } else { listed }
 }

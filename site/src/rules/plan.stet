@@ -47,14 +47,20 @@ pub type Plan {
 // `too_large` has the services of which even one copy doesn't fit on a machine.
 pub type Outcome = planned(Plan) | too_large(List<Service>)
 
-pub fn recommend(requirements: Requirements, size: Resources) -> Outcome {
-  spec usable = requirements.overhead.room_in(size)
-  spec misfits =
+// Whether the outcome is a plan for just these requirements on just this size, or else names
+// exactly the services that don't fit on it.
+pub spec fn is_outcome_for(outcome: Outcome, requirements: Requirements, size: Resources) -> Bool {
+  usable = requirements.overhead.room_in(size)
+  misfits =
     requirements.services.filter(it => it.need.cpu > usable.cpu or it.need.memory > usable.memory)
-  claim match result {
+  match outcome {
     :planned(plan) => misfits.is_empty() and plan.requirements == requirements and plan.size == size
     :too_large(named) => not misfits.is_empty() and named == misfits
   }
+}
+
+pub fn recommend(requirements: Requirements, size: Resources) -> Outcome {
+  claim is_outcome_for(result, requirements, size)
 
   room = requirements.overhead.room_in(size)
   too_large = requirements.services.filter(service => not service.need.fits_in(room))

@@ -36,3 +36,10 @@ test "a copy that's too large for every size is told from one that fits some" {
   expect cheapest(quotes) is none
   expect fits_nowhere(huge, quotes) and not fits_nowhere(large, quotes)
 }
+
+test "the quote that's shown is the one for the chosen size" {
+  quotes = quotes_for([service("api", 10, 2500, 1000)])
+  expect quote_for(:custom, quotes)?.cost() == 11 * 99_50
+  expect quote_for(:listed(:general, 8), quotes)?.cost() == 11 * 280_00
+  expect quote_for(:listed(:general, 2), quotes) is none
+}
