@@ -2,10 +2,8 @@
 import fields
 import ./inputs { label_of }
 import ./rules/catalog { Model }
-import ./rules/plan { Plan }
 import ./rules/quotes { Quote }
-import ./rules/resources { Resource }
-import ./rules/usage { machine_usage }
+import ./rules/usage { stranded_by, stranded_on }
 import ./rules/workload { Service }
 
 // A size that some copy doesn't fit has no figures, and `misfits` names those copies' services.
@@ -34,6 +32,14 @@ pub fn row_for(quote: Quote) -> SizeRow {
     :too_large(_) => result.machines is none and result.cost is none
   }
 
+  claim if quote.outcome is :planned(plan) {
+    needs = quote.requirements.services.map(it => it.need)
+    result.stranded_cpu is some(cpu)
+      and cpu == plan.packing.machines.sum(it => stranded_on(it, needs, :cpu))
+      and result.stranded_memory is some(memory)
+      and memory == plan.packing.machines.sum(it => stranded_on(it, needs, :memory))
+  }
+
   offer = quote.offer
   row = SizeRow {
     model: offer.model,
@@ -47,8 +53,8 @@ pub fn row_for(quote: Quote) -> SizeRow {
     :planned(plan) => SizeRow {
       ..row,
       machines: Int(plan.cluster.size),
-      stranded_cpu: stranded(plan, :cpu),
-      stranded_memory: stranded(plan, :memory),
+      stranded_cpu: stranded_by(plan, :cpu),
+      stranded_memory: stranded_by(plan, :memory),
       cost: quote.cost(),
     }
   }
@@ -58,9 +64,4 @@ pub fn row_for(quote: Quote) -> SizeRow {
 fn name_misfits(services: [Service]) -> Text {
   first = label_of(services[0])
   if services.size == 1 { first } else { "{first} and {services.size - 1} more" }
-}
-
-fn stranded(plan: Plan, resource: Resource) -> Int {
-  needs = plan.requirements.services.map(service => service.need)
-  plan.packing.machines.sum(machine => machine_usage(machine, plan.size, needs, resource).stranded)
 }

@@ -1,9 +1,9 @@
 // Arranges a layout for drawing: machines into racks, and each machine's copies into batches.
 import ./rules/layout { Layout }
 import ./rules/machine { Machine }
-import ./rules/resources { Need, Resource, Resources }
-import ./rules/usage { Usage, machine_usage }
-import ./rules/workload { Replica, Service }
+import ./rules/resources { Resource, Resources }
+import ./rules/usage { Usage, cluster_usage, machine_usage, stranded_on }
+import ./rules/workload { Replica, Service, needs_of }
 import ./words
 
 // In a larger cluster than this, a zone's machines that carry the same load are drawn as one.
@@ -18,10 +18,19 @@ pub data Batch { key replica: Replica, count: Int }
 // One drawn machine, which stands for `count` of them. The first of those is at `position`.
 pub data Unit { key position: Size, count: Int, has_taken_over: Bool, batches: List<Batch> }
 
-pub fn Scene.needs(self) -> List<Need> { @services.map(service => service.need) }
-
 pub fn Scene.usage(self, machine: Machine, resource: Resource) -> Usage {
-  machine_usage(machine, @size, @needs(), resource)
+  claim result.total() == @size.of(resource)
+  claim result.stranded == stranded_on(machine, @services.map(it => it.need), resource)
+
+  machine_usage(machine, @size, needs_of(@services), resource)
+}
+
+pub fn Scene.total_usage(self, resource: Resource) -> Usage {
+  spec needs = @services.map(it => it.need)
+  claim result.total() == @layout.cluster.size * @size.of(resource)
+  claim result.stranded == @layout.machines.sum(it => stranded_on(it, needs, resource))
+
+  cluster_usage(@layout, @size, needs_of(@services), resource)
 }
 
 // Such as "B3", for the third machine in the second zone.

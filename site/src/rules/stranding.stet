@@ -13,6 +13,14 @@ pub fn reach(gap: Resources, needs: [Need], resource: Resource) -> Amount {
     need.fits_in(gap) and result == reach_of(need, gap, resource)
   }
 
+  // It's no more than one of the services could take, if part of a copy could go in the gap too.
+  claim result == 0 or any need in needs {
+    need.cpu <= gap.cpu and need.memory <= gap.memory and match resource {
+      :cpu => result * need.memory <= gap.memory * need.cpu
+      :memory => result * need.cpu <= gap.cpu * need.memory
+    }
+  }
+
   var most: Amount = 0
   for need in needs {
     if need.fits_in(gap) { most = max(most, reach_of(need, gap, resource)) }

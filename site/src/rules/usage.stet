@@ -1,8 +1,11 @@
 // Accounts for all of a machine's processors or memory, and all of a cluster's.
+import ./cluster { Cluster }
 import ./layout { Layout }
 import ./machine { Machine }
+import ./plan { Plan }
 import ./resources { Need, Resource, Resources }
-import ./stranding { reach }
+import ./stranding { nothing_is_used_beyond_reach, reach }
+import ./workload { needs_of }
 
 // - `extra` is used by the copies that only run during an update.
 // - `stranded` is out of reach because the other resource runs out first.
@@ -35,8 +38,20 @@ pub fn Usage.of(self, use: Use) -> Int {
   }
 }
 
-spec fn Usage.total(self) -> Int {
+pub spec fn Usage.total(self) -> Int {
   @overhead + @running + @extra + @stranded + @offcut + @free + @spare + @down
+}
+
+// What no further copies could use of the gap on a machine that's working, and not just spare.
+spec fn unusable_on(machine: Machine, needs: [Need], resource: Resource) -> Int {
+  if machine.replicas.is_empty() { return 0 }
+  machine.free.of(resource) - reach(machine.free, needs, resource)
+}
+
+// That's called stranded unless the gap is smaller than any copy needs.
+pub spec fn stranded_on(machine: Machine, needs: [Need], resource: Resource) -> Int {
+  is_offcut = every need in needs { need.of(resource) > machine.free.of(resource) }
+  if is_offcut { 0 } else { unusable_on(machine, needs, resource) }
 }
 
 // `size` is the machine's before overhead, and `needs` has one copy's need for each service.
@@ -47,13 +62,17 @@ pub fn machine_usage(
   resource: Resource,
 ) -> Usage {
   claim result.total() == size.of(resource)
+  claim result.overhead == size.of(resource) - machine.room.of(resource) and result.down == 0
   claim result.running + result.extra == machine.replicas.sum(it => it.need.of(resource))
-  claim result.stranded + result.offcut
-    == if machine.replicas.is_empty() {
-      0
-    } else {
-      machine.free.of(resource) - reach(machine.free, needs, resource)
-    }
+  claim result.extra == machine.replicas.filter(it => it.is_extra).sum(it => it.need.of(resource))
+  claim result.spare == if machine.replicas.is_empty() { machine.room.of(resource) } else { 0 }
+  claim result.stranded + result.offcut == unusable_on(machine, needs, resource)
+  claim result.stranded == stranded_on(machine, needs, resource)
+
+  // No part is negative, so none can hide another that's too large.
+  claim if machine.room.fits_in(size) {
+    every use: Use { result.of(use) >= 0 }
+  }
 
   (room, gap) = (machine.room.of(resource), machine.free.of(resource))
   overhead = size.of(resource) - room
@@ -71,9 +90,20 @@ pub fn machine_usage(
 
 pub fn cluster_usage(layout: Layout, size: Resources, needs: [Need], resource: Resource) -> Usage {
   claim result.total() == layout.machines.size * size.of(resource)
+  claim result.stranded == layout.machines.sum(it => stranded_on(it, needs, resource))
+  claim result.stranded + result.offcut
+    == layout.machines.sum(it => unusable_on(it, needs, resource))
+  claim result.running + result.extra
+    == layout.machines.sum(machine => machine.replicas.sum(it => it.need.of(resource)))
+  claim result.down
+    == (layout.cluster.size - layout.cluster.survivors(layout.lost)) * size.of(resource)
 
   var total = Usage {}
   for position, machine in layout.machines {
+    invariant total.down
+      == (position - Cluster { ..layout.cluster, size: position }.survivors(layout.lost))
+        * size.of(resource)
+
     if layout.cluster.zone_of(position) == layout.lost {
       total.down += size.of(resource)
     } else {
@@ -82,6 +112,45 @@ pub fn cluster_usage(layout: Layout, size: Resources, needs: [Need], resource: R
   }
 
   total
+}
+
+// What's stranded at the recommended count, during an update and with every zone up.
+pub fn stranded_by(plan: Plan, resource: Resource) -> Int {
+  spec needs = plan.requirements.services.map(it => it.need)
+  claim result == plan.packing.machines.sum(it => stranded_on(it, needs, resource))
+
+  all_needs = needs_of(plan.requirements.services)
+  plan.packing.machines.sum(it => machine_usage(it, plan.size, all_needs, resource).stranded)
+}
+
+// Put any further copies on the machines, with `more[i]` going on machine i. The machines that were
+// working still have as much unused as the page called stranded.
+pub proof fn stranded_capacity_is_never_used(
+  machines: [Machine],
+  needs: [Need],
+  more: [List<Need>],
+  resource: Resource,
+) {
+  require more.size == machines.size
+  require every i, added in more {
+    (every need in added { needs.has(need) })
+      and added.sum(it => it.cpu) <= machines[i].free.cpu
+      and added.sum(it => it.memory) <= machines[i].free.memory
+  }
+
+  claim machines.sum(it => stranded_on(it, needs, resource))
+    <= range_list(0, machines.size).sum(i => unused_after(machines[i], more[i], resource))
+
+  if not machines.is_empty() {
+    last = machines.size - 1
+    nothing_is_used_beyond_reach(machines[last].free, needs, more[last], resource)
+    stranded_capacity_is_never_used(machines[..last], needs, more[..last], resource)
+  }
+}
+
+spec fn unused_after(machine: Machine, added: [Need], resource: Resource) -> Int {
+  if machine.replicas.is_empty() { return 0 }
+  machine.free.of(resource) - added.sum(it => it.of(resource))
 }
 
 fn Usage.add(edit self, other: Usage) {

@@ -22,6 +22,9 @@ pub fn Service.extra_copies(self, surge: Percent) -> Size {
   if @surges { (@copies * surge).ceil_div(100) } else { 0 }
 }
 
+// One copy's need for each service.
+pub fn needs_of(services: [Service]) -> List<Need> { services.map(service => service.need) }
+
 // All the copies that run while every service is being updated. With a surge of 0, they're the
 // ones that run on an ordinary day.
 pub fn replicas(services: [Service], surge: Percent) -> List<Replica> {

@@ -1,5 +1,6 @@
 import test_tabs { BrowserTab, css, open_tab }
-import ../helpers { choose, count_shown, keep_only_api, widths }
+import ../examples { Example }
+import ../helpers { choose, count_shown, keep_only_api, open_example, widths }
 
 with test_tabs
 
@@ -69,4 +70,11 @@ test "no column is cut off, whatever the window's width" {
     expect tab.bounding_box(css(".sizes table")).width
       <= tab.bounding_box(css(".sizes > div")).width
   }
+}
+
+test "the chosen size's row has the same stranded figures as the drawing" {
+  tab = open_tab("/")
+  open_example(tab, each(Example.shop, :encoding, :caching, :platform).title)
+  cells = tab.texts(css(".sizes tr:has([aria-current=true]) > *"))
+  expect tab.texts(css(".total h3 strong")) == ["{cells[6]} GiB", "{cells[5]} cores"]
 }

@@ -1,6 +1,6 @@
 // Where all of the drawn cluster's processors and memory go.
 import ../rules/resources { Resource }
-import ../rules/usage { Use, cluster_usage }
+import ../rules/usage { Use }
 import ../scene { Scene }
 import ../words
 import ./bar { Bar, Part, name_of }
@@ -13,7 +13,7 @@ pub view Totals(scene: Scene) {
 }
 
 view Total(scene: Scene, resource: Resource) {
-  live usage = cluster_usage(scene.layout, scene.size, scene.needs(), resource)
+  live usage = scene.total_usage(resource)
   live whole = scene.layout.cluster.size * scene.size.of(resource)
 
   <div class="total {resource.name}">
