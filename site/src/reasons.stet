@@ -60,9 +60,9 @@ fn zone_sizes(cluster: Cluster) -> Text {
 // Says how good the packing is known to be.
 pub fn tightness(plan: Plan) -> Text {
   found = words.machines(plan.packing.machines.size)
-  if plan.at_least >= plan.packing.machines.size {
+  if plan.packing.at_least >= plan.packing.machines.size {
     "The update's packing uses {found}, and no packing could use fewer."
   } else {
-    "The update's packing uses {found}. A longer search might find a tighter one, but none with fewer than {plan.at_least.with_commas()}."
+    "The update's packing uses {found}. A longer search might find a tighter one, but none with fewer than {plan.packing.at_least.with_commas()}."
   }
 }

@@ -5,9 +5,10 @@ test "a packing that may not be the tightest is never called that" {
   services =
     List.filled_by(12, i => service("x", 500 - i, 150 + i * 113 % 900, 700 + i * 1777 % 5000))
   loose = plan_for(requiring(services))
-  expect loose.at_least < loose.packing.machines.size
-  expect tightness(loose)
-    .ends_with("might find a tighter one, but none with fewer than {loose.at_least.with_commas()}.")
+  expect loose.packing.at_least < loose.packing.machines.size
+  expect tightness(loose).ends_with(
+    "might find a tighter one, but none with fewer than {loose.packing.at_least.with_commas()}."
+  )
 }
 
 test "an update with no surge says that it starts no copies" {

@@ -1,15 +1,29 @@
 // Puts whole copies on machines of one size.
+import ./bound { Weighing, first_bound_shown, need_at_least }
 import ./machine { Machine, replicas_on }
 import ./resources { Resources }
 import ./workload { Replica }
 
-pub type Packing { pub readonly room: Resources, pub readonly machines: List<Machine> }
+pub type Packing {
+  pub readonly room: Resources,
+  pub readonly machines: List<Machine>,
+  pub readonly at_least: Int,
+}
   claim every machine in @machines { machine.room == @room and not machine.replicas.is_empty() }
+
+  // No packing of the same copies uses fewer than `at_least` machines.
+  claim need_at_least(replicas_on(@machines), @room, @at_least)
+  claim @at_least <= @machines.size
 
 // Packs the copies in the order of their `homes`, which are the numbers of the machines that a
 // search has proposed for them. A poor proposal can waste machines, but it can't overfill one or
-// lose a copy.
-pub fn pack(replicas: [Replica], room: Resources, homes: [Int]) -> Packing {
+// lose a copy. The first of the `weighings` that stands up to its check gives `at_least`.
+pub fn pack(
+  replicas: [Replica],
+  room: Resources,
+  homes: [Int],
+  weighings: [Weighing] = [],
+) -> Packing {
   proved require every replica in replicas { replica.need.fits_in(room) }
   require homes.size == replicas.size
   claim result.room == room and is_permutation(replicas_on(result.machines), replicas)
@@ -17,12 +31,14 @@ pub fn pack(replicas: [Replica], room: Resources, homes: [Int]) -> Packing {
   var homed = List.filled_by(replicas.size, i => (homes[i], replicas[i]))
   prove homed.map(it => it.1) == replicas
   homed.sort_by(it => it.0)
-  pack_in_order(homed.map(it => it.1), room)
+  ordered = homed.map(it => it.1)
+  pack_in_order(ordered, room, at_least: first_bound_shown(ordered, room, weighings))
 }
 
 // Starts a new machine whenever the next copy doesn't fit on the current one.
-pub fn pack_in_order(replicas: [Replica], room: Resources) -> Packing {
+pub fn pack_in_order(replicas: [Replica], room: Resources, at_least: Int = 0) -> Packing {
   proved require every replica in replicas { replica.need.fits_in(room) }
+  proved require need_at_least(replicas, room, at_least)
   claim result.room == room and replicas_on(result.machines) == replicas
 
   var machines = List<Machine>(), current = Machine(room)
@@ -34,5 +50,5 @@ pub fn pack_in_order(replicas: [Replica], room: Resources) -> Packing {
   }
 
   if not current.replicas.is_empty() { machines.push(current) }
-  Packing { room, machines }
+  Packing { room, machines, at_least }
 }

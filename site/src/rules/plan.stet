@@ -18,13 +18,11 @@ pub data Requirements {
 
 pub Requirements is Json
 
-// `packing` is of the busiest moment, when every service is being updated. The search found that no
-// packing could use fewer than `at_least` machines.
+// `packing` is of the busiest moment, when every service is being updated.
 pub type Plan {
   pub readonly requirements: Requirements,
   pub readonly size: Resources,
   pub readonly packing: Packing,
-  pub readonly at_least: Int,
   pub readonly cluster: Cluster,
 }
   claim @packing.room == @requirements.overhead.room_in(@size)
@@ -66,19 +64,17 @@ pub fn recommend(requirements: Requirements, size: Resources) -> Outcome {
   too_large = requirements.services.filter(service => not service.need.fits_in(room))
   if not too_large.is_empty() { return :too_large(too_large) }
 
-  (packed, at_least) =
-    pack_tightly(workload.replicas(requirements.services, requirements.surge), room)
+  packed = pack_tightly(workload.replicas(requirements.services, requirements.surge), room)
   cluster = cluster_for(packed.machines.size, requirements)
-  :planned(Plan { requirements, size, packing: packed, at_least, cluster })
+  :planned(Plan { requirements, size, packing: packed, cluster })
 }
 
-// Gives the packing, and the search's bound on how few machines one could use.
-pub fn pack_tightly(replicas: [Replica], room: Resources) -> (Packing, Int) {
+pub fn pack_tightly(replicas: [Replica], room: Resources) -> Packing {
   proved require every replica in replicas { replica.need.fits_in(room) }
-  claim result.0.room == room and is_permutation(replicas_on(result.0.machines), replicas)
+  claim result.room == room and is_permutation(replicas_on(result.machines), replicas)
 
   proposal = search.propose(replicas, room)
-  (packing.pack(replicas, room, proposal.homes), proposal.at_least)
+  packing.pack(replicas, room, proposal.homes, weighings: proposal.weighings)
 }
 
 // With one zone, no count can survive losing it, so there are no spare machines.

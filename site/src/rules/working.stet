@@ -61,7 +61,7 @@ fn ordinary_packing(plan: Plan) -> Packing {
   )
 
   running = plan.packing.machines.flat_map(it => it.replicas).filter(it => not it.is_extra)
-  (searched, _) = pack_tightly(running, plan.packing.room)
+  searched = pack_tightly(running, plan.packing.room)
   if searched.machines.size <= plan.packing.machines.size { return searched }
-  pack_in_order(running, plan.packing.room)
+  pack_in_order(running, plan.packing.room, at_least: searched.at_least)
 }

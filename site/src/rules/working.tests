@@ -43,6 +43,6 @@ test "any amounts within the limits get an answer that the bound doesn't contrad
   overhead = resources.Overhead { fixed: Resources { cpu: 0, memory: 0 }, share: 0 }
   requirements = Requirements { ..plan.requiring(services), overhead, surge }
   :planned(found) = plan.recommend(requirements, size) else panic("every copy fits")
-  expect found.at_least <= found.packing.machines.size
+  expect found.packing.at_least <= found.packing.machines.size
   expect work_out(found).steps.all(step => step.added >= 0)
 }

@@ -8,8 +8,7 @@ const max_steps = 3000
 // If the search ran out of steps, it isn't `is_best`, and some other mix may be worth more.
 pub data Haul { mix: Mix, worth: F64, is_best: Bool, steps: Int }
 
-// A kind of copy, with its need as the search uses it. `bulk` is its share of a machine's
-// processors plus its share of the memory.
+// A kind of copy, with its need as the search uses it.
 data Item { kind: Size, price: F64, count: Int, cpu: Int, memory: Int, bulk: F64 }
 
 type Search { items: List<Item>, room_cpu: F64, room_memory: F64, mix: Mix, best: Haul }
@@ -21,7 +20,7 @@ pub fn richest_mix(backlog: Backlog, prices: [F64]) -> Haul {
   for kind, need in backlog.needs {
     count = min(backlog.counts[kind], backlog.most_of(kind))
     if count == 0 or prices[kind] <= 0.0 { continue }
-    bulk = F64(need.cpu) / room_cpu + F64(need.memory) / room_memory
+    bulk = backlog.bulk_of(kind)
     items.push(Item { kind, price: prices[kind], count, cpu: need.cpu, memory: need.memory, bulk })
   }
 

@@ -1,5 +1,6 @@
 // The search's view of the problem. Copies that need the same are of one kind, and a machine's load
 // is just a count of each kind, so 500 copies are hardly more work than five.
+import ../rules/bound { Weighing, Weight }
 import ../rules/resources { Need, Resource, Resources }
 
 // How many copies of each kind go on one machine.
@@ -32,6 +33,36 @@ pub fn Backlog.plain_bound(self) -> Int {
 
   for kind, count in @counts { bound = max(bound, count.ceil_div(@most_of(kind))) }
   bound
+}
+
+// The weighing that shows the plain bound. It counts one kind alone, or weighs every copy by what
+// it needs of one resource.
+pub fn Backlog.plain_weighing(self) -> Weighing {
+  bound = @plain_bound()
+  for kind, count in @counts {
+    if count.ceil_div(@most_of(kind)) == bound {
+      return Weighing {
+        weights: Map.of([@needs[kind]], need => (need, Weight(1))),
+        limit: @most_of(kind),
+      }
+    }
+  }
+
+  resource: Resource = if @total(@counts, :cpu).ceil_div(@room.cpu) == bound {
+    :cpu
+  } else {
+    :memory
+  }
+
+  Weighing {
+    weights: Map.of(@needs, need => (need, Weight(need.of(resource)))),
+    limit: @room.of(resource),
+  }
+}
+
+// A copy's share of a machine's processors plus its share of the memory.
+pub fn Backlog.bulk_of(self, kind: Size) -> F64 {
+  F64(@needs[kind].cpu) / F64(@room.cpu) + F64(@needs[kind].memory) / F64(@room.memory)
 }
 
 // Loads one machine with what's left of `wanted`, and then with whatever else fits. So no copy that

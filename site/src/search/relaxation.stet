@@ -1,6 +1,8 @@
 // Solves an easier problem, in which a mix can be used for part of a machine, and rounds its answer
 // to whole machines. This is Gilmore and Gomory's method for cutting stock: the simplex method,
 // with a knapsack search to find each mix that's worth bringing in.
+import ../rules/bound { Weighing, Weight, max_weight }
+import ../rules/resources { Need }
 import ./knapsack { richest_mix }
 import ./mixes { Backlog, Mix }
 
@@ -13,23 +15,42 @@ const step_budget = 60_000
 // One of the mixes in use, on `machines` machines. `inverse` is its row of the basis's inverse.
 data Row { mix: Mix, machines: F64, inverse: List<F64> }
 
-data Relaxed { rows: List<Row>, at_least: Int }
+// The copies seem to need this many machines, if each kind takes up its share of one.
+pub data Bound { machines: Int = 0, shares: List<F64> = [] }
 
-pub data Rounded { mixes: List<Mix>, at_least: Int }
+data Relaxed { rows: List<Row>, bound: Bound }
+
+pub data Rounded { mixes: List<Mix>, bound: Bound }
+
+// Puts a bound of two machines or more in whole numbers, for the rules to check. The limit is the
+// highest that still shows the bound, which leaves room for rounding and shortens the check.
+pub fn Bound.weighing(self, backlog: Backlog) -> Weighing {
+  var kinds = List.filled_by(@shares.size, kind => kind).filter(kind => @shares[kind] > 0.0)
+  kinds.sort_with((a, b) => @shares[a] / backlog.bulk_of(a) > @shares[b] / backlog.bulk_of(b))
+
+  var weights = Map<Need, Weight>(), total_weight = 0
+  for kind in kinds {
+    weight = (@shares[kind] * F64(max_weight)).to_int_clamped(0, max_weight)
+    weights[backlog.needs[kind]] = weight
+    total_weight += weight * backlog.counts[kind]
+  }
+
+  Weighing { weights, limit: (total_weight - 1) / (@machines - 1) }
+}
 
 // Loads the machines that the easier problem is surest of, and solves it again for what's left.
 pub fn round_relaxation(take backlog: Backlog) -> Rounded {
-  var loaded = List<Mix>(), at_least = 0, steps_left = step_budget
+  var loaded = List<Mix>(), bound = Bound {}, steps_left = step_budget
   while not backlog.is_empty() and steps_left > 0 {
     relaxed = relax(backlog, edit steps_left)
-    if loaded.is_empty() { at_least = relaxed.at_least }
+    if loaded.is_empty() { bound = relaxed.bound }
 
     for mix in surest_mixes(relaxed.rows) {
       if not backlog.is_empty() { loaded.push(backlog.load_machine(mix)) }
     }
   }
 
-  Rounded { mixes: loaded + mixes.largest_first(backlog), at_least }
+  Rounded { mixes: loaded + mixes.largest_first(backlog), bound }
 }
 
 // A mix for each whole machine in the rows. If there are none, it's the mix that comes closest.
@@ -47,7 +68,7 @@ fn surest_mixes(rows: [Row]) -> List<Mix> {
 
 fn relax(backlog: Backlog, edit steps_left: Int) -> Relaxed {
   var rows = List.filled_by(backlog.needs.size, kind => single_kind_row(backlog, kind))
-  var at_least = 0
+  var bound = Bound {}
   while steps_left > 0 {
     prices = List.filled_by(rows.size, kind => total(rows.map(row => row.inverse[kind])))
     haul = richest_mix(backlog, prices)
@@ -55,15 +76,16 @@ fn relax(backlog: Backlog, edit steps_left: Int) -> Relaxed {
 
     // If no machine can hold more than the haul is worth, all the copies need at least this many.
     if haul.is_best and haul.worth > slack {
-      machines = weighted_sum(backlog.counts, prices) / haul.worth
-      at_least = max(at_least, whole_number((machines - slack).ceil()))
+      shares = prices.map(price => price / haul.worth)
+      machines = whole_number((weighted_sum(backlog.counts, shares) - slack).ceil())
+      if machines > bound.machines { bound = Bound { machines, shares } }
     }
 
     if haul.worth <= 1.0 + slack { break }
     bring_in(edit rows, haul.mix)
   }
 
-  Relaxed { rows, at_least }
+  Relaxed { rows, bound }
 }
 
 // The simplex method starts with a mix for each kind, of that kind alone.

@@ -1,27 +1,32 @@
 // Looks for a packing on few machines. Nothing here is proved, and nothing needs to be: it only
-// proposes a machine for each copy, and rules/packing.stet does the placing.
+// proposes a machine for each copy and some weighings. rules/packing.stet does the placing, and
+// rules/bound.stet checks the weighings.
+import ../rules/bound { Weighing }
 import ../rules/resources { Need, Resources }
 import ../rules/workload { Replica }
 import ./mixes { Backlog, Mix }
 import ./relaxation
 
-// `homes` has a machine's number for each copy. No packing has fewer than `at_least` machines.
-pub data Proposal { homes: List<Int>, at_least: Int }
+// `homes` has a machine's number for each copy. Each weighing is meant to show that no packing
+// could use many fewer machines, and the strongest is first.
+pub data Proposal { homes: List<Int>, weighings: List<Weighing> }
 
 // Each of the copies has to fit in `room` by itself.
 pub fn propose(replicas: [Replica], room: Resources) -> Proposal {
-  if replicas.is_empty() { return Proposal { homes: [], at_least: 0 } }
+  if replicas.is_empty() { return Proposal { homes: [], weighings: [] } }
 
   kinds = positions_by_need(replicas)
   backlog = backlog_of(kinds, room)
-  var best = greedy(backlog), at_least = backlog.plain_bound()
-  if best.size > at_least {
+  var best = greedy(backlog), weighings: List<Weighing> = [backlog.plain_weighing()]
+  if best.size > backlog.plain_bound() {
     rounded = relaxation.round_relaxation(backlog)
     best = shorter(best, rounded.mixes)
-    at_least = max(at_least, rounded.at_least)
+    if rounded.bound.machines > backlog.plain_bound() {
+      weighings.insert(0, rounded.bound.weighing(backlog))
+    }
   }
 
-  Proposal { homes: deal(best, kinds.values(), replicas.size), at_least }
+  Proposal { homes: deal(best, kinds.values(), replicas.size), weighings }
 }
 
 fn greedy(backlog: Backlog) -> List<Mix> {

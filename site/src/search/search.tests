@@ -1,5 +1,6 @@
 import random
 import ../rules/packing { pack }
+import ../rules/plan
 
 const room = Resources { cpu: 12, memory: 12 }
 
@@ -16,6 +17,8 @@ fn copies_of(batches: [Batch]) -> List<Replica> {
 }
 
 fn machines_found(all: [Replica]) -> Int { pack(all, room, propose(all, room).homes).machines.size }
+
+fn bound_shown(all: [Replica]) -> Int { plan.pack_tightly(all, room).at_least }
 
 // The slow model, which tries every copy on every machine. `gaps` is what's free on each so far.
 fn fewest_possible(all: [Replica], gaps: [(Int, Int)] = [], to_beat: Int = 99) -> Int {
@@ -41,12 +44,12 @@ test "copies that want opposite resources share machines" {
 
 test "copies of over half a machine get one each, and the bound knows it" {
   expect machines_found(copies(5, 7, 1)) == 5
-  expect propose(copies(5, 7, 1), room).at_least == 5
+  expect bound_shown(copies(5, 7, 1)) == 5
 }
 
 test "the bound is never above the true minimum" (batches: List<Batch>) {
   all = copies_of(batches)
-  expect propose(all, room).at_least <= fewest_possible(all) <= machines_found(all)
+  expect bound_shown(all) <= fewest_possible(all) <= machines_found(all)
 }
 
 test "no copy would have fitted on an earlier machine" (batches: List<Batch>) {
@@ -71,7 +74,7 @@ test "the search finds the true minimum of 300 small problems, where greedy rule
 
     fewest = fewest_possible(all)
     expect machines_found(all) == fewest
-    expect propose(all, room).at_least <= fewest
+    expect bound_shown(all) <= fewest
 
     backlog = backlog_of(positions_by_need(all), room)
     if greedy(backlog).size > fewest { missed_by_greed += 1 }
@@ -82,5 +85,5 @@ test "the search finds the true minimum of 300 small problems, where greedy rule
 
 test "the bound sees that copies of different kinds can't share" {
   // The totals would fit on five machines, and each kind on four.
-  expect propose(copies(4, 7, 1) + copies(4, 8, 2), room).at_least == 8
+  expect bound_shown(copies(4, 7, 1) + copies(4, 8, 2)) == 8
 }
