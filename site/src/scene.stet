@@ -9,8 +9,8 @@ import ./words
 // In a larger cluster than this, a zone's machines that carry the same load are drawn as one.
 pub const most_drawn_singly = 36
 
-// `size` is a machine's before overhead.
-pub data Scene { layout: Layout, size: Resources, services: List<Service> }
+// `all_up` is the layout from before any zone was lost, and `size` is a machine's before overhead.
+pub data Scene { layout: Layout, all_up: Layout, size: Resources, services: List<Service> }
 
 // Copies of one service, which are either all extra or all not.
 pub data Batch { key replica: Replica, count: Int }
@@ -43,7 +43,7 @@ pub fn Scene.rack(self, zone: Size) -> List<Unit> {
   var units = List<Unit>()
   for position, machine in @layout.machines {
     if @layout.cluster.zone_of(position) != zone { continue }
-    has_taken_over = position >= @layout.first_spare and not machine.replicas.is_empty()
+    has_taken_over = machine.replicas.size > @all_up.machines[position].replicas.size
     units.push(Unit { position, count: 1, has_taken_over, batches: batches_of(machine.replicas) })
   }
 

@@ -1,16 +1,15 @@
 // Lays a packing out over a cluster's zones, with all of them up and with each one lost.
 import ./cluster { Cluster }
-import ./machine { Machine, replicas_on }
+import ./gaps { are_too_full_for, fill_gaps }
+import ./machine { Machine, has_kept, replicas_on }
 import ./packing { Packing }
 import ./workload { Replica }
 
-// Every machine of a cluster, by position. The machines from `first_spare` on are empty until a
-// zone is lost, and `waiting` has the copies that are left without a machine.
+// Every machine of a cluster, by position. `waiting` has the copies that are left without one.
 pub type Layout {
   pub readonly cluster: Cluster,
   pub readonly lost: Size?,
   pub readonly machines: List<Machine>,
-  pub readonly first_spare: Size,
   pub readonly waiting: List<Replica>,
 }
   claim @machines.size == @cluster.size
@@ -20,77 +19,178 @@ pub type Layout {
     if @cluster.zone_of(position) == @lost { @machines[position].replicas.is_empty() }
   }
 
+  // A copy is only left out if no running machine has room for it.
+  claim every replica in @waiting { are_too_full_for(replica.need, @machines, @cluster, @lost) }
+
 // Whether the layout accounts for each of the packing's copies, on machines of the packing's size.
 pub spec fn is_layout_of(layout: Layout, packing: Packing) -> Bool {
   is_permutation(replicas_on(layout.machines) + layout.waiting, replicas_on(packing.machines))
     and every machine in layout.machines { machine.room == packing.room }
 }
 
-// The machines are all alike, so each spare one can take over the whole load of one that's lost.
-pub fn lay_out(packing: Packing, cluster: Cluster, lost: Size?) -> Layout {
-  claim result.cluster == cluster and result.lost == lost and is_layout_of(result, packing)
-  claim result.waiting.is_empty() == (cluster.survivors(lost) >= packing.machines.size)
+// With every zone up. The packing's machines come first, and any others are spare.
+pub fn lay_out(packing: Packing, cluster: Cluster) -> Layout {
+  spec spares = cluster.size - packing.machines.size
+  claim result.cluster == cluster and result.lost is none and is_layout_of(result, packing)
+  claim if spares >= 0 {
+    result.waiting.is_empty()
+      and result.machines[..packing.machines.size] == packing.machines
+      and every spare in result.machines[packing.machines.size..] { spare.replicas.is_empty() }
+  }
 
-  first_spare = min(packing.machines.size, cluster.survivors(lost))
+  loaded = min(packing.machines.size, cluster.size)
+  var machines =
+    packing.machines[..loaded] + List.filled(cluster.size - loaded, Machine(packing.room))
+  prove packing.machines == packing.machines[..loaded] + packing.machines[loaded..]
+  prove replicas_on(machines) == replicas_on(packing.machines[..loaded])
+  homeless = packing.machines[loaded..].flat_map(it => it.replicas)
+  waiting = fill_gaps(edit machines, cluster, none, homeless)
+  Layout { cluster, lost: none, machines, waiting }
+}
+
+// Whether every copy that was outside the lost zone is still on the same machine.
+pub spec fn stays_put(after: Layout, before: Layout) -> Bool {
+  after.machines.size == before.machines.size and every position in 0..after.machines.size {
+    after.cluster.zone_of(position) == after.lost
+      or has_kept(after.machines[position], before.machines[position])
+  }
+}
+
+// Whether each running machine is as it was, or else was spare and has a lost one's whole load.
+pub spec fn moves_loads_whole(after: Layout, before: Layout) -> Bool {
+  after.machines.size == before.machines.size and every position in 0..after.machines.size {
+    now = after.machines[position]
+    now.replicas.is_empty()
+      or now == before.machines[position]
+      or (before.machines[position].replicas.is_empty() and is_lost_load(now, before, after.lost))
+  }
+}
+
+spec fn is_lost_load(load: Machine, before: Layout, lost: Size?) -> Bool {
+  any position in 0..before.machines.size {
+    before.cluster.zone_of(position) == lost and before.machines[position] == load
+  }
+}
+
+// The machines are all alike, so each spare one can take over the whole load of one that's lost.
+// If there are too few of them, the other lost copies go wherever there's a gap.
+fn lose_zone(all_up: Layout, packing: Packing, zone: Size) -> Layout {
+  proved require is_layout_of(all_up, packing)
+  proved require if all_up.cluster.size >= packing.machines.size {
+    all_up.waiting.is_empty()
+      and every spare in all_up.machines[packing.machines.size..] { spare.replicas.is_empty() }
+  }
+
+  claim result.cluster == all_up.cluster and result.lost == zone and is_layout_of(result, packing)
+  claim stays_put(result, all_up)
+  claim if all_up.cluster.survivors(zone) >= packing.machines.size {
+    result.waiting.is_empty() and moves_loads_whole(result, all_up)
+  }
+
+  cluster = all_up.cluster
+  first_spare = min(packing.machines.size, cluster.size)
   var machines = List<Machine>(), displaced = List<Machine>()
   for position in 0..first_spare {
     invariant is_permutation(
       replicas_on(machines) + replicas_on(displaced),
-      replicas_on(packing.machines[..position]),
+      replicas_on(all_up.machines[..position]),
     )
     invariant every machine in machines { machine.room == packing.room }
     invariant every machine in displaced { machine.room == packing.room }
-    invariant displaced.size == position - Cluster { ..cluster, size: position }.survivors(lost)
+    invariant every machine in displaced { is_lost_load(machine, all_up, zone) }
+    invariant machines.size == position and every earlier in 0..position {
+      if cluster.zone_of(earlier) == zone {
+        machines[earlier].replicas.is_empty()
+      } else {
+        machines[earlier] == all_up.machines[earlier]
+      }
+    }
 
-    if cluster.zone_of(position) == lost {
-      displaced.push(packing.machines[position])
+    invariant displaced.size == position - Cluster { ..cluster, size: position }.survivors(zone)
+
+    if cluster.zone_of(position) == zone {
+      displaced.push(all_up.machines[position])
       machines.push(Machine(packing.room))
     } else {
-      machines.push(packing.machines[position])
+      machines.push(all_up.machines[position])
     }
   }
 
+  // The first loads move first, since a packing's last machines tend to be its lightest.
+  var moved: Size = 0
   for position in first_spare..cluster.size {
+    invariant moved == min(
+      displaced.size,
+      Cluster { ..cluster, size: position }.survivors(zone) - (first_spare - displaced.size),
+    )
     invariant is_permutation(
-      replicas_on(machines) + replicas_on(displaced),
-      replicas_on(packing.machines[..first_spare]),
+      replicas_on(machines) + replicas_on(displaced[moved..]),
+      replicas_on(all_up.machines[..first_spare]),
     )
     invariant every machine in machines { machine.room == packing.room }
-    invariant every machine in displaced { machine.room == packing.room }
-    invariant displaced.size
-      == max(first_spare - Cluster { ..cluster, size: position }.survivors(lost), 0)
+    invariant machines.size == position and every earlier in 0..first_spare {
+      if cluster.zone_of(earlier) == zone {
+        machines[earlier].replicas.is_empty()
+      } else {
+        machines[earlier] == all_up.machines[earlier]
+      }
+    }
 
-    load = if cluster.zone_of(position) == lost { none } else { displaced.pop() }
-    machines.push(load else Machine(packing.room))
+    invariant machines.size == position and every spare in first_spare..position {
+      machines[spare].replicas.is_empty() or is_lost_load(machines[spare], all_up, zone)
+    }
+
+    if cluster.zone_of(position) != zone and moved < displaced.size {
+      machines.push(displaced[moved])
+      moved += 1
+    } else {
+      machines.push(Machine(packing.room))
+    }
   }
 
-  prove displaced.is_empty()
-  prove packing.machines == packing.machines[..first_spare] + packing.machines[first_spare..]
-  waiting = packing.machines[first_spare..].flat_map(it => it.replicas)
-  Layout { cluster, lost, machines, first_spare, waiting }
+  prove every spare in first_spare..cluster.size { all_up.machines[spare].replicas.is_empty() }
+  prove every position in 0..cluster.size {
+    cluster.zone_of(position) == zone or has_kept(machines[position], all_up.machines[position])
+  }
+
+  prove all_up.machines == all_up.machines[..first_spare] + all_up.machines[first_spare..]
+  prove replicas_on(all_up.machines[first_spare..]).is_empty()
+  homeless = displaced[moved..].flat_map(it => it.replicas) + all_up.waiting
+  waiting = fill_gaps(edit machines, cluster, zone, homeless)
+  Layout { cluster, lost: zone, machines, waiting }
 }
 
-// What happens to a packing as each zone is lost in turn.
+// What happens to a packing with every zone up, and as each one is lost in turn.
 pub type Outages {
   pub readonly packing: Packing,
   pub readonly cluster: Cluster,
+  pub readonly all_up: Layout,
   pub readonly layouts: List<Layout>,
 }
+  claim @all_up.lost is none and @all_up.cluster == @cluster and is_layout_of(@all_up, @packing)
   claim @layouts.size == @cluster.zones
   claim every zone in 0..@layouts.size {
     @layouts[zone].lost == zone
       and @layouts[zone].cluster == @cluster
       and is_layout_of(@layouts[zone], @packing)
   }
+  claim every layout in @layouts { stays_put(layout, @all_up) }
+  claim every zone in 0..@layouts.size {
+    if @cluster.survivors(zone) >= @packing.machines.size {
+      @layouts[zone].waiting.is_empty() and moves_loads_whole(@layouts[zone], @all_up)
+    }
+  }
 
 pub fn lose_each_zone(packing: Packing, cluster: Cluster) -> Outages {
   claim result.packing == packing and result.cluster == cluster
-  claim result.is_resilient()
-    == every zone in 0..cluster.zones { cluster.survivors(zone) >= packing.machines.size }
+  claim if every zone in 0..cluster.zones { cluster.survivors(zone) >= packing.machines.size } {
+    result.is_resilient()
+  }
 
+  all_up = lay_out(packing, cluster)
   var layouts = List<Layout>()
-  for zone in 0..cluster.zones { layouts.push(lay_out(packing, cluster, zone)) }
-  Outages { packing, cluster, layouts }
+  for zone in 0..cluster.zones { layouts.push(lose_zone(all_up, packing, zone)) }
+  Outages { packing, cluster, all_up, layouts }
 }
 
 pub fn Outages.is_resilient(self) -> Bool {
@@ -102,4 +202,31 @@ pub fn Outages.is_resilient(self) -> Bool {
   }
 
   @layouts.all(layout => layout.waiting.is_empty())
+}
+
+// A layout that has room for every copy has no fewer machines running than the packing's bound.
+pub proof fn fits_only_above_the_bound(layout: Layout, packing: Packing) {
+  require is_layout_of(layout, packing) and layout.waiting.is_empty()
+  claim layout.cluster.survivors(layout.lost) >= packing.at_least
+
+  running = running_among(layout, layout.machines.size)
+  prove layout.machines[..layout.machines.size] == layout.machines
+  prove every machine in running { machine.room == packing.room }
+  prove is_permutation(replicas_on(running), replicas_on(packing.machines))
+}
+
+// The machines before position `end` that aren't in the lost zone.
+spec fn running_among(layout: Layout, end: Size) -> List<Machine> {
+  require end <= layout.machines.size
+  claim result.size == Cluster { ..layout.cluster, size: end }.survivors(layout.lost)
+  claim replicas_on(result) == replicas_on(layout.machines[..end])
+  claim every machine in result { layout.machines.has(machine) }
+
+  if end == 0 { return [] }
+  earlier = running_among(layout, end - 1)
+  if layout.cluster.zone_of(end - 1) == layout.lost {
+    earlier
+  } else {
+    earlier + [layout.machines[end - 1]]
+  }
 }

@@ -13,11 +13,51 @@ fn services_on(layout: Layout) -> List<Int> {
 }
 
 test "spare machines take over from a lost zone, and the other copies stay where they are" {
-  (four, cluster) = (packing_on(4), Cluster { zones: 3, size: 6 })
-  expect services_on(lay_out(four, cluster, none)) == [1, 2, 3, 4, 0, 0]
-  expect services_on(lay_out(four, cluster, 0)) == [0, 2, 3, 0, 4, 1]
-  expect services_on(lay_out(four, cluster, 1)) == [1, 0, 3, 4, 0, 2]
-  expect lose_each_zone(four, cluster).is_resilient()
+  outages = lose_each_zone(packing_on(4), Cluster { zones: 3, size: 6 })
+  expect services_on(outages.all_up) == [1, 2, 3, 4, 0, 0]
+  expect services_on(outages.layouts[0]) == [0, 2, 3, 0, 1, 4]
+  expect services_on(outages.layouts[1]) == [1, 0, 3, 4, 0, 2]
+  expect outages.is_resilient()
+}
+
+test "with too few machines, no healthy one gives up its load for a lost one's" {
+  layout = lose_each_zone(packing_on(4), Cluster { zones: 3, size: 5 }).layouts[1]
+  expect services_on(layout) == [1, 0, 3, 4, 0]
+  expect layout.waiting.map(it => it.service) == [2]
+}
+
+// Packs copies with these needs of processors, in order, on machines that have 10.
+fn packing_of(needs: [Int]) -> Packing {
+  all = needs.map(cpu => Replica {
+    service: 0,
+    need: Resources { cpu, memory: 1 },
+    is_extra: false,
+  })
+
+  packing.pack_in_order(all, Resources { cpu: 10, memory: 10 })
+}
+
+fn cpu_on_each(layout: Layout) -> List<List<Int>> {
+  layout.machines.map(machine => machine.replicas.map(it => Int(it.need.cpu)))
+}
+
+test "with no spare machine, a lost one's copies go in the gaps that they fit" {
+  layout = lose_each_zone(packing_of([2, 5, 3, 7, 8]), Cluster { zones: 3, size: 3 }).layouts[0]
+  expect cpu_on_each(layout) == [[], [7, 3], [8, 2]]
+  expect layout.waiting.map(it => it.need.cpu) == [5]
+}
+
+test "a count that's below the packing's fills its gaps before any copy is left out" {
+  layout = lay_out(packing_of([6, 7, 4, 4]), Cluster { zones: 2, size: 2 })
+  expect cpu_on_each(layout) == [[6, 4], [7]]
+  expect layout.waiting.map(it => it.need.cpu) == [4]
+}
+
+test "gaps can save a loose packing from one zone's loss, which doesn't make it resilient" {
+  outages = lose_each_zone(packing_of([6, 5, 5, 4]), Cluster { zones: 3, size: 3 })
+  expect outages.packing.machines.size == 3
+  expect cpu_on_each(outages.layouts[2]) == [[6, 4], [5, 5], []]
+  expect not outages.is_resilient()
 }
 
 test "a cluster that survives only the loss of its smallest zone isn't resilient" {

@@ -1,5 +1,5 @@
 // One machine, and the whole copies that it runs.
-import ./resources { Resources }
+import ./resources { Need, Resources }
 import ./workload { Replica }
 
 // `room` is what the overhead leaves of the machine, and `free` is what the copies leave of that.
@@ -30,3 +30,15 @@ pub fn Machine.add(edit self, replica: Replica) {
 }
 
 pub spec fn replicas_on(machines: [Machine]) -> [Replica] { machines.flat_map(it => it.replicas) }
+
+// Whether a copy with this need would take the machine over one of its limits.
+pub spec fn is_too_full_for(machine: Machine, need: Need) -> Bool {
+  need.cpu > machine.free.cpu or need.memory > machine.free.memory
+}
+
+// Whether a machine still has all the copies that it had before. It may have been given more.
+pub spec fn has_kept(now: Machine, before: Machine) -> Bool {
+  now.room == before.room
+    and now.replicas.size >= before.replicas.size
+    and now.replicas[..before.replicas.size] == before.replicas
+}

@@ -35,7 +35,11 @@ test "what a small service could still use isn't stranded, and the rest is" {
 
 test "an empty machine is spare and not stranded, and a lost one is all down" {
   api = Resources { cpu: 4, memory: 3 }
-  down = layout.lay_out(pack_in_order(copies(2, api), room), Cluster { zones: 3, size: 3 }, 0)
+  down = layout.lose_each_zone(pack_in_order(copies(2, api), room), Cluster {
+    zones: 3,
+    size: 3,
+  }).layouts[0]
+
   expect cluster_usage(down, size, [api], :memory)
     == Usage { overhead: 4, running: 6, stranded: 32, spare: 38, down: 40 }
 }

@@ -4,14 +4,14 @@ import widgets/tabs
 import ../drill
 import ../entry { Entry }
 import ../rules/cluster { Cluster }
-import ../rules/layout { Layout, Outages, lose_each_zone }
+import ../rules/layout { Outages, lose_each_zone }
 import ../rules/plan { Plan }
 import ../scene { Scene, batches_of }
 import ../words
 import ./machine { describe }
 import ./number_field { NumberField }
 
-pub view ZoneTabs(all_up: Layout, outages: Outages) {
+pub view ZoneTabs(outages: Outages) {
   live zones: List<Size?> = [none] + outages.layouts.map(layout => layout.lost)
 
   <tabs.Tabs
@@ -26,7 +26,7 @@ pub view ZoneTabs(all_up: Layout, outages: Outages) {
         <Mark fits={outages.layouts.get(zone)?.waiting.is_empty() else false}/>
         "{words.zone_letter(zone)} down"
       } else {
-        <Mark fits={all_up.waiting.is_empty()}/>
+        <Mark fits={outages.all_up.waiting.is_empty()}/>
         "All up"
       }
     }

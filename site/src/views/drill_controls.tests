@@ -49,6 +49,20 @@ test "one machine fewer survives only the loss of the smaller zones" {
   expect tab.value("Machines to try") == "11" and tab.count(css(".trial")) == 0
 }
 
+test "with too few machines, a healthy one keeps its copy and takes another in its gap" {
+  tab = open_tab("/")
+  keep_only_api(tab)
+
+  // A3 has the last extra copy and room for one more. B1 and B2 have two each, and B3 is the spare.
+  tab.type("Machines to try", "8")
+  lose(tab, "B")
+  expect fit(tab) == ["No room for 3 of 13 copies on the 5 machines running:"]
+  expect tab.texts(css(".waiting")) == ["3 × api"]
+  expect tab.texts(css(".taken-over b")) == ["A3"]
+  expect tab.count(css("[data-machine=A3] .cpu i")) == 2
+  expect tab.count(css("[data-machine=A3] .cpu .extra i")) == 1
+}
+
 test "a count that's being tried outlasts a change of services, but not of size" {
   tab = open_tab("/")
   tab.type("Machines to try", "13")

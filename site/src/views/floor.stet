@@ -3,7 +3,7 @@ import icons { Icon }
 import widgets/tabs
 import ../drill
 import ../inputs { label_of }
-import ../rules/layout { lay_out, lose_each_zone }
+import ../rules/layout { lose_each_zone }
 import ../rules/packing { Packing }
 import ../rules/plan { Plan }
 import ../rules/usage { Use }
@@ -18,17 +18,17 @@ import ./totals { Totals }
 pub view Floor(plan: Plan, ordinary: Packing) {
   live cluster = drill.cluster_in_place_of(plan.cluster)
   live packing = if drill.is_updating { plan.packing } else { ordinary }
-  live all_up = lay_out(@packing, @cluster, none)
   live outages = lose_each_zone(@packing, @cluster)
   live scene = Scene {
-    layout: if drill.lost is some(zone) { @outages.layouts[zone] } else { @all_up },
+    layout: if drill.lost is some(zone) { @outages.layouts[zone] } else { @outages.all_up },
+    all_up: @outages.all_up,
     size: plan.size,
     services: plan.requirements.services,
   }
 
   <section id="floor" class="floor dark" aria-label="The machines" tabindex="-1">
     <div class="controls">
-      <ZoneTabs all_up={@all_up} outages={@outages}/>
+      <ZoneTabs outages={@outages}/>
       <div class="what-if">
         <label>
           <input
