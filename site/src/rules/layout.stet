@@ -168,6 +168,7 @@ pub type Outages {
   pub readonly layouts: List<Layout>,
 }
   claim @all_up.lost is none and @all_up.cluster == @cluster and is_layout_of(@all_up, @packing)
+  claim if @cluster.size >= @packing.machines.size { @all_up.waiting.is_empty() }
   claim @layouts.size == @cluster.zones
   claim every zone in 0..@layouts.size {
     @layouts[zone].lost == zone
@@ -191,6 +192,14 @@ pub fn lose_each_zone(packing: Packing, cluster: Cluster) -> Outages {
   var layouts = List<Layout>()
   for zone in 0..cluster.zones { layouts.push(lose_zone(all_up, packing, zone)) }
   Outages { packing, cluster, all_up, layouts }
+}
+
+// With that zone lost, or with none.
+pub fn Outages.layout_with(self, lost: Size?) -> read Layout {
+  require if lost is some(zone) { zone < @cluster.zones }
+  claim result.lost == lost and result.cluster == @cluster
+
+  if lost is some(zone) { @layouts[zone] } else { @all_up }
 }
 
 pub fn Outages.is_resilient(self) -> Bool {

@@ -4,6 +4,7 @@ import widgets/tabs
 import ../drill
 import ../entry { Entry }
 import ../rules/cluster { Cluster }
+import ../rules/fitting { Fitting, fitting_with, resilience_of }
 import ../rules/layout { Outages, lose_each_zone }
 import ../rules/plan { Plan }
 import ../scene { Scene, batches_of }
@@ -22,25 +23,24 @@ pub view ZoneTabs(outages: Outages) {
     on.select={drill.lose(value)}
   >
     view label(lost) {
-      if lost is some(zone) {
-        <Mark fits={outages.layouts.get(zone)?.waiting.is_empty() else false}/>
-        "{words.zone_letter(zone)} down"
-      } else {
-        <Mark fits={outages.all_up.waiting.is_empty()}/>
-        "All up"
-      }
+      <Mark fitting={fitting_with(outages, lost)}/>
+      if lost is some(zone) { "{words.zone_letter(zone)} down" } else { "All up" }
     }
   </tabs.Tabs>
 }
 
-view Mark(fits: Bool) {
-  <span
-    class={if fits { "mark success" } else { "mark danger" }}
-    role="img"
-    aria-label={if fits { "Fits:" } else { "Doesn't fit:" }}
-  >
-    <Icon name={if fits { icons.check } else { icons.x }}/>
-  </span>
+view Mark(fitting: Fitting) {
+  match fitting {
+    :fits => <span class="mark success" role="img" aria-label="Fits:">
+      <Icon name={icons.check}/>
+    </span>
+    :might_fit => <span class="mark warning" role="img" aria-label="Might fit:">
+      <Icon name={icons.circle_question_mark}/>
+    </span>
+    :cannot_fit => <span class="mark danger" role="img" aria-label="Doesn't fit:">
+      <Icon name={icons.x}/>
+    </span>
+  }
 }
 
 pub view CountStepper(count: Size, recommended: Size) {
@@ -74,19 +74,25 @@ pub view CountStepper(count: Size, recommended: Size) {
 // Says whether a count that isn't the recommended one is resilient. It's judged at the busiest
 // moment, as the recommended one is, even if that isn't the moment that's drawn.
 pub view Trial(plan: Plan, count: Size) {
-  live outages = lose_each_zone(plan.packing, Cluster { ..plan.cluster, size: count })
-  live failing = @outages.layouts
-    .filter(layout => not layout.waiting.is_empty())
-    .filter_map(layout => layout.lost)
+  live resilience =
+    resilience_of(lose_each_zone(plan.packing, Cluster { ..plan.cluster, size: count }))
+  live zones = words.either(@resilience.zones.map(zone => words.zone_letter(zone)))
 
   <div class="trial">
     <p role="status">
-      if @outages.is_resilient() {
-        <b class="success">"Resilient on {words.machines(count)}. "</b>
-        "Every copy fits with any one zone down, even in an update."
-      } else {
-        <b class="danger">"Not resilient on {words.machines(count)}. "</b>
-        "In an update, copies are left out if zone {words.either(@failing.map(zone => words.zone_letter(zone)))} is down."
+      match @resilience.worst {
+        :fits => {
+          <b class="success">"Resilient on {words.machines(count)}. "</b>
+          "Every copy fits with any one zone down, even in an update."
+        }
+        :might_fit => {
+          <b class="warning">"Not shown to be resilient on {words.machines(count)}. "</b>
+          "In an update, this packing leaves copies out if zone {@zones} is down, but a tighter one might not."
+        }
+        :cannot_fit => {
+          <b class="danger">"Not resilient on {words.machines(count)}. "</b>
+          "In an update, copies are left out if zone {@zones} is down."
+        }
       }
     </p>
     <button class="small" on.click={drill.try_count(plan.cluster.size, plan.cluster.size)}>
@@ -95,26 +101,27 @@ pub view Trial(plan: Plan, count: Size) {
   </div>
 }
 
-pub view Fit(scene: Scene) {
+pub view Fit(scene: Scene, fitting: Fitting) {
   live placed = scene.layout.machines.sum(machine => machine.replicas.size)
   live waiting = scene.layout.waiting
+  live left_out = "{@waiting.size.with_commas()} of {words.copies(@placed + @waiting.size)}"
   live running = words.machines(scene.layout.cluster.survivors(scene.layout.lost))
 
   <div class="fit">
-    if @waiting.is_empty() {
-      <p>
+    match fitting {
+      :fits => <p>
         "{if @placed == 1 { "The one copy fits" } else { "All {words.copies(@placed)} fit" }} on the {@running} running."
       </p>
-    } else {
-      <p class="danger">
-        "No room for {@waiting.size.with_commas()} of {words.copies(@placed + @waiting.size)} on the {@running} running:"
+      :might_fit => <p class="warning">
+        "This packing leaves out {@left_out}, but a tighter one might fit them all on the {@running} running:"
       </p>
-      for batch in batches_of(@waiting) {
-        <span class="waiting">
-          <i class="swatch service-{scene.services[batch.replica.service].id}"></i>
-          {describe(scene, batch)}
-        </span>
-      }
+      :cannot_fit => <p class="danger">"No room for {@left_out} on the {@running} running:"</p>
+    }
+    for batch in batches_of(@waiting) {
+      <span class="waiting">
+        <i class="swatch service-{scene.services[batch.replica.service].id}"></i>
+        {describe(scene, batch)}
+      </span>
     }
   </div>
 }

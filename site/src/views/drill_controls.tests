@@ -1,12 +1,20 @@
 import test_tabs { BrowserTab, css, open_tab }
+import ../examples
 import ../helpers { choose, count_shown, keep_only_api, lose }
+import ../link
+import ../rules/resources { Resources }
+import ../rules/workload { Service }
 
 with test_tabs
 
-// Whether each tab is marked as fitting, starting with "All up".
-fn marks(tab: BrowserTab) -> List<Bool> {
+const yes = "Fits:"
+const maybe = "Might fit:"
+const no = "Doesn't fit:"
+
+// How each tab is marked, starting with "All up".
+fn marks(tab: BrowserTab) -> List<Text> {
   List.filled_by(tab.count(css("[role=tab]")), i => {
-    tab.attribute(css("[role=tab]:nth-child({i + 1}) .mark"), "aria-label") == "Fits:"
+    tab.attribute(css("[role=tab]:nth-child({i + 1}) .mark"), "aria-label") else ""
   })
 }
 
@@ -14,7 +22,7 @@ fn fit(tab: BrowserTab) -> List<Text> { tab.texts(css(".fit p")) }
 
 test "with any zone down, every copy is drawn in the other zones" {
   tab = open_tab("/")
-  expect marks(tab) == [true, true, true, true]
+  expect marks(tab) == [yes, yes, yes, yes]
 
   // The 8 loaded machines are dealt to the zones in turn.
   for (zone, loaded) in [("A", 3), ("B", 3), ("C", 2)] {
@@ -30,7 +38,7 @@ test "one machine fewer survives only the loss of the smaller zones" {
   tab = open_tab("/")
   keep_only_api(tab)
   tab.click("One machine fewer")
-  expect marks(tab) == [true, false, true, true]
+  expect marks(tab) == [yes, no, yes, yes]
   expect tab.texts(css(".trial p"))
     == ["Not resilient on 10 machines. In an update, copies are left out if zone A is down."]
   expect count_shown(tab) == ["11 machines"]
@@ -42,7 +50,7 @@ test "one machine fewer survives only the loss of the smaller zones" {
   // Between updates it would fit, but that doesn't make it resilient.
   tab.click("During an update")
   expect fit(tab) == ["All 10 copies fit on the 6 machines running."]
-  expect marks(tab) == [true, true, true, true]
+  expect marks(tab) == [yes, yes, yes, yes]
   expect tab.texts(css(".trial b")) == ["Not resilient on 10 machines."]
 
   tab.click("Back to 11")
@@ -63,6 +71,53 @@ test "with too few machines, a healthy one keeps its copy and takes another in i
   expect tab.count(css("[data-machine=A3] .cpu .extra i")) == 1
 }
 
+test "a count that a tighter packing might fit isn't said to fail" {
+  set_time_limit(120s)
+
+  // An update's 19 copies need 34.5 cores, so at least 5 machines, and the search packs them on 6.
+  var inputs = examples.Example.shop.inputs()
+  rows = [(3, 1000, 4000), (4, 3000, 3000), (2, 2250, 1000), (5, 1250, 13_000)]
+  inputs.requirements.services = List.filled_by(4, id => {
+    Service {
+      id,
+      name: "",
+      copies: rows[id].0,
+      need: Resources { cpu: rows[id].1, memory: rows[id].2 },
+    }
+  })
+
+  tab = open_tab("/#{link.fragment_for(inputs)}")
+  expect count_shown(tab) == ["9 machines"]
+  expect tab.texts(css(".tightness")) == [
+    "The update's packing uses 6 machines. A longer search might find a tighter one, but none with fewer than 5.",
+  ]
+
+  // Zones of 3 + 3 + 2 leave 5 machines or 6.
+  tab.click("One machine fewer")
+  expect marks(tab) == [yes, maybe, maybe, yes]
+  expect tab.texts(css(".trial p")) == [
+    "Not shown to be resilient on 8 machines. In an update, this packing leaves copies out if zone A or B is down, but a tighter one might not.",
+  ]
+
+  // The spare takes A1's load, and the gap on C2 has room for one of A2's three copies.
+  lose(tab, "A")
+  expect fit(tab) == [
+    "This packing leaves out 2 of 19 copies, but a tighter one might fit them all on the 5 machines running:",
+  ]
+
+  // Zones of 3 + 2 + 2 leave 4 machines or 5, and only the 4 are known to be too few.
+  tab.click("One machine fewer")
+  expect marks(tab) == [yes, no, maybe, maybe]
+  expect tab.texts(css(".trial p"))
+    == ["Not resilient on 7 machines. In an update, copies are left out if zone A is down."]
+
+  // Between updates the 14 copies take 4 machines, and are judged by a bound of their own.
+  tab.click("During an update")
+  expect marks(tab) == [yes, yes, yes, yes]
+  tab.type("Machines to try", "5")
+  expect marks(tab) == [yes, no, no, yes]
+}
+
 test "a count that's being tried outlasts a change of services, but not of size" {
   tab = open_tab("/")
   tab.type("Machines to try", "13")
@@ -78,7 +133,7 @@ test "taking away the zone that's down brings the others back up" {
   lose(tab, "C")
   choose(tab, "Zones", "1")
   expect tab.texts(css("[role=tab][aria-selected=true]")) == ["All up"]
-  expect marks(tab) == [true, false]
+  expect marks(tab) == [yes, no]
   lose(tab, "A")
   expect fit(tab) == ["No room for 27 of 27 copies on the 0 machines running:"]
 }

@@ -3,6 +3,7 @@ import icons { Icon }
 import widgets/tabs
 import ../drill
 import ../inputs { label_of }
+import ../rules/fitting { fitting_with }
 import ../rules/layout { lose_each_zone }
 import ../rules/packing { Packing }
 import ../rules/plan { Plan }
@@ -20,7 +21,7 @@ pub view Floor(plan: Plan, ordinary: Packing) {
   live packing = if drill.is_updating { plan.packing } else { ordinary }
   live outages = lose_each_zone(@packing, @cluster)
   live scene = Scene {
-    layout: if drill.lost is some(zone) { @outages.layouts[zone] } else { @outages.all_up },
+    layout: @outages.layout_with(drill.lost),
     all_up: @outages.all_up,
     size: plan.size,
     services: plan.requirements.services,
@@ -44,7 +45,7 @@ pub view Floor(plan: Plan, ordinary: Packing) {
     </div>
     <tabs.Panel id="outage" class="panel">
       if @cluster != plan.cluster { <Trial plan={plan} count={@cluster.size}/> }
-      <Fit scene={@scene}/>
+      <Fit scene={@scene} fitting={fitting_with(@outages, drill.lost)}/>
       <Racks scene={@scene}/>
       <Legend scene={@scene}/>
       <Totals scene={@scene}/>

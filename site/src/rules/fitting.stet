@@ -1,0 +1,55 @@
+// What can be said for certain about a layout that leaves copies out, and about a count that does.
+import ./bound { need_at_least }
+import ./layout { Layout, Outages, is_layout_of }
+import ./machine { replicas_on }
+import ./packing { Packing }
+
+// The search's packing may not be the tightest. If it leaves copies out, and the bound doesn't rule
+// out a better one, they `might_fit`.
+pub type Fitting = fits | might_fit | cannot_fit
+
+// Whether it's fair to say this of the layout.
+spec fn is_true_of(fitting: Fitting, layout: Layout, packing: Packing) -> Bool {
+  (copies, running) = (replicas_on(packing.machines), layout.cluster.survivors(layout.lost))
+  match fitting {
+    :fits => layout.waiting.is_empty() and is_permutation(replicas_on(layout.machines), copies)
+    :might_fit =>
+      not layout.waiting.is_empty() and packing.at_least <= running < packing.machines.size
+    :cannot_fit =>
+      not layout.waiting.is_empty() and need_at_least(copies, packing.room, running + 1)
+  }
+}
+
+// With that zone lost, or with none.
+pub fn fitting_with(outages: Outages, lost: Size?) -> Fitting {
+  require if lost is some(zone) { zone < outages.cluster.zones }
+  claim is_true_of(result, outages.layout_with(lost), outages.packing)
+
+  if outages.layout_with(lost).waiting.is_empty() { return :fits }
+  if outages.cluster.survivors(lost) < outages.packing.at_least { :cannot_fit } else { :might_fit }
+}
+
+// The worst that can be said of any zone's loss, and the zones that it's said of.
+pub data Resilience { worst: Fitting, zones: List<Size> }
+
+pub fn resilience_of(outages: Outages) -> Resilience {
+  claim (result.worst == :fits) == outages.is_resilient()
+  claim not result.zones.is_empty()
+  claim every zone in result.zones {
+    zone < outages.layouts.size and is_true_of(result.worst, outages.layouts[zone], outages.packing)
+  }
+
+  claim every zone in 0..outages.cluster.zones {
+    fitting = fitting_with(outages, zone)
+    Int(fitting) <= Int(result.worst) and result.zones.has(zone) == (fitting == result.worst)
+  }
+
+  var worst = Fitting.fits, zones = List<Size>()
+  for zone in 0..outages.cluster.zones {
+    fitting = fitting_with(outages, zone)
+    if Int(fitting) > Int(worst) { (worst, zones) = (fitting, []) }
+    if fitting == worst { zones.push(zone) }
+  }
+
+  Resilience { worst, zones }
+}
