@@ -62,8 +62,19 @@ fn merge_alike(units: [Unit]) -> List<Unit> {
 
 // The ordinary copies come first, in the order of their services, and then the extra ones.
 pub fn batches_of(replicas: [Replica]) -> List<Batch> {
+  claim every batch in result { batch.count == replicas.count(it => it == batch.replica) }
+  claim every replica in replicas { result.any(batch => batch.replica == replica) }
+  claim result.sum(batch => batch.count) == replicas.size
+
   var counts = Map<Replica, Int>()
-  for replica in replicas { counts.get_or_insert(replica, 0) += 1 }
+  for done, replica in replicas {
+    invariant every other: Replica {
+      (counts.get(other) else 0) == replicas[..done].count(it => it == other)
+    }
+
+    counts.get_or_insert(replica, 0) += 1
+  }
+
   batches = counts.map((replica, count) => Batch { replica, count })
   batches.sorted_by(batch => (batch.replica.is_extra, batch.replica.service))
 }

@@ -42,6 +42,16 @@ pub type Plan {
     }
   }
 
+  // If they are, the count is the least that's even and would do.
+  claim if @cluster.zones > 1 and @requirements.has_even_zones {
+    @cluster.size % @cluster.zones == 0 and every size in 0..@cluster.size {
+      size % @cluster.zones != 0
+        or Cluster { ..@cluster, size }.survivors(0) < @packing.machines.size
+    }
+  }
+
+  claim if @cluster.zones == 1 { @cluster.size == @packing.machines.size }
+
 // `too_large` has the services of which even one copy doesn't fit on a machine.
 pub type Outcome = planned(Plan) | too_large(List<Service>)
 
@@ -87,4 +97,14 @@ fn cluster_for(needed: Size, requirements: Requirements) -> Cluster {
 // The recommended count passes the same test of resilience that the page puts any count to.
 pub proof fn plans_are_resilient(plan: Plan) {
   claim if plan.cluster.zones > 1 { lose_each_zone(plan.packing, plan.cluster).is_resilient() }
+}
+
+// The verdict gives a single zone as its only reason for "Not resilient".
+pub proof fn one_zone_is_never_resilient(packing: Packing, size: Size) {
+  require not packing.machines.is_empty()
+  claim not lose_each_zone(packing, Cluster { zones: 1, size }).is_resilient()
+
+  lost = lose_each_zone(packing, Cluster { zones: 1, size }).layouts[0]
+  prove replicas_on(lost.machines).is_empty()
+  prove not replicas_on(packing.machines).is_empty()
 }

@@ -1,6 +1,6 @@
 // Accounts for all of a machine's processors or memory, and all of a cluster's.
 import ./cluster { Cluster }
-import ./layout { Layout }
+import ./layout { Layout, lay_out }
 import ./machine { Machine }
 import ./plan { Plan }
 import ./resources { Need, Resource, Resources }
@@ -121,6 +121,17 @@ pub fn stranded_by(plan: Plan, resource: Resource) -> Int {
 
   all_needs = needs_of(plan.requirements.services)
   plan.packing.machines.sum(it => machine_usage(it, plan.size, all_needs, resource).stranded)
+}
+
+// So the size table has the same figure as the drawing of that moment.
+pub proof fn table_agrees_with_drawing(plan: Plan, resource: Resource) {
+  spec all_up = lay_out(plan.packing, plan.cluster)
+  spec needs = plan.requirements.services.map(it => it.need)
+  claim all_up.machines.sum(it => stranded_on(it, needs, resource)) == stranded_by(plan, resource)
+
+  loaded = plan.packing.machines.size
+  prove all_up.machines == plan.packing.machines + all_up.machines[loaded..]
+  prove all_up.machines[loaded..].sum(it => stranded_on(it, needs, resource)) == 0
 }
 
 // Put any further copies on the machines, with `more[i]` going on machine i. The machines that were

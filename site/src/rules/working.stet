@@ -4,7 +4,7 @@ import ./machine { replicas_on }
 import ./packing { Packing, pack_in_order }
 import ./plan { Plan, pack_tightly }
 import ./resources { Resource, Resources }
-import ./workload { Service }
+import ./workload { Service, are_copies_of }
 
 pub type Stage = naive | overhead | whole_copies | updates | zone_loss | even_zones
 
@@ -16,6 +16,15 @@ pub data Working { ordinary: Packing, steps: List<Step> }
 
 pub fn work_out(plan: Plan) -> Working {
   claim result.steps.last()?.machines == plan.cluster.size
+  claim result.steps.sum(step => step.added) == plan.cluster.size
+  claim result.steps.size >= 4 and result.steps[0].stage == :naive
+  claim every step in result.steps {
+    is_count_after(step.machines, step.stage, plan, result.ordinary)
+  }
+
+  // Between updates, each service has just its own copies, on the same size of machine.
+  claim result.ordinary.room == plan.packing.room
+  claim are_copies_of(replicas_on(result.ordinary.machines), plan.requirements.services, 0)
 
   (services, zones) = (plan.requirements.services, plan.requirements.zones)
   ordinary = ordinary_packing(plan)
@@ -33,6 +42,28 @@ pub fn work_out(plan: Plan) -> Working {
   Working { ordinary, steps }
 }
 
+spec fn is_count_after(count: Int, stage: Stage, plan: Plan, ordinary: Packing) -> Bool {
+  (services, needed) = (plan.requirements.services, plan.packing.machines.size)
+  match stage {
+    :naive => just_holds_totals(count, services, plan.size)
+    :overhead => just_holds_totals(count, services, plan.packing.room)
+    :whole_copies => count == ordinary.machines.size
+    :updates => count == needed
+    :zone_loss =>
+      plan.cluster.zones > 1 and count == sparing_a_zone(needed, plan.cluster.zones).size
+    :even_zones => count == plan.cluster.size
+  }
+}
+
+// Whether so many machines have as much as the copies need in all, and one fewer wouldn't.
+spec fn just_holds_totals(count: Int, services: [Service], each: Resources) -> Bool {
+  cpu = services.sum(it => it.copies * it.need.cpu)
+  memory = services.sum(it => it.copies * it.need.memory)
+  count * each.cpu >= cpu
+    and count * each.memory >= memory
+    and (count == 0 or (count - 1) * each.cpu < cpu or (count - 1) * each.memory < memory)
+}
+
 fn add_step(edit steps: List<Step>, stage: Stage, machines: Int) {
   steps.push(Step { stage, machines, added: machines - (steps.last()?.machines else 0) })
 }
@@ -44,6 +75,8 @@ pub fn total_need(services: [Service], resource: Resource) -> Int {
 
 // The count if copies could be poured into machines like water.
 fn by_totals(services: [Service], each: Resources) -> Int {
+  claim just_holds_totals(result, services, each)
+
   if services.is_empty() { return 0 }
   max(
     total_need(services, :cpu).ceil_div(each.cpu),

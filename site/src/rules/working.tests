@@ -28,6 +28,20 @@ test "no stage takes machines away" (rows: List<(Few, Cpu, Memory)>) {
   expect work_out(plan.plan_for(plan.requiring(services))).steps.all(step => step.added >= 0)
 }
 
+test "an update doesn't seem to save a machine, where the search does worse without its copy" {
+  rows = [(1, 1750, 1), (7, 1250, 13), (3, 3000, 16), (1, 1500, 8), (5, 4000, 1), (5, 2000, 10)]
+  var services =
+    rows.map(row => Service { ..plan.service("x", row.0, row.1, row.2 * 1000), surges: false })
+  services[0].surges = true
+  found = plan.plan_for(plan.requiring(services))
+  running = found.packing.machines.flat_map(it => it.replicas).filter(it => not it.is_extra)
+  searched = pack_tightly(running, found.packing.room)
+  expect (searched.machines.size, found.packing.machines.size) == (9, 8)
+
+  ordinary = work_out(found).ordinary
+  expect ordinary.machines.size == 8 and ordinary.at_least == searched.at_least
+}
+
 test "any amounts within the limits get an answer that the bound doesn't contradict" (
   rows: List<(workload.Copies, resources.Need)>,
   size: resources.Need,
@@ -44,5 +58,8 @@ test "any amounts within the limits get an answer that the bound doesn't contrad
   requirements = Requirements { ..plan.requiring(services), overhead, surge }
   :planned(found) = plan.recommend(requirements, size) else panic("every copy fits")
   expect found.packing.at_least <= found.packing.machines.size
+
+  // A check that refused every weighing would be sound, but would give less than the totals do.
+  expect found.packing.at_least >= by_totals(services, size)
   expect work_out(found).steps.all(step => step.added >= 0)
 }

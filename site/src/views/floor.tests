@@ -1,6 +1,6 @@
 import test_tabs { BrowserTab, css, open_tab }
 import ../examples
-import ../helpers { keep_only_api }
+import ../helpers { keep_only_api, lose }
 import ../link
 import ../rules/plan { Requirements }
 import ../rules/resources { Resources }
@@ -79,6 +79,12 @@ test "the largest cluster that can be entered is drawn" {
   expect tab.texts(css(".verdict h2")) == ["24,000 machines"]
   expect tab.texts(css(".fit p")) == ["All 12,000 copies fit on the 24,000 machines running."]
   expect tab.count(css(".machine")) == 2 * (12 * 2 + 1)
+
+  // With half as many there's no spare, so each lost copy has to look for a gap.
+  tab.type("Machines to try", "12000")
+  lose(tab, "B")
+  expect tab.texts(css(".fit p"))
+    == ["No room for 6,000 of 12,000 copies on the 6,000 machines running:"]
 }
 
 test "a service keeps its color in the legend when another is removed" {
