@@ -86,6 +86,7 @@ fn check_limit(
   }
 
   for count in 0..first.most_in(gap) + 1 {
+    // With each count that's been tried, the other kinds stay within what's left of the limit.
     invariant every tried in 0..count {
       is_limit(kinds[1..], gap_after(gap, first.need, tried), limit - tried * first.weight)
     }

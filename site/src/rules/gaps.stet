@@ -27,9 +27,7 @@ pub fn fill_gaps(
     )
     invariant have_only_gained(machines, old machines, cluster, lost)
     invariant every other in left { are_too_full_for(other.need, machines, cluster, lost) }
-    invariant next <= machines.size
     invariant if last is some(need) { are_too_full_for(need, machines[..next], cluster, lost) }
-    invariant if done == 0 { machines == old machines and left.is_empty() }
 
     if last != replica.need { (next, last) = (0, replica.need) }
     while next < machines.size
@@ -51,8 +49,6 @@ fn add_at(edit machines: List<Machine>, position: Size, replica: Replica) {
   claim is_permutation(replicas_on(machines), replicas_on(old machines) + [replica])
 
   machines[position].add(replica)
-  prove old machines
-    == old machines[..position] + [old machines[position]] + old machines[position + 1..]
   prove machines == old machines[..position] + [machines[position]] + old machines[position + 1..]
 }
 

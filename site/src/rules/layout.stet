@@ -72,6 +72,17 @@ spec fn is_lost_load(load: Machine, before: Layout, lost: Size?) -> Bool {
   }
 }
 
+// Whether the machines before position `end` are unchanged, except that the zone's are empty.
+spec fn are_as_before(machines: [Machine], before: Layout, zone: Size, end: Size) -> Bool {
+  end <= machines.size and end <= before.machines.size and every position in 0..end {
+    if before.cluster.zone_of(position) == zone {
+      machines[position].replicas.is_empty()
+    } else {
+      machines[position] == before.machines[position]
+    }
+  }
+}
+
 // The machines are all alike, so each spare one can take over the whole load of one that's lost.
 // If there are too few of them, the other lost copies go wherever there's a gap.
 fn lose_zone(all_up: Layout, packing: Packing, zone: Size) -> Layout {
@@ -98,14 +109,7 @@ fn lose_zone(all_up: Layout, packing: Packing, zone: Size) -> Layout {
     invariant every machine in machines { machine.room == packing.room }
     invariant every machine in displaced { machine.room == packing.room }
     invariant every machine in displaced { is_lost_load(machine, all_up, zone) }
-    invariant machines.size == position and every earlier in 0..position {
-      if cluster.zone_of(earlier) == zone {
-        machines[earlier].replicas.is_empty()
-      } else {
-        machines[earlier] == all_up.machines[earlier]
-      }
-    }
-
+    invariant machines.size == position and are_as_before(machines, all_up, zone, position)
     invariant displaced.size == position - Cluster { ..cluster, size: position }.survivors(zone)
 
     if cluster.zone_of(position) == zone {
@@ -128,14 +132,7 @@ fn lose_zone(all_up: Layout, packing: Packing, zone: Size) -> Layout {
       replicas_on(all_up.machines[..first_spare]),
     )
     invariant every machine in machines { machine.room == packing.room }
-    invariant machines.size == position and every earlier in 0..first_spare {
-      if cluster.zone_of(earlier) == zone {
-        machines[earlier].replicas.is_empty()
-      } else {
-        machines[earlier] == all_up.machines[earlier]
-      }
-    }
-
+    invariant machines.size == position and are_as_before(machines, all_up, zone, first_spare)
     invariant machines.size == position and every spare in first_spare..position {
       machines[spare].replicas.is_empty() or is_lost_load(machines[spare], all_up, zone)
     }
@@ -219,9 +216,7 @@ pub proof fn fits_only_above_the_bound(layout: Layout, packing: Packing) {
   claim layout.cluster.survivors(layout.lost) >= packing.at_least
 
   running = running_among(layout, layout.machines.size)
-  prove layout.machines[..layout.machines.size] == layout.machines
   prove every machine in running { machine.room == packing.room }
-  prove is_permutation(replicas_on(running), replicas_on(packing.machines))
 }
 
 // The machines before position `end` that aren't in the lost zone.

@@ -106,5 +106,4 @@ pub proof fn one_zone_is_never_resilient(packing: Packing, size: Size) {
 
   lost = lose_each_zone(packing, Cluster { zones: 1, size }).layouts[0]
   prove replicas_on(lost.machines).is_empty()
-  prove not replicas_on(packing.machines).is_empty()
 }

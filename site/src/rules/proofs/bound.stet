@@ -1,3 +1,4 @@
+// The lemmas that lead from a checked limit to a bound on every packing.
 part of bound
 
 spec fn copies_in(load: [Replica], kind: Kind) -> Int { load.count(it => it.need == kind.need) }
@@ -25,10 +26,6 @@ spec fn is_limit(kinds: [Kind], gap: Resources, limit: Int) -> Bool {
   }
 }
 
-proof fn nothing_taken_is_negative(load: [Replica], kinds: [Kind]) {
-  claim taken_by(load, kinds, :cpu) >= 0 and taken_by(load, kinds, :memory) >= 0
-}
-
 // A load is some count of the first kind, and a load of the others in the gap that's left.
 proof fn split_first(load: [Replica], kinds: [Kind], gap: Resources) {
   require kinds.size > 0 and is_possible(load, kinds, gap)
@@ -40,7 +37,6 @@ proof fn split_first(load: [Replica], kinds: [Kind], gap: Resources) {
   claim weight_of(load, kinds) == count * kinds[0].weight + weight_of(load, kinds[1..])
 
   prove kinds == [kinds[0]] + kinds[1..]
-  nothing_taken_is_negative(load, kinds[1..])
 }
 
 proof fn counts_cover_every_load(kinds: [Kind], gap: Resources, limit: Int) {
@@ -78,12 +74,7 @@ proof fn weight_is_within_estimate(load: [Replica], kinds: [Kind], gap: Resource
 
   if kinds.size > 0 {
     (first, count) = (kinds[0], copies_in(load, kinds[0]))
-    split_first(load, kinds, gap)
-    prove kinds == [first] + kinds[1..]
     prove (first.weight - rate.of(first.need)) * count <= most_beyond(first, gap, rate)
-    prove taken_by(load, kinds, :cpu) == first.need.cpu * count + taken_by(load, kinds[1..], :cpu)
-    prove taken_by(load, kinds, :memory)
-      == first.need.memory * count + taken_by(load, kinds[1..], :memory)
     weight_is_within_estimate(load, kinds[1..], gap, rate)
   }
 }
@@ -96,8 +87,6 @@ proof fn estimate_is_limit(kinds: [Kind], gap: Resources, rate: Rate, limit: Int
     if is_possible(load, kinds, gap) { weight_of(load, kinds) <= limit }
   } by {
     weight_is_within_estimate(load, kinds, gap, rate)
-    prove rate.cpu * taken_by(load, kinds, :cpu) <= rate.cpu * gap.cpu
-    prove rate.memory * taken_by(load, kinds, :memory) <= rate.memory * gap.memory
   }
 }
 
@@ -116,13 +105,7 @@ proof fn kinds_take_no_more(load: [Replica], kinds: [Kind], resource: Resource) 
     (first, rest) = (kinds[0], kinds[1..])
     others = load.filter(it => it.need != first.need)
     set_aside(load, first, resource)
-    prove every kind in rest { copies_in(others, kind) == copies_in(load, kind) } by {
-      prove kind.need != first.need
-      others_are_kept(load, first, kind)
-    }
 
-    prove taken_by(others, rest, resource) == taken_by(load, rest, resource)
-    prove kinds == [first] + rest
     kinds_take_no_more(others, rest, resource)
   }
 }
@@ -135,19 +118,10 @@ proof fn set_aside(load: [Replica], kind: Kind, resource: Resource) {
   if load.size > 0 { set_aside(load[..load.size - 1], kind, resource) }
 }
 
-proof fn others_are_kept(load: [Replica], gone: Kind, kind: Kind) {
-  require kind.need != gone.need
-  claim copies_in(load.filter(it => it.need != gone.need), kind) == copies_in(load, kind)
-}
-
 proof fn weights_add_up(a: [Replica], b: [Replica], kinds: [Kind]) {
   claim weight_of(a + b, kinds) == weight_of(a, kinds) + weight_of(b, kinds)
 
-  if kinds.size > 0 {
-    last = kinds[kinds.size - 1]
-    prove copies_in(a + b, last) == copies_in(a, last) + copies_in(b, last)
-    weights_add_up(a, b, kinds[..kinds.size - 1])
-  }
+  if kinds.size > 0 { weights_add_up(a, b, kinds[..kinds.size - 1]) }
 }
 
 proof fn machines_carry_no_more(machines: [Machine], room: Resources, kinds: [Kind], limit: Int) {
@@ -159,14 +133,13 @@ proof fn machines_carry_no_more(machines: [Machine], room: Resources, kinds: [Ki
   if machines.size > 0 {
     (earlier, last) = (machines[..machines.size - 1], machines[machines.size - 1])
     prove replicas_on(machines) == replicas_on(earlier) + last.replicas
-    prove every kind in kinds {
-      copies_in(replicas_on(machines), kind)
-        == copies_in(replicas_on(earlier), kind) + copies_in(last.replicas, kind)
+
+    // The last machine is within its limits, so its load is one of those that were checked.
+    prove is_possible(last.replicas, kinds, room) by {
+      kinds_take_no_more(last.replicas, kinds, :cpu)
+      kinds_take_no_more(last.replicas, kinds, :memory)
     }
 
-    kinds_take_no_more(last.replicas, kinds, :cpu)
-    kinds_take_no_more(last.replicas, kinds, :memory)
-    prove is_possible(last.replicas, kinds, room)
     weights_add_up(replicas_on(earlier), last.replicas, kinds)
     machines_carry_no_more(earlier, room, kinds, limit)
   }
@@ -186,7 +159,6 @@ proof fn limit_bounds_machines(replicas: [Replica], room: Resources, kinds: [Kin
     }
   } by {
     prove every kind in kinds { copies_in(replicas_on(machines), kind) == kind.count }
-    prove weight_of(replicas_on(machines), kinds) == total
     machines_carry_no_more(machines, room, kinds, limit)
   }
 }
