@@ -13,27 +13,32 @@ It's written in Stet, whose pages are experimental. It has only been tried in Ch
 
 ## The rules, and what's proved
 
-These are proved in site/src/rules, for every answer that's given. That the search always ends with one is only tested.
+These are proved for every answer that's given, in site/src/rules, comparison.stet and scene.stet. That the search always ends with one is only tested.
 
-- **Every recommended count comes with a packing of whole copies that exceeds no machine's limits.** The packing has exactly the copies that the services and their update need. On each machine, they add up to no more than the overhead leaves, of processors and of memory.
-- **A cluster is called resilient only if it fits with each zone removed in turn.** For each zone there's a layout with every copy on a machine and none in that zone. With two zones or more, the recommended count always passes that test.
-- **A copy that's too large for the machine is named.** The services named are exactly those that don't fit after overhead. If there are none, there's a count.
-- **No machine is added for zone loss without need.** Given the packing, any smaller cluster falls short when its largest zone is lost. Keeping the zones even can add more.
-- **What's called stranded can't be used.** No further copies of the services could reach it. A machine's parts, and a cluster's, add up to the whole.
+- **Every recommended count comes with a packing of whole copies that exceeds no machine's limits.** The packing has exactly the copies that the services and their update need, and the one between updates has exactly the services' own. On each machine, they add up to no more than the overhead leaves, of processors and of memory.
+- **A cluster is called resilient only if it fits with each zone removed in turn.** For each zone there's a layout with every copy on a machine and none in that zone. With two zones or more, the recommended count always passes that test, and with one zone no count does.
+- **A copy that's too large for the machine is named.** The services named are exactly those that don't fit after overhead. If there are none, there's a count. A copy is called too large for every size exactly when it fits on none that's offered.
+- **No packing could use fewer machines than the page's bound.** The search only proposes that bound. It's checked in whole numbers on every call, by code that's proved to accept no false one. If the check refuses it or runs out of steps, a weaker bound is used.
+- **A count is said not to fit, or not to be resilient, only if no packing would fit on the machines that are running.** If copies are left out but the bound allows a tighter packing, the page says that they might fit. Either way, a copy that's left out fits on none of the running machines as they're drawn. Another arrangement might leave out fewer.
+- **When a zone is lost, the copies outside it stay put,** at any count. If there are enough spare machines, the lost loads move to them whole, and no other running machine changes.
+- **No machine is added for zone loss without need.** When its largest zone is lost, any smaller cluster has fewer machines left than the packing uses. If the zones are kept even, that's true of any smaller even cluster.
+- **What's called stranded can't be used.** No further copies of the services could reach it, while those that are there stay put. That covers a machine's figure, the cluster's and the size table's, which is the cluster's at the recommended count in an update with every zone up. A machine's parts, and a cluster's, add up to the whole.
+- **Each size's count and cost are its own.** Its plan is for that size and these services, its cost is its count times its price, and its row in the table has those figures. A listed size is priced by its cores and its memory. No size's recommended count costs less than the cheapest's.
+- **Each step of the working has the count that it names.** The first two are the fewest machines that hold the totals, before and after overhead. The last is the recommended count, and what the steps add comes to that count.
 
 These are only tested.
 
-- **How tight the packing is.** A search in site/src/search proposes it, and the proved code places the copies, so a poor search can waste machines but can't overfill one. The page says either that no packing could use fewer machines, or how few one might. The search and that bound are compared with trying every packing, on small problems.
-- **The working's steps and the prices,** except that the last step is proved to be the recommended count, and the cheapest size to be picked from the costs correctly.
-- **Everything on the page:** reading the fields, the drawing, the words (such as "too large for every size"), whether an unusable gap is called stranded or too small for any copy, saving, undo and links. Page tests read the figures back and compare them with answers worked out by hand.
+- **How tight the packing and the bound are.** A search in site/src/search proposes both, so a poor search can waste machines or say "might fit" too often, but can't overfill a machine or give a false bound. Both are compared with trying every packing on small problems, with small and with real amounts. On large ones, and where the search runs out of steps, tests see that the check accepts its bound.
+- **That no step of the working takes machines away,** and the cost that's shown beside each step.
+- **Everything on the page.** The proofs stop at the values that the views are given. Reading the fields, passing the inputs and the right packing to the rules, the drawing, the words, the saving from a cheaper size, undo, links and saved inputs are only tested. Page tests read the figures back and compare them with answers worked out by hand.
 
 ## What it decides where the brief is silent
 
 - The count is for the worst moment, when a zone is down and every service that surges is being updated. A surge is rounded up to whole copies for each service.
 - Overhead is a fixed amount and a share of each machine, added together.
-- Machines are all one size, and are dealt to the zones in turn. When a zone is lost, its machines' loads move whole to spare ones, and the other copies stay put.
+- Machines are all one size, and are dealt to the zones in turn. When a zone is lost, its machines' loads move whole to spare ones, and the other copies stay put. If a count that's being tried has too few spares, the other lost copies go in any gaps that they fit, those that need the most processors first.
 - With one zone, the count has no spare machines and is marked as not resilient.
-- Stranded capacity is what no further copies of your services could use on a working machine, because the other resource runs out first. A gap that's smaller than any copy needs is counted apart, and so are empty machines.
+- Stranded capacity is what no further copies of your services could use on a working machine, because the other resource runs out first. Part of a copy counts as use, so the figure errs on the low side. A gap that's smaller than any copy needs is counted apart, and so are empty machines.
 - It plans room, and not uptime. It doesn't keep a service's copies apart, or limit disks, ports or copies per machine. A real scheduler may pack less tightly.
 - The starting prices are illustrations, and no provider's list.
 - There can be 12 services of 500 copies each. Every size is packed again at each key, which took under a tenth of a second for a few services, and about 0.7 seconds at those limits.
@@ -42,7 +47,7 @@ These are only tested.
 
 | In site/src | |
 |-|-|
-| rules/ | The proved rules. Start at plan.stet. |
+| rules/ | The proved rules. Start at plan.stet. The lemmas for bound.stet are in proofs/. |
 | search/ | Two greedy rules, and a cutting-stock relaxation for when they fall short of the bound. |
 | sheet.stet, drill.stet | The state: the inputs, and the situation that's drawn. |
 | views/ | The views, each with its styles. |
