@@ -38,7 +38,7 @@ These are only tested.
 - Overhead is a fixed amount and a share of each machine, added together.
 - Machines are all one size, and are dealt to the zones in turn. When a zone is lost, its machines' loads move whole to spare ones, and the other copies stay put. If a count that's being tried has too few spares, the other lost copies go in any gaps that they fit, those that need the most processors first.
 - With one zone, the count has no spare machines and is marked as not resilient.
-- Stranded capacity is what no further copies of your services could use on a working machine, because the other resource runs out first. Part of a copy counts as use, so the figure errs on the low side. A gap that's smaller than any copy needs is counted apart, and so are empty machines.
+- Stranded capacity is what no further copies of your services could use on a working machine, because the other resource runs out first. Where a whole copy fits, part of another counts as use too, so the figure errs on the low side. A gap that's smaller than any copy needs is counted apart, and so are empty machines.
 - It plans room, and not uptime. It doesn't keep a service's copies apart, or limit disks, ports or copies per machine. A real scheduler may pack less tightly.
 - The starting prices are illustrations, and no provider's list.
 - There can be 12 services of 500 copies each. Every size is packed again at each key, which took under a tenth of a second for a few services, and about 0.7 seconds at those limits.
