@@ -1,5 +1,5 @@
 import test_tabs { BrowserTab, css, open_tab }
-import ../helpers { choose, count_shown }
+import ../helpers { choose, count_shown, open_example }
 
 with test_tabs
 
@@ -42,4 +42,12 @@ test "a damaged link says so" {
   tab = open_tab("/#cluster=eyJyZXF1")
   expect tab.is_visible("That link is damaged, so this is your own cluster.")
   expect count_shown(tab) == ["12 machines"] and tab.count(css(".shared")) == 0
+}
+
+test "looking at an example doesn't cost someone their own cluster" {
+  tab = open_tab("/")
+  tab.type("Name of service 1", "billing")
+  open_example(tab, "A platform of ten services")
+  tab.reload()
+  expect tab.value("Name of service 1") == "billing"
 }
