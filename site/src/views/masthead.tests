@@ -1,4 +1,6 @@
-import test_tabs { BrowserTab, css, open_tab }
+import json
+import test_tabs { BrowserTab, css, open_blank_tab, open_tab }
+import ../changes { Change }
 import ../helpers { choose, count_shown, open_example }
 
 with test_tabs
@@ -50,4 +52,28 @@ test "looking at an example doesn't cost someone their own cluster" {
   open_example(tab, "A platform of ten services")
   tab.reload()
   expect tab.value("Name of service 1") == "billing"
+}
+
+// One change to each thing that can be entered.
+const own_changes: List<Change> = [
+  :add_service, :remove_service(1), :service(0, :name("billing")), :service(0, :copies(7)),
+  :service(0, :cpu(900)), :service(0, :memory(900)), :service(0, :surges(false)), :model(:custom),
+  :zones(2), :even_zones(true), :surge(10), :overhead_cpu(0), :overhead_memory(0),
+  :overhead_share(0), :custom_cpu(9000), :custom_memory(9000), :custom_price(1), :per_core(1),
+  :per_gib(1),
+]
+
+test "whatever someone has entered stays saved until they agree to replace it" {
+  set_time_limit(120s)
+
+  var mine = Example.shop.inputs()
+  changes.apply(edit mine, each(own_changes))
+  tab = open_blank_tab()
+  tab.store(:local, "cluster", json.encode(mine))
+  tab.visit("/")
+  for example in Example.all {
+    open_example(tab, example.title)
+    tab.press("escape")
+    expect tab.stored(:local, "cluster") == json.encode(mine)
+  }
 }
