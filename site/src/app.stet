@@ -1,5 +1,6 @@
 // A calculator for how many machines a cluster needs after overhead, rolling updates and the loss
 // of a zone.
+import widgets/dialog
 import widgets/toasts
 import widgets/tooltips
 import ./rules/plan { Plan }
@@ -38,6 +39,7 @@ view Page() {
       <Assumptions/>
     </div>
   </main>
+  <dialog.ConfirmDialog/>
   <toasts.ToastList/>
   <tooltips.Tooltips/>
 }

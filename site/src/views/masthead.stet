@@ -2,6 +2,7 @@
 import browser
 import icons { Icon }
 import router
+import widgets/dialog
 import widgets/menus
 import widgets/toasts
 import ../drill
@@ -43,17 +44,31 @@ pub view Masthead() {
 }
 
 view Examples() {
-  fn open(example: Example) {
-    sheet.change(:everything(example.inputs()))
-    drill.start_over()
-  }
-
   <menus.Menu>
     view label() { "Examples" <Icon name={icons.chevron_down}/> }
     for example in Example.all {
-      <menus.MenuItem on.click={open(example)}>{example.title}</menus.MenuItem>
+      <menus.MenuItem on.click={open_example(example)}>{example.title}</menus.MenuItem>
     }
   </menus.Menu>
+}
+
+// Undo ends with the page, so it isn't enough to protect what someone has entered.
+action open_example(example: Example) {
+  skip if running
+
+  if not Example.all.any(other => other.inputs() == sheet.inputs) {
+    has_agreed = await dialog.confirm(
+      "Replace this cluster?",
+      detail: "Its services, settings and prices will all be replaced. You can undo that until you leave or reload the page. To keep it for longer, copy its link first.",
+      accept: "Replace",
+      is_destructive: true,
+    )
+
+    if not has_agreed { return }
+  }
+
+  sheet.change(:everything(example.inputs()))
+  drill.start_over()
 }
 
 action copy_link() {

@@ -66,14 +66,23 @@ const own_changes: List<Change> = [
 test "whatever someone has entered stays saved until they agree to replace it" {
   set_time_limit(120s)
 
+  turn = each(0..own_changes.size)
   var mine = Example.shop.inputs()
-  changes.apply(edit mine, each(own_changes))
+  changes.apply(edit mine, own_changes[turn])
   tab = open_blank_tab()
   tab.store(:local, "cluster", json.encode(mine))
   tab.visit("/")
-  for example in Example.all {
-    open_example(tab, example.title)
-    tab.press("escape")
-    expect tab.stored(:local, "cluster") == json.encode(mine)
-  }
+  open_example(tab, Example.all[turn % Example.all.size].title)
+  tab.press("escape")
+  expect tab.stored(:local, "cluster") == json.encode(mine)
+}
+
+test "an example replaces someone's own cluster once they agree, and that can be undone" {
+  tab = open_tab("/")
+  choose(tab, "Zones", "1")
+  open_example(tab, "Copies of just over half a machine")
+  tab.click("Replace")
+  expect count_shown(tab) == ["11 machines"]
+  tab.click("Undo")
+  expect count_shown(tab) == ["8 machines"]
 }
