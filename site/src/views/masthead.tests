@@ -86,3 +86,10 @@ test "an example replaces someone's own cluster once they agree, and that can be
   tab.click("Undo")
   expect count_shown(tab) == ["8 machines"]
 }
+
+test "changes to a shared cluster outlast a reload" {
+  tab = open_a_friends_link()
+  tab.type("Copies of web", "60")
+  tab.reload()
+  expect tab.value("Copies of web") == "60"
+}
