@@ -93,3 +93,42 @@ test "changes to a shared cluster outlast a reload" {
   tab.reload()
   expect tab.value("Copies of web") == "60"
 }
+
+type Edit = type_copies | remove_service | pick_zones | undo | redo
+type Detour = reload | back_and_forward | mine_and_back
+
+fn make(tab: BrowserTab, change: Edit, turn: Int) {
+  match change {
+    :type_copies => tab.type("Copies of web", "{10 + turn}")
+    :remove_service => if tab.count("Remove api") == 1 { tab.click("Remove api") }
+    :pick_zones => choose(tab, "Zones", "{3 + turn}")
+    :undo => if tab.is_enabled("Undo") { tab.click("Undo") }
+    :redo => if tab.is_enabled("Redo") { tab.click("Redo") }
+  }
+}
+
+test "a shared cluster is as it was left, however someone leaves it and comes back" (
+  edits: List<Edit>,
+  detour: Detour,
+) {
+  set_time_limit(120s)
+
+  tab = open_a_friends_link()
+  mine = tab.stored(:local, "cluster")
+  for turn, change in edits[..min(edits.size, 4)] { make(tab, change, turn) }
+  left = tab.texts(css(".results"))
+  match detour {
+    :reload => tab.reload()
+    :back_and_forward => {
+      tab.back()
+      tab.forward()
+    }
+    :mine_and_back => {
+      tab.click("Back to mine")
+      tab.back()
+    }
+  }
+
+  expect tab.texts(css(".results")) == left and tab.count(css(".shared")) == 1
+  expect tab.stored(:local, "cluster") == mine
+}
