@@ -40,6 +40,7 @@ These are only tested.
 - With one zone, the count has no spare machines and is marked as not resilient.
 - Stranded capacity is what no further copies of your services could use on a working machine, because the other resource runs out first. Where a whole copy fits, part of another counts as use too, so the figure errs on the low side. A gap that's smaller than any copy needs is counted apart, and so are empty machines.
 - It plans room, and not uptime. It doesn't keep a service's copies apart, or limit disks, ports or copies per machine. A real scheduler may pack less tightly.
+- A cluster that comes in a link is kept apart from your own until you save it. Changes to it go in the address, so a reload or Back keeps them.
 - An example replaces all of the inputs, prices included. The page asks first, unless they're an example that hasn't been changed.
 - The starting prices are illustrations, and no provider's list.
 - There can be 12 services of 500 copies each. Every size is packed again at each key, which took under a tenth of a second for a few services, and about 0.7 seconds at those limits.

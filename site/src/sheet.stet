@@ -17,6 +17,7 @@ live store = storage.slot(
 )
 
 // Inputs that came in a link. They're kept apart, so that opening one never replaces saved work.
+// Changes to them are written back to the address.
 var shared: Inputs? = none
 
 var history = undo.History<Inputs>.new(max_steps: 200)
@@ -73,7 +74,12 @@ pub fn redo_change() {
 }
 
 fn put(replacement: Inputs) {
-  if @is_shared { @shared = replacement } else { @store.set(replacement) }
+  if @is_shared {
+    @shared = replacement
+    router.replace("#{link.fragment_for(replacement)}")
+  } else {
+    @store.set(replacement)
+  }
 }
 
 fn forget_history() {
@@ -98,9 +104,10 @@ fn show_shared(theirs: Inputs?) {
   forget_history()
 }
 
+// The browser's Back returns to the shared inputs, as they were left.
 pub fn leave_shared() {
   show_shared(none)
-  router.replace("#")
+  router.push("#")
 }
 
 // Saves the shared inputs in place of the person's own, as a step that can be undone.

@@ -84,7 +84,9 @@ action copy_link() {
 
 view SharedNotice() {
   <aside class="shared row">
-    <p>"This cluster came in a link. Changes to it aren't saved, and your own is untouched."</p>
+    <p>
+      "This cluster came in a link. Changes to it are kept only in the address, and your own is untouched."
+    </p>
     <button class="small primary" on.click={sheet.keep_shared()}>"Save it in place of mine"</button>
     <button class="small" on.click={sheet.leave_shared()}>"Back to mine"</button>
   </aside>

@@ -97,27 +97,28 @@ test "changes to a shared cluster outlast a reload" {
 type Edit = type_copies | remove_service | pick_zones | undo | redo
 type Detour = reload | back_and_forward | mine_and_back
 
-fn make(tab: BrowserTab, change: Edit, turn: Int) {
-  match change {
-    :type_copies => tab.type("Copies of web", "{10 + turn}")
-    :remove_service => if tab.count("Remove api") == 1 { tab.click("Remove api") }
-    :pick_zones => choose(tab, "Zones", "{3 + turn}")
-    :undo => if tab.is_enabled("Undo") { tab.click("Undo") }
-    :redo => if tab.is_enabled("Redo") { tab.click("Redo") }
-  }
+fn link_to(tab: BrowserTab) -> Text? {
+  tab.click("Copy link")
+  tab.copied()
 }
 
-test "a shared cluster is as it was left, however someone leaves it and comes back" (
-  edits: List<Edit>,
-  detour: Detour,
-) {
+test "a shared cluster is as it was left, however someone leaves it and comes back" {
   set_time_limit(120s)
 
   tab = open_a_friends_link()
   mine = tab.stored(:local, "cluster")
-  for turn, change in edits[..min(edits.size, 4)] { make(tab, change, turn) }
-  left = tab.texts(css(".results"))
-  match detour {
+  for change in Edit.all[..each(0..=Edit.all.size)] {
+    match change {
+      :type_copies => tab.type("Copies of web", "10")
+      :remove_service => tab.click("Remove api")
+      :pick_zones => choose(tab, "Zones", "4")
+      :undo => tab.click("Undo")
+      :redo => tab.click("Redo")
+    }
+  }
+
+  left = link_to(tab)
+  match each(Detour.all) {
     :reload => tab.reload()
     :back_and_forward => {
       tab.back()
@@ -129,6 +130,6 @@ test "a shared cluster is as it was left, however someone leaves it and comes ba
     }
   }
 
-  expect tab.texts(css(".results")) == left and tab.count(css(".shared")) == 1
+  expect link_to(tab) == left and tab.count(css(".shared")) == 1
   expect tab.stored(:local, "cluster") == mine
 }
