@@ -133,3 +133,10 @@ test "a shared cluster is as it was left, however someone leaves it and comes ba
   expect link_to(tab) == left and tab.count(css(".shared")) == 1
   expect tab.stored(:local, "cluster") == mine
 }
+
+test "the notice of a damaged link goes when a sound one is opened" {
+  tab = open_tab("/#cluster=eyJyZXF1")
+  tab.visit("/#{link.fragment_for(Example.caching.inputs())}")
+  expect tab.count(css(".shared")) == 1
+  expect not tab.is_visible("That link is damaged, so this is your own cluster.")
+}
