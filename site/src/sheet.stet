@@ -91,11 +91,13 @@ task follow_link {
   restart on router.fragment()
 
   linked = link.read_fragment(router.fragment())
-  if linked is :damaged {
-    toasts.show("That link is damaged, so this is your own cluster.", kind: :error, duration: 0s)
-  }
-
   show_shared(if linked is :found(theirs) { theirs } else { none })
+
+  // A toast that's awaited goes when the task restarts, so it can't outstay its link.
+  if linked is :damaged {
+    notice = "That link is damaged, so this is your own cluster."
+    _ = await toasts.show_with_button(notice, "OK", kind: :error, duration: 0s)
+  }
 }
 
 fn show_shared(theirs: Inputs?) {

@@ -1,5 +1,5 @@
 import json
-import test_tabs { BrowserTab, css, open_blank_tab, open_tab }
+import test_tabs { BrowserTab, css, open_blank_tab, open_tab, wait }
 import ../changes { Change }
 import ../helpers { choose, count_shown, open_example }
 
@@ -42,6 +42,7 @@ test "a shared cluster can be saved, and that can be undone" {
 
 test "a damaged link says so" {
   tab = open_tab("/#cluster=eyJyZXF1")
+  wait(1m)
   expect tab.is_visible("That link is damaged, so this is your own cluster.")
   expect count_shown(tab) == ["12 machines"] and tab.count(css(".shared")) == 0
 }
