@@ -145,3 +145,13 @@ test "bringing back a zone that was down draws it as down" {
   choose(tab, "Zones", "4")
   expect tab.texts(css(".rack.down h3")) == ["Zone C 3 machines"]
 }
+
+test "the page doesn't say that there's no room for copies that another packing holds" {
+  // Seven machines hold all but two searches: three with a cache, a search and a web, one with a
+  // cache and 2 api, two with 3 api and a web, and one with 2 api and 3 web.
+  tab = open_tab("/")
+  tab.type("Machines to try", "7")
+  expect fit(tab) == [
+    "There isn't room for every copy on the 7 machines running. This packing leaves out 4 of 27 copies:",
+  ]
+}
