@@ -155,3 +155,18 @@ test "the page doesn't say that there's no room for copies that another packing 
     "There isn't room for every copy on the 7 machines running. This packing leaves out 4 of 27 copies:",
   ]
 }
+
+// Whether they can all fit is proved of every packing. How many don't is known only of this one.
+test "at any count and with any zone down, the number left out is given as this packing's" {
+  set_time_limit(120s)
+
+  tab = open_tab("/")
+  if each([none, some("A"), some("C")]) is some(zone) { lose(tab, zone) }
+  for count in 1..=12 {
+    tab.type("Machines to try", "{count}")
+    left_out = tab.texts(css(".waiting")).sum(it => it.cut(' ').0.to_int() else panic("no count"))
+    counting = fit(tab)[0].split_text(". ").list().filter(it => it.contains(" of 27"))
+    expect counting.size == min(left_out, 1)
+    expect counting.all(it => it.starts_with("This packing leaves out {left_out} of 27"))
+  }
+}
