@@ -19,7 +19,7 @@ These are proved for every answer that's given, in site/src/rules, comparison.st
 - **A cluster is called resilient only if it fits with each zone removed in turn.** For each zone there's a layout with every copy on a machine and none in that zone. With two zones or more, the recommended count always passes that test, and with one zone no count does.
 - **A copy that's too large for the machine is named.** The services named are exactly those that don't fit after overhead. If there are none, there's a count. A copy is called too large for every size exactly when it fits on none that's offered.
 - **No packing could use fewer machines than the page's bound.** The search only proposes that bound. It's checked in whole numbers on every call, by code that's proved to accept no false one. If the check refuses it or runs out of steps, a weaker bound is used.
-- **A count is said not to fit, or not to be resilient, only if no packing would fit on the machines that are running.** If copies are left out but the bound allows a tighter packing, the page says that they might fit. Either way, a copy that's left out fits on none of the running machines as they're drawn. Another arrangement might leave out fewer.
+- **A count is said not to fit, or not to be resilient, only if no packing would fit on the machines that are running.** If copies are left out but the bound allows a tighter packing, the page says that they might fit. Either way, a copy that's left out fits on none of the running machines as they're drawn. Another arrangement might leave out fewer, so the page gives that number only as this packing's.
 - **When a zone is lost, the copies outside it stay put,** at any count. If there are enough spare machines, the lost loads move to them whole, and no other running machine changes.
 - **No machine is added for zone loss without need.** When its largest zone is lost, any smaller cluster has fewer machines left than the packing uses. If the zones are kept even, that's true of any smaller even cluster.
 - **What's called stranded can't be used.** No further copies of the services could reach it, while those that are there stay put. That covers a machine's figure, the cluster's and the size table's, which is the cluster's at the recommended count in an update with every zone up. A machine's parts, and a cluster's, add up to the whole.

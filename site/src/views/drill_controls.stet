@@ -115,7 +115,9 @@ pub view Fit(scene: Scene, fitting: Fitting) {
       :might_fit => <p class="warning">
         "This packing leaves out {@left_out}, but a tighter one might fit them all on the {@running} running:"
       </p>
-      :cannot_fit => <p class="danger">"No room for {@left_out} on the {@running} running:"</p>
+      :cannot_fit => <p class="danger">
+        "There isn't room for every copy on the {@running} running. This packing leaves out {@left_out}:"
+      </p>
     }
     for batch in batches_of(@waiting) {
       <span class="waiting">

@@ -44,7 +44,9 @@ test "one machine fewer survives only the loss of the smaller zones" {
   expect count_shown(tab) == ["11 machines"]
 
   lose(tab, "A")
-  expect fit(tab) == ["No room for 1 of 13 copies on the 6 machines running:"]
+  expect fit(tab) == [
+    "There isn't room for every copy on the 6 machines running. This packing leaves out 1 of 13 copies:",
+  ]
   expect tab.texts(css(".waiting")) == ["1 × api (extra)"]
 
   // Between updates it would fit, but that doesn't make it resilient.
@@ -64,7 +66,9 @@ test "with too few machines, a healthy one keeps its copy and takes another in i
   // A3 has the last extra copy and room for one more. B1 and B2 have two each, and B3 is the spare.
   tab.type("Machines to try", "8")
   lose(tab, "B")
-  expect fit(tab) == ["No room for 3 of 13 copies on the 5 machines running:"]
+  expect fit(tab) == [
+    "There isn't room for every copy on the 5 machines running. This packing leaves out 3 of 13 copies:",
+  ]
   expect tab.texts(css(".waiting")) == ["3 × api"]
   expect tab.texts(css(".taken-over b")) == ["A3"]
   expect tab.count(css("[data-machine=A3] .cpu i")) == 2
@@ -135,7 +139,9 @@ test "taking away the zone that's down brings the others back up" {
   expect tab.texts(css("[role=tab][aria-selected=true]")) == ["All up"]
   expect marks(tab) == [yes, no]
   lose(tab, "A")
-  expect fit(tab) == ["No room for 27 of 27 copies on the 0 machines running:"]
+  expect fit(tab) == [
+    "There isn't room for every copy on the 0 machines running. This packing leaves out 27 of 27 copies:",
+  ]
 }
 
 test "bringing back a zone that was down draws it as down" {

@@ -83,8 +83,9 @@ test "the largest cluster that can be entered is drawn" {
   // With half as many there's no spare, so each lost copy has to look for a gap.
   tab.type("Machines to try", "12000")
   lose(tab, "B")
-  expect tab.texts(css(".fit p"))
-    == ["No room for 6,000 of 12,000 copies on the 6,000 machines running:"]
+  expect tab.texts(css(".fit p")) == [
+    "There isn't room for every copy on the 6,000 machines running. This packing leaves out 6,000 of 12,000 copies:",
+  ]
 }
 
 test "a service keeps its color in the legend when another is removed" {

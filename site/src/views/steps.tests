@@ -34,7 +34,7 @@ test "trying a step's count shows what it does and doesn't hold" {
   tab = open_tab("/")
   tab.click("Try the count from “Pack whole copies”")
   expect tab.is_focused(css("#floor")) and tab.count(css(".machine")) == 7
-  expect tab.has_text(css(".fit"), "No room for")
+  expect tab.has_text(css(".fit"), "There isn't room for every copy")
   tab.click("During an update")
   expect tab.texts(css(".fit p")) == ["All 22 copies fit on the 7 machines running."]
 }
