@@ -94,3 +94,23 @@ test "a service keeps its color in the legend when another is removed" {
   expect [1, 2, 3].flat_map(id => tab.texts(css(".legend li:has(.service-{id})")))
     == ["api", "search", "cache"]
 }
+
+// Each machine has room for one cache of 0.5 cores, and one search of 4 GiB.
+fn open_first_machine(search_cores: Str, cache_gib: Str) -> BrowserTab {
+  tab = open_tab("/")
+  for name in ["web", "api"] { tab.click("Remove {name}") }
+  tab.type("Cores for search", search_cores)
+  tab.type("GiB for search", "4")
+  tab.type("GiB for cache", cache_gib)
+  tab.click(css("[data-machine=A1]"))
+  tab
+}
+
+test "a machine that strands both resources doesn't say that each runs out first" {
+  // Its 0.85 cores would do for a cache, and its 5.4 GiB for a search.
+  tab = open_first_machine("6", "20")
+  expect tab.texts(css("[data-machine=A1] .note")) == ["0.85 cores, 5.4 GiB stranded"]
+  expect tab.texts(css(".details p")) == [
+    "Some services are short of processors here and the rest of memory, so no further copies could use 0.85 cores or 5.4 GiB.",
+  ]
+}
