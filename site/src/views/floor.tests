@@ -114,3 +114,15 @@ test "a machine that strands both resources doesn't say that each runs out first
     "Some services are short of processors here and the rest of memory, so no further copies could use 0.85 cores or 5.4 GiB.",
   ]
 }
+
+test "whatever a machine strands has one explanation, which gives every amount" {
+  set_time_limit(120s)
+
+  // These strand both resources, either one, and neither.
+  tab = open_first_machine(each("6", "6.8"), each("20", "25"))
+  amounts = tab.texts(css("[data-machine=A1] .note"))
+    .flat_map(note => note.replace(" stranded", "").split_text(", ").list().map(it => "{it}"))
+  explanations = tab.texts(css(".details p"))
+  expect explanations.size == min(amounts.size, 1)
+  expect amounts.all(amount => explanations[0].contains(" {amount}"))
+}
