@@ -1,4 +1,4 @@
-// Puts each step of the working into words.
+// Puts each step of the working into words, and why a machine strands what it does.
 import ./rules/cluster { Cluster }
 import ./rules/plan { Plan }
 import ./rules/resources { Resources }
@@ -64,5 +64,16 @@ pub fn tightness(plan: Plan) -> Text {
     "The update's packing uses {found}, and no packing could use fewer."
   } else {
     "The update's packing uses {found}. A longer search might find a tighter one, but none with fewer than {plan.packing.at_least.with_commas()}."
+  }
+}
+
+// Why a machine strands these amounts, or none if it strands nothing.
+pub fn stranding(cpu: Int, memory: Int) -> Text? {
+  (cores, gib) = (words.amount(cpu, :cpu), words.amount(memory, :memory))
+  match (cpu > 0, memory > 0) {
+    (false, false) => none
+    (false, true) => "The processors run out first, so no further copies could use {gib} of its memory."
+    (true, false) => "The memory runs out first, so no further copies could use {cores} of its processors."
+    (true, true) => "Some services are short of processors here and the rest of memory, so no further copies could use {cores} or {gib}."
   }
 }

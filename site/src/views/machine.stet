@@ -2,6 +2,7 @@
 import icons { Icon }
 import widgets/menus
 import ../inputs { label_of }
+import ../reasons
 import ../rules/machine { Machine }
 import ../rules/resources { Resource }
 import ../rules/usage { Usage, Use }
@@ -120,16 +121,7 @@ view Details(scene: Scene, unit: Unit, machine: Machine) {
       <Line label="Left over" cpu={machine.free.cpu} memory={machine.free.memory}/>
       <Line label="In all" cpu={scene.size.cpu} memory={scene.size.memory}/>
     </ul>
-    if @memory.stranded > 0 {
-      <p>
-        "The processors run out first, so no further copies could use {words.amount(@memory.stranded, :memory)} of its memory."
-      </p>
-    }
-    if @cpu.stranded > 0 {
-      <p>
-        "The memory runs out first, so no further copies could use {words.amount(@cpu.stranded, :cpu)} of its processors."
-      </p>
-    }
+    if reasons.stranding(@cpu.stranded, @memory.stranded) is some(reason) { <p>{reason}</p> }
   </div>
 }
 
