@@ -21,3 +21,11 @@ test "what a field shows reads back the same" (entry: Entry, number: Int) {
   valid = number.clamp(entry.low, entry.high)
   expect entry.read(entry.write(valid)) == valid
 }
+
+test "the advice for a refused number says what's wrong with it" {
+  expect Entry.dollars.read("1,200") is none and Entry.gib.read("0.0625") is none
+  expect Entry.dollars.advice()
+    == "Enter dollars from 0 to 100000, in steps of 0.01, such as 23.50."
+  expect Entry.gib.advice()
+    == "Enter GiB from 0.001 to 10000, in steps of 0.001, such as 0.5 or 512Mi."
+}
