@@ -29,3 +29,15 @@ test "the advice for a refused number says what's wrong with it" {
   expect Entry.gib.advice()
     == "Enter GiB from 0.001 to 10000, in steps of 0.001, such as 0.5 or 512Mi."
 }
+
+test "a field takes every number that its advice names, and the advice names its smallest step" {
+  entry = each(Entry.all)
+  advice = "{entry.advice().replace(", ", " ")} ".replace(". ", " ")
+  for word in advice.words() {
+    if word[0].is_digit() { expect entry.read(word) is not none }
+  }
+
+  expect advice.contains(
+    if entry.places == 0 { "whole number" } else { "steps of {entry.write(1)} " }
+  )
+}
