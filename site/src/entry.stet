@@ -54,12 +54,13 @@ pub fn Entry.write(self, number: Int) -> Text {
 }
 
 pub fn Entry.advice(self) -> Text {
-  range = "from {words.decimal(@low, places: @places)} to {words.decimal(@high, places: @places)}"
+  range = "from {@write(@low)} to {@write(@high)}"
+  steps = "{range}, in steps of {@write(1)}"
   match self {
     :copies | :machines | :percent => "Enter a whole number {range}."
-    :cores | :reserved_cores => "Enter cores {range}, such as 0.25 or 250m."
-    :gib | :reserved_gib => "Enter GiB {range}, such as 0.5 or 512Mi."
-    :machine_gib => "Enter GiB {range}, such as 15.5."
-    :dollars => "Enter dollars {range}, such as 23.50."
+    :cores | :reserved_cores => "Enter cores {steps}, such as 0.25 or 250m."
+    :gib | :reserved_gib => "Enter GiB {steps}, such as 0.5 or 512Mi."
+    :machine_gib => "Enter GiB {steps}, such as 15.5."
+    :dollars => "Enter dollars {steps}, such as 23.50."
   }
 }
