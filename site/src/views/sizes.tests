@@ -78,3 +78,10 @@ test "the chosen size's row has the same stranded figures as the drawing" {
   cells = tab.texts(css(".sizes tr:has([aria-current=true]) > *"))
   expect tab.texts(css(".total h3 strong")) == ["{cells[6]} GiB", "{cells[5]} cores"]
 }
+
+test "a long name doesn't push the costs out of the table" {
+  tab = open_tab("/")
+  tab.resize(360, 800)
+  tab.type("Name of service 2", "payments_reconciliation_worker_EU_WEST_1")
+  expect tab.bounding_box(css(".sizes table")).width <= tab.bounding_box(css(".sizes > div")).width
+}
