@@ -1,5 +1,7 @@
 import test_tabs { css, open_tab, wait }
+import ./examples { Example }
 import ./helpers { choose, count_shown, keep_only_api }
+import ./link
 
 with test_tabs
 
@@ -124,4 +126,24 @@ test "nothing that someone clicks or types makes the page panic" {
   set_time_limit(120s)
 
   open_tab("/").run_random_steps(80)
+}
+
+const window_widths = [360, 600, 830, 1050, 1280, 1400]
+
+test "no name is long enough to push anything out of sight" {
+  set_time_limit(120s)
+
+  // The field takes 40 characters, and a link may have more.
+  var inputs = Example.shop.inputs()
+  name = "W".repeat(each(40, 200))
+  for edit service in inputs.requirements.services { service.name = name }
+  inputs.model = :listed(:general, each(2, 8))
+  tab = open_tab("/#{link.fragment_for(inputs)}")
+  if tab.count("One machine fewer") == 1 { tab.type("Machines to try", "3") }
+  for width in window_widths {
+    tab.resize(width, 800)
+    for part in ["html", ".inputs", ".floor, .too-large", ".sizes div:has(> table)"] {
+      expect not tab.overflows_horizontally(css(part))
+    }
+  }
 }
