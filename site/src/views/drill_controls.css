@@ -24,4 +24,5 @@ p { margin: 0 }
   border-radius: 1rem;
   background: #2c141c;
   font-size: 0.8125rem;
+  overflow-wrap: anywhere;
 }

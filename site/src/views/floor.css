@@ -41,4 +41,4 @@
 .rack small { color: #9aa7c2; font-size: 0.75rem; font-weight: 400 }
 
 .legend { display: flex; flex-wrap: wrap; gap: 0.25rem 0.9rem; margin: 0; padding: 0; color: #b6c0d6; font-size: 0.75rem }
-.legend li { display: flex; gap: 0.35rem; align-items: center; margin: 0 }
+.legend li { display: flex; gap: 0.35rem; align-items: center; margin: 0; overflow-wrap: anywhere }

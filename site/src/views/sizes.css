@@ -9,7 +9,7 @@ p { margin: 0; font-size: 0.8125rem }
 .cost b { min-width: 4rem; font-weight: 600 }
 .track { width: 7rem; height: 0.6rem }
 .track i { display: block; height: 100%; border-radius: 2px; background: var(--primary) }
-.misfit { display: inline-block; max-width: 14rem; color: var(--muted-foreground); white-space: normal }
+.misfit { display: inline-block; max-width: 14rem; color: var(--muted-foreground); white-space: normal; overflow-wrap: anywhere }
 
 @container (min-width: 56rem) { .misfit { min-width: 13rem } }
 
