@@ -147,3 +147,12 @@ test "no name is long enough to push anything out of sight" {
     }
   }
 }
+
+test "a price with cents, and a quarter of a core on a phone, can be read in their fields" {
+  tab = open_tab("/")
+  tab.type("Price of a core", "23.37")
+  tab.type("Cores for web", "0.25")
+  expect not tab.overflows_horizontally("Price of a core")
+  tab.resize(360, 740)
+  expect not tab.overflows_horizontally("Cores for web")
+}
