@@ -2,6 +2,8 @@ import test_tabs { css, open_tab, wait }
 import ./examples { Example }
 import ./helpers { choose, count_shown, keep_only_api }
 import ./link
+import ./rules/catalog { Catalog }
+import ./rules/resources { Resources }
 
 with test_tabs
 
@@ -128,7 +130,7 @@ test "nothing that someone clicks or types makes the page panic" {
   open_tab("/").run_random_steps(80)
 }
 
-const window_widths = [360, 600, 830, 1050, 1280, 1400]
+const window_widths: List<Int> = [360, 600, 830, 1050, 1280, 1400]
 
 test "no name is long enough to push anything out of sight" {
   set_time_limit(120s)
@@ -155,4 +157,29 @@ test "a price with cents, and a quarter of a core on a phone, can be read in the
   expect not tab.overflows_horizontally("Price of a core")
   tab.resize(360, 740)
   expect not tab.overflows_horizontally("Cores for web")
+}
+
+test "every field shows the whole of a number with all its decimal places, at any width" {
+  set_time_limit(120s)
+
+  var inputs = Example.shop.inputs()
+  amounts = Resources { cpu: 20_125, memory: 20_125 }
+  inputs.requirements.services[0].need = amounts
+  inputs.requirements.services[0].copies = 500
+  inputs.requirements.overhead.fixed = amounts
+  inputs.catalog = Catalog {
+    per_core: 123_45,
+    per_gib: 123_45,
+    custom_size: Resources { cpu: 191_875, memory: 767_875 },
+    custom_price: 12_345_67,
+    has_custom: true,
+  }
+
+  inputs.model = :custom
+  tab = open_tab("/#{link.fragment_for(inputs)}")
+  tab.type("Machines to try", "30000")
+  for width in window_widths + [450, 961] {
+    tab.resize(width, 800)
+    expect not tab.overflows_horizontally(css("input[inputmode]"))
+  }
 }
