@@ -27,6 +27,7 @@ h2 { font-size: 1.0625rem }
 .inputs h2 { font-size: 0.9375rem }
 
 .setting { display: grid; grid-template-columns: 4.5rem repeat(3, minmax(0, 1fr)); gap: 0.3rem; align-items: center }
+.setting.pair { grid-template-columns: 4.5rem repeat(2, minmax(0, 1fr)) }
 .setting .segmented { display: flex; grid-column: 2 / -1 }
 .setting .segmented button { flex: 1; min-width: 0; padding-inline: 0 }
 .setting .beside { grid-column: span 2; padding-left: 0.25rem; line-height: 1.25 }
@@ -40,6 +41,7 @@ h2 { font-size: 1.0625rem }
 
 @media (max-width: 28rem) {
   .setting { grid-template-columns: repeat(3, minmax(0, 1fr)) }
+  .setting.pair { grid-template-columns: repeat(2, minmax(0, 1fr)) }
   .setting > :first-child, .setting .segmented { grid-column: 1 / -1 }
   .indented { margin-left: 0 }
 }

@@ -1,6 +1,6 @@
 .service {
   display: grid;
-  grid-template-columns: minmax(0, 2.1fr) repeat(3, minmax(0, 1fr)) 2.25rem 1.75rem;
+  grid-template-columns: minmax(0, 1.8fr) repeat(3, minmax(0, 1fr)) 2.25rem 1.75rem;
   gap: 0.3rem;
   align-items: center;
 }
@@ -10,3 +10,10 @@
 .name .swatch { margin-left: 0.35rem }
 .name input { width: 100%; min-width: 0 }
 .row { margin-top: 0.25rem }
+
+/* On a phone the name has a line of its own, so that the numbers can be read. */
+@media (max-width: 28rem) {
+  .service { grid-template-columns: repeat(3, minmax(0, 1fr)) 2.25rem 1.75rem }
+  .name { grid-column: 1 / -1; margin-top: 0.4rem }
+  .heading > :first-child { display: none }
+}

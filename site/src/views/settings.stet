@@ -37,7 +37,7 @@ pub view MachineSettings() {
 }
 
 view CustomSize() {
-  <div class="setting">
+  <div class="setting pair">
     <span>"Size"</span>
     <NumberField
       entry={:cores}
@@ -53,6 +53,9 @@ view CustomSize() {
       unit="GiB"
       on.enter={sheet.type_in(:custom_memory(value))}
     />
+  </div>
+  <div class="setting pair">
+    <span>"Price"</span>
     <NumberField
       entry={:dollars}
       number={sheet.catalog.custom_price}
@@ -134,7 +137,7 @@ pub view HeadroomSettings() {
 pub view PriceSettings() {
   <section aria-labelledby="prices">
     <h2 id="prices">"Prices"</h2>
-    <div class="setting">
+    <div class="setting pair">
       <span>"A month"</span>
       <NumberField
         entry={:dollars}
