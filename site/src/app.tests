@@ -1,4 +1,4 @@
-import test_tabs { css, open_tab, wait }
+import test_tabs { BrowserTab, css, open_tab, wait }
 import ./examples { Example }
 import ./helpers { choose, count_shown, keep_only_api }
 import ./link
@@ -182,4 +182,16 @@ test "every field shows the whole of a number with all its decimal places, at an
     tab.resize(width, 800)
     expect not tab.overflows_horizontally(css("input[inputmode]"))
   }
+}
+
+fn is_under_the_count(tab: BrowserTab) -> Bool {
+  (focused, count) = (tab.bounding_box(css(":focus")), tab.bounding_box(css(".peek")))
+  focused.y < count.y + count.height and count.y < focused.y + focused.height
+}
+
+test "the floating count doesn't cover a field that's reached by Tab" {
+  tab = open_tab("/")
+  tab.resize(800, 600)
+  tab.press_in("Keep every zone the same size", "tab")
+  expect tab.is_focused("Overhead in cores") and not is_under_the_count(tab)
 }
