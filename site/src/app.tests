@@ -195,3 +195,16 @@ test "the floating count doesn't cover a field that's reached by Tab" {
   tab.press_in("Keep every zone the same size", "tab")
   expect tab.is_focused("Overhead in cores") and not is_under_the_count(tab)
 }
+
+test "Tab reaches each of the inputs in plain sight, whatever the window's size" {
+  set_time_limit(120s)
+
+  tab = open_tab("/")
+  (width, height) = each((360, 740), (640, 400), (800, 600))
+  tab.resize(width, height)
+  tab.focus("Name of service 1")
+  while not tab.is_focused(css(".peek")) {
+    expect not is_under_the_count(tab)
+    tab.press("tab")
+  }
+}
