@@ -34,6 +34,8 @@ h2 { font-size: 1.0625rem }
 .indented { margin-left: 4.8rem }
 
 @media (max-width: 60rem) {
+  /* This keeps a field that gets the focus clear of the floating count. */
+  html { scroll-padding-bottom: 5rem }
   main { grid-template-columns: minmax(0, 1fr) }
   .inputs { position: static; height: auto; padding: 1rem; overflow: visible; border-right: 0 }
   .results { padding: 1.25rem 1rem 3rem }
