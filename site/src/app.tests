@@ -208,3 +208,10 @@ test "Tab reaches each of the inputs in plain sight, whatever the window's size"
     tab.press("tab")
   }
 }
+
+test "the keyboard can find out what Surge means" {
+  tab = open_tab("/")
+  tab.press_in("GiB for web", "tab")
+  wait(1s)
+  expect tab.is_visible("Starts new copies before the old ones stop, in a rolling update")
+}
