@@ -215,3 +215,11 @@ test "the keyboard can find out what Surge means" {
   wait(1s)
   expect tab.is_visible("Starts new copies before the old ones stop, in a rolling update")
 }
+
+// A machine's own tips are in the sums that its button opens, and the totals' are listed below
+// them.
+test "every other tooltip is on a control, which the keyboard can reach" {
+  tab = open_tab("/")
+  expect tab.count(css("[data-tip]:is(button, input)")) > 0
+  expect tab.count(css("[data-tip]:not(button, input, button.machine *, .total *)")) == 0
+}
