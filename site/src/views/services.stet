@@ -21,9 +21,7 @@ pub view Services() {
         <span>"Copies"</span>
         <span>"Cores"</span>
         <span>"GiB"</span>
-        <span data-tip="Starts new copies before the old ones stop, in a rolling update">
-          "Surge"
-        </span>
+        <span>"Surge"</span>
       </div>
     }
     for service in sheet.services { <ServiceRow service={service}/> }
@@ -79,6 +77,7 @@ view ServiceRow(service: Service) {
     <input
       type="checkbox"
       aria-label="Surge {@name} in updates"
+      data-tip="Starts new copies before the old ones stop, in a rolling update"
       checked={service.surges}
       on.change={sheet.change(:service(service.id, :surges(checked)))}
     />
