@@ -72,8 +72,10 @@ pub fn stranding(cpu: Int, memory: Int) -> Text? {
   (cores, gib) = (words.amount(cpu, :cpu), words.amount(memory, :memory))
   match (cpu > 0, memory > 0) {
     (false, false) => none
-    (false, true) => "The processors run out first, so no further copies could use {gib} of its memory."
-    (true, false) => "The memory runs out first, so no further copies could use {cores} of its processors."
+    (false, true) =>
+      "The processors run out first, so no further copies could use {gib} of its memory."
+    (true, false) =>
+      "The memory runs out first, so no further copies could use {cores} of its processors."
     (true, true) => "Some services are short of processors here and the rest of memory, so no further copies could use {cores} or {gib}."
   }
 }

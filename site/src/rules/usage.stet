@@ -25,7 +25,10 @@ pub data Usage {
   down: Int = 0,
 }
 
+// The page reads each part through this.
 pub fn Usage.of(self, use: Use) -> Int {
+  claim if use == :stranded { result == @stranded }
+
   match use {
     :overhead => @overhead
     :running => @running
@@ -41,6 +44,9 @@ pub fn Usage.of(self, use: Use) -> Int {
 pub spec fn Usage.total(self) -> Int {
   @overhead + @running + @extra + @stranded + @offcut + @free + @spare + @down
 }
+
+// So a bar or a list that has every use accounts for the whole.
+pub proof fn uses_add_up(usage: Usage) { claim Use.all.sum(use => usage.of(use)) == usage.total() }
 
 // What no further copies could use of the gap on a machine that's working, and not just spare.
 spec fn unusable_on(machine: Machine, needs: [Need], resource: Resource) -> Int {
