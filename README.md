@@ -11,6 +11,16 @@ Enter your services, and pick a machine size and a number of zones. The page dra
 
 It's written in Stet, whose pages are experimental. It has only been tried in Chromium.
 
+## Questions for the owner
+
+The brief doesn't settle these. Each says what the page does today.
+
+1. **Should the drawing between updates be one that an update can start from?** It's packed by itself, as tightly as it can be, so starting an update from it may mean moving running copies. With 4 copies of 2.5 cores and 3 GiB and 3 of 2 cores and 16 GiB, on Memory 8 with a zone down, one extra copy fits in none of its gaps. The count is still enough if copies are placed as in the update's drawing. The alternative is to draw that packing without its extra copies, which may use more machines than the working's "Pack whole copies".
+2. **Is a count that's slightly high acceptable for large clusters?** A far longer search saved machines for about 1 in 50 drawn plans of up to 12 services, and at most 7, of 354. The page says whenever its packing may not be the tightest, but the size table and "Cheapest" don't. The alternative is a slower answer at each key.
+3. **Should "Free" count only whole copies?** Where a whole copy fits in a gap, part of another counts as use too. So a gap with cores for 1.94 copies of 4 GiB has 7.76 GiB free, though copies could use only 4, and the stranded figure is that much lower. An exact figure would take a search for each machine.
+4. **Should mebibytes be exact?** They're rounded up to a thousandth of a GiB, so 64Mi is 0.063, and 128 such copies take two machines of 8 GiB and not one. The answers and proofs are for the rounded figure, which the field shows. A finer unit would change saved inputs and links.
+5. **Should the custom size be removable?** Once it's been picked, even just to look, it stays in the comparison unless that's undone. It keeps its own price when the others change, so it can be called the cheapest though nobody has priced it.
+
 ## The rules, and what's proved
 
 These are proved for every answer that's given, in site/src/rules, comparison.stet and scene.stet. That the search always ends with one is only tested.
@@ -22,7 +32,7 @@ These are proved for every answer that's given, in site/src/rules, comparison.st
 - **A count is said not to fit, or not to be resilient, only if no packing would fit on the machines that are running.** If copies are left out but the bound allows a tighter packing, the page says that they might fit. Either way, a copy that's left out fits on none of the running machines as they're drawn. Another arrangement might leave out fewer, so the page gives that number only as this packing's.
 - **When a zone is lost, the copies outside it stay put,** at any count. If there are enough spare machines, the lost loads move to them whole, and no other running machine changes.
 - **No machine is added for zone loss without need.** When its largest zone is lost, any smaller cluster has fewer machines left than the packing uses. If the zones are kept even, that's true of any smaller even cluster.
-- **What's called stranded can't be used.** No further copies of the services could reach it, while those that are there stay put. That covers a machine's figure, the cluster's and the size table's, which is the cluster's at the recommended count in an update with every zone up. A machine's parts, and a cluster's, add up to the whole.
+- **What's called stranded can't be used.** No further copies of the services could reach it, while those that are there stay put. That covers a machine's figure, the cluster's and the size table's, which is the cluster's at the recommended count in an update with every zone up. A machine's parts, and a cluster's, add up to the whole. How a cluster's total is split between overhead, spare and free room, and between running and extra copies, is only tested.
 - **Each size's count and cost are its own.** Its plan is for that size and these services, its cost is its count times its price, and its row in the table has those figures. A listed size is priced by its cores and its memory. No size's recommended count costs less than the cheapest's.
 - **Each step of the working has the count that it names.** The first two are the fewest machines that hold the totals, before and after overhead. The last is the recommended count, and what the steps add comes to that count.
 
@@ -38,7 +48,7 @@ These are only tested.
 - Overhead is a fixed amount and a share of each machine, added together.
 - Machines are all one size, and are dealt to the zones in turn. When a zone is lost, its machines' loads move whole to spare ones, and the other copies stay put. If a count that's being tried has too few spares, the other lost copies go in any gaps that they fit, those that need the most processors first.
 - With one zone, the count has no spare machines and is marked as not resilient.
-- Stranded capacity is what no further copies of your services could use on a working machine, because the other resource runs out first. Where a whole copy fits, part of another counts as use too, so the figure errs on the low side. A gap that's smaller than any copy needs is counted apart, and so are empty machines.
+- Stranded capacity is what no further copies of your services could use on a working machine, because the other resource runs out first. The figure errs on the low side (question 3). A machine can strand both, if some services are short of one and the rest of the other. A gap that's smaller than any copy needs is counted apart, and so are empty machines.
 - It plans room, and not uptime. It doesn't keep a service's copies apart, or limit disks, ports or copies per machine. A real scheduler may pack less tightly.
 - A cluster that comes in a link is kept apart from your own until you save it. Changes to it go in the address, so a reload or Back keeps them.
 - An example replaces all of the inputs, prices included. The page asks first, unless they're an example that hasn't been changed.
