@@ -1,6 +1,6 @@
 import test_tabs { BrowserTab, css, open_tab }
 import ../examples
-import ../helpers { keep_only_api, lose }
+import ../helpers { choose, count_shown, keep_only_api, lose }
 import ../link
 import ../rules/plan { Requirements }
 import ../rules/resources { Resources }
@@ -125,4 +125,73 @@ test "whatever a machine strands has one explanation, which gives every amount" 
   explanations = tab.texts(css(".details p"))
   expect explanations.size == min(amounts.size, 1)
   expect amounts.all(amount => explanations[0].contains(" {amount}"))
+}
+
+// Such as "A1 has 2 × api: 4 cores", for each batch of copies that's drawn.
+fn batches(tab: BrowserTab) -> List<Text> {
+  tab.texts(css(".machine:not(.down) .plate b")).flat_map(machine => {
+    found = parts(tab, machine, "cpu").filter(part => part.contains(" × "))
+    found.map(part => "{machine} has {part.cut(',').0}")
+  })
+}
+
+// On each of the four tabs, the end of an update takes away its extra copies and moves no other.
+// The counts are by service.
+fn expect_only_extras_to_go(tab: BrowserTab, running: [Int], extra: [Int]) {
+  for title in ["All up", "A down", "B down", "C down"] {
+    tab.click(css("[role=tab]", text: title))
+    during = batches(tab)
+    for id, count in extra { expect tab.count(css(".cpu .service-{id}.extra i")) == count }
+
+    tab.click("During an update")
+    expect batches(tab) == during.filter(batch => not batch.contains("(extra)"))
+    for id, count in running { expect tab.count(css(".cpu .service-{id} i")) == count }
+    tab.click("During an update")
+  }
+}
+
+// Leaves 4 copies of a, with 2.5 cores and 3 GiB, and 3 of b, with 2 cores and 16 GiB, on Memory 8.
+fn open_a_and_b() -> BrowserTab {
+  var inputs = examples.Example.shop.inputs()
+  inputs.requirements.services = [
+    Service { id: 0, name: "a", copies: 4, need: Resources { cpu: 2500, memory: 3000 } },
+    Service { id: 1, name: "b", copies: 3, need: Resources { cpu: 2000, memory: 16_000 } },
+  ]
+
+  tab = open_tab("/#{link.fragment_for(inputs)}")
+  choose(tab, "Kind", "Memory")
+  tab
+}
+
+test "an update that needs every gap can start from the drawing between updates" {
+  set_time_limit(120s)
+
+  tab = open_a_and_b()
+  expect count_shown(tab) == ["5 machines"] and tab.texts(css(".step small")).last() == "$1,880"
+  expect tab.texts(css(".step strong")) == ["2", "3", "3", "3", "5"]
+  expect_only_extras_to_go(tab, [4, 3], [1, 1])
+}
+
+test "the shop's update moves no copy, at the recommended count or a larger one" {
+  set_time_limit(120s)
+
+  tab = open_tab("/")
+  tab.type("Machines to try", each("12", "14"))
+  expect_only_extras_to_go(tab, [6, 8, 4, 4], [2, 2, 1, 0])
+}
+
+test "a smaller count is drawn with the tight packing between updates" {
+  set_time_limit(120s)
+
+  tab = open_tab("/")
+  tab.click("During an update")
+  tab.type("Machines to try", "7")
+  expect tab.texts(css(".fit p")) == ["All 22 copies fit on the 7 machines running."]
+
+  tab.type("Machines to try", "11")
+  for (title, running) in [("All up", 11), ("A down", 7), ("B down", 7), ("C down", 8)] {
+    tab.click(css("[role=tab]", text: title))
+    expect tab.texts(css(".fit p")) == ["All 22 copies fit on the {running} machines running."]
+    expect tab.texts(css(".trial b")) == ["Not resilient on 11 machines."]
+  }
 }
