@@ -48,6 +48,6 @@ view Answer(quote: Quote, plan: Plan) {
   live working = work_out(plan)
 
   <Verdict quote={quote} plan={plan} working={@working}/>
-  <Floor plan={plan} ordinary={@working.ordinary}/>
+  <Floor working={@working}/>
   <Steps plan={plan} steps={@working.steps} price={quote.offer.price}/>
 }

@@ -11,10 +11,20 @@ pub type Stage = naive | overhead | whole_copies | updates | zone_loss | even_zo
 // The count after a stage, and how many machines that stage has added.
 pub data Step { key stage: Stage, machines: Int, added: Int }
 
-// `ordinary` is the packing between updates, which has no extra copies.
-pub data Working { ordinary: Packing, steps: List<Step> }
+// `ordinary` is a tight packing of the plan's copies without the extra ones.
+pub type Working {
+  pub readonly plan: Plan,
+  pub readonly ordinary: Packing,
+  pub readonly steps: List<Step>,
+}
+  claim @ordinary.room == @plan.packing.room
+  claim is_permutation(
+    replicas_on(@ordinary.machines),
+    replicas_on(@plan.packing.machines).filter(it => not it.is_extra),
+  )
 
 pub fn work_out(plan: Plan) -> Working {
+  claim result.plan == plan
   claim result.steps.last()?.machines == plan.cluster.size
   claim result.steps.sum(step => step.added) == plan.cluster.size
   claim result.steps.size >= 4 and result.steps[0].stage == :naive
@@ -39,7 +49,7 @@ pub fn work_out(plan: Plan) -> Working {
     if plan.requirements.has_even_zones { add_step(edit steps, :even_zones, plan.cluster.size) }
   }
 
-  Working { ordinary, steps }
+  Working { plan, ordinary, steps }
 }
 
 spec fn is_count_after(count: Int, stage: Stage, plan: Plan, ordinary: Packing) -> Bool {

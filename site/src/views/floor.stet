@@ -4,10 +4,9 @@ import widgets/tabs
 import ../drill
 import ../inputs { label_of }
 import ../rules/fitting { fitting_with }
-import ../rules/layout { lose_each_zone }
-import ../rules/packing { Packing }
-import ../rules/plan { Plan }
+import ../rules/moments { outages_at }
 import ../rules/usage { Use }
+import ../rules/working { Working }
 import ../scene { Scene }
 import ../words
 import ./bar { name_of }
@@ -15,16 +14,15 @@ import ./drill_controls { CountStepper, Fit, Trial, ZoneTabs }
 import ./machine { DownCard, MachineCard }
 import ./totals { Totals }
 
-// `ordinary` is the packing between updates.
-pub view Floor(plan: Plan, ordinary: Packing) {
-  live cluster = drill.cluster_in_place_of(plan.cluster)
-  live packing = if drill.is_updating { plan.packing } else { ordinary }
-  live outages = lose_each_zone(@packing, @cluster)
+pub view Floor(working: Working) {
+  live plan = working.plan
+  live cluster = drill.cluster_in_place_of(@plan.cluster)
+  live outages = outages_at(working, @cluster.size, drill.is_updating)
   live scene = Scene {
     layout: @outages.layout_with(drill.lost),
     all_up: @outages.all_up,
-    size: plan.size,
-    services: plan.requirements.services,
+    size: @plan.size,
+    services: @plan.requirements.services,
   }
 
   <section id="floor" class="floor dark" aria-label="The machines" tabindex="-1">
@@ -40,11 +38,11 @@ pub view Floor(plan: Plan, ordinary: Packing) {
           />
           "During an update"
         </label>
-        <CountStepper count={@cluster.size} recommended={plan.cluster.size}/>
+        <CountStepper count={@cluster.size} recommended={@plan.cluster.size}/>
       </div>
     </div>
     <tabs.Panel id="outage" class="panel">
-      if @cluster != plan.cluster { <Trial plan={plan} count={@cluster.size}/> }
+      if @cluster != @plan.cluster { <Trial plan={@plan} count={@cluster.size}/> }
       <Fit scene={@scene} fitting={fitting_with(@outages, drill.lost)}/>
       <Racks scene={@scene}/>
       <Legend scene={@scene}/>

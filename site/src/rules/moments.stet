@@ -1,0 +1,29 @@
+// Where the copies are during an update, and between updates.
+import ./cluster { Cluster }
+import ./layout { Outages, lose_each_zone }
+import ./working { Working }
+
+// What happens on `size` machines, at one moment or the other.
+pub fn outages_at(working: Working, size: Size, is_updating: Bool) -> Outages {
+  claim result.cluster.zones == working.plan.cluster.zones and result.cluster.size == size
+  claim result.packing == if is_updating { working.plan.packing } else { working.ordinary }
+
+  cluster = Cluster { ..working.plan.cluster, size }
+  lose_each_zone(if is_updating { working.plan.packing } else { working.ordinary }, cluster)
+}
+
+// At the recommended count or above, with that zone lost or with none, starting an update only adds
+// extra copies to each machine. They all find room, unless the only zone is lost.
+pub proof fn an_update_moves_no_running_copy(working: Working, size: Size, lost: Size?) {
+  require size >= working.plan.cluster.size
+  require if lost is some(zone) { zone < working.plan.cluster.zones }
+
+  spec before = outages_at(working, size, false).layout_with(lost)
+  spec during = outages_at(working, size, true).layout_with(lost)
+  claim every position in 0..size {
+    before.machines[position].replicas
+      == during.machines[position].replicas.filter(it => not it.is_extra)
+  }
+
+  claim if lost is none or working.plan.cluster.zones > 1 { during.waiting.is_empty() }
+}
