@@ -15,7 +15,6 @@ It's written in Stet, whose pages are experimental. It has only been tried in Ch
 
 The brief doesn't settle these. Each says what the page does today.
 
-1. **Should the drawing between updates be one that an update can start from?** It's packed by itself, as tightly as it can be, so starting an update from it may mean moving running copies. With 4 copies of 2.5 cores and 3 GiB and 3 of 2 cores and 16 GiB, on Memory 8 with a zone down, one extra copy fits in none of its gaps. The count is still enough if copies are placed as in the update's drawing. The alternative is to draw that packing without its extra copies, which may use more machines than the working's "Pack whole copies".
 2. **Is a count that's slightly high acceptable for large clusters?** A far longer search saved machines for about 1 in 50 drawn plans of up to 12 services, and at most 7, of 354. The page says whenever its packing may not be the tightest, but the size table and "Cheapest" don't. The alternative is a slower answer at each key.
 3. **Should "Free" count only whole copies?** Where a whole copy fits in a gap, part of another counts as use too. So a gap with cores for 1.94 copies of 4 GiB has 7.76 GiB free, though copies could use only 4, and the stranded figure is that much lower. An exact figure would take a search for each machine.
 4. **Should mebibytes be exact?** They're rounded up to a thousandth of a GiB, so 64Mi is 0.063, and 128 such copies take two machines of 8 GiB and not one. The answers and proofs are for the rounded figure, which the field shows. A finer unit would change saved inputs and links.
@@ -30,6 +29,7 @@ These are proved for every answer that's given, in site/src/rules, comparison.st
 - **A copy that's too large for the machine is named.** The services named are exactly those that don't fit after overhead. If there are none, there's a count. A copy is called too large for every size exactly when it fits on none that's offered.
 - **No packing could use fewer machines than the page's bound.** The search only proposes that bound. It's checked in whole numbers on every call, by code that's proved to accept no false one. If the check refuses it or runs out of steps, a weaker bound is used.
 - **A count is said not to fit, or not to be resilient, only if no packing would fit on the machines that are running.** If copies are left out but the bound allows a tighter packing, the page says that they might fit. Either way, a copy that's left out fits on none of the running machines as they're drawn. Another arrangement might leave out fewer, so the page gives that number only as this packing's.
+- **Starting an update moves no running copy,** at the recommended count or above, with all zones up or any one down. Between updates, each machine has the copies that it has in the update, less the extra ones. Those all find room, unless the only zone is down.
 - **When a zone is lost, the copies outside it stay put,** at any count. If there are enough spare machines, the lost loads move to them whole, and no other running machine changes.
 - **No machine is added for zone loss without need.** When its largest zone is lost, any smaller cluster has fewer machines left than the packing uses. If the zones are kept even, that's true of any smaller even cluster.
 - **What's called stranded can't be used.** No further copies of the services could reach it, while those that are there stay put. That covers a machine's figure, the cluster's and the size table's, which is the cluster's at the recommended count in an update with every zone up. A machine's parts, and a cluster's, add up to the whole. How a cluster's total is split between overhead, spare and free room, and between running and extra copies, is only tested.
@@ -47,6 +47,7 @@ These are only tested.
 - The count is for the worst moment, when a zone is down and every service that surges is being updated. A surge is rounded up to whole copies for each service.
 - Overhead is a fixed amount and a share of each machine, added together.
 - Machines are all one size, and are dealt to the zones in turn. When a zone is lost, its machines' loads move whole to spare ones, and the other copies stay put. If a count that's being tried has too few spares, the other lost copies go in any gaps that they fit, those that need the most processors first.
+- At the recommended count or above, the drawing between updates is the update's without its extra copies, so a machine that held only those is spare. It may use more machines than the working's "Pack whole copies", which is the tight packing. A smaller count is drawn with the tight packing, and an update may not be able to start from that.
 - With one zone, the count has no spare machines and is marked as not resilient.
 - Stranded capacity is what no further copies of your services could use on a working machine, because the other resource runs out first. The figure errs on the low side (question 3). A machine can strand both, if some services are short of one and the rest of the other. A gap that's smaller than any copy needs is counted apart, and so are empty machines.
 - It plans room, and not uptime. It doesn't keep a service's copies apart, or limit disks, ports or copies per machine. A real scheduler may pack less tightly.

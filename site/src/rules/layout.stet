@@ -191,6 +191,79 @@ pub fn lose_each_zone(packing: Packing, cluster: Cluster) -> Outages {
   Outages { packing, cluster, all_up, layouts }
 }
 
+// Whether each machine has just the copies that it has during an update, less the extra ones.
+pub spec fn is_without_extras(between: Layout, during: Layout) -> Bool {
+  between.cluster == during.cluster
+    and between.lost == during.lost
+    and every position in 0..during.cluster.size {
+      (now, then) = (between.machines[position], during.machines[position])
+      now.room == then.room and now.replicas == then.replicas.filter(it => not it.is_extra)
+    }
+}
+
+// The same outages between updates, with every other copy left where it is. `ordinary` is a packing
+// of those copies, and gives the bound for them.
+pub fn Outages.without_extras(self, ordinary: Packing) -> Outages {
+  proved require ordinary.room == @packing.room
+  proved require is_permutation(
+    replicas_on(ordinary.machines),
+    replicas_on(@packing.machines).filter(it => not it.is_extra),
+  )
+
+  // With fewer machines, a copy that's left out might fit where an extra one was.
+  proved require @cluster.size >= @packing.machines.size
+  proved require if @cluster.zones > 1 {
+    every zone in 0..@cluster.zones { @cluster.survivors(zone) >= @packing.machines.size }
+  }
+
+  claim result.packing == ordinary and result.cluster == @cluster
+  claim is_without_extras(result.all_up, @all_up)
+  claim every zone in 0..@cluster.zones { is_without_extras(result.layouts[zone], @layouts[zone]) }
+
+  all_up = @all_up.without_extras()
+  var layouts = List<Layout>()
+  for zone, during in @layouts {
+    between = during.without_extras()
+    proof loads_still_move_whole(during, @all_up, between, all_up)
+    prove is_layout_of(between, ordinary)
+    prove stays_put(between, all_up)
+    prove if @cluster.survivors(zone) >= ordinary.machines.size {
+      between.waiting.is_empty() and moves_loads_whole(between, all_up)
+    }
+
+    layouts.push(between)
+  }
+
+  Outages { packing: ordinary, cluster: @cluster, all_up, layouts }
+}
+
+fn Layout.without_extras(self) -> Layout {
+  proved require @waiting.is_empty() or (@cluster.zones == 1 and @lost == 0)
+  claim is_without_extras(result, self)
+  claim result.waiting == @waiting.filter(it => not it.is_extra)
+  claim replicas_on(result.machines) == replicas_on(@machines).filter(it => not it.is_extra)
+
+  var machines = List<Machine>()
+  for done, machine in @machines {
+    invariant replicas_on(machines) == replicas_on(@machines[..done]).filter(it => not it.is_extra)
+
+    machines.push(machine.without_extras())
+  }
+
+  Layout { ..self, machines, waiting: @waiting.filter(it => not it.is_extra) }
+}
+
+// Loads that move whole during an update still do without their extra copies.
+proof fn loads_still_move_whole(
+  after: Layout,
+  before: Layout,
+  calm_after: Layout,
+  calm_before: Layout,
+) {
+  require is_without_extras(calm_after, after) and is_without_extras(calm_before, before)
+  claim if moves_loads_whole(after, before) { moves_loads_whole(calm_after, calm_before) }
+}
+
 // With that zone lost, or with none.
 pub fn Outages.layout_with(self, lost: Size?) -> read Layout {
   require if lost is some(zone) { zone < @cluster.zones }

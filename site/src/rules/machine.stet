@@ -29,6 +29,19 @@ pub fn Machine.add(edit self, replica: Replica) {
   @replicas.push(replica)
 }
 
+// The machine as it is between updates.
+pub fn Machine.without_extras(self) -> Machine {
+  claim result.room == @room and result.replicas == @replicas.filter(it => not it.is_extra)
+
+  replicas = @replicas.filter(it => not it.is_extra)
+  free = Resources {
+    cpu: @room.cpu - replicas.sum(it => it.need.cpu),
+    memory: @room.memory - replicas.sum(it => it.need.memory),
+  }
+
+  Machine { room: @room, free, replicas }
+}
+
 pub spec fn replicas_on(machines: [Machine]) -> [Replica] { machines.flat_map(it => it.replicas) }
 
 // Whether a copy with this need would take the machine over one of its limits.

@@ -1,15 +1,19 @@
 // Where the copies are during an update, and between updates.
 import ./cluster { Cluster }
-import ./layout { Outages, lose_each_zone }
+import ./layout { Outages, is_without_extras, lose_each_zone }
 import ./working { Working }
 
-// What happens on `size` machines, at one moment or the other.
+// What happens on `size` machines, at one moment or the other. A count that's enough leaves room
+// for the extra copies between updates too. A smaller one is packed as tightly as it can be.
 pub fn outages_at(working: Working, size: Size, is_updating: Bool) -> Outages {
   claim result.cluster.zones == working.plan.cluster.zones and result.cluster.size == size
   claim result.packing == if is_updating { working.plan.packing } else { working.ordinary }
 
-  cluster = Cluster { ..working.plan.cluster, size }
-  lose_each_zone(if is_updating { working.plan.packing } else { working.ordinary }, cluster)
+  plan = working.plan
+  cluster = Cluster { ..plan.cluster, size }
+  if is_updating { return lose_each_zone(plan.packing, cluster) }
+  if size < plan.cluster.size { return lose_each_zone(working.ordinary, cluster) }
+  lose_each_zone(plan.packing, cluster).without_extras(working.ordinary)
 }
 
 // At the recommended count or above, with that zone lost or with none, starting an update only adds
@@ -20,10 +24,6 @@ pub proof fn an_update_moves_no_running_copy(working: Working, size: Size, lost:
 
   spec before = outages_at(working, size, false).layout_with(lost)
   spec during = outages_at(working, size, true).layout_with(lost)
-  claim every position in 0..size {
-    before.machines[position].replicas
-      == during.machines[position].replicas.filter(it => not it.is_extra)
-  }
-
+  claim is_without_extras(before, during)
   claim if lost is none or working.plan.cluster.zones > 1 { during.waiting.is_empty() }
 }

@@ -180,6 +180,44 @@ test "the shop's update moves no copy, at the recommended count or a larger one"
   expect_only_extras_to_go(tab, [6, 8, 4, 4], [2, 2, 1, 0])
 }
 
+test "the figures between updates are those of the copies that are drawn" {
+  tab = open_a_and_b()
+  tab.click("During an update")
+
+  // Of 59.8 GiB each, A1 and B1 use 35 and 22, and have no cores for another copy. C1 has one a,
+  // and its other 4.85 cores could reach 38.8 of its other 56.8 GiB.
+  expect tab.texts(css(".total.memory li")) == [
+    "System overhead 21",
+    "Running copies 60",
+    "Stranded 80.6",
+    "Free 38.8",
+    "Spare machines 119.6",
+  ]
+}
+
+test "a machine that held only extra copies is empty between updates, and takes nothing over" {
+  tab = open_tab("/")
+  keep_only_api(tab)
+
+  // C2 and A3 have the three extra copies. When zone A is down, B4 takes over A3's.
+  lose(tab, "A")
+  expect tab.texts(css(".taken-over b")) == ["B3", "B4", "C3"]
+  expect tab.count(css(".machine.spare")) == 0
+  tab.click("During an update")
+  expect tab.texts(css(".machine.spare b")) == ["B4", "C2"]
+  expect tab.texts(css(".taken-over b")) == ["B3", "C3"]
+}
+
+test "losing the only zone between updates leaves out just the services' own copies" {
+  tab = open_tab("/")
+  choose(tab, "Zones", "1")
+  lose(tab, "A")
+  tab.click("During an update")
+  expect tab.texts(css(".fit p")) == [
+    "There isn't room for every copy on the 0 machines running. This packing leaves out 22 of 22 copies:",
+  ]
+}
+
 test "a smaller count is drawn with the tight packing between updates" {
   set_time_limit(120s)
 
