@@ -1,5 +1,10 @@
 import test_tabs { BrowserTab, css, open_tab }
+import ../entry { Entry }
+import ../examples { Example }
 import ../helpers { choose, count_shown }
+import ../link
+import ../rules/catalog { Cents }
+import ../words
 
 with test_tabs
 
@@ -68,4 +73,98 @@ test "a custom size with no price is priced by its cores and GiB, rounded up to 
 
   // That's $57.50 + $21.003.
   expect count_shown(tab) == ["1 machine"] and cost(tab) == "$78.51"
+}
+
+type Action =
+  | pick_custom
+  | pick_listed
+  | price_custom(Cents?)
+  | resize_custom
+  | price_core(Cents)
+  | price_gib(Cents)
+  | undo
+  | reload
+
+// What someone has entered, going by their actions alone.
+data Entered {
+  per_core: Int = 23_00,
+  per_gib: Int = 3_00,
+  custom: Int? = none,
+  is_custom: Bool = false,
+  is_resized: Bool = false,
+}
+
+fn dollars(cents: Int) -> Text { "{cents / 100}.{(cents % 100).zero_pad(2)}" }
+
+fn expect_prices_to_follow(tab: BrowserTab, entered: Entered) {
+  rows = tab.texts(css(".sizes tbody tr > *"))
+    .chunks(7)
+    .map(row => row.map(cell => cell.replace(",", "")))
+  expect rows.size == if entered.is_custom or entered.custom is not none { 19 } else { 18 }
+  for row in rows {
+    (cpu, memory) =
+      (Entry.cores.read(row[3]) else panic("no cores"), Entry.gib.read(row[4]) else panic("no GiB"))
+    by_parts = (cpu * entered.per_core + memory * entered.per_gib + 999) / 1000
+    price = if row[0].starts_with("Custom") { entered.custom else by_parts } else { by_parts }
+    expect row[2] == words.money((row[1].to_int() else panic("no count")) * price).replace(",", "")
+  }
+}
+
+test "whatever someone does, each price was entered for its size or follows from those shown" (
+  actions: List<Action>,
+) {
+  set_time_limit(120s)
+
+  // One small service fits every size, and is quick to pack.
+  var inputs = Example.shop.inputs()
+  inputs.requirements.services.truncate(1)
+  tab = open_tab("/#{link.fragment_for(inputs)}")
+  var entered = Entered {}, earlier = List<Entered>()
+
+  // A price or a size can only be typed while Custom is picked.
+  steps = actions[..min(actions.size, 6)].flat_map(action => {
+    if action is :price_custom(_) | :resize_custom {
+      [Action.pick_custom, action]
+    } else {
+      [action]
+    }
+  })
+
+  for step in steps {
+    before = entered
+    match step {
+      :pick_custom | :pick_listed => {
+        entered.is_custom = step == :pick_custom
+        choose(tab, "Kind", if entered.is_custom { "Custom" } else { "General" })
+      }
+      :price_custom(price) => {
+        entered.custom = price.map(it => Int(it))
+        tab.type(price_field, price.map(it => dollars(it)) else "")
+      }
+      :resize_custom => {
+        entered.is_resized = true
+        tab.type("Custom GiB", "7.001")
+      }
+      :price_core(price) => {
+        entered.per_core = price
+        tab.type("Price of a core", dollars(price))
+      }
+      :price_gib(price) => {
+        entered.per_gib = price
+        tab.type("Price of a GiB", dollars(price))
+      }
+      :undo => if earlier.pop() is some(last) {
+        entered = copy last
+        tab.click("Undo")
+      }
+      :reload => {
+        earlier.clear()
+        tab.reload()
+      }
+    }
+
+    if step != :undo and entered != before { earlier.push(before) }
+    tab.focus("Copies of web")
+    expect_prices_to_follow(tab, entered)
+  }
 }
