@@ -18,7 +18,6 @@ The brief doesn't settle these. Each says what the page does today.
 2. **Is a count that's slightly high acceptable for large clusters?** A far longer search saved machines for about 1 in 50 drawn plans of up to 12 services, and at most 7, of 354. The page says whenever its packing may not be the tightest, but the size table and "Cheapest" don't. The alternative is a slower answer at each key.
 3. **Should "Free" count only whole copies?** Where a whole copy fits in a gap, part of another counts as use too. So a gap with cores for 1.94 copies of 4 GiB has 7.76 GiB free, though copies could use only 4, and the stranded figure is that much lower. An exact figure would take a search for each machine.
 4. **Should mebibytes be exact?** They're rounded up to a thousandth of a GiB, so 64Mi is 0.063, and 128 such copies take two machines of 8 GiB and not one. The answers and proofs are for the rounded figure, which the field shows. A finer unit would change saved inputs and links.
-5. **Should the custom size be removable?** Once it's been picked, even just to look, it stays in the comparison unless that's undone. It keeps its own price when the others change, so it can be called the cheapest though nobody has priced it.
 
 ## The rules, and what's proved
 
@@ -34,6 +33,7 @@ These are proved for every answer that's given, in site/src/rules, comparison.st
 - **No machine is added for zone loss without need.** When its largest zone is lost, any smaller cluster has fewer machines left than the packing uses. If the zones are kept even, that's true of any smaller even cluster.
 - **What's called stranded can't be used.** No further copies of the services could reach it, while those that are there stay put. That covers a machine's figure, the cluster's and the size table's, which is the cluster's at the recommended count in an update with every zone up. A machine's parts, and a cluster's, add up to the whole. How a cluster's total is split between overhead, spare and free room, and between running and extra copies, is only tested.
 - **Each size's count and cost are its own.** Its plan is for that size and these services, its cost is its count times its price, and its row in the table has those figures. A listed size is priced by its cores and its memory. No size's recommended count costs less than the cheapest's.
+- **Every size's price was entered for it, or follows from the prices of a core and a GiB.** The custom size has the price that was entered, or else its cores and GiB at those prices, with the sum rounded up to a whole cent. With no price entered, it's compared only while it's picked.
 - **Each step of the working has the count that it names.** The first two are the fewest machines that hold the totals, before and after overhead. The last is the recommended count, and what the steps add comes to that count.
 
 These are only tested.
@@ -53,6 +53,7 @@ These are only tested.
 - It plans room, and not uptime. It doesn't keep a service's copies apart, or limit disks, ports or copies per machine. A real scheduler may pack less tightly.
 - A cluster that comes in a link is kept apart from your own until you save it. Changes to it go in the address, so a reload or Back keeps them.
 - An example replaces all of the inputs, prices included. The page asks first, unless they're an example that hasn't been changed.
+- The custom size starts with no price entered. A price that's entered, even 0, stays as it is when the size or the other prices change, and keeps the size in the comparison until the field is emptied. In an older link or save, the price counts as entered if the custom size was in its comparison.
 - The starting prices are illustrations, and no provider's list.
 - There can be 12 services of 500 copies each. Every size is packed again at each key, which took under a tenth of a second for a few services, and about 0.7 seconds at those limits.
 

@@ -172,7 +172,6 @@ test "every field shows the whole of a number with all its decimal places, at an
     per_gib: 123_45,
     custom_size: Resources { cpu: 191_875, memory: 767_875 },
     custom_price: 12_345_67,
-    has_custom: true,
   }
 
   inputs.model = :custom

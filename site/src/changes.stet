@@ -20,7 +20,7 @@ pub type Change =
   | overhead_share(Int)
   | custom_cpu(Int)
   | custom_memory(Int)
-  | custom_price(Int)
+  | custom_price(Int?)
   | per_core(Int)
   | per_gib(Int)
 
@@ -36,10 +36,7 @@ pub fn apply(edit inputs: Inputs, change: Change) {
         if service.id == id { change_service(edit service, detail) }
       }
     }
-    :model(model) => {
-      if model == :custom { inputs.catalog.has_custom = true }
-      inputs.model = model
-    }
+    :model(model) => inputs.model = model
     :zones(zones) => requirements.zones = zones
     :even_zones(is_on) => requirements.has_even_zones = is_on
     :surge(percent) => requirements.surge = percent

@@ -13,7 +13,7 @@ const usual_prices = Catalog {
   per_core: 23_00,
   per_gib: 3_00,
   custom_size: Resources { cpu: 24_000, memory: 96_000 },
-  custom_price: 840_00,
+  custom_price: none,
 }
 
 pub table Example | title: Str {

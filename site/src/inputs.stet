@@ -5,9 +5,9 @@ import ./rules/plan { Requirements }
 import ./rules/workload { Service, max_services }
 
 pub data Inputs { requirements: Requirements, catalog: Catalog, model: Model }
-  where has_sound_ids(requirements.services) and (model != :custom or catalog.has_custom)
+  where has_sound_ids(requirements.services)
 
-pub Inputs is Json
+pub Inputs is Json { is_saved = true }
 
 // A service's id also picks its color, so ids are small, and are used again after a removal.
 fn has_sound_ids(services: [Service]) -> Bool {

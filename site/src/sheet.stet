@@ -34,9 +34,13 @@ pub live can_redo = @history.can_redo() and not @is_mid_step
 // These are values of their own, so that picking another size doesn't repeat every search.
 pub live requirements = @inputs.requirements
 pub live catalog = @inputs.catalog
+live offers = @catalog.offers(@inputs.model)
+live listed_offers = @offers.filter(offer => offer.model != :custom)
+live custom_offers = @offers.filter(offer => offer.model == :custom)
+live listed_quotes = quote_each(@listed_offers, @requirements)
 
 pub live services = @requirements.services
-pub live quotes = quote_each(@catalog.offers(), @requirements)
+pub live quotes = @listed_quotes + quote_each(@custom_offers, @requirements)
 
 pub live chosen: Quote = quote_for(@inputs.model, @quotes) else panic("every model has a quote")
 

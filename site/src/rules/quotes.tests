@@ -20,8 +20,18 @@ test "a listed size is priced by its cores and its memory" {
   offer = prices.offer(:listed(:memory, 4))
   expect (offer.name, offer.size, offer.price)
     == ("Memory 4", Resources { cpu: 4000, memory: 32_000 }, 188_00)
-  expect prices.offers().size == 18
-  expect Catalog { ..prices, has_custom: true }.offers().size == 19
+}
+
+test "the custom size is on offer while it has a price, even of 0, or is the one that's picked" {
+  unpriced = Catalog { ..prices, custom_price: none }
+  expect unpriced.offers(:listed(:general, 8)).size == 18 and unpriced.offers(:custom).size == 19
+  expect Catalog { ..prices, custom_price: each(0, 99_50) }.offers(:listed(:general, 8)).size == 19
+}
+
+test "a custom size's sum is rounded up once, and not for each resource" {
+  // That's $0.023 + $0.003.
+  tiny = Catalog { ..prices, custom_size: Resources { cpu: 1, memory: 1 }, custom_price: none }
+  expect tiny.offer(:custom).price == 3
 }
 
 test "the cheapest quote is never a size that a copy doesn't fit" {

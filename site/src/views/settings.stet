@@ -37,6 +37,8 @@ pub view MachineSettings() {
 }
 
 view CustomSize() {
+  live by_parts = sheet.catalog.price_by_parts(sheet.catalog.custom_size)
+
   <div class="setting pair">
     <span>"Size"</span>
     <NumberField
@@ -61,9 +63,18 @@ view CustomSize() {
       number={sheet.catalog.custom_price}
       label="Custom price a month"
       unit="$/mo"
+      fallback={@by_parts}
       on.enter={sheet.type_in(:custom_price(value))}
+      on.clear={sheet.type_in(:custom_price(none))}
     />
   </div>
+  <small class="indented muted custom-price">
+    if sheet.catalog.custom_price is none {
+      "With no price entered, it costs {words.money(@by_parts)} a machine, at {words.money(sheet.catalog.per_core)} a core and {words.money(sheet.catalog.per_gib)} a GiB. It's in the comparison only while it's picked."
+    } else {
+      "It stays in the comparison at this price. To take it out, empty the price and pick another size."
+    }
+  </small>
 }
 
 view ZoneSettings() {

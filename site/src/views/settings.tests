@@ -1,4 +1,6 @@
-import test_tabs { BrowserTab, css, open_tab }
+import codec
+import random
+import test_tabs { BrowserTab, css, open_blank_tab, open_tab, wait }
 import ../entry { Entry }
 import ../examples { Example }
 import ../helpers { choose, count_shown }
@@ -75,6 +77,93 @@ test "a custom size with no price is priced by its cores and GiB, rounded up to 
   expect count_shown(tab) == ["1 machine"] and cost(tab) == "$78.51"
 }
 
+test "the page gives the custom price that's in use, where it comes from and how to take it out" {
+  tab = look_at_custom_and_double_the_prices()
+  choose(tab, "Kind", "Custom")
+  expect tab.texts(css(".custom-price")) == [
+    "With no price entered, it costs $1,680 a machine, at $46 a core and $6 a GiB. It's in the comparison only while it's picked.",
+  ]
+
+  tab.type(price_field, "0")
+  expect cost(tab) == "$0"
+    and tab.texts(css(".custom-price")) == [
+      "It stays in the comparison at this price. To take it out, empty the price and pick another size.",
+    ]
+}
+
+test "a mistyped or abandoned custom price goes back to what it was, even if that's none" {
+  tab = open_tab("/")
+  choose(tab, "Kind", "Custom")
+  tab.type(price_field, "1,200")
+  wait(1s)
+  expect tab.has_text(css(".advice"), "Still using 840.")
+  tab.press("escape")
+  expect tab.value(price_field) == "" and tab.has_text(css(".custom-price"), "no price entered")
+
+  tab.type(price_field, "600")
+  tab.focus("Custom GiB")
+  tab.type(price_field, " ")
+  wait(1s)
+  expect cost(tab) == "$4,200" and tab.count(css(".advice")) == 0
+  tab.press("escape")
+  expect tab.value(price_field) == "600" and cost(tab) == "$3,000"
+}
+
+test "no other price can be left empty" {
+  tab = open_tab("/")
+  tab.type("Price of a core", "")
+  wait(1s)
+  expect tab.has_text(css(".advice"), "Still using 23.") and cost(tab) == "$3,360"
+}
+
+// At the starting prices, the custom size's cores and GiB come to $840 too.
+test "undo, a reload and a link all keep whether a price was entered" {
+  set_time_limit(120s)
+
+  (typed, other) = each(("840", ""), ("", "840"))
+  tab = open_tab("/")
+  choose(tab, "Kind", "Custom")
+  tab.type(price_field, other)
+  tab.focus("Custom GiB")
+  tab.type(price_field, typed)
+  tab.click("Undo")
+  expect tab.value(price_field) == other
+  tab.click("Redo")
+  tab.reload()
+  expect tab.value(price_field) == typed
+
+  tab.click("Copy link")
+  (_, fragment) = (tab.copied() else panic("nothing was copied")).cut('#')
+  friend = open_tab("/#{fragment else panic("the link has no inputs")}", browser: "friend")
+  expect friend.value(price_field) == typed and cost(friend) == "$4,200"
+}
+
+// The shop at $46 a core and $6 a GiB, as it was written when the custom size always had a price.
+const first_version = `{"requirements":{"services":[{"id":0,"name":"web","copies":6,"need":{"cpu":1000,"memory":2000},"surges":true},{"id":1,"name":"api","copies":8,"need":{"cpu":2000,"memory":4000},"surges":true},{"id":2,"name":"search","copies":4,"need":{"cpu":4000,"memory":6000},"surges":true},{"id":3,"name":"cache","copies":4,"need":{"cpu":500,"memory":20000},"surges":false}],"overhead":{"fixed":{"cpu":250,"memory":1000},"share":5},"surge":25,"zones":3,"has_even_zones":false},"catalog":{"per_core":4600,"per_gib":600,"custom_size":{"cpu":24000,"memory":96000},"custom_price":84000,"has_custom":true},"model":{"listed":["general",8]}}`
+
+fn open_text(text: Str, is_link: Bool) -> BrowserTab {
+  if is_link { return open_tab("/#cluster={codec.base64_url(text)}") }
+  tab = open_blank_tab()
+  tab.store(:local, "cluster", text)
+  tab.visit("/")
+  tab
+}
+
+test "in an older link or save, a custom size that was compared has its price entered" {
+  tab = open_text(first_version, each(true, false))
+  expect cost(tab) == "$6,720" and custom_cost(tab) == "$4,200"
+  choose(tab, "Kind", "Custom")
+  expect tab.value(price_field) == "840"
+}
+
+test "in an older link or save, a custom size that was never picked has no price" {
+  text = first_version.replace(`"has_custom":true`, `"has_custom":false`)
+  tab = open_text(text, each(true, false))
+  expect_only_listed_sizes(tab)
+  choose(tab, "Kind", "Custom")
+  expect tab.value(price_field) == ""
+}
+
 type Action =
   | pick_custom
   | pick_listed
@@ -110,10 +199,18 @@ fn expect_prices_to_follow(tab: BrowserTab, entered: Entered) {
   }
 }
 
-test "whatever someone does, each price was entered for its size or follows from those shown" (
-  actions: List<Action>,
-) {
+test "whatever someone does, each price was entered for its size or follows from those shown" {
   set_time_limit(120s)
+
+  // A page is too slow for hundreds of runs, so each of a few has every action, in a drawn order.
+  var rng = random.new(each(0..8))
+  var actions: List<Action> = [
+    :pick_custom, :pick_listed, :pick_listed, :price_custom(rng.below(1000_00)), :price_custom(0),
+    :price_custom(none), :resize_custom, :price_core(rng.below(100_00)),
+    :price_gib(rng.below(100_00)), :undo, :undo, :reload,
+  ]
+
+  rng.shuffle(edit actions)
 
   // One small service fits every size, and is quick to pack.
   var inputs = Example.shop.inputs()
@@ -122,7 +219,7 @@ test "whatever someone does, each price was entered for its size or follows from
   var entered = Entered {}, earlier = List<Entered>()
 
   // A price or a size can only be typed while Custom is picked.
-  steps = actions[..min(actions.size, 6)].flat_map(action => {
+  steps = actions.flat_map(action => {
     if action is :price_custom(_) | :resize_custom {
       [Action.pick_custom, action]
     } else {

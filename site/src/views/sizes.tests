@@ -47,7 +47,7 @@ test "a copy that's too large leads to a size that it fits, if there is one" {
   expect tab.texts(css(".misfit")).first() == "Too small for api and 2 more"
 }
 
-test "the custom size is compared only once it has been chosen" {
+test "the custom size is compared once it has been priced" {
   tab = open_tab("/")
   expect tab.count(css(".sizes button", text: "Custom")) == 0
   choose(tab, "Kind", "Custom")
