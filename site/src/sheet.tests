@@ -1,4 +1,4 @@
-import test_tabs { css, open_tab, wait }
+import test_tabs { BrowserTab, css, open_tab, wait }
 import ./helpers { choose, count_shown, keep_only_api, open_example }
 
 with test_tabs
@@ -73,4 +73,30 @@ test "an example is drawn at its own count, and opening it can be undone" {
   expect count_shown(tab) == ["11 machines"] and tab.count(css(".rack")) == 4
   tab.click("Undo")
   expect count_shown(tab) == ["12 machines"] and tab.count(css(".trial")) == 0
+}
+
+const unreadable = "Your saved cluster couldn't be read, so this is an example."
+
+fn cut_the_save_short(tab: BrowserTab) {
+  saved = tab.stored(:local, "cluster") else panic("nothing was saved")
+  tab.store(:local, "cluster", saved.first_bytes(saved.size - 5))
+}
+
+fn open_a_damaged_save() -> BrowserTab {
+  tab = open_tab("/")
+  tab.type("Copies of web", "40")
+  expect count_shown(tab) == ["21 machines"]
+  cut_the_save_short(tab)
+  tab.reload()
+  tab
+}
+
+test "the page says that the saved cluster couldn't be read, until something is changed" {
+  tab = open_a_damaged_save()
+  wait(10m)
+  expect count_shown(tab) == ["12 machines"] and tab.is_visible(unreadable)
+  tab.type("Copies of web", "7")
+  expect not tab.is_visible(unreadable)
+  tab.reload()
+  expect tab.value("Copies of web") == "7" and not tab.is_visible(unreadable)
 }
