@@ -1,5 +1,6 @@
-import test_tabs { BrowserTab, css, open_tab, wait }
-import ./helpers { choose, count_shown, keep_only_api, open_example }
+import json
+import test_tabs { BrowserTab, css, open_blank_tab, open_tab, wait }
+import ./helpers { choose, count_shown, keep_only_api, lose, open_example }
 
 with test_tabs
 
@@ -99,4 +100,48 @@ test "the page says that the saved cluster couldn't be read, until something is 
   expect not tab.is_visible(unreadable)
   tab.reload()
   expect tab.value("Copies of web") == "7" and not tab.is_visible(unreadable)
+}
+
+type Harm = intact | cut_short | emptied | over_a_limit | from_a_later_page
+type Arrival = reload | other_tab | back_from_a_link | damaged_link
+
+test "however someone comes to their own cluster, it's either shown or said to be unreadable" {
+  set_time_limit(120s)
+
+  var mine = Example.shop.inputs()
+  mine.requirements.services[0].copies = 40
+  (sound, harm) = (json.encode(mine), each(Harm.all))
+  saved: Text = match harm {
+    :intact => sound
+    :cut_short => sound.first_bytes(sound.size / 2)
+    :emptied => ""
+    :over_a_limit => sound.replace(`"copies":40`, `"copies":501`)
+    :from_a_later_page => sound.replace(`"stet_version":2`, `"stet_version":99`)
+  }
+
+  arrival = each(Arrival.all)
+  tab = if arrival == :other_tab { open_tab("/") } else { open_blank_tab() }
+  tab.store(:local, "cluster", saved)
+  match arrival {
+    :reload => tab.visit("/")
+    :other_tab => {}
+    :back_from_a_link => {
+      tab.visit("/#{link.fragment_for(Example.caching.inputs())}")
+      choose(tab, "Zones", "4")
+      expect not tab.is_visible(unreadable)
+      tab.click("Back to mine")
+    }
+    :damaged_link => tab.visit("/#cluster=eyJyZXF1")
+  }
+
+  // None of these changes the cluster.
+  choose(tab, "Zones", "3")
+  tab.type("Copies of api", "x")
+  lose(tab, "A")
+
+  is_mine = harm == :intact
+  expect count_shown(tab) == [if is_mine { "21 machines" } else { "12 machines" }]
+  expect tab.is_visible(unreadable) == not is_mine
+  expect tab.screen().contains("this is your own cluster") == (is_mine and arrival == :damaged_link)
+  expect tab.stored(:local, "cluster") == saved
 }
