@@ -52,6 +52,7 @@ These are only tested.
 - Stranded capacity is what no further copies of your services could use on a working machine, because the other resource runs out first. The figure errs on the low side (question 3). A machine can strand both, if some services are short of one and the rest of the other. A gap that's smaller than any copy needs is counted apart, and so are empty machines.
 - It plans room, and not uptime. It doesn't keep a service's copies apart, or limit disks, ports or copies per machine. A real scheduler may pack less tightly.
 - A cluster that comes in a link is kept apart from your own until you save it. Changes to it go in the address, so a reload or Back keeps them.
+- If the saved cluster can't be read, the page shows the shop, with a notice that stays until it's dismissed or something is changed. Dismissing it leaves the saved text alone, so the notice is back at the next visit. A sound link has no notice until "Back to mine".
 - An example replaces all of the inputs, prices included. The page asks first, unless they're an example that hasn't been changed.
 - The custom size starts with no price entered. A price that's entered, even 0, stays as it is when the size or the other prices change, and keeps the size in the comparison until the field is emptied. In an older link or save, the price counts as entered if the custom size was in its comparison.
 - The starting prices are illustrations, and no provider's list.

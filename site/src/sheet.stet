@@ -25,6 +25,10 @@ var history = undo.History<Inputs>.new(max_steps: 200)
 // The inputs from before the step that's under way, which isn't in the history yet.
 var step_start: Inputs? = none
 
+// Whether the example is in the place of saved inputs that can't be read. Any change ends that,
+// even one that can't be saved.
+live is_standing_in = @store.is_unreadable and @store.value == Example.shop.inputs()
+
 pub live is_shared = @shared is not none
 pub live inputs = @shared else @store.value
 live is_mid_step = @step_start is some(before) and before != @inputs
@@ -99,9 +103,22 @@ task follow_link {
 
   // A toast that's awaited goes when the task restarts, so it can't outstay its link.
   if linked is :damaged {
-    notice = "That link is damaged, so this is your own cluster."
+    notice = if @is_standing_in {
+      "That link is damaged."
+    } else {
+      "That link is damaged, so this is your own cluster."
+    }
+
     _ = await toasts.show_with_button(notice, "OK", kind: :error, duration: 0s)
   }
+}
+
+// Dismissing this leaves the saved text alone, so it's said again at the next visit.
+task report_unreadable {
+  run while @is_standing_in and not @is_shared
+
+  notice = "Your saved cluster couldn't be read, so this is an example."
+  _ = await toasts.show_with_button(notice, "OK", kind: :error, duration: 0s)
 }
 
 fn show_shared(theirs: Inputs?) {

@@ -102,6 +102,36 @@ test "the page says that the saved cluster couldn't be read, until something is 
   expect tab.value("Copies of web") == "7" and not tab.is_visible(unreadable)
 }
 
+test "the notice can be dismissed, which doesn't make the example someone's own" {
+  tab = open_a_damaged_save()
+  tab.click("OK")
+  lose(tab, "A")
+  expect not tab.is_visible(unreadable)
+  tab.reload()
+  expect tab.is_visible(unreadable)
+}
+
+test "the notice goes at a change, even one that can't be saved" {
+  tab = open_a_damaged_save()
+  tab.set_storage_full(true)
+  tab.type("Copies of web", "40")
+  expect count_shown(tab) == ["21 machines"] and not tab.is_visible(unreadable)
+}
+
+test "neither a first visit nor a sound link has the notice, even for a moment" {
+  tab = open_tab("/")
+  expect not tab.is_visible(unreadable)
+  tab.store(:local, "cluster", "\{")
+  expect tab.is_visible(unreadable)
+  tab.visit("/#{link.fragment_for(Example.caching.inputs())}")
+  always(() => not tab.is_visible(unreadable), () => tab.reload())
+
+  tab.click("Save it in place of mine")
+  expect not tab.is_visible(unreadable)
+  tab.reload()
+  expect not tab.is_visible(unreadable)
+}
+
 type Harm = intact | cut_short | emptied | over_a_limit | from_a_later_page
 type Arrival = reload | other_tab | back_from_a_link | damaged_link
 
