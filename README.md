@@ -11,14 +11,6 @@ Enter your services, and pick a machine size and a number of zones. The page dra
 
 It's written in Stet, whose pages are experimental. It has only been tried in Chromium.
 
-## Questions for the owner
-
-The brief doesn't settle these. Each says what the page does today.
-
-2. **Is a count that's slightly high acceptable for large clusters?** A far longer search saved machines for about 1 in 50 drawn plans of up to 12 services, and at most 7, of 354. The page says whenever its packing may not be the tightest, but the size table and "Cheapest" don't. The alternative is a slower answer at each key.
-3. **Should "Free" count only whole copies?** Where a whole copy fits in a gap, part of another counts as use too. So a gap with cores for 1.94 copies of 4 GiB has 7.76 GiB free, though copies could use only 4, and the stranded figure is that much lower. An exact figure would take a search for each machine.
-4. **Should mebibytes be exact?** They're rounded up to a thousandth of a GiB, so 64Mi is 0.063, and 128 such copies take two machines of 8 GiB and not one. The answers and proofs are for the rounded figure, which the field shows. A finer unit would change saved inputs and links.
-
 ## The rules, and what's proved
 
 These are proved for every answer that's given, in site/src/rules, comparison.stet and scene.stet. That the search always ends with one is only tested.
@@ -33,7 +25,7 @@ These are proved for every answer that's given, in site/src/rules, comparison.st
 - **No machine is added for zone loss without need.** When its largest zone is lost, any smaller cluster has fewer machines left than the packing uses. If the zones are kept even, that's true of any smaller even cluster.
 - **What's called stranded can't be used.** No further copies of the services could reach it, while those that are there stay put. That covers a machine's figure, the cluster's and the size table's, which is the cluster's at the recommended count in an update with every zone up. A machine's parts, and a cluster's, add up to the whole. How a cluster's total is split between overhead, spare and free room, and between running and extra copies, is only tested.
 - **Each size's count and cost are its own.** Its plan is for that size and these services, its cost is its count times its price, and its row in the table has those figures. A listed size is priced by its cores and its memory. No size's recommended count costs less than the cheapest's.
-- **Every size's price was entered for it, or follows from the prices of a core and a GiB.** The custom size has the price that was entered, or else its cores and GiB at those prices, with the sum rounded up to a whole cent. With no price entered, it's compared only while it's picked.
+- **A size's price is the one that was entered for it, or follows from the prices of a core and a GiB.** The custom size has the price that was entered, or else its cores and GiB at those prices, with the sum rounded up to a whole cent. With no price entered, it's compared only while it's picked. That a price counts as entered only when someone typed it, or an older link or save compared it, is only tested.
 - **Each step of the working has the count that it names.** The first two are the fewest machines that hold the totals, before and after overhead. The last is the recommended count, and what the steps add comes to that count.
 
 These are only tested.
@@ -49,7 +41,10 @@ These are only tested.
 - Machines are all one size, and are dealt to the zones in turn. When a zone is lost, its machines' loads move whole to spare ones, and the other copies stay put. If a count that's being tried has too few spares, the other lost copies go in any gaps that they fit, those that need the most processors first.
 - At the recommended count or above, the drawing between updates is the update's without its extra copies, so a machine that held only those is spare. It may use more machines than the working's "Pack whole copies", which is the tight packing. A smaller count is drawn with the tight packing, and an update may not be able to start from that.
 - With one zone, the count has no spare machines and is marked as not resilient.
-- Stranded capacity is what no further copies of your services could use on a working machine, because the other resource runs out first. The figure errs on the low side (question 3). A machine can strand both, if some services are short of one and the rest of the other. A gap that's smaller than any copy needs is counted apart, and so are empty machines.
+- Stranded capacity is what no further copies of your services could use on a working machine, because the other resource runs out first. A machine can strand both, if some services are short of one and the rest of the other. A gap that's smaller than any copy needs is counted apart, and so are empty machines.
+- The stranded figure may err low, and never high. Where a whole copy fits in a gap, part of another counts as use too. So a gap with cores for 1.94 copies of 4 GiB has 7.76 GiB free, though copies could use only 4, and the stranded figure is that much lower.
+- A large cluster's count may be slightly high, since a quick answer matters more. A far longer search saved machines for about 1 in 50 drawn plans of up to 12 services, and at most 7, of 354. The page says whenever its packing may not be the tightest, but the size table and "Cheapest" don't.
+- Mebibytes are rounded up, by less than a thousandth of a GiB for each copy, which errs on the safe side. So 64Mi is 0.063, and 128 such copies take two machines of 8 GiB and not one. The answers and proofs are for the rounded figure, which the field shows.
 - It plans room, and not uptime. It doesn't keep a service's copies apart, or limit disks, ports or copies per machine. A real scheduler may pack less tightly.
 - A cluster that comes in a link is kept apart from your own until you save it. Changes to it go in the address, so a reload or Back keeps them.
 - If the saved cluster can't be read, the page shows the shop, with a notice that stays until it's dismissed or something is changed. Dismissing it leaves the saved text alone, so the notice is back at the next visit. A sound link has no notice until "Back to mine".
