@@ -11,6 +11,19 @@ Enter your services, and pick a machine size and a number of zones. The page dra
 
 It's written in Stet, whose pages are experimental. It has only been tried in Chromium.
 
+## Keeping copies apart
+
+Each service has two settings. Both start off, and a cluster with neither is planned for room alone.
+
+- **Must stay up** is how many of its own copies must still be running at the instant that any one zone is lost, before anything restarts. An update's extra copies don't count, and may go in any zone.
+- **One to a machine** means that no machine ever has two of its copies, extra ones included, even after a zone is lost. At a count that's too small, a copy with no place is left out.
+
+The recommended count keeps both, and so does any larger one. A lost zone's copies all still restart, in the gaps if there are too few spare machines. The working's steps ignore the settings until a last one, "Keep copies apart", which never takes a machine away.
+
+The most that can stay up is the copies less a zone's share of them, rounded up. If you ask for more, the count keeps that most up, the verdict is "Not resilient" and names the service, and the size table says that no size is resilient.
+
+Each lost zone's tab shows how many of each service's copies stayed up, and marks any with none or too few. Only a setting changes the verdict. Stranded capacity is worked out from the drawing, and ignores the settings.
+
 ## The rules, and what's proved
 
 These are proved for every answer that's given, in site/src/rules, comparison.stet and scene.stet. That the search always ends with one is only tested.
@@ -45,7 +58,7 @@ These are only tested.
 - The stranded figure may err low, and never high. Where a whole copy fits in a gap, part of another counts as use too. So a gap with cores for 1.94 copies of 4 GiB has 7.76 GiB free, though copies could use only 4, and the stranded figure is that much lower.
 - A large cluster's count may be slightly high, since a quick answer matters more. A far longer search saved machines for about 1 in 50 drawn plans of up to 12 services, and at most 7, of 354. The page says whenever its packing may not be the tightest, but the size table and "Cheapest" don't.
 - Mebibytes are rounded up, by less than a thousandth of a GiB for each copy, which errs on the safe side. So 64Mi is 0.063, and 128 such copies take two machines of 8 GiB and not one. The answers and proofs are for the rounded figure, which the field shows.
-- It plans room, and not uptime. It doesn't keep a service's copies apart, or limit disks, ports or copies per machine. A real scheduler may pack less tightly.
+- It keeps a service's copies apart only where a setting asks it to, and doesn't limit disks, ports or a machine's number of copies. A real scheduler may pack less tightly.
 - A cluster that comes in a link is kept apart from your own until you save it. Changes to it go in the address, so a reload or Back keeps them.
 - If the saved cluster can't be read, the page shows the shop, with a notice that stays until it's dismissed or something is changed. Dismissing it leaves the saved text alone, so the notice is back at the next visit. A sound link has no notice until "Back to mine".
 - An example replaces all of the inputs, prices included. The page asks first, unless they're an example that hasn't been changed.
