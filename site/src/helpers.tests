@@ -1,5 +1,10 @@
 // Steps that the page tests share.
-import test_tabs { BrowserTab, css }
+import test_tabs { BrowserTab, css, open_tab }
+import ./examples { Example }
+import ./link
+import ./rules/catalog { Cores }
+import ./rules/resources { Resources }
+import ./rules/workload { Service }
 
 pub fn count_shown(tab: BrowserTab) -> List<Text> { tab.texts(css(".verdict h2")) }
 
@@ -30,3 +35,33 @@ pub fn widths(tab: BrowserTab, parent: Str) -> List<Text> {
     style.replace("width: ", "").replace(";", "")
   })
 }
+
+// A service that's updated in place.
+pub fn service(id: Int, name: Str, copies: Int, cpu: Int, memory: Int) -> Service {
+  Service { id, name, copies, need: Resources { cpu, memory }, surges: false }
+}
+
+// Opens these services on a General size, with the rest of the shop's inputs.
+pub fn open_services(services: [Service], cores: Cores) -> BrowserTab {
+  var inputs = Example.shop.inputs()
+  inputs.requirements.services = services
+  inputs.model = :listed(:general, cores)
+  open_tab("/#{link.fragment_for(inputs)}")
+}
+
+pub fn open_four_services() -> BrowserTab {
+  four = [
+    service(0, "etcd", 3, 1000, 4000),
+    service(1, "postgres", 3, 2000, 8000),
+    Service { ..service(2, "api", 6, 1000, 2000), surges: true },
+    Service { ..service(3, "ingress", 3, 500, 500), surges: true },
+  ]
+
+  open_services(four, 16)
+}
+
+pub fn steps_shown(tab: BrowserTab) -> List<Text> { tab.texts(css(".step strong")) }
+
+pub fn cost_shown(tab: BrowserTab) -> Text { tab.texts(css(".verdict div:not(.saving) > dd"))[1] }
+
+pub fn stayed_up(tab: BrowserTab) -> List<Text> { tab.texts(css(".stayed-up li")) }

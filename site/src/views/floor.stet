@@ -12,6 +12,7 @@ import ../words
 import ./bar { name_of }
 import ./drill_controls { CountStepper, Fit, Trial, ZoneTabs }
 import ./machine { DownCard, MachineCard }
+import ./stayed_up { StayedUp }
 import ./totals { Totals }
 
 pub view Floor(working: Working) {
@@ -44,6 +45,7 @@ pub view Floor(working: Working) {
     <tabs.Panel id="outage" class="panel">
       if @cluster != @plan.cluster { <Trial plan={@plan} count={@cluster.size}/> }
       <Fit scene={@scene} fitting={fitting_with(@outages, drill.lost)}/>
+      if drill.lost is some(zone) { <StayedUp scene={@scene} zone={zone}/> }
       <Racks scene={@scene}/>
       <Legend scene={@scene}/>
       <Totals scene={@scene}/>

@@ -1,0 +1,50 @@
+// How many of each service's copies stay up at the instant that a zone is lost.
+import ./layout { Layout }
+import ./workload { Replica, max_services }
+
+pub spec fn own_copies_in(replicas: [Replica], service: Int) -> Int {
+  replicas.count(it => it.service == service and not it.is_extra)
+}
+
+// The service's own copies that were already running outside the zone.
+pub spec fn staying_up(all_up: Layout, service: Int, zone: Size) -> Int {
+  staying_among(all_up, service, zone, all_up.machines.size)
+}
+
+// The same, on the machines before position `end`.
+spec fn staying_among(all_up: Layout, service: Int, zone: Size, end: Size) -> Int {
+  require end <= all_up.machines.size
+
+  if end == 0 { return 0 }
+  earlier = staying_among(all_up, service, zone, end - 1)
+  if all_up.cluster.zone_of(end - 1) == zone { return earlier }
+  earlier + own_copies_in(all_up.machines[end - 1].replicas, service)
+}
+
+// How many stay up when the zone is lost, by the service's position.
+pub fn count_staying(all_up: Layout, zone: Size) -> List<Int> {
+  claim result.size == max_services
+  claim every service, count in result { count == staying_up(all_up, service, zone) }
+
+  var counts = List.filled(max_services, 0)
+  for position, machine in all_up.machines {
+    invariant every service, count in counts {
+      count == staying_among(all_up, service, zone, position)
+    }
+
+    if all_up.cluster.zone_of(position) != zone { add_own(edit counts, machine.replicas) }
+  }
+
+  counts
+}
+
+fn add_own(edit counts: List<Int>, replicas: [Replica]) {
+  claim counts.size == old counts.size
+  claim every service, count in counts {
+    count == (old counts)[service] + own_copies_in(replicas, service)
+  }
+
+  for replica in replicas {
+    if not replica.is_extra { counts[replica.service] += 1 }
+  }
+}
