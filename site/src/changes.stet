@@ -4,7 +4,14 @@ import ./rules/catalog { Model }
 import ./rules/resources { Resources }
 import ./rules/workload { Service, max_services }
 
-pub type ServiceChange = name(Text) | copies(Int) | cpu(Int) | memory(Int) | surges(Bool)
+pub type ServiceChange =
+  | name(Text)
+  | copies(Int)
+  | cpu(Int)
+  | memory(Int)
+  | surges(Bool)
+  | must_stay_up(Int)
+  | one_to_a_machine(Bool)
 
 pub type Change =
   | everything(Inputs)
@@ -69,5 +76,7 @@ fn change_service(edit service: Service, change: ServiceChange) {
     :cpu(cpu) => service.need.cpu = cpu
     :memory(memory) => service.need.memory = memory
     :surges(surges) => service.surges = surges
+    :must_stay_up(copies) => service.must_stay_up = copies
+    :one_to_a_machine(is_on) => service.is_one_to_a_machine = is_on
   }
 }

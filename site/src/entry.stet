@@ -9,6 +9,7 @@ type Thousandths = Decimal(3)
 // A kind of field. Its numbers are kept in units of its last decimal place.
 pub table Entry  | places: Int | low: Int | high: Int {
   copies         | 0           | 1        | max_copies
+  staying        | 0           | 0        | max_copies
   machines       | 0           | 1        | 30_000
   percent        | 0           | 0        | 100
   cores          | 3           | 1        | max_amount
@@ -22,6 +23,7 @@ pub table Entry  | places: Int | low: Int | high: Int {
 pub fn Entry.read(self, typed: Str) -> Int? {
   claim if result is some(number) { @low <= number <= @high }
 
+  if self == :staying and typed.is_blank() { return 0 }
   number = @read_with_suffix(typed.trim()) else try @read_plain(typed.trim())
   if @low <= number <= @high { number } else { none }
 }
@@ -57,7 +59,7 @@ pub fn Entry.advice(self) -> Text {
   range = "from {@write(@low)} to {@write(@high)}"
   steps = "{range}, in steps of {@write(1)}"
   match self {
-    :copies | :machines | :percent => "Enter a whole number {range}."
+    :copies | :staying | :machines | :percent => "Enter a whole number {range}."
     :cores | :reserved_cores => "Enter cores {steps}, such as 0.25 or 250m."
     :gib | :reserved_gib => "Enter GiB {steps}, such as 0.5 or 512Mi."
     :machine_gib => "Enter GiB {steps}, such as 15.5."

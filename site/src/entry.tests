@@ -41,3 +41,8 @@ test "a field takes every number that its advice names, and the advice names its
     if entry.places == 0 { "whole number" } else { "steps of {entry.write(1)} " }
   )
 }
+
+test "how many must stay up is a whole number up to 500, and empty means 0" {
+  expect Entry.staying.read(each("", " ", "0")) == 0 and Entry.staying.read("500") == 500
+  expect Entry.staying.read(each("-1", "1.5", "501")) is none
+}

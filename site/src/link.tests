@@ -16,6 +16,7 @@ test "a link that's cut short, or that breaks a limit, is damaged" {
     (`"copies":6`, `"copies":501`),
     (`"id":1`, `"id":0`),
     (`"zones":3`, `"zones":0`),
+    (`"must_stay_up":0`, `"must_stay_up":501`),
     (`"cpu":500`, `"cpu":0`),
   )
   expect read_fragment(prefix + codec.base64_url(json.encode(shop).replace(good, bad))) == :damaged

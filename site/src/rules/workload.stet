@@ -6,9 +6,20 @@ pub const max_services = 12
 pub const max_copies = 500
 
 pub type Copies = Int where 1 <= it <= max_copies
+pub type Staying = Int where 0 <= it <= max_copies
 
-// A service that `surges` is updated by starting new copies before its old ones stop.
-pub data Service { key id: Int, name: Text, copies: Copies, need: Need, surges: Bool = true }
+// A service that `surges` is updated by starting new copies before its old ones stop. At the
+// instant that any one zone is lost, `must_stay_up` of its own copies have to be running still.
+pub data Service {
+  key id: Int,
+  name: Text,
+  copies: Copies,
+  need: Need,
+  surges: Bool = true,
+  must_stay_up: Staying = 0,
+  is_one_to_a_machine: Bool = false,
+}
+
 pub Service is Json
 
 // One whole copy. `service` is a position in the list of services, and an extra copy is one that

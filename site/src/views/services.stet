@@ -37,6 +37,11 @@ pub view Services() {
         }
       </small>
     </div>
+    if not sheet.services.is_empty() {
+      <small class="muted">
+        "“Must stay up” is how many copies have to be still running at the instant a zone is lost."
+      </small>
+    }
   </section>
 }
 
@@ -88,5 +93,28 @@ view ServiceRow(service: Service) {
     >
       <Icon name={icons.x}/>
     </button>
+    <Uptime service={service} name={@name}/>
+  </div>
+}
+
+view Uptime(service: Service, name: Str) {
+  <div class="uptime">
+    <span aria-hidden="true">"Must stay up"</span>
+    <NumberField
+      entry={:staying}
+      number={service.must_stay_up}
+      label="Must stay up for {name}"
+      on.enter={sheet.type_in(:service(service.id, :must_stay_up(value)))}
+    />
+    <label>
+      <input
+        type="checkbox"
+        aria-label="One to a machine for {name}"
+        data-tip="No machine ever has two of its copies, even in an update or with a zone down"
+        checked={service.is_one_to_a_machine}
+        on.change={sheet.change(:service(service.id, :one_to_a_machine(checked)))}
+      />
+      "One to a machine"
+    </label>
   </div>
 }
