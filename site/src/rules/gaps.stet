@@ -1,39 +1,41 @@
-// Finds room for copies that have no machine of their own to go to.
+// Finds a place for copies that have no machine of their own to go to.
 import ./cluster { Cluster }
-import ./machine { Machine, has_kept, is_too_full_for, replicas_on }
-import ./resources { Need }
+import ./machine { Machine, has_kept, is_closed_to, keep_solitary_apart, replicas_on }
 import ./workload { Replica }
 
-// Puts each copy on the first running machine that has room for it, and gives those that are left.
+// Puts each copy on the first running machine that has a place for it, and gives those that are
+// left.
 pub fn fill_gaps(
   edit machines: List<Machine>,
   cluster: Cluster,
   lost: Size?,
   replicas: [Replica],
 ) -> List<Replica> {
+  proved require keep_solitary_apart(machines)
   claim is_permutation(replicas_on(machines) + result, replicas_on(old machines) + replicas)
-  claim have_only_gained(machines, old machines, cluster, lost)
-  claim every replica in result { are_too_full_for(replica.need, machines, cluster, lost) }
+  claim have_only_gained(machines, old machines, cluster, lost) and keep_solitary_apart(machines)
+  claim every replica in result { are_closed_to(replica, machines, cluster, lost) }
   claim if replicas.is_empty() { machines == old machines and result.is_empty() }
 
-  // The largest go first. A copy like the last one needn't try the machines that had no room for
+  // The largest go first. A copy like the last one needn't try the machines that had no place for
   // it.
-  queue = replicas.sorted_by(it => (-it.need.cpu, -it.need.memory))
-  var left = List<Replica>(), next: Size = 0, last: Need? = none
+  queue = replicas.sorted_by(kind_of)
+  var left = List<Replica>(), next: Size = 0, last: Replica? = none
   for done, replica in queue {
     invariant is_permutation(
       replicas_on(machines) + left,
       replicas_on(old machines) + queue[..done],
     )
     invariant have_only_gained(machines, old machines, cluster, lost)
-    invariant every other in left { are_too_full_for(other.need, machines, cluster, lost) }
-    invariant if last is some(need) { are_too_full_for(need, machines[..next], cluster, lost) }
+    invariant keep_solitary_apart(machines)
+    invariant every other in left { are_closed_to(other, machines, cluster, lost) }
+    invariant if last is some(other) { are_closed_to(other, machines[..next], cluster, lost) }
 
-    if last != replica.need { (next, last) = (0, replica.need) }
+    if not (last is some(other) and kind_of(other) == kind_of(replica)) { next = 0 }
+    last = replica
     while next < machines.size
-        and (cluster.zone_of(next) == lost or not machines[next].has_room_for(replica)) {
-      invariant next <= machines.size
-        and are_too_full_for(replica.need, machines[..next], cluster, lost)
+        and (cluster.zone_of(next) == lost or not machines[next].has_place_for(replica)) {
+      invariant next <= machines.size and are_closed_to(replica, machines[..next], cluster, lost)
 
       next += 1
     }
@@ -44,23 +46,71 @@ pub fn fill_gaps(
   left
 }
 
+// Copies of one kind have a place on the same machines.
+fn kind_of(replica: Replica) -> (Int, Int, Bool, Int) {
+  rivals = if replica.is_solitary { replica.service } else { 0 }
+  (-replica.need.cpu, -replica.need.memory, not replica.is_solitary, rivals)
+}
+
+// For each service, the positions of the machines that a search has proposed for its copies.
+pub type Spots = List<List<Size>>
+
+// Puts each copy on the next of its service's spots, and gives those that had no place there. So a
+// poor proposal can leave copies over, but it can't break a machine's limits or lose a copy.
+pub fn fill_spots(
+  edit machines: List<Machine>,
+  cluster: Cluster,
+  lost: Size?,
+  replicas: [Replica],
+  spots: Spots,
+) -> List<Replica> {
+  proved require keep_solitary_apart(machines)
+  claim is_permutation(replicas_on(machines) + result, replicas_on(old machines) + replicas)
+  claim have_only_gained(machines, old machines, cluster, lost) and keep_solitary_apart(machines)
+
+  var left = List<Replica>(), used = List.filled(spots.size, 0)
+  for done, replica in replicas {
+    invariant is_permutation(
+      replicas_on(machines) + left,
+      replicas_on(old machines) + replicas[..done],
+    )
+    invariant have_only_gained(machines, old machines, cluster, lost)
+    invariant keep_solitary_apart(machines)
+
+    spot = spots[replica.service].get(used[replica.service])
+    used[replica.service] += 1
+    if spot is some(position)
+        and position < machines.size
+        and cluster.zone_of(position) != lost
+        and machines[position].has_place_for(replica) {
+      add_at(edit machines, position, replica)
+    } else {
+      left.push(replica)
+    }
+  }
+
+  left
+}
+
 fn add_at(edit machines: List<Machine>, position: Size, replica: Replica) {
-  proved require position < machines.size and machines[position].has_room_for(replica)
+  proved require position < machines.size and machines[position].has_place_for(replica)
+  proved require keep_solitary_apart(machines)
   claim is_permutation(replicas_on(machines), replicas_on(old machines) + [replica])
+  claim keep_solitary_apart(machines)
 
   machines[position].add(replica)
   prove machines == old machines[..position] + [machines[position]] + old machines[position + 1..]
 }
 
-// Whether every running machine is too full for a copy with this need.
-pub spec fn are_too_full_for(
-  need: Need,
+// Whether no running machine has a place for the copy.
+pub spec fn are_closed_to(
+  replica: Replica,
   machines: [Machine],
   cluster: Cluster,
   lost: Size?,
 ) -> Bool {
   every position in 0..machines.size {
-    cluster.zone_of(position) == lost or is_too_full_for(machines[position], need)
+    cluster.zone_of(position) == lost or is_closed_to(machines[position], replica)
   }
 }
 

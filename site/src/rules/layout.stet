@@ -1,7 +1,7 @@
 // Lays a packing out over a cluster's zones, with all of them up and with each one lost.
 import ./cluster { Cluster }
-import ./gaps { are_too_full_for, fill_gaps }
-import ./machine { Machine, has_kept, replicas_on }
+import ./gaps { Spots, are_closed_to, fill_gaps, fill_spots }
+import ./machine { Machine, has_kept, keep_solitary_apart, replicas_on }
 import ./packing { Packing }
 import ./workload { Replica }
 
@@ -19,8 +19,11 @@ pub type Layout {
     if @cluster.zone_of(position) == @lost { @machines[position].replicas.is_empty() }
   }
 
-  // A copy is only left out if no running machine has room for it.
-  claim every replica in @waiting { are_too_full_for(replica.need, @machines, @cluster, @lost) }
+  // No machine has two copies of a service that's one to a machine.
+  claim keep_solitary_apart(@machines)
+
+  // A copy is only left out if no running machine has a place for it.
+  claim every replica in @waiting { are_closed_to(replica, @machines, @cluster, @lost) }
 
 // Whether the layout accounts for each of the packing's copies, on machines of the packing's size.
 pub spec fn is_layout_of(layout: Layout, packing: Packing) -> Bool {
@@ -30,6 +33,8 @@ pub spec fn is_layout_of(layout: Layout, packing: Packing) -> Bool {
 
 // With every zone up. The packing's machines come first, and any others are spare.
 pub fn lay_out(packing: Packing, cluster: Cluster) -> Layout {
+  proved require keep_solitary_apart(packing.machines)
+
   spec spares = cluster.size - packing.machines.size
   claim result.cluster == cluster and result.lost is none and is_layout_of(result, packing)
   claim if spares >= 0 {
@@ -44,6 +49,18 @@ pub fn lay_out(packing: Packing, cluster: Cluster) -> Layout {
   prove packing.machines == packing.machines[..loaded] + packing.machines[loaded..]
   prove replicas_on(machines) == replicas_on(packing.machines[..loaded])
   homeless = packing.machines[loaded..].flat_map(it => it.replicas)
+  waiting = fill_gaps(edit machines, cluster, none, homeless)
+  Layout { cluster, lost: none, machines, waiting }
+}
+
+// With every zone up, and the packing's copies on the machines that are proposed for them, or else
+// in any gap. A service's own copies get its first spots.
+pub fn lay_out_at(packing: Packing, cluster: Cluster, spots: Spots) -> Layout {
+  claim result.cluster == cluster and result.lost is none and is_layout_of(result, packing)
+
+  copies = packing.machines.flat_map(it => it.replicas).sorted_by(it => it.is_extra)
+  var machines = List.filled(cluster.size, Machine(packing.room))
+  homeless = fill_spots(edit machines, cluster, none, copies, spots)
   waiting = fill_gaps(edit machines, cluster, none, homeless)
   Layout { cluster, lost: none, machines, waiting }
 }
@@ -180,6 +197,7 @@ pub type Outages {
   }
 
 pub fn lose_each_zone(packing: Packing, cluster: Cluster) -> Outages {
+  proved require keep_solitary_apart(packing.machines)
   claim result.packing == packing and result.cluster == cluster
   claim if every zone in 0..cluster.zones { cluster.survivors(zone) >= packing.machines.size } {
     result.is_resilient()

@@ -69,3 +69,27 @@ test "a cluster that survives only the loss of its smallest zone isn't resilient
 test "one zone is never resilient, however many machines it has" {
   expect not lose_each_zone(packing_on(1), Cluster { zones: 1, size: 100 }).is_resilient()
 }
+
+// Three copies of a service that's one to a machine, the last of them extra, and two of another.
+fn with_solitary() -> Packing {
+  other = Replica { service: 1, need: Resources { cpu: 1, memory: 1 }, is_extra: false }
+  solitary = Replica { ..other, service: 0, is_solitary: true }
+  all = [Replica { ..solitary, is_extra: true }, solitary, solitary, other, other]
+  packing.pack_in_order(all, Resources { cpu: 10, memory: 10 })
+}
+
+fn services_on_each(layout: Layout) -> List<List<Int>> {
+  layout.machines.map(machine => machine.replicas.map(it => Int(it.service)))
+}
+
+test "copies go where they're proposed, with a service's own on its first spots" {
+  layout = lay_out_at(with_solitary(), Cluster { zones: 2, size: 4 }, [[3, 2, 0], [1, 1]])
+  expect services_on_each(layout) == [[0], [1, 1], [0], [0]]
+  expect layout.machines[0].replicas[0].is_extra and layout.waiting.is_empty()
+}
+
+test "no proposal puts two solitary copies together, and one with no place is left out" {
+  layout = lay_out_at(with_solitary(), Cluster { zones: 2, size: 2 }, [[0, 0, 7], [0]])
+  expect services_on_each(layout) == [[0, 1, 1], [0]]
+  expect layout.waiting.map(it => it.service) == [0]
+}

@@ -18,6 +18,15 @@ pub fn Machine.new(room: Resources) -> Machine { Machine { room, free: room, rep
 
 pub fn Machine.has_room_for(self, replica: Replica) -> Bool { replica.need.fits_in(@free) }
 
+// Whether it has room for the copy, and taking it wouldn't break "One to a machine".
+pub fn Machine.has_place_for(self, replica: Replica) -> Bool {
+  claim result == not is_closed_to(self, replica)
+
+  @has_room_for(replica)
+    and not (replica.is_solitary
+      and @replicas.any(it => it.is_solitary and it.service == replica.service))
+}
+
 pub fn Machine.add(edit self, replica: Replica) {
   proved require @has_room_for(replica)
 
@@ -47,6 +56,23 @@ pub spec fn replicas_on(machines: [Machine]) -> [Replica] { machines.flat_map(it
 // Whether a copy with this need would take the machine over one of its limits.
 pub spec fn is_too_full_for(machine: Machine, need: Need) -> Bool {
   need.cpu > machine.free.cpu or need.memory > machine.free.memory
+}
+
+pub spec fn solitary_copies_in(replicas: [Replica], service: Int) -> Int {
+  replicas.count(it => it.is_solitary and it.service == service)
+}
+
+// Whether no machine has two copies of a service that's one to a machine.
+pub spec fn keep_solitary_apart(machines: [Machine]) -> Bool {
+  every machine in machines {
+    every service: Int { solitary_copies_in(machine.replicas, service) <= 1 }
+  }
+}
+
+// Whether the machine is too full for the copy, or already has the one that its service may have.
+pub spec fn is_closed_to(machine: Machine, replica: Replica) -> Bool {
+  is_too_full_for(machine, replica.need)
+    or (replica.is_solitary and solitary_copies_in(machine.replicas, replica.service) > 0)
 }
 
 // Whether a machine still has all the copies that it had before. It may have been given more.

@@ -23,8 +23,8 @@ pub data Service {
 pub Service is Json
 
 // One whole copy. `service` is a position in the list of services, and an extra copy is one that
-// only runs during a rolling update.
-pub data Replica { service: Size, need: Need, is_extra: Bool }
+// only runs during a rolling update. A solitary one is of a service that's one to a machine.
+pub data Replica { service: Size, need: Need, is_extra: Bool, is_solitary: Bool = false }
 
 // How many more copies run during a rolling update. Part of a copy counts as a whole one.
 pub fn Service.extra_copies(self, surge: Percent) -> Size {
@@ -45,7 +45,13 @@ pub fn replicas(services: [Service], surge: Percent) -> List<Replica> {
   for position, service in services {
     invariant are_copies_of(all, services[..position], surge)
 
-    running = Replica { service: position, need: service.need, is_extra: false }
+    running = Replica {
+      service: position,
+      need: service.need,
+      is_extra: false,
+      is_solitary: service.is_one_to_a_machine,
+    }
+
     all.append(List.filled(service.copies, running))
     all.append(List.filled(service.extra_copies(surge), Replica { ..running, is_extra: true }))
   }
@@ -56,7 +62,9 @@ pub fn replicas(services: [Service], surge: Percent) -> List<Replica> {
 // Whether `all` has the right number of copies of each service, at its full need, and no others.
 pub spec fn are_copies_of(all: [Replica], services: [Service], surge: Percent) -> Bool {
   (every replica in all {
-    replica.service < services.size and replica.need == services[replica.service].need
+    replica.service < services.size
+      and replica.need == services[replica.service].need
+      and replica.is_solitary == services[replica.service].is_one_to_a_machine
   })
     and every i in 0..services.size {
       all.count(it => it.service == i and not it.is_extra) == services[i].copies
