@@ -13,8 +13,7 @@ spec fn is_true_of(fitting: Fitting, layout: Layout, packing: Packing) -> Bool {
   (copies, running) = (replicas_on(packing.machines), layout.cluster.survivors(layout.lost))
   match fitting {
     :fits => layout.waiting.is_empty() and is_permutation(replicas_on(layout.machines), copies)
-    :might_fit =>
-      not layout.waiting.is_empty() and packing.at_least <= running < packing.machines.size
+    :might_fit => not layout.waiting.is_empty() and packing.at_least <= running
     :cannot_fit =>
       not layout.waiting.is_empty() and need_at_least(copies, packing.room, running + 1)
   }
@@ -33,7 +32,7 @@ pub fn fitting_with(outages: Outages, lost: Size?) -> Fitting {
 pub data Resilience { worst: Fitting, zones: List<Size> }
 
 pub fn resilience_of(outages: Outages) -> Resilience {
-  claim (result.worst == :fits) == outages.is_resilient()
+  claim (result.worst == :fits) == outages.all_fit()
   claim not result.zones.is_empty()
   claim every zone in result.zones {
     zone < outages.layouts.size and is_true_of(result.worst, outages.layouts[zone], outages.packing)

@@ -3,6 +3,7 @@ import ./cluster { Cluster }
 import ./gaps { Spots, are_closed_to, fill_gaps, fill_spots }
 import ./machine { Machine, has_kept, keep_solitary_apart, replicas_on }
 import ./packing { Packing }
+import ./resources { Resources }
 import ./workload { Replica }
 
 // Every machine of a cluster, by position. `waiting` has the copies that are left without one.
@@ -89,6 +90,16 @@ spec fn is_lost_load(load: Machine, before: Layout, lost: Size?) -> Bool {
   }
 }
 
+// How many of the machines aren't spare.
+pub fn count_loaded(machines: [Machine]) -> Size {
+  machines.count(it => not it.replicas.is_empty())
+}
+
+// Whether every copy has a machine, and the other zones have a spare for each of this one's loads.
+pub fn Layout.has_spares_for(self, zone: Size) -> Bool {
+  @waiting.is_empty() and count_loaded(@machines) <= @cluster.survivors(zone)
+}
+
 // Whether the machines before position `end` are unchanged, except that the zone's are empty.
 spec fn are_as_before(machines: [Machine], before: Layout, zone: Size, end: Size) -> Bool {
   end <= machines.size and end <= before.machines.size and every position in 0..end {
@@ -100,81 +111,126 @@ spec fn are_as_before(machines: [Machine], before: Layout, zone: Size, end: Size
   }
 }
 
-// The machines are all alike, so each spare one can take over the whole load of one that's lost.
-// If there are too few of them, the other lost copies go wherever there's a gap.
-fn lose_zone(all_up: Layout, packing: Packing, zone: Size) -> Layout {
+// The instant that a zone is lost. `displaced` has the loads that were in it.
+data Loss { machines: List<Machine>, displaced: List<Machine> }
+
+fn take_down(all_up: Layout, packing: Packing, zone: Size) -> Loss {
   proved require is_layout_of(all_up, packing)
-  proved require if all_up.cluster.size >= packing.machines.size {
-    all_up.waiting.is_empty()
-      and every spare in all_up.machines[packing.machines.size..] { spare.replicas.is_empty() }
-  }
+  claim is_permutation(
+    replicas_on(result.machines) + replicas_on(result.displaced),
+    replicas_on(all_up.machines),
+  )
+  claim result.machines.size == all_up.machines.size
+  claim are_as_before(result.machines, all_up, zone, all_up.machines.size)
+  claim every machine in result.machines { machine.room == packing.room }
+  claim every load in result.displaced { is_lost_load(load, all_up, zone) }
+  claim count_loaded(result.machines) + result.displaced.size == count_loaded(all_up.machines)
 
-  claim result.cluster == all_up.cluster and result.lost == zone and is_layout_of(result, packing)
-  claim stays_put(result, all_up)
-  claim if all_up.cluster.survivors(zone) >= packing.machines.size {
-    result.waiting.is_empty() and moves_loads_whole(result, all_up)
-  }
-
-  cluster = all_up.cluster
-  first_spare = min(packing.machines.size, cluster.size)
   var machines = List<Machine>(), displaced = List<Machine>()
-  for position in 0..first_spare {
+  for position, machine in all_up.machines {
     invariant is_permutation(
       replicas_on(machines) + replicas_on(displaced),
       replicas_on(all_up.machines[..position]),
     )
-    invariant every machine in machines { machine.room == packing.room }
-    invariant every machine in displaced { machine.room == packing.room }
-    invariant every machine in displaced { is_lost_load(machine, all_up, zone) }
     invariant machines.size == position and are_as_before(machines, all_up, zone, position)
-    invariant displaced.size == position - Cluster { ..cluster, size: position }.survivors(zone)
+    invariant every other in machines { other.room == packing.room }
+    invariant every load in displaced { is_lost_load(load, all_up, zone) }
+    invariant count_loaded(machines) + displaced.size == count_loaded(all_up.machines[..position])
 
-    if cluster.zone_of(position) == zone {
-      displaced.push(all_up.machines[position])
+    if all_up.cluster.zone_of(position) == zone and not machine.replicas.is_empty() {
+      displaced.push(machine)
       machines.push(Machine(packing.room))
     } else {
-      machines.push(all_up.machines[position])
+      machines.push(machine)
     }
   }
 
+  Loss { machines, displaced }
+}
+
+// Whether `after` is what comes of losing the zone, with every other copy left where it was.
+pub spec fn is_loss_of(after: Layout, all_up: Layout, packing: Packing, zone: Size) -> Bool {
+  after.cluster == all_up.cluster
+    and after.lost == zone
+    and is_layout_of(after, packing)
+    and stays_put(after, all_up)
+}
+
+// The machines are all alike, so each spare one can take over the whole load of one that's lost.
+// If there are too few of them, the other lost copies go wherever there's a gap.
+fn lose_zone(all_up: Layout, packing: Packing, zone: Size) -> Layout {
+  proved require is_layout_of(all_up, packing)
+  claim is_loss_of(result, all_up, packing, zone)
+  claim if all_up.has_spares_for(zone) {
+    result.waiting.is_empty() and moves_loads_whole(result, all_up)
+  }
+
+  cluster = all_up.cluster
+  Loss { machines: remaining, displaced } = take_down(all_up, packing, zone)
+
   // The first loads move first, since a packing's last machines tend to be its lightest.
-  var moved: Size = 0
-  for position in first_spare..cluster.size {
+  var machines = List<Machine>(), moved: Size = 0
+  for position, machine in remaining {
     invariant moved == min(
       displaced.size,
-      Cluster { ..cluster, size: position }.survivors(zone) - (first_spare - displaced.size),
+      Cluster { ..cluster, size: position }.survivors(zone) - count_loaded(remaining[..position]),
     )
     invariant is_permutation(
-      replicas_on(machines) + replicas_on(displaced[moved..]),
-      replicas_on(all_up.machines[..first_spare]),
+      replicas_on(machines),
+      replicas_on(remaining[..position]) + replicas_on(displaced[..moved]),
     )
-    invariant every machine in machines { machine.room == packing.room }
-    invariant machines.size == position and are_as_before(machines, all_up, zone, first_spare)
-    invariant machines.size == position and every spare in first_spare..position {
-      machines[spare].replicas.is_empty() or is_lost_load(machines[spare], all_up, zone)
+    invariant machines.size == position and every earlier in 0..position {
+      machines[earlier] == remaining[earlier]
+        or (cluster.zone_of(earlier) != zone
+          and remaining[earlier].replicas.is_empty()
+          and is_lost_load(machines[earlier], all_up, zone))
     }
 
-    if cluster.zone_of(position) != zone and moved < displaced.size {
+    if cluster.zone_of(position) != zone
+        and machine.replicas.is_empty()
+        and moved < displaced.size {
       machines.push(displaced[moved])
       moved += 1
     } else {
-      machines.push(Machine(packing.room))
+      machines.push(machine)
     }
   }
 
-  prove every spare in first_spare..cluster.size { all_up.machines[spare].replicas.is_empty() }
-  prove every position in 0..cluster.size {
-    cluster.zone_of(position) == zone or has_kept(machines[position], all_up.machines[position])
-  }
-
-  prove all_up.machines == all_up.machines[..first_spare] + all_up.machines[first_spare..]
-  prove replicas_on(all_up.machines[first_spare..]).is_empty()
   homeless = displaced[moved..].flat_map(it => it.replicas) + all_up.waiting
   waiting = fill_gaps(edit machines, cluster, zone, homeless)
   Layout { cluster, lost: zone, machines, waiting }
 }
 
-// What happens to a packing with every zone up, and as each one is lost in turn.
+// The lost copies restart on the machines that are proposed for them, or else in any gap.
+pub fn restart_at(all_up: Layout, packing: Packing, zone: Size, spots: Spots) -> Layout {
+  proved require is_layout_of(all_up, packing)
+  claim is_loss_of(result, all_up, packing, zone)
+
+  loss = take_down(all_up, packing, zone)
+  var machines = loss.machines
+  lost_copies = loss.displaced.flat_map(it => it.replicas)
+  homeless = fill_spots(edit machines, all_up.cluster, zone, lost_copies, spots)
+  waiting = fill_gaps(edit machines, all_up.cluster, zone, homeless + all_up.waiting)
+  Layout { cluster: all_up.cluster, lost: zone, machines, waiting }
+}
+
+// The same layout, with spare machines added until there are `size`.
+pub fn Layout.grown(self, room: Resources, size: Size) -> Layout {
+  proved require @waiting.is_empty() and size >= @cluster.size
+  claim result.cluster == Cluster { ..@cluster, size } and result.lost == @lost
+  claim result.waiting.is_empty() and result.machines[..@machines.size] == @machines
+  claim every spare in result.machines[@machines.size..] {
+    spare.room == room and spare.replicas.is_empty()
+  }
+
+  claim replicas_on(result.machines) == replicas_on(@machines)
+  claim count_loaded(result.machines) == count_loaded(@machines)
+
+  spares = List.filled(size - @cluster.size, Machine(room))
+  Layout { ..self, cluster: Cluster { ..@cluster, size }, machines: @machines + spares }
+}
+
+// What happens to a packing's copies with every zone up, and as each one is lost in turn.
 pub type Outages {
   pub readonly packing: Packing,
   pub readonly cluster: Cluster,
@@ -182,7 +238,6 @@ pub type Outages {
   pub readonly layouts: List<Layout>,
 }
   claim @all_up.lost is none and @all_up.cluster == @cluster and is_layout_of(@all_up, @packing)
-  claim if @cluster.size >= @packing.machines.size { @all_up.waiting.is_empty() }
   claim @layouts.size == @cluster.zones
   claim every zone in 0..@layouts.size {
     @layouts[zone].lost == zone
@@ -190,23 +245,59 @@ pub type Outages {
       and is_layout_of(@layouts[zone], @packing)
   }
   claim every layout in @layouts { stays_put(layout, @all_up) }
-  claim every zone in 0..@layouts.size {
-    if @cluster.survivors(zone) >= @packing.machines.size {
-      @layouts[zone].waiting.is_empty() and moves_loads_whole(@layouts[zone], @all_up)
-    }
-  }
 
+// With the packing's own loads.
 pub fn lose_each_zone(packing: Packing, cluster: Cluster) -> Outages {
   proved require keep_solitary_apart(packing.machines)
   claim result.packing == packing and result.cluster == cluster
-  claim if every zone in 0..cluster.zones { cluster.survivors(zone) >= packing.machines.size } {
-    result.is_resilient()
+  claim if cluster.size >= packing.machines.size { result.all_up.waiting.is_empty() }
+  claim every zone in 0..cluster.zones {
+    if cluster.survivors(zone) >= packing.machines.size {
+      result.layouts[zone].waiting.is_empty()
+        and moves_loads_whole(result.layouts[zone], result.all_up)
+    }
   }
 
-  all_up = lay_out(packing, cluster)
+  claim if every zone in 0..cluster.zones { cluster.survivors(zone) >= packing.machines.size } {
+    result.all_fit()
+  }
+
+  outages_from(lay_out(packing, cluster), packing, [])
+}
+
+// Whether each of the layouts has a place for every copy, after the loss of some zone.
+pub spec fn are_restarts_of(restarts: [Layout], all_up: Layout, packing: Packing) -> Bool {
+  every restart in restarts {
+    restart.waiting.is_empty()
+      and restart.lost is some(zone)
+      and is_loss_of(restart, all_up, packing, zone)
+  }
+}
+
+// Where a zone's loss would leave copies out, it uses that zone's layout in `restarts`, if any.
+pub fn outages_from(all_up: Layout, packing: Packing, restarts: [Layout]) -> Outages {
+  proved require all_up.lost is none and is_layout_of(all_up, packing)
+  proved require are_restarts_of(restarts, all_up, packing)
+  claim result.packing == packing and result.all_up == all_up
+  claim every zone, layout in result.layouts {
+    (if restarts.any(it => it.lost == zone) { layout.waiting.is_empty() })
+      and if all_up.has_spares_for(zone) {
+        layout.waiting.is_empty() and moves_loads_whole(layout, all_up)
+      }
+  }
+
   var layouts = List<Layout>()
-  for zone in 0..cluster.zones { layouts.push(lose_zone(all_up, packing, zone)) }
-  Outages { packing, cluster, all_up, layouts }
+  for zone in 0..all_up.cluster.zones {
+    plain = lose_zone(all_up, packing, zone)
+    if not plain.waiting.is_empty()
+        and restarts.first_where(it => it.lost == zone) is some(better) {
+      layouts.push(better)
+    } else {
+      layouts.push(plain)
+    }
+  }
+
+  Outages { packing, cluster: all_up.cluster, all_up, layouts }
 }
 
 // Whether each machine has just the copies that it has during an update, less the extra ones.
@@ -228,27 +319,20 @@ pub fn Outages.without_extras(self, ordinary: Packing) -> Outages {
     replicas_on(@packing.machines).filter(it => not it.is_extra),
   )
 
-  // With fewer machines, a copy that's left out might fit where an extra one was.
-  proved require @cluster.size >= @packing.machines.size
-  proved require if @cluster.zones > 1 {
-    every zone in 0..@cluster.zones { @cluster.survivors(zone) >= @packing.machines.size }
-  }
+  // A copy that was left out might fit where an extra one was.
+  proved require @all_up.waiting.is_empty() and (@cluster.zones == 1 or @all_fit())
 
   claim result.packing == ordinary and result.cluster == @cluster
   claim is_without_extras(result.all_up, @all_up)
   claim every zone in 0..@cluster.zones { is_without_extras(result.layouts[zone], @layouts[zone]) }
+  claim result.all_up.waiting.is_empty() and (@cluster.zones == 1 or result.all_fit())
 
   all_up = @all_up.without_extras()
   var layouts = List<Layout>()
   for zone, during in @layouts {
     between = during.without_extras()
-    proof loads_still_move_whole(during, @all_up, between, all_up)
     prove is_layout_of(between, ordinary)
     prove stays_put(between, all_up)
-    prove if @cluster.survivors(zone) >= ordinary.machines.size {
-      between.waiting.is_empty() and moves_loads_whole(between, all_up)
-    }
-
     layouts.push(between)
   }
 
@@ -272,7 +356,7 @@ fn Layout.without_extras(self) -> Layout {
 }
 
 // Loads that move whole during an update still do without their extra copies.
-proof fn loads_still_move_whole(
+pub proof fn loads_still_move_whole(
   after: Layout,
   before: Layout,
   calm_after: Layout,
@@ -290,7 +374,7 @@ pub fn Outages.layout_with(self, lost: Size?) -> read Layout {
   if lost is some(zone) { @layouts[zone] } else { @all_up }
 }
 
-pub fn Outages.is_resilient(self) -> Bool {
+pub fn Outages.all_fit(self) -> Bool {
   // Whichever zone is lost, every copy is on a machine.
   claim if result {
     every layout in @layouts {

@@ -1,5 +1,3 @@
-import ./resources { Resources }
-
 // Each copy fills a machine, and is of a service of its own, numbered from 1.
 fn packing_on(count: Size) -> Packing {
   room = Resources { cpu: 1, memory: 1 }
@@ -17,7 +15,7 @@ test "spare machines take over from a lost zone, and the other copies stay where
   expect services_on(outages.all_up) == [1, 2, 3, 4, 0, 0]
   expect services_on(outages.layouts[0]) == [0, 2, 3, 0, 1, 4]
   expect services_on(outages.layouts[1]) == [1, 0, 3, 4, 0, 2]
-  expect outages.is_resilient()
+  expect outages.all_fit()
 }
 
 test "with too few machines, no healthy one gives up its load for a lost one's" {
@@ -57,17 +55,17 @@ test "gaps can save a loose packing from one zone's loss, which doesn't make it 
   outages = lose_each_zone(packing_of([6, 5, 5, 4]), Cluster { zones: 3, size: 3 })
   expect outages.packing.machines.size == 3
   expect cpu_on_each(outages.layouts[2]) == [[6, 4], [5, 5], []]
-  expect not outages.is_resilient()
+  expect not outages.all_fit()
 }
 
 test "a cluster that survives only the loss of its smallest zone isn't resilient" {
   outages = lose_each_zone(packing_on(4), Cluster { zones: 3, size: 5 })
   expect outages.layouts.map(layout => layout.waiting.size) == [1, 1, 0]
-  expect not outages.is_resilient()
+  expect not outages.all_fit()
 }
 
 test "one zone is never resilient, however many machines it has" {
-  expect not lose_each_zone(packing_on(1), Cluster { zones: 1, size: 100 }).is_resilient()
+  expect not lose_each_zone(packing_on(1), Cluster { zones: 1, size: 100 }).all_fit()
 }
 
 // Three copies of a service that's one to a machine, the last of them extra, and two of another.
@@ -92,4 +90,30 @@ test "no proposal puts two solitary copies together, and one with no place is le
   layout = lay_out_at(with_solitary(), Cluster { zones: 2, size: 2 }, [[0, 0, 7], [0]])
   expect services_on_each(layout) == [[0, 1, 1], [0]]
   expect layout.waiting.map(it => it.service) == [0]
+}
+
+test "a spare machine takes over a whole load, wherever in the cluster it is" {
+  all_up = lay_out_at(with_solitary(), Cluster { zones: 3, size: 6 }, [[3, 4, 5], [3, 5]])
+  outages = outages_from(all_up, with_solitary(), [])
+  expect services_on_each(outages.layouts[0]) == [[], [0, 1], [], [], [0], [1, 0]]
+  expect outages.all_fit()
+}
+
+test "a solitary copy doesn't restart beside another, though there's room" {
+  all_up = lay_out_at(with_solitary(), Cluster { zones: 3, size: 3 }, [[0, 1, 2], [0, 0]])
+  layout = outages_from(all_up, with_solitary(), []).layouts[0]
+  expect services_on_each(layout) == [[], [0, 1, 1], [0]]
+  expect layout.waiting.map(it => it.service) == [0]
+}
+
+test "a proposed restart is used where the first gaps would leave a copy out, at any larger count" {
+  tight = packing_of([4, 3, 3, 4, 6])
+  all_up = lay_out_at(tight, Cluster { zones: 3, size: 3 }, [[0, 0, 0, 1, 2]])
+  expect outages_from(all_up, tight, []).layouts[0].waiting.size == 1
+
+  // The fourth machine is in the zone that's lost.
+  size = each(3, 4)
+  restart = restart_at(all_up, tight, 0, [[2, 1, 1]]).grown(tight.room, size)
+  layout = outages_from(all_up.grown(tight.room, size), tight, [restart]).layouts[0]
+  expect cpu_on_each(layout)[..3] == [[], [4, 3, 3], [6, 4]] and layout.waiting.is_empty()
 }

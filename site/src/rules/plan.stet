@@ -96,13 +96,13 @@ fn cluster_for(needed: Size, requirements: Requirements) -> Cluster {
 
 // The recommended count passes the same test of resilience that the page puts any count to.
 pub proof fn plans_are_resilient(plan: Plan) {
-  claim if plan.cluster.zones > 1 { lose_each_zone(plan.packing, plan.cluster).is_resilient() }
+  claim if plan.cluster.zones > 1 { lose_each_zone(plan.packing, plan.cluster).all_fit() }
 }
 
 // The verdict gives a single zone as its only reason for "Not resilient".
 pub proof fn one_zone_is_never_resilient(packing: Packing, size: Size) {
   require not packing.machines.is_empty()
-  claim not lose_each_zone(packing, Cluster { zones: 1, size }).is_resilient()
+  claim not lose_each_zone(packing, Cluster { zones: 1, size }).all_fit()
 
   lost = lose_each_zone(packing, Cluster { zones: 1, size }).layouts[0]
   prove replicas_on(lost.machines).is_empty()

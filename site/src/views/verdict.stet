@@ -8,7 +8,7 @@ import ../sheet
 import ../words
 
 pub view Verdict(quote: Quote, plan: Plan, working: Working) {
-  live is_resilient = lose_each_zone(plan.packing, plan.cluster).is_resilient()
+  live is_resilient = lose_each_zone(plan.packing, plan.cluster).all_fit()
 
   <section class="verdict" aria-label="Recommendation">
     <div class="headline">
