@@ -43,6 +43,11 @@ pub fn sparing_a_zone(needed: Size, zones: Zones) -> Cluster {
   Cluster { zones, size: needed + needed.ceil_div(zones - 1) }
 }
 
+// With one zone, no count can survive losing it, so there are no spare machines.
+pub fn smallest_for(needed: Size, zones: Zones) -> Cluster {
+  if zones == 1 { Cluster { zones, size: needed } } else { sparing_a_zone(needed, zones) }
+}
+
 // The same cluster, with machines added until its zones are all as large as the largest.
 pub fn Cluster.evened(self) -> Cluster {
   claim result.zones == @zones and result.size >= @size

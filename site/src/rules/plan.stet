@@ -1,7 +1,7 @@
 // The recommended count for one size of machine, with the packing that backs it.
 import json { Json }
 import ../search/search
-import ./cluster { Cluster, Zones, sparing_a_zone }
+import ./cluster { Cluster, Zones, smallest_for }
 import ./layout { lose_each_zone }
 import ./machine { replicas_on }
 import ./packing { Packing }
@@ -87,10 +87,8 @@ pub fn pack_tightly(replicas: [Replica], room: Resources) -> Packing {
   packing.pack(replicas, room, proposal.homes, weighings: proposal.weighings)
 }
 
-// With one zone, no count can survive losing it, so there are no spare machines.
 fn cluster_for(needed: Size, requirements: Requirements) -> Cluster {
-  if requirements.zones == 1 { return Cluster { zones: 1, size: needed } }
-  smallest = sparing_a_zone(needed, requirements.zones)
+  smallest = smallest_for(needed, requirements.zones)
   if requirements.has_even_zones { smallest.evened() } else { smallest }
 }
 

@@ -1,5 +1,6 @@
 // The services that a cluster runs, and the copies of them that need a machine.
 import json { Json }
+import ./cluster { Zones }
 import ./resources { Need, Percent }
 
 pub const max_services = 12
@@ -32,6 +33,18 @@ pub fn Service.extra_copies(self, surge: Percent) -> Size {
 
   if @surges { (@copies * surge).ceil_div(100) } else { 0 }
 }
+
+pub fn Service.has_setting(self) -> Bool { @must_stay_up > 0 or @is_one_to_a_machine }
+
+// The most that can stay up whichever zone is lost: the copies less a zone's share, rounded up.
+pub fn Service.most_staying(self, zones: Zones) -> Size {
+  claim (@copies - result - 1) * zones < @copies <= (@copies - result) * zones
+
+  @copies - @copies.ceil_div(zones)
+}
+
+// How many a plan keeps up. That's what was asked for, or else the most that's possible.
+pub fn Service.kept_up(self, zones: Zones) -> Size { min(@must_stay_up, @most_staying(zones)) }
 
 // One copy's need for each service.
 pub fn needs_of(services: [Service]) -> List<Need> { services.map(service => service.need) }

@@ -15,3 +15,9 @@ test "a service that's updated in place has no extra copies" {
   expect all.map(it => it.service) == [0, 0, 0, 0, 0, 0, 0, 1, 1]
   expect all.filter(it => it.is_extra).map(it => it.service) == [0, 0]
 }
+
+test "the most that can stay up is the copies less a zone's share, rounded up" {
+  four = Service { ..web, copies: 4, must_stay_up: 3 }
+  expect [1, 2, 3, 4, 5].map(zones => four.most_staying(zones)) == [0, 2, 2, 3, 3]
+  expect four.kept_up(3) == 2 and Service { ..four, must_stay_up: 1 }.kept_up(3) == 1
+}

@@ -6,8 +6,14 @@ import ../rules/resources { Need, Resource, Resources }
 // How many copies of each kind go on one machine.
 pub type Mix = List<Int>
 
-// The copies that still need a machine: `counts[i]` of them that each need `needs[i]`.
-pub data Backlog { room: Resources, needs: List<Need>, counts: List<Int> }
+// The copies that still need a machine: `counts[i]` of them that each need `needs[i]`. A machine
+// may have just one copy of a kind that's solitary.
+pub data Backlog {
+  room: Resources,
+  needs: List<Need>,
+  counts: List<Int>,
+  are_solitary: List<Bool>,
+}
 
 pub fn Backlog.is_empty(self) -> Bool { @counts.all(count => count == 0) }
 
@@ -15,6 +21,7 @@ pub fn Backlog.empty_mix(self) -> Mix { List.filled(@needs.size, 0) }
 
 // How many copies of one kind a machine could hold by themselves.
 pub fn Backlog.most_of(self, kind: Size) -> Int {
+  if @are_solitary[kind] { return 1 }
   min(@room.cpu / @needs[kind].cpu, @room.memory / @needs[kind].memory)
 }
 
@@ -72,7 +79,7 @@ pub fn Backlog.load_machine(edit self, wanted: [Int]) -> Mix {
   for kind, count in mix { @counts[kind] -= count }
 
   var cpu = @room.cpu - @total(mix, :cpu), memory = @room.memory - @total(mix, :memory)
-  while @best_match(cpu, memory) is some(kind) {
+  while @best_match(mix, cpu, memory) is some(kind) {
     mix[kind] += 1
     @counts[kind] -= 1
     cpu -= @needs[kind].cpu
@@ -84,13 +91,14 @@ pub fn Backlog.load_machine(edit self, wanted: [Int]) -> Mix {
 
 // The kind that best fills a gap. It favors large copies, and those that want most of the resource
 // that the gap has most of.
-fn Backlog.best_match(self, cpu: Int, memory: Int) -> Size? {
+fn Backlog.best_match(self, mix: [Int], cpu: Int, memory: Int) -> Size? {
   cpu_weight = F64(cpu) / F64(@room.cpu) / F64(@room.cpu)
   memory_weight = F64(memory) / F64(@room.memory) / F64(@room.memory)
 
   var best: Size? = none, best_score = 0.0
   for kind, need in @needs {
     if @counts[kind] == 0 or need.cpu > cpu or need.memory > memory { continue }
+    if mix[kind] > 0 and @are_solitary[kind] { continue }
     score = F64(need.cpu) * cpu_weight + F64(need.memory) * memory_weight
     if score > best_score { (best, best_score) = (kind, score) }
   }

@@ -9,7 +9,12 @@ fn hard_backlog(room: Resources) -> Backlog {
     memory: 700 + i * 1777 % 5000,
   }))
 
-  Backlog { room, needs, counts: List.filled_by(12, i => 500 - i) }
+  Backlog {
+    room,
+    needs,
+    counts: List.filled_by(12, i => 500 - i),
+    are_solitary: List.filled(12, false),
+  }
 }
 
 fn bound_confirmed(bound: Bound, backlog: Backlog) -> Int {

@@ -5,35 +5,41 @@ import ../rules/bound { Weighing }
 import ../rules/resources { Need, Resources }
 import ../rules/workload { Replica }
 import ./mixes { Backlog, Mix }
-import ./relaxation
+import ./relaxation { Bound, Rounded }
 
 // `homes` has a machine's number for each copy. Each weighing is meant to show that no packing
 // could use many fewer machines, and the strongest is first.
 pub data Proposal { homes: List<Int>, weighings: List<Weighing> }
 
-// Each of the copies has to fit in `room` by itself.
+// Each of the copies has to fit in `room` by itself. This packs for room alone, so it may put
+// solitary copies together.
 pub fn propose(replicas: [Replica], room: Resources) -> Proposal {
   if replicas.is_empty() { return Proposal { homes: [], weighings: [] } }
 
   kinds = positions_by_need(replicas)
   backlog = backlog_of(kinds, room)
-  var best = greedy(backlog), weighings: List<Weighing> = [backlog.plain_weighing()]
-  if best.size > backlog.plain_bound() {
-    rounded = relaxation.round_relaxation(backlog)
-    best = shorter(best, rounded.mixes)
-    if rounded.bound.machines > backlog.plain_bound() {
-      weighings.insert(0, rounded.bound.weighing(backlog))
-    }
+  best = tightest(backlog)
+  var weighings: List<Weighing> = [backlog.plain_weighing()]
+  if best.bound.machines > backlog.plain_bound() {
+    weighings.insert(0, best.bound.weighing(backlog))
   }
 
-  Proposal { homes: deal(best, kinds.values(), replicas.size), weighings }
+  Proposal { homes: deal(best.mixes, kinds.values(), replicas.size), weighings }
 }
 
-fn greedy(backlog: Backlog) -> List<Mix> {
+// The relaxation is only solved, and only gives a bound, if the greedy rules miss the plain one.
+pub fn tightest(backlog: Backlog) -> Rounded {
+  quick = greedy(backlog)
+  if quick.size <= backlog.plain_bound() { return Rounded { mixes: quick, bound: Bound {} } }
+  rounded = relaxation.round_relaxation(backlog)
+  Rounded { mixes: shorter(quick, rounded.mixes), bound: rounded.bound }
+}
+
+pub fn greedy(backlog: Backlog) -> List<Mix> {
   shorter(mixes.largest_first(backlog), mixes.share_evenly(backlog))
 }
 
-fn shorter(take first: List<Mix>, take second: List<Mix>) -> List<Mix> {
+pub fn shorter(take first: List<Mix>, take second: List<Mix>) -> List<Mix> {
   if second.size < first.size { second } else { first }
 }
 
@@ -44,7 +50,8 @@ fn positions_by_need(replicas: [Replica]) -> Map<Need, List<Size>> {
 }
 
 fn backlog_of(kinds: Map<Need, List<Size>>, room: Resources) -> Backlog {
-  Backlog { room, needs: kinds.keys(), counts: kinds.values().map(it => Int(it.size)) }
+  counts = kinds.values().map(it => Int(it.size))
+  Backlog { room, needs: kinds.keys(), counts, are_solitary: List.filled(kinds.size, false) }
 }
 
 // Hands out the copies of each kind to the machines, as many to each as its mix says.
