@@ -35,9 +35,9 @@ pub fn row_for(quote: Quote) -> SizeRow {
   claim if quote.outcome is :planned(plan) {
     needs = quote.requirements.services.map(it => it.need)
     result.stranded_cpu is some(cpu)
-      and cpu == plan.packing.machines.sum(it => stranded_on(it, needs, :cpu))
+      and cpu == plan.machines().sum(it => stranded_on(it, needs, :cpu))
       and result.stranded_memory is some(memory)
-      and memory == plan.packing.machines.sum(it => stranded_on(it, needs, :memory))
+      and memory == plan.machines().sum(it => stranded_on(it, needs, :memory))
   }
 
   offer = quote.offer

@@ -12,6 +12,7 @@ pub table title_of(stage: Stage) -> Str {
   :updates      => "Roll out an update"
   :zone_loss    => "Lose a zone"
   :even_zones   => "Even out the zones"
+  :apart        => "Keep copies apart"
 }
 
 pub fn reason_for(step: Step, plan: Plan) -> Text {
@@ -31,7 +32,8 @@ pub fn reason_for(step: Step, plan: Plan) -> Text {
       cluster = Cluster { ..plan.cluster, size: step.machines }
       "Zones of {zone_sizes(cluster)} leave {words.machines(cluster.survivors(0))} when the largest is down."
     }
-    :even_zones => "Each zone gets {words.machines(plan.cluster.size_of_zone(0))}."
+    :even_zones => "Each zone gets {words.machines(plan.for_room.size_of_zone(0))}."
+    :apart => "The settings are kept on {words.machines(step.machines)}."
   }
 }
 

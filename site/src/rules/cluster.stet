@@ -9,6 +9,9 @@ pub data Cluster { zones: Zones, size: Size }
 
 pub fn Cluster.zone_of(self, position: Size) -> Size { position % @zones }
 
+// With fewer machines than zones, the last zones have none.
+pub fn Cluster.zones_in_use(self) -> Zones { @size.clamp(1, @zones) }
+
 pub fn Cluster.size_of_zone(self, zone: Size) -> Size {
   claim result <= @size
 

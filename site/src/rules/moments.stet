@@ -1,6 +1,5 @@
 // Where the copies are during an update, and between updates.
-import ./cluster { Cluster }
-import ./layout { Outages, is_without_extras, lose_each_zone }
+import ./layout { Outages, is_without_extras }
 import ./working { Working }
 
 // What happens on `size` machines, at one moment or the other. A count that's enough leaves room
@@ -10,10 +9,9 @@ pub fn outages_at(working: Working, size: Size, is_updating: Bool) -> Outages {
   claim result.packing == if is_updating { working.plan.packing } else { working.ordinary }
 
   plan = working.plan
-  cluster = Cluster { ..plan.cluster, size }
-  if is_updating { return lose_each_zone(plan.packing, cluster) }
-  if size < plan.cluster.size { return lose_each_zone(working.ordinary, cluster) }
-  lose_each_zone(plan.packing, cluster).without_extras(working.ordinary)
+  if is_updating { return plan.outages(size) }
+  if size < plan.cluster.size { return plan.fit(working.ordinary, size) }
+  plan.outages(size).without_extras(working.ordinary)
 }
 
 // At the recommended count or above, with that zone lost or with none, starting an update only adds

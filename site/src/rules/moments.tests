@@ -1,5 +1,6 @@
 import ./plan { Requirements, plan_for, requiring, service }
 import ./working { work_out }
+import ./cluster
 
 type Few = Int where 1 <= it <= 12
 type Cpu = Int where 1 <= it <= 70

@@ -2,10 +2,12 @@
 import json { Json }
 import ../search/search
 import ./cluster { Cluster, Zones, smallest_for }
-import ./layout { lose_each_zone }
-import ./machine { replicas_on }
+import ./layout { Outages, lose_each_zone }
+import ./machine { Machine, replicas_on }
 import ./packing { Packing }
 import ./resources { Overhead, Percent, Resources }
+import ./spread { Spread, is_spread_of, keep_apart, make_do }
+import ./uptime { keeps_enough_up }
 import ./workload { Replica, Service, are_copies_of, max_services }
 
 pub data Requirements {
@@ -18,39 +20,56 @@ pub data Requirements {
 
 pub Requirements is Json
 
-// `packing` is of the busiest moment, when every service is being updated.
+pub fn Requirements.has_setting(self) -> Bool { @services.any(service => service.has_setting()) }
+
+// `packing` is of the busiest moment, when every service is being updated. It ignores the settings
+// that keep copies apart, as does `for_room`, which is the count for it. `cluster` is the count
+// that's recommended, and if any setting is on, `spread` has the layouts that back it.
 pub type Plan {
   pub readonly requirements: Requirements,
   pub readonly size: Resources,
   pub readonly packing: Packing,
+  pub readonly for_room: Cluster,
   pub readonly cluster: Cluster,
+  pub readonly spread: Spread?,
 }
   claim @packing.room == @requirements.overhead.room_in(@size)
   claim are_copies_of(replicas_on(@packing.machines), @requirements.services, @requirements.surge)
-  claim @cluster == cluster_for(@packing.machines.size, @requirements)
+  claim @for_room == cluster_for(@packing.machines.size, @requirements)
 
   // The count has room for the packing, even with any one zone lost.
-  claim @cluster.zones == @requirements.zones and @cluster.size >= @packing.machines.size
-  claim if @cluster.zones > 1 {
-    every zone in 0..@cluster.zones { @cluster.survivors(zone) >= @packing.machines.size }
+  claim @for_room.zones == @requirements.zones and @for_room.size >= @packing.machines.size
+  claim if @for_room.zones > 1 {
+    every zone in 0..@for_room.zones { @for_room.survivors(zone) >= @packing.machines.size }
   }
 
   // Unless the zones are kept even, no smaller count would do for this packing.
-  claim if @cluster.zones > 1 and not @requirements.has_even_zones {
-    every size in 0..@cluster.size {
-      Cluster { ..@cluster, size }.survivors(0) < @packing.machines.size
+  claim if @for_room.zones > 1 and not @requirements.has_even_zones {
+    every size in 0..@for_room.size {
+      Cluster { ..@for_room, size }.survivors(0) < @packing.machines.size
     }
   }
 
   // If they are, the count is the least that's even and would do.
-  claim if @cluster.zones > 1 and @requirements.has_even_zones {
-    @cluster.size % @cluster.zones == 0 and every size in 0..@cluster.size {
-      size % @cluster.zones != 0
-        or Cluster { ..@cluster, size }.survivors(0) < @packing.machines.size
+  claim if @for_room.zones > 1 and @requirements.has_even_zones {
+    @for_room.size % @for_room.zones == 0 and every size in 0..@for_room.size {
+      size % @for_room.zones != 0
+        or Cluster { ..@for_room, size }.survivors(0) < @packing.machines.size
     }
   }
 
-  claim if @cluster.zones == 1 { @cluster.size == @packing.machines.size }
+  claim if @for_room.zones == 1 { @for_room.size == @packing.machines.size }
+
+  // Only a setting adds to that count. It takes no machine away, and leaves even zones even.
+  claim (@spread is not none) == @requirements.has_setting()
+  claim if @spread is none { @cluster == @for_room }
+  claim @cluster.zones == @for_room.zones and @cluster.size >= @for_room.size
+  claim if @requirements.has_even_zones { @cluster.size % @cluster.zones == 0 }
+  claim if @spread is some(spread) {
+    is_spread_of(spread, @packing, @cluster)
+      and spread.has_every_copy()
+      and keeps_enough_up(spread.all_up, @requirements.services)
+  }
 
 // `too_large` has the services of which even one copy doesn't fit on a machine.
 pub type Outcome = planned(Plan) | too_large(List<Service>)
@@ -75,8 +94,45 @@ pub fn recommend(requirements: Requirements, size: Resources) -> Outcome {
   if not too_large.is_empty() { return :too_large(too_large) }
 
   packed = pack_tightly(workload.replicas(requirements.services, requirements.surge), room)
-  cluster = cluster_for(packed.machines.size, requirements)
-  :planned(Plan { requirements, size, packing: packed, cluster })
+  for_room = cluster_for(packed.machines.size, requirements)
+  apart = if requirements.has_setting() {
+    some(keep_apart(packed, requirements.services, for_room, requirements.has_even_zones))
+  } else {
+    none
+  }
+
+  cluster = apart?.all_up.cluster else for_room
+  :planned(Plan { requirements, size, packing: packed, for_room, cluster, spread: apart })
+}
+
+// The machines of the recommended count during an update, with every zone up. Spare ones may be
+// left off the end.
+pub fn Plan.machines(self) -> [Machine] {
+  if @spread is some(spread) { spread.all_up.machines } else { @packing.machines }
+}
+
+// What happens on `size` machines during an update.
+pub fn Plan.outages(self, size: Size) -> Outages {
+  claim result.packing == @packing and result.cluster == Cluster { ..@cluster, size }
+  claim if size >= @cluster.size {
+    result.all_up.waiting.is_empty() and (@cluster.zones == 1 or result.all_fit())
+  }
+
+  if @spread is some(spread) and size >= @cluster.size { return spread.outages(@packing, size) }
+  @fit(@packing, size)
+}
+
+// Fits a packing of the plan's copies, with or without the extra ones, on `size` machines.
+pub fn Plan.fit(self, packing: Packing, size: Size) -> Outages {
+  proved require every replica in replicas_on(packing.machines) {
+    replicas_on(@packing.machines).has(replica)
+  }
+
+  claim result.packing == packing and result.cluster == Cluster { ..@cluster, size }
+
+  cluster = Cluster { ..@cluster, size }
+  if @spread is none { return lose_each_zone(packing, cluster) }
+  make_do(packing, @requirements.services, cluster)
 }
 
 pub fn pack_tightly(replicas: [Replica], room: Resources) -> Packing {
@@ -94,14 +150,13 @@ fn cluster_for(needed: Size, requirements: Requirements) -> Cluster {
 
 // The recommended count passes the same test of resilience that the page puts any count to.
 pub proof fn plans_are_resilient(plan: Plan) {
-  claim if plan.cluster.zones > 1 { lose_each_zone(plan.packing, plan.cluster).all_fit() }
+  claim if plan.cluster.zones > 1 { plan.outages(plan.cluster.size).all_fit() }
 }
 
-// The verdict gives a single zone as its only reason for "Not resilient".
-pub proof fn one_zone_is_never_resilient(packing: Packing, size: Size) {
-  require not packing.machines.is_empty()
-  claim not lose_each_zone(packing, Cluster { zones: 1, size }).all_fit()
+// The verdict gives a single zone as a reason for "Not resilient".
+pub proof fn one_zone_is_never_resilient(outages: Outages) {
+  require outages.cluster.zones == 1 and not outages.packing.machines.is_empty()
+  claim not outages.all_fit()
 
-  lost = lose_each_zone(packing, Cluster { zones: 1, size }).layouts[0]
-  prove replicas_on(lost.machines).is_empty()
+  prove replicas_on(outages.layouts[0].machines).is_empty()
 }

@@ -31,3 +31,11 @@ test "a copy that only fits before the overhead is named" {
 }
 
 test "no services need no machines" { expect plan_for(requiring([])).cluster.size == 0 }
+
+test "a service that's one to a machine needs a running machine for each copy of its update" {
+  // 4 + 1 copies would share one machine. Zones of 3 + 3 + 2 always leave 5.
+  requirements = requiring([Service { ..service("etcd", 4, 100, 100), is_one_to_a_machine: true }])
+  expect (plan_for(requirements).for_room.size, plan_for(requirements).cluster.size) == (2, 8)
+  expect plan_for(Requirements { ..requirements, has_even_zones: true }).cluster.size == 9
+  expect plan_for(Requirements { ..requirements, zones: 1 }).cluster.size == 5
+}

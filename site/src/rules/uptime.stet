@@ -1,6 +1,6 @@
 // How many of each service's copies stay up at the instant that a zone is lost.
 import ./layout { Layout }
-import ./workload { Replica, max_services }
+import ./workload { Replica, Service, max_services }
 
 pub spec fn own_copies_in(replicas: [Replica], service: Int) -> Int {
   replicas.count(it => it.service == service and not it.is_extra)
@@ -46,5 +46,31 @@ fn add_own(edit counts: List<Int>, replicas: [Replica]) {
 
   for replica in replicas {
     if not replica.is_extra { counts[replica.service] += 1 }
+  }
+}
+
+// How many stay up whichever zone is lost, by the service's position.
+pub fn fewest_staying(all_up: Layout) -> List<Int> {
+  claim result.size == max_services
+  claim every service, count in result {
+    (every zone in 0..all_up.cluster.zones { count <= staying_up(all_up, service, zone) })
+      and any zone in 0..all_up.cluster.zones { count == staying_up(all_up, service, zone) }
+  }
+
+  var fewest = count_staying(all_up, 0)
+  for zone in 1..all_up.cluster.zones {
+    counts = count_staying(all_up, zone)
+    fewest = List.filled_by(max_services, service => min(fewest[service], counts[service]))
+  }
+
+  fewest
+}
+
+// Whether each service keeps as many up as was asked, or else the most that's possible.
+pub spec fn keeps_enough_up(all_up: Layout, services: [Service]) -> Bool {
+  every position, service in services {
+    every zone in 0..all_up.cluster.zones {
+      staying_up(all_up, position, zone) >= service.kept_up(all_up.cluster.zones)
+    }
   }
 }

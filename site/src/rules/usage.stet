@@ -1,6 +1,6 @@
 // Accounts for all of a machine's processors or memory, and all of a cluster's.
 import ./cluster { Cluster }
-import ./layout { Layout, lay_out }
+import ./layout { Layout }
 import ./machine { Machine }
 import ./plan { Plan }
 import ./resources { Need, Resource, Resources }
@@ -123,20 +123,20 @@ pub fn cluster_usage(layout: Layout, size: Resources, needs: [Need], resource: R
 // What's stranded at the recommended count, during an update and with every zone up.
 pub fn stranded_by(plan: Plan, resource: Resource) -> Int {
   spec needs = plan.requirements.services.map(it => it.need)
-  claim result == plan.packing.machines.sum(it => stranded_on(it, needs, resource))
+  claim result == plan.machines().sum(it => stranded_on(it, needs, resource))
 
   all_needs = needs_of(plan.requirements.services)
-  plan.packing.machines.sum(it => machine_usage(it, plan.size, all_needs, resource).stranded)
+  plan.machines().sum(it => machine_usage(it, plan.size, all_needs, resource).stranded)
 }
 
 // So the size table has the same figure as the drawing of that moment.
 pub proof fn table_agrees_with_drawing(plan: Plan, resource: Resource) {
-  spec all_up = lay_out(plan.packing, plan.cluster)
+  spec all_up = plan.outages(plan.cluster.size).all_up
   spec needs = plan.requirements.services.map(it => it.need)
   claim all_up.machines.sum(it => stranded_on(it, needs, resource)) == stranded_by(plan, resource)
 
-  loaded = plan.packing.machines.size
-  prove all_up.machines == plan.packing.machines + all_up.machines[loaded..]
+  loaded = plan.machines().size
+  prove all_up.machines == plan.machines() + all_up.machines[loaded..]
   prove all_up.machines[loaded..].sum(it => stranded_on(it, needs, resource)) == 0
 }
 

@@ -6,7 +6,7 @@ import ./plan { Plan, pack_tightly }
 import ./resources { Resource, Resources }
 import ./workload { Service, are_copies_of }
 
-pub type Stage = naive | overhead | whole_copies | updates | zone_loss | even_zones
+pub type Stage = naive | overhead | whole_copies | updates | zone_loss | even_zones | apart
 
 // The count after a stage, and how many machines that stage has added.
 pub data Step { key stage: Stage, machines: Int, added: Int }
@@ -28,6 +28,7 @@ pub fn work_out(plan: Plan) -> Working {
   claim result.steps.last()?.machines == plan.cluster.size
   claim result.steps.sum(step => step.added) == plan.cluster.size
   claim result.steps.size >= 4 and result.steps[0].stage == :naive
+  claim (result.steps.last()?.stage == :apart) == plan.requirements.has_setting()
   claim every step in result.steps {
     is_count_after(step.machines, step.stage, plan, result.ordinary)
   }
@@ -46,8 +47,10 @@ pub fn work_out(plan: Plan) -> Working {
   add_step(edit steps, :updates, plan.packing.machines.size)
   if zones > 1 {
     add_step(edit steps, :zone_loss, sparing_a_zone(plan.packing.machines.size, zones).size)
-    if plan.requirements.has_even_zones { add_step(edit steps, :even_zones, plan.cluster.size) }
+    if plan.requirements.has_even_zones { add_step(edit steps, :even_zones, plan.for_room.size) }
   }
+
+  if plan.requirements.has_setting() { add_step(edit steps, :apart, plan.cluster.size) }
 
   Working { plan, ordinary, steps }
 }
@@ -61,7 +64,8 @@ spec fn is_count_after(count: Int, stage: Stage, plan: Plan, ordinary: Packing) 
     :updates => count == needed
     :zone_loss =>
       plan.cluster.zones > 1 and count == sparing_a_zone(needed, plan.cluster.zones).size
-    :even_zones => count == plan.cluster.size
+    :even_zones => count == plan.for_room.size
+    :apart => count == plan.cluster.size
   }
 }
 

@@ -3,9 +3,8 @@ import icons { Icon }
 import widgets/tabs
 import ../drill
 import ../entry { Entry }
-import ../rules/cluster { Cluster }
 import ../rules/fitting { Fitting, fitting_with, resilience_of }
-import ../rules/layout { Outages, lose_each_zone }
+import ../rules/layout { Outages }
 import ../rules/plan { Plan }
 import ../scene { Scene, batches_of }
 import ../words
@@ -74,8 +73,7 @@ pub view CountStepper(count: Size, recommended: Size) {
 // Says whether a count that isn't the recommended one is resilient. It's judged at the busiest
 // moment, as the recommended one is, even if that isn't the moment that's drawn.
 pub view Trial(plan: Plan, count: Size) {
-  live resilience =
-    resilience_of(lose_each_zone(plan.packing, Cluster { ..plan.cluster, size: count }))
+  live resilience = resilience_of(plan.outages(count))
   live zones = words.either(@resilience.zones.map(zone => words.zone_letter(zone)))
 
   <div class="trial">

@@ -1,6 +1,5 @@
 // The answer in a few lines.
 import icons { Icon }
-import ../rules/layout { lose_each_zone }
 import ../rules/plan { Plan }
 import ../rules/quotes { Quote }
 import ../rules/working { Working }
@@ -8,7 +7,7 @@ import ../sheet
 import ../words
 
 pub view Verdict(quote: Quote, plan: Plan, working: Working) {
-  live is_resilient = lose_each_zone(plan.packing, plan.cluster).all_fit()
+  live is_resilient = plan.outages(plan.cluster.size).all_fit()
 
   <section class="verdict" aria-label="Recommendation">
     <div class="headline">

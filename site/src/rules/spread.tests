@@ -1,0 +1,76 @@
+import ./cluster { Zones }
+import ./moments { outages_at }
+import ./plan { Requirements, plan_for, requiring, service }
+import ./working { work_out }
+
+type Few = Int where 1 <= it <= 12
+type Cpu = Int where 1 <= it <= 70
+type Memory = Int where 1 <= it <= 30
+type Asked = Int where 0 <= it <= 13
+type Count = Int where 1 <= it <= 30
+
+pub data Row {
+  copies: Few,
+  cpu: Cpu,
+  memory: Memory,
+  asked: Asked,
+  is_solitary: Bool,
+  surges: Bool,
+}
+
+pub fn services_from(rows: [Row]) -> List<Service> {
+  rows[..min(rows.size, 4)].map(row => Service {
+    ..service("x", row.copies, row.cpu * 100, row.memory * 1000),
+    surges: row.surges,
+    must_stay_up: row.asked,
+    is_one_to_a_machine: row.is_solitary,
+  })
+}
+
+// The service's own copies on the machines that aren't in the zone, counted from the layout.
+fn outside(layout: Layout, position: Size, zone: Size) -> Int {
+  var count = 0
+  for place, machine in layout.machines {
+    if place % layout.cluster.zones == zone { continue }
+    count += machine.replicas.count(it => it.service == position and not it.is_extra)
+  }
+
+  count
+}
+
+test "the recommended count and any larger one keep both settings, and no count doubles up" (
+  rows: List<Row>,
+  zones: Zones,
+  has_even_zones: Bool,
+  tried: Count,
+  is_updating: Bool,
+) {
+  set_time_limit(120s)
+
+  services = services_from(rows)
+  worked = work_out(plan_for(Requirements { ..requiring(services), zones, has_even_zones }))
+  expect worked.steps.all(step => step.added >= 0)
+
+  recommended = worked.plan.cluster.size
+  for size in [recommended, tried] {
+    outages = outages_at(worked, size, is_updating)
+    for position, wanted in services {
+      for layout in outages.layouts + [outages.all_up] {
+        on_each =
+          layout.machines.map(machine => machine.replicas.count(it => it.service == position))
+        if wanted.is_one_to_a_machine { expect on_each.all(count => count <= 1) }
+        if size >= recommended and (zones > 1 or layout.lost is none) {
+          expect on_each.sum()
+            == wanted.copies + wanted.extra_copies(if is_updating { 25 } else { 0 })
+        }
+      }
+
+      most = wanted.copies - (wanted.copies + zones - 1) / zones
+      if size >= recommended {
+        for zone in 0..zones {
+          expect outside(outages.all_up, position, zone) >= min(wanted.must_stay_up, most)
+        }
+      }
+    }
+  }
+}
