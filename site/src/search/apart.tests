@@ -1,0 +1,123 @@
+import random
+import ../rules/cluster { Zones }
+import ../rules/plan { Plan, Requirements, plan_for, requiring, service }
+
+// The slow model, from the ticket's words. It tries every machine for every copy, and then every
+// way to restart each zone's. A machine is a list of its copies, and has room for 7 cores and 30
+// GiB.
+data Copy { service: Size, cpu: Int, memory: Int, is_extra: Bool, is_alone: Bool }
+
+fn copies_of(services: [Service]) -> List<Copy> {
+  var all = List<Copy>()
+  for position, it in services {
+    for number in 0..it.copies + (if it.surges { (it.copies + 3) / 4 } else { 0 }) {
+      all.push(Copy {
+        service: position,
+        cpu: it.need.cpu,
+        memory: it.need.memory,
+        is_extra: number >= it.copies,
+        is_alone: it.is_one_to_a_machine,
+      })
+    }
+  }
+
+  all.sorted_by(it => -it.cpu)
+}
+
+fn can_join(machine: [Copy], one: Copy) -> Bool {
+  machine.sum(it => it.cpu) + one.cpu <= 7000
+    and machine.sum(it => it.memory) + one.memory <= 30_000
+    and not (one.is_alone and machine.any(it => it.service == one.service))
+}
+
+fn can_restart(lost: [Copy], edit running: List<List<Copy>>) -> Bool {
+  next = lost.first() else return true
+  for position in 0..running.size {
+    if not can_join(running[position], next) or running[..position].has(running[position]) {
+      continue
+    }
+
+    running[position].push(next)
+    is_done = can_restart(lost[1..], edit running)
+    _ = running[position].pop()
+    if is_done { return true }
+  }
+
+  false
+}
+
+// Whether each zone's loss leaves enough up, and a place for each of its copies so far.
+fn survives(machines: [List<Copy>], services: [Service], zones: Zones) -> Bool {
+  for zone in 0..zones {
+    var lost = List<Copy>(), running = List<List<Copy>>()
+    for position, machine in machines {
+      if position % zones == zone { lost.extend(machine) } else { running.push(machine) }
+    }
+
+    for position, it in services {
+      wanted = min(it.must_stay_up, it.copies - (it.copies + zones - 1) / zones)
+      down = lost.count(one => one.service == position and not one.is_extra)
+      if it.copies - down < wanted { return false }
+    }
+
+    if zones > 1 and not can_restart(lost, edit running) { return false }
+  }
+
+  true
+}
+
+fn can_place(
+  left: [Copy],
+  edit machines: List<List<Copy>>,
+  services: [Service],
+  zones: Zones,
+) -> Bool {
+  if not survives(machines, services, zones) { return false }
+  next = left.first() else return true
+  for position in 0..machines.size {
+    is_repeat = position >= zones and machines[position - zones] == machines[position]
+    if is_repeat or not can_join(machines[position], next) { continue }
+    machines[position].push(next)
+    is_done = can_place(left[1..], edit machines, services, zones)
+    _ = machines[position].pop()
+    if is_done { return true }
+  }
+
+  false
+}
+
+pub fn could_work(services: [Service], zones: Zones, size: Size) -> Bool {
+  var machines = List.filled(size, List<Copy>())
+  can_place(copies_of(services), edit machines, services, zones)
+}
+
+pub fn draw_small(edit rng: random.Rng) -> Requirements {
+  var services = List<Service>()
+  for _ in 0..2 + rng.below(2) {
+    copies = 1 + rng.below(3)
+    services.push(Service {
+      ..service("x", copies, 500 * (1 + rng.below(10)), 2000 * (1 + rng.below(9))),
+      surges: rng.below(4) == 0,
+      must_stay_up: rng.below(copies + 1),
+      is_one_to_a_machine: rng.below(4) == 0,
+    })
+  }
+
+  Requirements { ..requiring(services), zones: [1, 2, 3, 3, 3, 4][rng.below(6)] }
+}
+
+test "the count is the true minimum of 200 small problems, where spare machines alone miss some" {
+  set_time_limit(120s)
+
+  var rng = random.new(17), raised = 0, squeezed = 0
+  for _ in 0..200 {
+    wanted = draw_small(edit rng)
+    found = plan_for(wanted)
+    expect could_work(wanted.services, wanted.zones, found.cluster.size)
+    expect not could_work(wanted.services, wanted.zones, found.cluster.size - 1)
+    if found.cluster.size > found.for_room.size { raised += 1 }
+    if found.spread is some(spread) and not spread.restarts.is_empty() { squeezed += 1 }
+  }
+
+  expect raised > 20 and squeezed > 20
+}
