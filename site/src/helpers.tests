@@ -60,6 +60,16 @@ pub fn open_four_services() -> BrowserTab {
   open_services(four, 16)
 }
 
+// The four services, with 2 etcd, 2 postgres, 4 api and 2 ingress to stay up.
+pub fn open_four_kept_up() -> BrowserTab {
+  tab = open_four_services()
+  for (name, count) in [("etcd", 2), ("postgres", 2), ("api", 4), ("ingress", 2)] {
+    tab.type("Must stay up for {name}", "{count}")
+  }
+
+  tab
+}
+
 pub fn steps_shown(tab: BrowserTab) -> List<Text> { tab.texts(css(".step strong")) }
 
 pub fn cost_shown(tab: BrowserTab) -> Text { tab.texts(css(".verdict div:not(.saving) > dd"))[1] }

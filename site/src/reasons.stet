@@ -1,8 +1,11 @@
 // Puts each step of the working into words, and why a machine strands what it does.
-import ./rules/cluster { Cluster }
+import ./inputs { label_of }
+import ./rules/cluster { Cluster, Zones }
+import ./rules/judgment { Shortfall }
 import ./rules/plan { Plan }
 import ./rules/resources { Resources }
 import ./rules/working { Stage, Step, total_need }
+import ./rules/workload { Service }
 import ./words
 
 pub table title_of(stage: Stage) -> Str {
@@ -67,6 +70,20 @@ pub fn tightness(plan: Plan) -> Text {
   } else {
     "The update's packing uses {found}. A longer search might find a tighter one, but none with fewer than {plan.packing.at_least.with_commas()}."
   }
+}
+
+// What was asked of a service, and the most that's possible in so many zones.
+pub fn too_much(service: Service, zones: Zones) -> Text {
+  most = service.most_staying(zones)
+  limit = if most == 0 { "none" } else { "at most {most}" }
+  "You asked for {service.must_stay_up} of {label_of(service)} to stay up, but with {words.copies(service.copies)} in {zones.with_noun("zone", "zones")}, {limit} can."
+}
+
+// Names a service that has too few staying up on a count whose machines are in so many zones.
+pub fn falling_short(shortfall: Shortfall, zones: Zones) -> Text {
+  service = shortfall.service
+  if service.must_stay_up > service.most_staying(zones) { return too_much(service, zones) }
+  "You asked for {service.must_stay_up} of {label_of(service)} to stay up, but this layout keeps {shortfall.staying}."
 }
 
 // Why a machine strands these amounts, or none if it strands nothing.

@@ -1,8 +1,29 @@
 // What can be said for certain about a layout that leaves copies out, and about a count that does.
 import ./bound { need_at_least }
 import ./layout { Layout, Outages, is_layout_of }
-import ./machine { replicas_on }
+import ./machine { replicas_on, solitary_copies_in }
 import ./packing { Packing }
+import ./workload { Replica, max_services }
+
+// Whether there's no place for all the copies on fewer machines than this, either for lack of room
+// or because a service that's one to a machine has that many.
+pub spec fn need_places(copies: [Replica], packing: Packing, fewest: Int) -> Bool {
+  need_at_least(copies, packing.room, fewest)
+    or any service in 0..max_services { solitary_copies_in(copies, service) >= fewest }
+}
+
+// No layout of the packing's copies has fewer machines running.
+pub fn machines_needed(packing: Packing) -> Int {
+  claim need_places(replicas_on(packing.machines), packing, result) and result >= packing.at_least
+
+  copies = packing.machines.flat_map(it => it.replicas)
+  var needed = packing.at_least
+  for service in 0..max_services {
+    needed = max(needed, copies.count(it => it.is_solitary and it.service == service))
+  }
+
+  needed
+}
 
 // The search's packing may not be the tightest. If it leaves copies out, and the bound doesn't rule
 // out a better one, they `might_fit`.
@@ -13,9 +34,8 @@ spec fn is_true_of(fitting: Fitting, layout: Layout, packing: Packing) -> Bool {
   (copies, running) = (replicas_on(packing.machines), layout.cluster.survivors(layout.lost))
   match fitting {
     :fits => layout.waiting.is_empty() and is_permutation(replicas_on(layout.machines), copies)
-    :might_fit => not layout.waiting.is_empty() and packing.at_least <= running
-    :cannot_fit =>
-      not layout.waiting.is_empty() and need_at_least(copies, packing.room, running + 1)
+    :might_fit => not layout.waiting.is_empty() and machines_needed(packing) <= running
+    :cannot_fit => not layout.waiting.is_empty() and need_places(copies, packing, running + 1)
   }
 }
 
@@ -25,7 +45,8 @@ pub fn fitting_with(outages: Outages, lost: Size?) -> Fitting {
   claim is_true_of(result, outages.layout_with(lost), outages.packing)
 
   if outages.layout_with(lost).waiting.is_empty() { return :fits }
-  if outages.cluster.survivors(lost) < outages.packing.at_least { :cannot_fit } else { :might_fit }
+  running = outages.cluster.survivors(lost)
+  if running < machines_needed(outages.packing) { :cannot_fit } else { :might_fit }
 }
 
 // The worst that can be said of any zone's loss, and the zones that it's said of.

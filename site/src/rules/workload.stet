@@ -43,6 +43,13 @@ pub fn Service.most_staying(self, zones: Zones) -> Size {
   @copies - @copies.ceil_div(zones)
 }
 
+// The services that are asked to keep more up than any layout in so many zones could.
+pub fn asking_too_much(services: [Service], zones: Zones) -> List<Service> {
+  claim result == services.filter(it => it.must_stay_up > it.most_staying(zones))
+
+  services.filter(service => service.must_stay_up > service.most_staying(zones))
+}
+
 // How many a plan keeps up. That's what was asked for, or else the most that's possible.
 pub fn Service.kept_up(self, zones: Zones) -> Size { min(@must_stay_up, @most_staying(zones)) }
 

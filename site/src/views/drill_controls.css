@@ -11,6 +11,7 @@
   border-radius: 0.5rem;
   background: #1d263b;
 }
+.trial p, .fit small { overflow-wrap: anywhere }
 .trial button { flex: none }
 
 .fit { display: flex; flex-wrap: wrap; gap: 0.35rem 0.5rem; align-items: center; min-height: 1.6rem }

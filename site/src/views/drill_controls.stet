@@ -3,15 +3,21 @@ import icons { Icon }
 import widgets/tabs
 import ../drill
 import ../entry { Entry }
-import ../rules/fitting { Fitting, fitting_with, resilience_of }
+import ../inputs { label_of }
+import ../reasons
+import ../rules/cluster { Cluster }
+import ../rules/fitting { Fitting, fitting_with }
+import ../rules/judgment { judge }
 import ../rules/layout { Outages }
 import ../rules/plan { Plan }
+import ../rules/uptime { count_staying }
+import ../rules/workload { Service }
 import ../scene { Scene, batches_of }
 import ../words
 import ./machine { describe }
 import ./number_field { NumberField }
 
-pub view ZoneTabs(outages: Outages) {
+pub view ZoneTabs(outages: Outages, services: [Service]) {
   live zones: List<Size?> = [none] + outages.layouts.map(layout => layout.lost)
 
   <tabs.Tabs
@@ -22,14 +28,31 @@ pub view ZoneTabs(outages: Outages) {
     on.select={drill.lose(value)}
   >
     view label(lost) {
-      <Mark fitting={fitting_with(outages, lost)}/>
+      <Mark fitting={fitting_with(outages, lost)} is_short={is_short(outages, services, lost)}/>
       if lost is some(zone) { "{words.zone_letter(zone)} down" } else { "All up" }
     }
   </tabs.Tabs>
 }
 
-view Mark(fitting: Fitting) {
+// Whether the zone's loss leaves any service with fewer copies up than was asked.
+fn is_short(outages: Outages, services: [Service], lost: Size?) -> Bool {
+  counts = count_staying(outages.all_up, lost else return false)
+  for position, service in services {
+    if counts[position] < service.must_stay_up { return true }
+  }
+
+  false
+}
+
+view Mark(fitting: Fitting, is_short: Bool) {
   match fitting {
+    :fits | :might_fit if is_short => <span
+      class="mark danger"
+      role="img"
+      aria-label="Too few stay up:"
+    >
+      <Icon name={icons.triangle_alert}/>
+    </span>
     :fits => <span class="mark success" role="img" aria-label="Fits:">
       <Icon name={icons.check}/>
     </span>
@@ -73,24 +96,26 @@ pub view CountStepper(count: Size, recommended: Size) {
 // Says whether a count that isn't the recommended one is resilient. It's judged at the busiest
 // moment, as the recommended one is, even if that isn't the moment that's drawn.
 pub view Trial(plan: Plan, count: Size) {
-  live resilience = resilience_of(plan.outages(count))
-  live zones = words.either(@resilience.zones.map(zone => words.zone_letter(zone)))
+  live judgment = judge(plan, count)
+  live zones = words.either(@judgment.fitting.zones.map(zone => words.zone_letter(zone)))
+  live zones_in_use = Cluster { ..plan.cluster, size: count }.zones_in_use()
 
   <div class="trial">
     <p role="status">
-      match @resilience.worst {
-        :fits => {
-          <b class="success">"Resilient on {words.machines(count)}. "</b>
-          "Every copy fits with any one zone down, even in an update."
-        }
-        :might_fit => {
-          <b class="warning">"Not shown to be resilient on {words.machines(count)}. "</b>
-          "In an update, this packing leaves copies out if zone {@zones} is down, but a tighter one might not."
-        }
-        :cannot_fit => {
-          <b class="danger">"Not resilient on {words.machines(count)}. "</b>
-          "In an update, copies are left out if zone {@zones} is down."
-        }
+      match @judgment.standing {
+        :resilient => <b class="success">"Resilient on {words.machines(count)}. "</b>
+        :not_shown => <b class="warning">
+          "Not shown to be resilient on {words.machines(count)}. "
+        </b>
+        :impossible => <b class="danger">"Not resilient on {words.machines(count)}. "</b>
+      }
+      match @judgment.fitting.worst {
+        :fits => "Every copy fits with any one zone down, even in an update."
+        :might_fit => "In an update, this packing leaves copies out if zone {@zones} is down, but a tighter one might not."
+        :cannot_fit => "In an update, copies are left out if zone {@zones} is down."
+      }
+      for shortfall in @judgment.shortfalls key shortfall.service.id {
+        " {reasons.falling_short(shortfall, @zones_in_use)}"
       }
     </p>
     <button class="small" on.click={drill.try_count(plan.cluster.size, plan.cluster.size)}>
@@ -102,6 +127,8 @@ pub view Trial(plan: Plan, count: Size) {
 pub view Fit(scene: Scene, fitting: Fitting) {
   live placed = scene.layout.machines.sum(machine => machine.replicas.size)
   live waiting = scene.layout.waiting
+  live solitary = Set.of(@waiting.filter(it => it.is_solitary).map(it => it.service))
+    .map(service => label_of(scene.services[service]))
   live left_out = "{@waiting.size.with_commas()} of {words.copies(@placed + @waiting.size)}"
   live running = words.machines(scene.layout.cluster.survivors(scene.layout.lost))
 
@@ -122,6 +149,9 @@ pub view Fit(scene: Scene, fitting: Fitting) {
         <i class="swatch service-{scene.services[batch.replica.service].id}"></i>
         {describe(scene, batch)}
       </span>
+    }
+    if not @solitary.is_empty() {
+      <small>"No machine may have two copies of {words.either(@solitary)}."</small>
     }
   </div>
 }

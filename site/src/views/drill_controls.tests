@@ -1,6 +1,8 @@
 import test_tabs { BrowserTab, css, open_tab }
 import ../examples
-import ../helpers { choose, count_shown, keep_only_api, lose }
+import ../helpers {
+  choose, count_shown, keep_only_api, lose, open_four_kept_up, open_services, service,
+}
 import ../link
 import ../rules/resources { Resources }
 import ../rules/workload { Service }
@@ -10,6 +12,7 @@ with test_tabs
 const yes = "Fits:"
 const maybe = "Might fit:"
 const no = "Doesn't fit:"
+const too_few = "Too few stay up:"
 
 // How each tab is marked, starting with "All up".
 fn marks(tab: BrowserTab) -> List<Text> {
@@ -175,4 +178,45 @@ test "at any count and with any zone down, the number left out is given as this 
     expect counting.size == min(left_out, 1)
     expect counting.all(it => it.starts_with("This packing leaves out {left_out} of 27"))
   }
+}
+
+test "a smaller count leaves a solitary copy out, and a larger one keeps both settings" {
+  set_time_limit(120s)
+
+  tab = open_four_kept_up()
+  tab.click("One to a machine for etcd")
+  tab.type("Machines to try", "4")
+  expect marks(tab) == [yes, no, yes, yes]
+  expect tab.texts(css(".trial p"))
+    == ["Not resilient on 4 machines. In an update, copies are left out if zone A is down."]
+
+  lose(tab, "A")
+  expect tab.texts(css(".waiting")) == ["1 × etcd"]
+  expect tab.is_visible("No machine may have two copies of etcd.")
+  expect tab.count(css(".cpu .service-0")) == 2 and tab.count(css(".cpu .service-0 i")) == 2
+
+  tab.type("Machines to try", "7")
+  expect tab.texts(css(".trial b")) == ["Resilient on 7 machines."]
+  expect marks(tab) == [yes, yes, yes, yes]
+
+  // Even zones take 6 machines, but 5 are still enough.
+  tab.click("Keep every zone the same size")
+  tab.type("Machines to try", "5")
+  expect count_shown(tab) == ["6 machines"]
+  expect tab.texts(css(".trial b")) == ["Resilient on 5 machines."]
+}
+
+test "a tab is marked if too few stay up, and a count isn't ruled out for one layout's sake" {
+  set_time_limit(120s)
+
+  // Two zones have an a, and b can't share a machine with one.
+  a = Service { ..service(0, "a", 3, 2000, 1000), must_stay_up: 1 }
+  tab = open_services([a, service(1, "b", 1, 6000, 1000)], 8)
+  tab.type("Machines to try", "3")
+  expect tab.texts(css(".trial b")) == ["Not shown to be resilient on 3 machines."]
+
+  tab.click("Remove b")
+  tab.type("Must stay up for a", "2")
+  tab.type("Machines to try", "2")
+  expect marks(tab) == [yes, too_few, yes, yes]
 }

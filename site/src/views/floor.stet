@@ -28,7 +28,7 @@ pub view Floor(working: Working) {
 
   <section id="floor" class="floor dark" aria-label="The machines" tabindex="-1">
     <div class="controls">
-      <ZoneTabs outages={@outages}/>
+      <ZoneTabs outages={@outages} services={@plan.requirements.services}/>
       <div class="what-if">
         <label>
           <input

@@ -1,6 +1,7 @@
 // The table that compares the sizes of machine.
 import extra/data_table { column }
 import ../comparison { SizeRow, row_for }
+import ../rules/workload { asking_too_much }
 import ../sheet
 import ../words
 import ./bar { percent }
@@ -24,6 +25,11 @@ pub view Sizes() {
     <p class="muted">
       "Small machines lose more to overhead and gaps, and large ones are costlier to keep spare. Pick a size to see its packing."
     </p>
+    if not asking_too_much(sheet.services, sheet.requirements.zones).is_empty() {
+      <p class="danger">
+        "No size is resilient, since you've asked for more copies to stay up than can. Each count keeps up the most that can."
+      </p>
+    }
     <data_table.Table table={@table} label="Sizes of machine" cards={false}>
       view cell(row, field) {
         match field {

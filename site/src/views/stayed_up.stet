@@ -12,10 +12,12 @@ pub view StayedUp(scene: Scene, zone: Size) {
     <ul aria-labelledby="stayed-up">
       for position, service in scene.services {
         count = @counts[position]
-        <li class.marked={count == 0}>
+        <li class.marked={count == 0 or count < service.must_stay_up}>
           <i class="swatch service-{service.id}"></i>
           "{count} of {service.copies} {label_of(service)}"
-          if count == 0 {
+          if count < service.must_stay_up {
+            <b><Icon name={icons.triangle_alert}/>" you asked for {service.must_stay_up}"</b>
+          } else if count == 0 {
             <b><Icon name={icons.triangle_alert}/>" all down"</b>
           }
         </li>

@@ -1,13 +1,24 @@
 // The answer in a few lines.
 import icons { Icon }
+import ../reasons
+import ../rules/judgment { judge }
 import ../rules/plan { Plan }
 import ../rules/quotes { Quote }
 import ../rules/working { Working }
+import ../rules/workload { asking_too_much }
 import ../sheet
 import ../words
 
 pub view Verdict(quote: Quote, plan: Plan, working: Working) {
-  live is_resilient = plan.outages(plan.cluster.size).all_fit()
+  live is_resilient = judge(plan, plan.cluster.size).standing == :resilient
+  live zones = plan.cluster.zones
+  live services = plan.requirements.services
+  live out_of_reach = asking_too_much(@services, @zones)
+  live and_stays_up = if @services.any(it => it.must_stay_up > 0) {
+    ", and enough stay up"
+  } else {
+    ""
+  }
 
   <section class="verdict" aria-label="Recommendation">
     <div class="headline">
@@ -25,12 +36,21 @@ pub view Verdict(quote: Quote, plan: Plan, working: Working) {
     <p class="resilience" class.success={@is_resilient} class.danger={not @is_resilient}>
       if @is_resilient {
         <Icon name={icons.shield_check}/>
-        "Resilient: every copy fits with any one of the {plan.cluster.zones} zones down"
+        "Resilient: every copy fits with any one of the {@zones} zones down{@and_stays_up}"
       } else {
         <Icon name={icons.shield_off}/>
-        "Not resilient: with only one zone, losing it stops everything"
+        if @zones == 1 {
+          "Not resilient: with only one zone, losing it stops everything"
+        } else {
+          "Not resilient: fewer copies can stay up than you asked for, so this count keeps up the most that can"
+        }
       }
     </p>
+    if not @out_of_reach.is_empty() {
+      <ul class="too-much">
+        for service in @out_of_reach { <li>{reasons.too_much(service, @zones)}</li> }
+      </ul>
+    }
   </section>
 }
 
