@@ -1,6 +1,7 @@
 // Puts each step of the working into words, and why a machine strands what it does.
 import ./inputs { label_of }
-import ./rules/cluster { Cluster, Zones }
+import ./rules/cluster { Cluster, Zones, smallest_for }
+import ./rules/fewest { fewest_possible }
 import ./rules/judgment { Shortfall }
 import ./rules/plan { Plan }
 import ./rules/resources { Resources }
@@ -36,7 +37,7 @@ pub fn reason_for(step: Step, plan: Plan) -> Text {
       "Zones of {zone_sizes(cluster)} leave {words.machines(cluster.survivors(0))} when the largest is down."
     }
     :even_zones => "Each zone gets {words.machines(plan.for_room.size_of_zone(0))}."
-    :apart => "The settings are kept on {words.machines(step.machines)}."
+    :apart => apart_reason(step, plan)
   }
 }
 
@@ -58,17 +59,80 @@ fn surge_reason(plan: Plan) -> Text {
   "Updating every service at once starts {extra.with_noun("extra copy", "extra copies")}."
 }
 
+fn apart_reason(step: Step, plan: Plan) -> Text {
+  (services, zones) = (plan.requirements.services, plan.cluster.zones)
+  var aims = List<Text>()
+  spread = services.filter(it => it.kept_up(zones) > 0).map(label_of)
+  if not spread.is_empty() {
+    aims.push("no zone has too many copies of {words.either(spread)}")
+  }
+
+  solitary = services.filter(it => it.is_one_to_a_machine).map(label_of)
+  if not solitary.is_empty() {
+    aims.push("no machine has two copies of {words.either(solitary)}")
+  }
+
+  aim = aims.join(", and ")
+  if aims.is_empty() {
+    return "No layout could keep up any of the copies that you asked for."
+  }
+
+  if step.added == 0 { return "The same machines can be laid out so that {aim}." }
+
+  restarts = if zones > 1 { ", and a lost zone's still need somewhere to restart" } else { "" }
+  cause = services.filter_map(it => sole_cause(it, plan)).first()
+    else "The copies pack less tightly when {aim}{restarts}."
+  if plan.requirements.has_even_zones and zones > 1 {
+    "{cause} The zones stay even."
+  } else {
+    cause
+  }
+}
+
+// Why the service would need the plan's whole count even if it were the only one, if it would.
+fn sole_cause(service: Service, plan: Plan) -> Text? {
+  (name, zones) = (label_of(service), plan.cluster.zones)
+  extra = service.extra_copies(plan.requirements.surge)
+  copies = service.copies + extra
+  if service.is_one_to_a_machine and comes_to_the_count(smallest_for(copies, zones).size, plan) {
+    moment = if extra > 0 { " in an update" } else { "" }
+    outage = if zones > 1 { " with any zone down" } else { "" }
+    return "With one to a machine, the {copies} copies of {name}{moment} need {copies} machines running{outage}."
+  }
+
+  kept = service.kept_up(zones)
+  zones_needed = service.copies.ceil_div(service.copies - kept)
+  if not comes_to_the_count(zones_needed, plan) { return none }
+  "Keeping {kept} of {name} up takes machines in {zones_needed} zones."
+}
+
+fn comes_to_the_count(size: Size, plan: Plan) -> Bool {
+  least = Cluster { ..plan.cluster, size }
+  plan.cluster == if plan.requirements.has_even_zones { least.evened() } else { least }
+}
+
 fn zone_sizes(cluster: Cluster) -> Text {
   List.filled_by(cluster.zones, zone => cluster.size_of_zone(zone).with_commas()).join(" + ")
 }
 
-// Says how good the packing is known to be.
+// Says how good the packing is known to be, or if a setting is on, the count.
 pub fn tightness(plan: Plan) -> Text {
+  if plan.requirements.has_setting() { return tightness_apart(plan) }
   found = words.machines(plan.packing.machines.size)
   if plan.packing.at_least >= plan.packing.machines.size {
     "The update's packing uses {found}, and no packing could use fewer."
   } else {
     "The update's packing uses {found}. A longer search might find a tighter one, but none with fewer than {plan.packing.at_least.with_commas()}."
+  }
+}
+
+fn tightness_apart(plan: Plan) -> Text {
+  count = "With copies kept apart{if plan.requirements.has_even_zones { " in even zones" } else { "" }}, it takes {words.machines(plan.cluster.size)}"
+  fewest = fewest_possible(plan)
+  if fewest == plan.cluster.size {
+    "{count}, and no layout could use fewer."
+  } else {
+    "{count}. A longer search might find a smaller count, but none below {fewest.with_commas()}."
   }
 }
 

@@ -1,5 +1,7 @@
 import random
 import ../rules/cluster { Zones }
+import ../rules/fewest { fewest_possible }
+import ../rules/judgment { judge }
 import ../rules/plan { Plan, Requirements, plan_for, requiring, service }
 
 // The slow model, from the ticket's words. It tries every machine for every copy, and then every
@@ -120,4 +122,29 @@ test "the count is the true minimum of 200 small problems, where spare machines 
   }
 
   expect raised > 20 and squeezed > 20
+}
+
+test "a count is called resilient, impossible or the fewest only where the model agrees" {
+  set_time_limit(120s)
+
+  var rng = random.new(19), impossible = 0, not_shown = 0, called_fewest = 0
+  for _ in 0..60 {
+    wanted = draw_small(edit rng)
+    found = plan_for(wanted)
+    is_in_reach = wanted.zones > 1
+      and wanted.services.all(it => it.must_stay_up <= it.copies - it.copies.ceil_div(wanted.zones))
+    for size in 1..=found.cluster.size + 1 {
+      works = size >= found.cluster.size or could_work(wanted.services, wanted.zones, size)
+      standing = judge(found, size).standing
+      expect (standing == :resilient) == (works and is_in_reach)
+      if works { expect fewest_possible(found) <= size }
+      if standing == :impossible { impossible += 1 }
+      if standing == :not_shown { not_shown += 1 }
+    }
+
+    if fewest_possible(found) == found.cluster.size { called_fewest += 1 }
+  }
+
+  // Saying "might" every time would be true, but no use.
+  expect not_shown * 10 < impossible and called_fewest > 50
 }

@@ -1,6 +1,6 @@
 import test_tabs { BrowserTab, css, open_tab }
 import ../examples
-import ../helpers { choose, count_shown, keep_only_api, lose }
+import ../helpers { choose, count_shown, keep_only_api, lose, steps_shown }
 import ../link
 import ../rules/plan { Requirements }
 import ../rules/resources { Resources }
@@ -176,6 +176,20 @@ test "the shop's update moves no copy, at the recommended count or a larger one"
   set_time_limit(120s)
 
   tab = open_tab("/")
+  tab.type("Machines to try", each("12", "14"))
+  expect_only_extras_to_go(tab, [6, 8, 4, 4], [2, 2, 1, 0])
+}
+
+test "the shop keeps most of its copies up on the same machines, and its update moves none" {
+  set_time_limit(120s)
+
+  tab = open_tab("/")
+  for (name, count) in [("web", 4), ("api", 5), ("search", 2), ("cache", 2)] {
+    tab.type("Must stay up for {name}", "{count}")
+  }
+
+  expect count_shown(tab) == ["12 machines"] and tab.count(css(".resilience.success")) == 1
+  expect steps_shown(tab) == ["5", "6", "7", "8", "12", "12"]
   tab.type("Machines to try", each("12", "14"))
   expect_only_extras_to_go(tab, [6, 8, 4, 4], [2, 2, 1, 0])
 }

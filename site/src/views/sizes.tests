@@ -1,6 +1,9 @@
 import test_tabs { BrowserTab, css, open_tab }
 import ../examples { Example }
-import ../helpers { choose, count_shown, keep_only_api, open_example, widths }
+import ../helpers {
+  choose, count_shown, keep_only_api, open_example, open_four_kept_up, open_four_services,
+  open_services, service, widths,
+}
 
 with test_tabs
 
@@ -84,4 +87,29 @@ test "a long name doesn't push the costs out of the table" {
   tab.resize(360, 800)
   tab.type("Name of service 2", "payments_reconciliation_worker_EU_WEST_1")
   expect tab.bounding_box(css(".sizes table")).width <= tab.bounding_box(css(".sizes > div")).width
+}
+
+fn row_of(tab: BrowserTab, size: Str) -> List<Text> {
+  row = tab.texts(css(".sizes tbody tr .row-link")).find(size) else panic("no such size")
+  tab.texts(css(".sizes tbody tr:nth-child({row + 1}) > *"))[1..3]
+}
+
+test "the size table and the cheapest size follow the settings" {
+  set_time_limit(120s)
+
+  expect row_of(open_four_services(), "Compute 32") == ["2", "$1,856"]
+  tab = open_four_kept_up()
+  expect row_of(tab, "Compute 32") == ["3", "$2,784"]
+
+  // With the settings, the drawing isn't the tight packing's, and the table's figures follow it.
+  tab.click("One to a machine for etcd")
+  cells = tab.texts(css(".sizes tr:has([aria-current=true]) > *"))
+  expect cells[1..3] == ["5", "$2,800"]
+  expect tab.texts(css(".total h3 strong")) == ["{cells[6]} GiB", "{cells[5]} cores"]
+
+  // Compute 4 holds all three copies for $116, and Compute 2 holds one for $58, on five machines.
+  small = open_services([service(0, "a", 3, 1000, 1000)], 8)
+  expect small.texts(css(".saving dd")) == ["Compute 4 saves $328"]
+  small.type("Must stay up for a", "2")
+  expect small.texts(css(".saving dd")) == ["Compute 2 saves $550"]
 }

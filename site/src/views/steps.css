@@ -11,7 +11,7 @@ ol { margin: 0.5rem 0 0; padding: 0 }
   border-bottom: 1px solid var(--border);
 }
 h3 { font-size: 0.9375rem }
-p { margin: 0; color: var(--muted-foreground); font-size: 0.8125rem }
+p { margin: 0; color: var(--muted-foreground); font-size: 0.8125rem; overflow-wrap: anywhere }
 .tightness { margin-top: 0.6rem }
 
 .stair { display: flex; height: 1.4rem }

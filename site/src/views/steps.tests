@@ -1,5 +1,8 @@
-import test_tabs { css, open_tab }
-import ../helpers { choose, keep_only_api, widths }
+import test_tabs { BrowserTab, css, open_tab }
+import ../helpers {
+  choose, cost_shown, count_shown, keep_only_api, lose, open_four_kept_up, open_services, service,
+  stayed_up, steps_shown, widths,
+}
 
 with test_tabs
 
@@ -43,4 +46,91 @@ test "each stair is drawn to the scale of the final count" {
   tab = open_tab("/")
   expect widths(tab, ".step:nth-child(2) .stair") == ["41.667%", "8.333%"]
   expect widths(tab, ".step:last-child .stair") == ["66.667%", "33.333%"]
+}
+
+fn last_reason(tab: BrowserTab) -> Text { tab.texts(css(".step:last-child p"))[0] }
+
+test "three machines keep the four services up, with a share of each on every one" {
+  set_time_limit(120s)
+
+  tab = open_four_kept_up()
+  expect count_shown(tab) == ["3 machines"] and cost_shown(tab) == "$1,680"
+  expect tab.texts(css(".resilience"))
+    == ["Resilient: every copy fits with any one of the 3 zones down, and enough stay up"]
+  expect steps_shown(tab) == ["2", "2", "2", "2", "3", "3"]
+  expect tab.texts(css(".step h3")).last() == "Keep copies apart"
+  expect last_reason(tab)
+    == "The same machines can be laid out so that no zone has too many copies of etcd, postgres, api or ingress."
+
+  for machine in ["A1", "B1", "C1"] {
+    own = [0, 1, 2, 3].map(
+      id => tab.count(css("[data-machine={machine}] .cpu .service-{id}:not(.extra) i"))
+    )
+    expect own == [1, 1, 2, 1]
+  }
+
+  for zone in ["A", "B", "C"] {
+    lose(tab, zone)
+    expect stayed_up(tab) == ["2 of 3 etcd", "2 of 3 postgres", "4 of 6 api", "2 of 3 ingress"]
+    expect tab.count(css(".stayed-up .marked")) == 0 and tab.count(css(".cpu .batch i")) == 18
+    expect tab.texts(css(".fit p")) == ["All 18 copies fit on the 2 machines running."]
+  }
+}
+
+test "one to a machine takes a running machine for each copy, extra ones included" {
+  set_time_limit(120s)
+
+  tab = open_four_kept_up()
+  tab.click("One to a machine for etcd")
+  tab.click("Copy link")
+  copied = tab.copied() else panic("nothing was copied")
+  tab.reload()
+  for shown in [tab, open_tab("/#{copied.cut('#').1 else ""}", browser: "phone")] {
+    expect count_shown(shown) == ["5 machines"] and cost_shown(shown) == "$2,800"
+    expect steps_shown(shown) == ["2", "2", "2", "2", "3", "5"]
+  }
+
+  expect last_reason(tab)
+    == "With one to a machine, the 3 copies of etcd need 3 machines running with any zone down."
+  expect tab.is_visible(
+    "With copies kept apart, it takes 5 machines, and no layout could use fewer."
+  )
+
+  tab.click("Keep every zone the same size")
+  expect steps_shown(tab) == ["2", "2", "2", "2", "3", "3", "6"]
+  expect last_reason(tab).ends_with("with any zone down. The zones stay even.")
+  expect tab.is_visible("Each zone gets 1 machine.")
+  expect tab.is_visible(
+    "With copies kept apart in even zones, it takes 6 machines, and no layout could use fewer."
+  )
+
+  tab.click("Keep every zone the same size")
+  tab.click("One to a machine for ingress")
+  expect count_shown(tab) == ["6 machines"]
+  expect last_reason(tab)
+    == "With one to a machine, the 4 copies of ingress in an update need 4 machines running with any zone down."
+}
+
+test "a copy that can't share with those that are spread needs spare machines to restart on" {
+  tab = open_services([service(0, "a", 3, 2000, 1000), service(1, "b", 1, 6000, 1000)], 8)
+  expect count_shown(tab) == ["3 machines"]
+  tab.type("Must stay up for a", "2")
+  expect count_shown(tab) == ["5 machines"] and cost_shown(tab) == "$1,400"
+  expect steps_shown(tab) == ["2", "2", "2", "2", "3", "5"]
+  expect last_reason(tab)
+    == "The copies pack less tightly when no zone has too many copies of a, and a lost zone's still need somewhere to restart."
+
+  // It's the fewest, but the page's bound doesn't show that.
+  expect tab.is_visible(
+    "With copies kept apart, it takes 5 machines. A longer search might find a smaller count, but none below 3."
+  )
+}
+
+test "the last step says when it's zones that are needed, and when nothing can be kept up" {
+  tab = open_services([service(0, "a", 3, 1000, 1000)], 8)
+  tab.type("Must stay up for a", "2")
+  expect last_reason(tab) == "Keeping 2 of a up takes machines in 3 zones."
+  tab.type("Copies of a", "1")
+  expect last_reason(tab) == "No layout could keep up any of the copies that you asked for."
+  expect tab.texts(css(".step .added")).last() == "+0"
 }
