@@ -11,7 +11,17 @@ p { margin: 0; font-size: 0.8125rem }
 .track i { display: block; height: 100%; border-radius: 2px; background: var(--primary) }
 .misfit { display: inline-block; max-width: 14rem; color: var(--muted-foreground); white-space: normal; overflow-wrap: anywhere }
 
-@container (min-width: 56rem) { .misfit { min-width: 13rem } }
+/* On a wide screen it keeps to one line, in all the room that the other columns can give up. Only
+   a very long name is cut short, and picking the size gives it whole. */
+@container (width > 42rem) {
+  .sizes :global(td:nth-child(3)) { max-width: none }
+  .misfit { display: grid; max-width: none; grid-template-columns: minmax(0, max-content); justify-content: end }
+  .misfit span { overflow: hidden; white-space: nowrap; text-overflow: ellipsis }
+}
+@container (49.5rem < width < 64rem) {
+  .sizes :global(tr > :not(:first-child)) { padding-inline-start: 0 }
+  .sizes :global(thead :nth-child(n + 6) button) { width: min-content; height: auto; white-space: normal; text-align: end }
+}
 
 /* As room runs out, the columns that matter least go first, so that no figure is cut off. */
 @container (max-width: 56rem) { .track { width: 3rem } }

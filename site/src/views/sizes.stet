@@ -70,6 +70,6 @@ view Cost(row: SizeRow, dearest: Int) {
       <b>{words.money(cost)}</b>
     </span>
   } else {
-    <span class="misfit">"Too small for {row.misfits}"</span>
+    <span class="misfit"><span>"Too small for {row.misfits}"</span></span>
   }
 }

@@ -113,3 +113,20 @@ test "the size table and the cheapest size follow the settings" {
   small.type("Must stay up for a", "2")
   expect small.texts(css(".saving dd")) == ["Compute 2 saves $550"]
 }
+
+test "on a wide screen, “Too small for…” keeps to one line, and only a very long name is cut" {
+  set_time_limit(120s)
+
+  tab = open_tab("/")
+  (name, is_whole) = each(("api", true), ("notifications", true), ("W".repeat(40), false))
+  tab.type("Name of service 2", name)
+  for width in [1180, 1265, 1280, 1366, 1440, 1920] {
+    tab.resize(width, 800)
+    for row in 12..=18 {
+      expect tab.bounding_box(css(".sizes tbody tr:nth-child({row}) .misfit")).height < 25.0
+    }
+
+    expect tab.overflows_horizontally(css(".misfit span")) == (not is_whole and width < 1920)
+    expect not tab.overflows_horizontally(css(".sizes div:has(> table)"))
+  }
+}
