@@ -1,6 +1,6 @@
 import test_tabs { BrowserTab, css, open_tab, wait }
 import ./examples { Example }
-import ./helpers { choose, count_shown, keep_only_api }
+import ./helpers { choose, count_shown, keep_only_api, lose }
 import ./link
 import ./rules/catalog { Catalog }
 import ./rules/resources { Resources }
@@ -139,9 +139,17 @@ test "no name is long enough to push anything out of sight" {
   var inputs = Example.shop.inputs()
   name = "W".repeat(each(40, 200))
   for edit service in inputs.requirements.services { service.name = name }
+
+  // The verdict, the working and the drawing all name a service that has these settings.
+  inputs.requirements.services[0].must_stay_up = 500
+  inputs.requirements.services[0].is_one_to_a_machine = true
   inputs.model = :listed(:general, each(2, 8))
   tab = open_tab("/#{link.fragment_for(inputs)}")
-  if tab.count("One machine fewer") == 1 { tab.type("Machines to try", "3") }
+  if tab.count("One machine fewer") == 1 {
+    tab.type("Machines to try", "3")
+    lose(tab, "A")
+  }
+
   for width in window_widths {
     tab.resize(width, 800)
     for part in ["html", ".inputs", ".floor, .too-large", ".sizes div:has(> table)"] {
@@ -166,6 +174,7 @@ test "every field shows the whole of a number with all its decimal places, at an
   amounts = Resources { cpu: 20_125, memory: 20_125 }
   inputs.requirements.services[0].need = amounts
   inputs.requirements.services[0].copies = 500
+  inputs.requirements.services[0].must_stay_up = 500
   inputs.requirements.overhead.fixed = amounts
   inputs.catalog = Catalog {
     per_core: 123_45,

@@ -12,12 +12,20 @@ pub view Assumptions() {
         "A real scheduler places copies one at a time, and may need more machines than this."
       </li>
       <li>
-        <b>"Room, not uptime. "</b>
-        "A lost zone's copies restart elsewhere. Nothing here keeps a service's copies apart, or limits disks, ports or copies per machine."
+        <b>"Uptime only where you ask. "</b>
+        "A service's copies are kept apart only by its “Must stay up” and “One to a machine”, and your scheduler has to be told the same. An update's extra copies don't count as staying up."
+      </li>
+      <li>
+        <b>"Lost copies restart anywhere. "</b>
+        "They may go in any running zone, so a second loss isn't covered. No other copy moves."
+      </li>
+      <li>
+        <b>"Only processors and memory. "</b>
+        "Nothing here limits disks, ports or how many copies a machine has in all."
       </li>
       <li>
         <b>"Stranded means unusable. "</b>
-        "No further copies of your services could use it, because the machine's other resource runs out first."
+        "No further copies of your services could use it, because the machine's other resource runs out first. That ignores the settings that keep copies apart."
       </li>
     </ul>
   </section>
