@@ -1,28 +1,43 @@
 // What can be said for certain about a layout that leaves copies out, and about a count that does.
-import ./bound { need_at_least }
-import ./layout { Layout, Outages, is_layout_of }
+import ./layout {
+  Layout, Outages, fits_only_above_the_bound, fits_only_one_to_a_machine, is_layout_of,
+}
 import ./machine { replicas_on, solitary_copies_in }
 import ./packing { Packing }
-import ./workload { Replica, max_services }
+import ./workload { max_services }
 
-// Whether there's no place for all the copies on fewer machines than this, either for lack of room
-// or because a service that's one to a machine has that many.
-pub spec fn need_places(copies: [Replica], packing: Packing, fewest: Int) -> Bool {
-  need_at_least(copies, packing.room, fewest)
-    or any service in 0..max_services { solitary_copies_in(copies, service) >= fewest }
-}
-
-// No layout of the packing's copies has fewer machines running.
+// The running machines that the packing's copies are known to need, for their room or because a
+// service that's one to a machine has that many.
 pub fn machines_needed(packing: Packing) -> Int {
-  claim need_places(replicas_on(packing.machines), packing, result) and result >= packing.at_least
+  claim result >= packing.at_least
+  claim result == packing.at_least or any service in 0..max_services {
+    solitary_copies_in(replicas_on(packing.machines), service) == result
+  }
 
   copies = packing.machines.flat_map(it => it.replicas)
   var needed = packing.at_least
   for service in 0..max_services {
+    invariant needed == packing.at_least
+      or any earlier in 0..service { solitary_copies_in(copies, earlier) == needed }
+
     needed = max(needed, copies.count(it => it.is_solitary and it.service == service))
   }
 
   needed
+}
+
+// So no layout that has a place for every copy runs on fewer.
+pub proof fn no_layout_needs_fewer(layout: Layout, packing: Packing) {
+  require is_layout_of(layout, packing) and layout.waiting.is_empty()
+  claim layout.cluster.survivors(layout.lost) >= machines_needed(packing)
+
+  fits_only_above_the_bound(layout, packing)
+  prove every service in 0..max_services {
+    layout.cluster.survivors(layout.lost)
+      >= solitary_copies_in(replicas_on(packing.machines), service)
+  } by {
+    fits_only_one_to_a_machine(layout, packing, service)
+  }
 }
 
 // The search's packing may not be the tightest. If it leaves copies out, and the bound doesn't rule
@@ -35,7 +50,7 @@ spec fn is_true_of(fitting: Fitting, layout: Layout, packing: Packing) -> Bool {
   match fitting {
     :fits => layout.waiting.is_empty() and is_permutation(replicas_on(layout.machines), copies)
     :might_fit => not layout.waiting.is_empty() and machines_needed(packing) <= running
-    :cannot_fit => not layout.waiting.is_empty() and need_places(copies, packing, running + 1)
+    :cannot_fit => not layout.waiting.is_empty() and running < machines_needed(packing)
   }
 }
 

@@ -1,8 +1,8 @@
 // Whether a count of machines is resilient, and if it isn't, whether any layout could make it so.
-import ./fitting { Resilience, resilience_of }
-import ./layout { Layout }
-import ./plan { Plan }
-import ./uptime { fewest_staying, staying_up }
+import ./fitting { Resilience, machines_needed, no_layout_needs_fewer, resilience_of }
+import ./layout { Layout, Outages }
+import ./plan { Plan, runs_no_more_than_its_copies }
+import ./uptime { fewest_staying, no_layout_keeps_more_up, staying_up }
 import ./workload { Service, asking_too_much, max_services }
 
 // A service that has only `staying` copies up when its worst zone is lost, and was asked for more.
@@ -19,10 +19,18 @@ pub fn judge(plan: Plan, size: Size) -> Judgment {
   spec wanted = plan.requirements.services
   claim (result.standing == :resilient)
     == (drawn.all_fit() and keeps_up_as_asked(drawn.all_up, wanted))
+
+  // The recommended count and any larger one are resilient, unless too much was asked.
+  claim if size >= plan.cluster.size and plan.cluster.zones > 1 {
+    result.standing == :resilient or not asking_too_much(wanted, plan.cluster.zones).is_empty()
+  }
+
   claim result.fitting == resilience_of(drawn)
   claim result.shortfalls == shortfalls_in(drawn.all_up, wanted)
   claim if result.standing == :impossible {
-    result.fitting.worst == :cannot_fit
+    (any zone in 0..plan.cluster.zones {
+      drawn.cluster.survivors(zone) < machines_needed(plan.packing)
+    })
       or any service in wanted {
         service.must_stay_up > service.most_staying(drawn.cluster.zones_in_use())
       }
@@ -74,4 +82,34 @@ fn shortfalls_in(all_up: Layout, services: [Service]) -> List<Shortfall> {
   }
 
   found
+}
+
+// Any layouts of the plan's copies that keep up what was asked are in enough zones for it.
+proof fn asks_no_more_than_is_possible(plan: Plan, outages: Outages) {
+  require outages.packing == plan.packing
+  require keeps_up_as_asked(outages.all_up, plan.requirements.services)
+  claim every service in plan.requirements.services {
+    service.must_stay_up <= service.most_staying(outages.cluster.zones_in_use())
+  }
+
+  prove every position, service in plan.requirements.services {
+    service.must_stay_up <= service.most_staying(outages.cluster.zones_in_use())
+  } by {
+    runs_no_more_than_its_copies(plan, outages.all_up, position)
+    no_layout_keeps_more_up(outages.all_up, position, service, service.must_stay_up)
+  }
+}
+
+// A count that's called impossible isn't resilient with any `other` layouts of the same copies.
+pub proof fn impossible_means_no_layout(plan: Plan, other: Outages) {
+  require other.packing == plan.packing and other.cluster.zones == plan.cluster.zones
+  require other.all_fit() and keeps_up_as_asked(other.all_up, plan.requirements.services)
+  claim if judge(plan, other.cluster.size) returns judgment { judgment.standing != :impossible }
+
+  asks_no_more_than_is_possible(plan, other)
+  prove every layout in other.layouts {
+    other.cluster.survivors(layout.lost) >= machines_needed(plan.packing)
+  } by {
+    no_layout_needs_fewer(layout, plan.packing)
+  }
 }

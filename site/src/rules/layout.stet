@@ -1,7 +1,7 @@
 // Lays a packing out over a cluster's zones, with all of them up and with each one lost.
 import ./cluster { Cluster }
 import ./gaps { Spots, are_closed_to, fill_gaps, fill_spots }
-import ./machine { Machine, has_kept, keep_solitary_apart, replicas_on }
+import ./machine { Machine, has_kept, keep_solitary_apart, replicas_on, solitary_copies_in }
 import ./packing { Packing }
 import ./resources { Resources }
 import ./workload { Replica }
@@ -61,6 +61,8 @@ pub fn lay_out_at(packing: Packing, cluster: Cluster, spots: Spots) -> Layout {
 
   copies = packing.machines.flat_map(it => it.replicas).sorted_by(it => it.is_extra)
   var machines = List.filled(cluster.size, Machine(packing.room))
+  prove replicas_on(machines).is_empty()
+  prove is_permutation(copies, replicas_on(packing.machines))
   homeless = fill_spots(edit machines, cluster, none, copies, spots)
   waiting = fill_gaps(edit machines, cluster, none, homeless)
   Layout { cluster, lost: none, machines, waiting }
@@ -246,10 +248,20 @@ pub type Outages {
   }
   claim every layout in @layouts { stays_put(layout, @all_up) }
 
+// Whether the lost loads move whole for each zone that has enough spare machines outside it.
+pub spec fn uses_spares(outages: Outages) -> Bool {
+  every zone, layout in outages.layouts {
+    if outages.all_up.has_spares_for(zone) {
+      layout.waiting.is_empty() and moves_loads_whole(layout, outages.all_up)
+    }
+  }
+}
+
 // With the packing's own loads.
 pub fn lose_each_zone(packing: Packing, cluster: Cluster) -> Outages {
   proved require keep_solitary_apart(packing.machines)
-  claim result.packing == packing and result.cluster == cluster
+  claim result.packing == packing and result.cluster == cluster and uses_spares(result)
+  claim result.all_up == lay_out(packing, cluster)
   claim if cluster.size >= packing.machines.size { result.all_up.waiting.is_empty() }
   claim every zone in 0..cluster.zones {
     if cluster.survivors(zone) >= packing.machines.size {
@@ -278,12 +290,9 @@ pub spec fn are_restarts_of(restarts: [Layout], all_up: Layout, packing: Packing
 pub fn outages_from(all_up: Layout, packing: Packing, restarts: [Layout]) -> Outages {
   proved require all_up.lost is none and is_layout_of(all_up, packing)
   proved require are_restarts_of(restarts, all_up, packing)
-  claim result.packing == packing and result.all_up == all_up
+  claim result.packing == packing and result.all_up == all_up and uses_spares(result)
   claim every zone, layout in result.layouts {
-    (if restarts.any(it => it.lost == zone) { layout.waiting.is_empty() })
-      and if all_up.has_spares_for(zone) {
-        layout.waiting.is_empty() and moves_loads_whole(layout, all_up)
-      }
+    if restarts.any(it => it.lost == zone) { layout.waiting.is_empty() }
   }
 
   var layouts = List<Layout>()
@@ -348,6 +357,7 @@ fn Layout.without_extras(self) -> Layout {
   var machines = List<Machine>()
   for done, machine in @machines {
     invariant replicas_on(machines) == replicas_on(@machines[..done]).filter(it => not it.is_extra)
+    invariant keep_solitary_apart(machines)
 
     machines.push(machine.without_extras())
   }
@@ -392,6 +402,26 @@ pub proof fn fits_only_above_the_bound(layout: Layout, packing: Packing) {
 
   running = running_among(layout, layout.machines.size)
   prove every machine in running { machine.room == packing.room }
+}
+
+// Nor has it fewer than there are copies of a service that's one to a machine.
+pub proof fn fits_only_one_to_a_machine(layout: Layout, packing: Packing, service: Int) {
+  require is_layout_of(layout, packing) and layout.waiting.is_empty()
+  claim layout.cluster.survivors(layout.lost)
+    >= solitary_copies_in(replicas_on(packing.machines), service)
+
+  solitary_copies_take_a_machine_each(running_among(layout, layout.machines.size), service)
+}
+
+proof fn solitary_copies_take_a_machine_each(machines: [Machine], service: Int) {
+  require keep_solitary_apart(machines)
+  claim solitary_copies_in(replicas_on(machines), service) <= machines.size
+
+  if machines.size > 0 {
+    (earlier, last) = (machines[..machines.size - 1], machines[machines.size - 1])
+    prove replicas_on(machines) == replicas_on(earlier) + last.replicas
+    solitary_copies_take_a_machine_each(earlier, service)
+  }
 }
 
 // The machines before position `end` that aren't in the lost zone.

@@ -41,6 +41,9 @@ pub fn Machine.add(edit self, replica: Replica) {
 // The machine as it is between updates.
 pub fn Machine.without_extras(self) -> Machine {
   claim result.room == @room and result.replicas == @replicas.filter(it => not it.is_extra)
+  claim every service: Int {
+    solitary_copies_in(result.replicas, service) <= solitary_copies_in(@replicas, service)
+  }
 
   replicas = @replicas.filter(it => not it.is_extra)
   free = Resources {

@@ -1,5 +1,9 @@
 // Where the copies are during an update, and between updates.
-import ./layout { Outages, is_without_extras }
+import ./layout {
+  Outages, is_layout_of, is_without_extras, loads_still_move_whole, moves_loads_whole, uses_spares,
+}
+import ./machine { replicas_on }
+import ./uptime { keeps_as_many_up, keeps_enough_up }
 import ./working { Working }
 
 // What happens on `size` machines, at one moment or the other. A count that's enough leaves room
@@ -7,11 +11,19 @@ import ./working { Working }
 pub fn outages_at(working: Working, size: Size, is_updating: Bool) -> Outages {
   claim result.cluster.zones == working.plan.cluster.zones and result.cluster.size == size
   claim result.packing == if is_updating { working.plan.packing } else { working.ordinary }
+  claim if is_updating { result == working.plan.outages(size) }
+  claim if is_updating or size < working.plan.cluster.size { uses_spares(result) }
+  claim if size >= working.plan.cluster.size {
+    keeps_enough_up(result.all_up, working.plan.requirements.services)
+  }
 
   plan = working.plan
   if is_updating { return plan.outages(size) }
   if size < plan.cluster.size { return plan.fit(working.ordinary, size) }
-  plan.outages(size).without_extras(working.ordinary)
+  during = plan.outages(size)
+  between = during.without_extras(working.ordinary)
+  proof keeps_as_many_up(during.all_up, between.all_up, plan.requirements.services)
+  between
 }
 
 // At the recommended count or above, with that zone lost or with none, starting an update only adds
@@ -19,9 +31,57 @@ pub fn outages_at(working: Working, size: Size, is_updating: Bool) -> Outages {
 pub proof fn an_update_moves_no_running_copy(working: Working, size: Size, lost: Size?) {
   require size >= working.plan.cluster.size
   require if lost is some(zone) { zone < working.plan.cluster.zones }
+  require outages_at(working, size, false) returns _ and outages_at(working, size, true) returns _
 
   spec before = outages_at(working, size, false).layout_with(lost)
   spec during = outages_at(working, size, true).layout_with(lost)
   claim is_without_extras(before, during)
   claim if lost is none or working.plan.cluster.zones > 1 { during.waiting.is_empty() }
+}
+
+// If the update has enough spare machines, a lost zone's loads move whole between updates too.
+pub proof fn spares_take_whole_loads(working: Working, size: Size, zone: Size) {
+  require size >= working.plan.cluster.size and zone < working.plan.cluster.zones
+  require outages_at(working, size, false) returns _ and outages_at(working, size, true) returns _
+
+  spec before = outages_at(working, size, false)
+  spec during = outages_at(working, size, true)
+  claim if during.all_up.has_spares_for(zone) {
+    moves_loads_whole(before.layouts[zone], before.all_up)
+  }
+
+  loads_still_move_whole(during.layouts[zone], during.all_up, before.layouts[zone], before.all_up)
+}
+
+// At any count and either moment, with that zone lost or with none, no machine has two copies of a
+// service that's one to a machine.
+pub proof fn no_drawing_doubles_up(working: Working, size: Size, is_updating: Bool, lost: Size?) {
+  require if lost is some(zone) { zone < working.plan.cluster.zones }
+  require outages_at(working, size, is_updating) returns _
+
+  spec drawn = outages_at(working, size, is_updating).layout_with(lost)
+  claim every position, service in working.plan.requirements.services {
+    if service.is_one_to_a_machine {
+      every machine in drawn.machines { machine.replicas.count(it => it.service == position) <= 1 }
+    }
+  }
+
+  services = working.plan.requirements.services
+  packing = outages_at(working, size, is_updating).packing
+  prove is_layout_of(drawn, packing)
+  prove every replica in replicas_on(drawn.machines) { replicas_on(packing.machines).has(replica) }
+  prove every replica in replicas_on(packing.machines) {
+    replicas_on(working.plan.packing.machines).has(replica)
+  }
+
+  prove every replica in replicas_on(drawn.machines) {
+    replicas_on(working.plan.packing.machines).has(replica)
+  }
+
+  prove every machine in drawn.machines {
+    every replica in machine.replicas {
+      replica.service < services.size
+        and replica.is_solitary == services[replica.service].is_one_to_a_machine
+    }
+  }
 }

@@ -2,12 +2,12 @@
 import json { Json }
 import ../search/search
 import ./cluster { Cluster, Zones, smallest_for }
-import ./layout { Outages, lose_each_zone }
+import ./layout { Layout, Outages, is_layout_of, lose_each_zone, uses_spares }
 import ./machine { Machine, replicas_on }
 import ./packing { Packing }
 import ./resources { Overhead, Percent, Resources }
 import ./spread { Spread, is_spread_of, keep_apart, make_do }
-import ./uptime { keeps_enough_up }
+import ./uptime { keeps_as_many_up, keeps_enough_up, own_copies_in }
 import ./workload { Replica, Service, are_copies_of, max_services }
 
 pub data Requirements {
@@ -114,11 +114,25 @@ pub fn Plan.machines(self) -> [Machine] {
 // What happens on `size` machines during an update.
 pub fn Plan.outages(self, size: Size) -> Outages {
   claim result.packing == @packing and result.cluster == Cluster { ..@cluster, size }
+  claim uses_spares(result)
+
+  // The recommended count and any larger one have a place for every copy, and keep enough up.
   claim if size >= @cluster.size {
     result.all_up.waiting.is_empty() and (@cluster.zones == 1 or result.all_fit())
   }
 
-  if @spread is some(spread) and size >= @cluster.size { return spread.outages(@packing, size) }
+  claim if size >= @cluster.size { keeps_enough_up(result.all_up, @requirements.services) }
+  claim if size >= @cluster.size {
+    result.all_up.machines[..@machines().size] == @machines()
+      and every spare in result.all_up.machines[@machines().size..] { spare.replicas.is_empty() }
+  }
+
+  if @spread is some(spread) and size >= @cluster.size {
+    grown = spread.outages(@packing, size)
+    proof keeps_as_many_up(spread.all_up, grown.all_up, @requirements.services)
+    return grown
+  }
+
   @fit(@packing, size)
 }
 
@@ -129,6 +143,7 @@ pub fn Plan.fit(self, packing: Packing, size: Size) -> Outages {
   }
 
   claim result.packing == packing and result.cluster == Cluster { ..@cluster, size }
+  claim uses_spares(result)
 
   cluster = Cluster { ..@cluster, size }
   if @spread is none { return lose_each_zone(packing, cluster) }
@@ -148,9 +163,14 @@ fn cluster_for(needed: Size, requirements: Requirements) -> Cluster {
   if requirements.has_even_zones { smallest.evened() } else { smallest }
 }
 
-// The recommended count passes the same test of resilience that the page puts any count to.
-pub proof fn plans_are_resilient(plan: Plan) {
-  claim if plan.cluster.zones > 1 { plan.outages(plan.cluster.size).all_fit() }
+pub proof fn runs_no_more_than_its_copies(plan: Plan, layout: Layout, service: Size) {
+  require is_layout_of(layout, plan.packing) and service < plan.requirements.services.size
+
+  spec copies = plan.requirements.services[service].copies
+  claim own_copies_in(replicas_on(layout.machines), service) <= copies
+
+  prove own_copies_in(replicas_on(plan.packing.machines), service) == copies
+  prove own_copies_in(replicas_on(layout.machines) + layout.waiting, service) == copies
 }
 
 // The verdict gives a single zone as a reason for "Not resilient".

@@ -3,7 +3,7 @@ import ../search/apart
 import ../search/placement { Placement }
 import ./cluster { Cluster }
 import ./layout {
-  Layout, Outages, are_restarts_of, is_layout_of, lay_out_at, outages_from, restart_at,
+  Layout, Outages, are_restarts_of, is_layout_of, lay_out_at, outages_from, restart_at, uses_spares,
 }
 import ./packing { Packing }
 import ./uptime { fewest_staying, keeps_enough_up }
@@ -22,6 +22,10 @@ pub spec fn is_spread_of(spread: Spread, packing: Packing, cluster: Cluster) -> 
 
 // Whether every copy has a place with all zones up, and with any one down unless it's the only one.
 pub fn Spread.has_every_copy(self) -> Bool {
+  claim result
+    == (@all_up.waiting.is_empty()
+      and (@all_up.cluster.zones == 1 or every zone in 0..@all_up.cluster.zones { @covers(zone) }))
+
   zones = @all_up.cluster.zones
   @all_up.waiting.is_empty()
     and (zones == 1 or List.filled_by(zones, zone => zone).all(zone => @covers(zone)))
@@ -74,16 +78,25 @@ pub fn Spread.outages(self, packing: Packing, size: Size) -> Outages {
   proved require size >= @all_up.cluster.size
   claim result.packing == packing and result.cluster == Cluster { ..@all_up.cluster, size }
   claim result.all_up == @all_up.grown(packing.room, size)
-  claim if result.cluster.zones > 1 { result.all_fit() }
+  claim uses_spares(result) and if result.cluster.zones > 1 { result.all_fit() }
 
+  all_up = @all_up.grown(packing.room, size)
   restarts = @restarts.map(it => it.grown(packing.room, size))
-  outages_from(@all_up.grown(packing.room, size), packing, restarts)
+  prove every zone in 0..all_up.cluster.zones {
+    if @all_up.has_spares_for(zone) { all_up.has_spares_for(zone) }
+  }
+
+  prove every zone in 0..all_up.cluster.zones {
+    if @restarts.any(it => it.lost == zone) { restarts.any(it => it.lost == zone) }
+  }
+
+  outages_from(all_up, packing, restarts)
 }
 
 // The best that's found for a count that may be too small. Having a place for every copy comes
 // before keeping enough of them up.
 pub fn make_do(packing: Packing, services: [Service], cluster: Cluster) -> Outages {
-  claim result.packing == packing and result.cluster == cluster
+  claim result.packing == packing and result.cluster == cluster and uses_spares(result)
 
   spreads = apart.attempts(packing, services, cluster).map(it => follow(it, packing, cluster))
   best = spreads.min_by(it => it.all_up.waiting.size) else panic("there's always an attempt")

@@ -1,6 +1,9 @@
 // How many of each service's copies stay up at the instant that a zone is lost.
 import ./layout { Layout }
+import ./machine { replicas_on }
 import ./workload { Replica, Service, max_services }
+
+part proofs/uptime
 
 pub spec fn own_copies_in(replicas: [Replica], service: Int) -> Int {
   replicas.count(it => it.service == service and not it.is_extra)
@@ -14,6 +17,7 @@ pub spec fn staying_up(all_up: Layout, service: Int, zone: Size) -> Int {
 // The same, on the machines before position `end`.
 spec fn staying_among(all_up: Layout, service: Int, zone: Size, end: Size) -> Int {
   require end <= all_up.machines.size
+  claim result >= 0
 
   if end == 0 { return 0 }
   earlier = staying_among(all_up, service, zone, end - 1)

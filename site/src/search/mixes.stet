@@ -8,12 +8,7 @@ pub type Mix = List<Int>
 
 // The copies that still need a machine: `counts[i]` of them that each need `needs[i]`. A machine
 // may have just one copy of a kind that's solitary.
-pub data Backlog {
-  room: Resources,
-  needs: List<Need>,
-  counts: List<Int>,
-  are_solitary: List<Bool>,
-}
+pub data Backlog { room: Resources, needs: List<Need>, counts: List<Int>, are_solitary: List<Bool> }
 
 pub fn Backlog.is_empty(self) -> Bool { @counts.all(count => count == 0) }
 

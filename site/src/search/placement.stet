@@ -51,7 +51,9 @@ pub data Placement { zones: Zones, size: Size, services: Size, bundles: List<Bun
 pub fn Placement.homes(self) -> Spots {
   var by_zone = List.filled(@services, List.filled(@zones, List<Size>()))
   for bundle in @bundles {
-    for _ in 0..bundle.count { by_zone[bundle.service][bundle.home % @zones].push(bundle.home) }
+    for _ in 0..bundle.count {
+      by_zone[bundle.service][bundle.home % @zones].push(bundle.home)
+    }
   }
 
   by_zone.map(in_turn)

@@ -67,7 +67,8 @@ fn with_refuges(start: Placement, size: Size) -> List<Bundle> {
 
   var spare_for: List<Size?> = List.filled(is_loaded.size, none)
   for zone in 0..start.zones {
-    var spares = List.filled_by(size, it => it).filter(it => not is_loaded[it] and it % start.zones != zone)
+    var spares =
+      List.filled_by(size, it => it).filter(it => not is_loaded[it] and it % start.zones != zone)
     for home in zone..size by start.zones {
       if is_loaded[home] { spare_for[home] = spares.pop() }
     }
@@ -127,7 +128,11 @@ fn Search.settle(edit self, bundles: [Bundle], max_steps: Int) -> List<Bundle>? 
     @reweigh()
   }
 
-  List.filled_by(items.size, i => Bundle { ..bundles[i], home: seats[i].home, refuge: seats[i].refuge })
+  List.filled_by(items.size, i => Bundle {
+    ..bundles[i],
+    home: seats[i].home,
+    refuge: seats[i].refuge,
+  })
 }
 
 fn Search.item_for(self, bundle: Bundle) -> Item {
@@ -243,8 +248,14 @@ fn Search.crowding_cost(self, item: Item, zone: Size) -> F64 {
 
 fn Search.reweigh(edit self) {
   room = @demand.backlog.room
-  for edit cell in @cells { cell.weight = next_weight(cell.weight, cell.is_in_trouble(room)) }
-  for edit shares in @shares { shares.weight = next_weight(shares.weight, shares.excess > 0) }
+  for edit cell in @cells {
+    cell.weight = next_weight(cell.weight, cell.is_in_trouble(room))
+  }
+
+  for edit shares in @shares {
+    shares.weight = next_weight(shares.weight, shares.excess > 0)
+  }
+
   @steps += @cells.size / 2
 }
 
