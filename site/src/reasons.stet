@@ -100,10 +100,9 @@ fn sole_cause(service: Service, plan: Plan) -> Text? {
     return "With one to a machine, the {copies} copies of {name}{moment} need {copies} machines running{outage}."
   }
 
-  kept = service.kept_up(zones)
-  zones_needed = service.copies.ceil_div(service.copies - kept)
+  zones_needed = service.zones_needed(zones)
   if not comes_to_the_count(zones_needed, plan) { return none }
-  "Keeping {kept} of {name} up takes machines in {zones_needed} zones."
+  "Keeping {service.kept_up(zones)} of {name} up takes machines in {zones_needed} zones."
 }
 
 fn comes_to_the_count(size: Size, plan: Plan) -> Bool {

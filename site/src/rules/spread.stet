@@ -59,7 +59,7 @@ pub fn keep_apart(packing: Packing, services: [Service], least: Cluster, is_even
   claim is_spread_of(result, packing, found)
   claim result.has_every_copy() and keeps_enough_up(result.all_up, services)
 
-  placement = apart.fewest(packing, services, least, is_even)
+  placement = apart.fewest(packing, services, least.zones, is_even)
   enough = Cluster { ..least, size: max(placement.size, least.size) }
   spread = follow(placement, packing, if is_even { enough.evened() } else { enough })
 

@@ -1,7 +1,9 @@
 import ./cluster { Zones }
 import ./moments { outages_at }
-import ./plan { Requirements, plan_for, requiring, service }
+import ./plan { Requirements, plan_for, recommend, requiring, service }
+import ./resources { Need, Overhead, Percent, Resources }
 import ./working { work_out }
+import ./workload { Copies, Staying }
 
 type Few = Int where 1 <= it <= 12
 type Cpu = Int where 1 <= it <= 70
@@ -9,16 +11,9 @@ type Memory = Int where 1 <= it <= 30
 type Asked = Int where 0 <= it <= 13
 type Count = Int where 1 <= it <= 30
 
-pub data Row {
-  copies: Few,
-  cpu: Cpu,
-  memory: Memory,
-  asked: Asked,
-  is_solitary: Bool,
-  surges: Bool,
-}
+data Row { copies: Few, cpu: Cpu, memory: Memory, asked: Asked, is_solitary: Bool, surges: Bool }
 
-pub fn services_from(rows: [Row]) -> List<Service> {
+fn services_from(rows: [Row]) -> List<Service> {
   rows[..min(rows.size, 4)].map(row => Service {
     ..service("x", row.copies, row.cpu * 100, row.memory * 1000),
     surges: row.surges,
@@ -73,4 +68,25 @@ test "the recommended count and any larger one keep both settings, and no count 
       }
     }
   }
+}
+
+test "any amounts and settings within the limits get a count, which passes its check" (
+  rows: List<(Copies, Need, Staying, Bool)>,
+  size: Need,
+  surge: Percent,
+  zones: Zones,
+  has_even_zones: Bool,
+) {
+  set_time_limit(120s)
+
+  // The needs are scaled into the machine, since one that's too large would skip the search.
+  services = rows[..min(rows.size, 12)].map(((copies, need, must_stay_up, is_one_to_a_machine)) => {
+    scaled = service("x", copies, 1 + need.cpu % size.cpu, 1 + need.memory % size.memory)
+    Service { ..scaled, must_stay_up, is_one_to_a_machine }
+  })
+
+  overhead = Overhead { fixed: Resources { cpu: 0, memory: 0 }, share: 0 }
+  requirements = Requirements { services, overhead, surge, zones, has_even_zones }
+  :planned(found) = recommend(requirements, size) else panic("every copy fits")
+  expect found.cluster.size >= found.for_room.size
 }

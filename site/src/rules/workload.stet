@@ -53,6 +53,11 @@ pub fn asking_too_much(services: [Service], zones: Zones) -> List<Service> {
 // How many a plan keeps up. That's what was asked for, or else the most that's possible.
 pub fn Service.kept_up(self, zones: Zones) -> Size { min(@must_stay_up, @most_staying(zones)) }
 
+// How many of the zones have to have a machine, for that many to stay up.
+pub fn Service.zones_needed(self, zones: Zones) -> Size {
+  @copies.ceil_div(@copies - @kept_up(zones))
+}
+
 // One copy's need for each service.
 pub fn needs_of(services: [Service]) -> List<Need> { services.map(service => service.need) }
 

@@ -3,6 +3,7 @@ import ../rules/cluster { Zones }
 import ../rules/fewest { fewest_possible }
 import ../rules/judgment { judge }
 import ../rules/plan { Plan, Requirements, plan_for, requiring, service }
+import ../rules/uptime { fewest_staying }
 
 // The slow model, from the ticket's words. It tries every machine for every copy, and then every
 // way to restart each zone's. A machine is a list of its copies, and has room for 7 cores and 30
@@ -88,12 +89,12 @@ fn can_place(
   false
 }
 
-pub fn could_work(services: [Service], zones: Zones, size: Size) -> Bool {
+fn could_work(services: [Service], zones: Zones, size: Size) -> Bool {
   var machines = List.filled(size, List<Copy>())
   can_place(copies_of(services), edit machines, services, zones)
 }
 
-pub fn draw_small(edit rng: random.Rng) -> Requirements {
+fn draw_small(edit rng: random.Rng) -> Requirements {
   var services = List<Service>()
   for _ in 0..2 + rng.below(2) {
     copies = 1 + rng.below(3)
@@ -147,4 +148,45 @@ test "a count is called resilient, impossible or the fewest only where the model
 
   // Saying "might" every time would be true, but no use.
   expect not_shown * 10 < impossible and called_fewest > 50
+}
+
+// Services of up to `most` copies, half of which must have the most up that's possible.
+fn draw_large(most: Int, smallest_part: Int, edit rng: random.Rng) -> Requirements {
+  var services = List<Service>()
+  for _ in 0..12 {
+    copies = 2 + rng.below(most - 1)
+    (cpu, memory) = (100 + rng.below(4000), 200 + rng.below(16_000))
+    services.push(Service {
+      ..service("x", copies, cpu / smallest_part, memory / smallest_part),
+      must_stay_up: if rng.below(2) == 0 { copies } else { rng.below(copies) },
+      is_one_to_a_machine: copies < most / 3 and rng.below(2) == 0,
+    })
+  }
+
+  Requirements { ..requiring(services), zones: 2 + rng.below(5) }
+}
+
+test "on larger problems the count is close to the floor, and trying one fewer doesn't beat it" {
+  set_time_limit(120s)
+
+  var rng = random.new(23), above_floor = 0
+  for (most, smallest_part) in [(12, 1), (60, 1), (60, 10), (500, 1), (500, 10), (500, 100)] {
+    for _ in 0..4 {
+      wanted = draw_large(most, smallest_part, edit rng)
+      found = plan_for(wanted)
+      floor = start_from(found.packing, wanted.services, wanted.zones).floor
+      expect found.cluster.size <= floor + 1 + floor / 50
+      if found.cluster.size > floor { above_floor += 1 }
+
+      // A count that's too large to squeeze may be a little high, and then one fewer can fit by
+      // luck.
+      if found.cluster.size > floor and found.cluster.size * wanted.zones > 2000 { continue }
+      fewer = found.outages(found.cluster.size - 1)
+      staying = fewest_staying(fewer.all_up)
+      is_short = List.filled_by(12, i => staying[i] < wanted.services[i].kept_up(wanted.zones))
+      expect not fewer.all_fit() or is_short.has(true)
+    }
+  }
+
+  expect above_floor > 0
 }

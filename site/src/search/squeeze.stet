@@ -15,11 +15,11 @@ const max_cells = 2000
 // What it counts for that a cell is in trouble at all, and for each solitary copy too many. An
 // overflow counts for its share of a machine.
 const any_trouble = 0.3
-const one_too_many = 0.5
+const one_too_many = 0.2
 
 // After each round, trouble that's still there counts for more, and any other for less.
 const growth = 2.0
-const decay = 0.9
+const decay = 0.85
 const max_weight = 1.0e9
 
 // `held` counts the copies of each solitary service, and `doubles` those after a service's first.

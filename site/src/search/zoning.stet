@@ -17,7 +17,7 @@ pub fn with_solitary_apart(backlog: Backlog, take loads: List<Mix>) -> Rounded {
     }
   }
 
-  Rounded { mixes: loads, bound: Bound { machines: loads.size } }
+  Rounded { mixes: loads, bound: Bound {} }
 }
 
 // Deals the loads to the zones in turn, however many of a service that leaves in one.

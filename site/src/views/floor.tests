@@ -88,6 +88,24 @@ test "the largest cluster that can be entered is drawn" {
   ]
 }
 
+test "the largest cluster is drawn with both settings on for every service" {
+  set_time_limit(120s)
+
+  // Each of 12 × 1,000 copies needs a machine anyway. Losing one of six zones leaves 12,000.
+  var largest = examples.Example.shop.inputs()
+  need = Resources { cpu: 4000, memory: 1000 }
+  services = List.filled_by(12, id => {
+    Service { id, name: "", copies: 500, need, must_stay_up: 416, is_one_to_a_machine: true }
+  })
+
+  largest.requirements = Requirements { ..largest.requirements, services, surge: 100, zones: 6 }
+  tab = open_tab("/#{link.fragment_for(largest)}")
+  expect count_shown(tab) == ["14,400 machines"] and tab.count(css(".resilience.success")) == 1
+  lose(tab, "A")
+  expect tab.texts(css(".fit p")) == ["All 12,000 copies fit on the 12,000 machines running."]
+  expect tab.count(css(".stayed-up li")) == 12 and tab.count(css(".stayed-up .marked")) == 0
+}
+
 test "a service keeps its color in the legend when another is removed" {
   tab = open_tab("/")
   tab.click("Remove web")
