@@ -29,13 +29,16 @@ Each lost zone's tab shows how many of each service's copies stayed up, and mark
 These are proved for every answer that's given, in site/src/rules, comparison.stet and scene.stet. That the search always ends with one is only tested.
 
 - **Every recommended count comes with a packing of whole copies that exceeds no machine's limits.** The packing has exactly the copies that the services and their update need, and the one between updates has exactly the services' own. On each machine, they add up to no more than the overhead leaves, of processors and of memory.
-- **A cluster is called resilient only if it fits with each zone removed in turn.** For each zone there's a layout with every copy on a machine and none in that zone. With two zones or more, the recommended count always passes that test, and with one zone no count does.
+- **A cluster is called resilient only if it fits with each zone removed in turn, and every service has as many staying up as was asked.** For each zone there's a layout with every copy on a machine and none in that zone. With two zones or more, the recommended count and any larger one pass that test unless too much was asked, and with one zone no count does. A tried count names every service that has too few staying up.
+- **No drawing has two copies of a "One to a machine" service on one machine,** at any count, in an update or between them, with all zones up or any one down.
+- **The recommended count and any larger one keep up what was asked, or else the most that's possible,** in an update and between them. No layout could keep more up than that most. A search proposes the layouts, and this rule and their fit are checked on every call, so a faulty search would give no answer and not a false one. That it always passes is only tested.
 - **A copy that's too large for the machine is named.** The services named are exactly those that don't fit after overhead. If there are none, there's a count. A copy is called too large for every size exactly when it fits on none that's offered.
 - **No packing could use fewer machines than the page's bound.** The search only proposes that bound. It's checked in whole numbers on every call, by code that's proved to accept no false one. If the check refuses it or runs out of steps, a weaker bound is used.
-- **A count is said not to fit, or not to be resilient, only if no packing would fit on the machines that are running.** If copies are left out but the bound allows a tighter packing, the page says that they might fit. Either way, a copy that's left out fits on none of the running machines as they're drawn. Another arrangement might leave out fewer, so the page gives that number only as this packing's.
+- **A count is said not to fit, or not to be resilient, only if no layout would.** The machines that are running are then fewer than the bound, or than the copies of a "One to a machine" service, or they're in too few zones for what must stay up. Otherwise the page says only that this layout fails. Either way, a copy that's left out has a place on none of the running machines as they're drawn. Another arrangement might leave out fewer, so the page gives that number only as this packing's.
+- **With a setting on, a count is called the fewest only if no layout could use fewer,** or none in even zones if they're kept even.
 - **Starting an update moves no running copy,** at the recommended count or above, with all zones up or any one down. Between updates, each machine has the copies that it has in the update, less the extra ones. Those all find room, unless the only zone is down.
-- **When a zone is lost, the copies outside it stay put,** at any count. If there are enough spare machines, the lost loads move to them whole, and no other running machine changes.
-- **No machine is added for zone loss without need.** When its largest zone is lost, any smaller cluster has fewer machines left than the packing uses. If the zones are kept even, that's true of any smaller even cluster.
+- **When a zone is lost, the copies outside it stay put,** at any count. If there are enough spare machines, the lost loads move to them whole, and no other running machine changes. At the recommended count or above, it's the update's spares that have to be enough.
+- **No machine is added for zone loss without need.** When its largest zone is lost, any smaller cluster has fewer machines left than the packing uses. If the zones are kept even, that's true of any smaller even cluster. That's the count before copies are kept apart. Only a setting adds to it, and even zones stay even.
 - **What's called stranded can't be used.** No further copies of the services could reach it, while those that are there stay put. That covers a machine's figure, the cluster's and the size table's, which is the cluster's at the recommended count in an update with every zone up. A machine's parts, and a cluster's, add up to the whole. How a cluster's total is split between overhead, spare and free room, and between running and extra copies, is only tested.
 - **Each size's count and cost are its own.** Its plan is for that size and these services, its cost is its count times its price, and its row in the table has those figures. A listed size is priced by its cores and its memory. No size's recommended count costs less than the cheapest's.
 - **A size's price is the one that was entered for it, or follows from the prices of a core and a GiB.** The custom size has the price that was entered, or else its cores and GiB at those prices, with the sum rounded up to a whole cent. With no price entered, it's compared only while it's picked. That a price counts as entered only when someone typed it, or an older link or save compared it, is only tested.
@@ -44,19 +47,23 @@ These are proved for every answer that's given, in site/src/rules, comparison.st
 These are only tested.
 
 - **How tight the packing and the bound are.** A search in site/src/search proposes both, so a poor search can waste machines or say "might fit" too often, but can't overfill a machine or give a false bound. Both are compared with trying every packing on small problems, with small and with real amounts. On large ones, and where the search runs out of steps, tests see that the check accepts its bound.
+- **How few machines keep copies apart.** On small problems, the count is compared with trying every layout and every restart, and has always been the fewest. On large ones, tests see that it's close to the search's own floor.
 - **That no step of the working takes machines away,** and the cost that's shown beside each step.
-- **Everything on the page.** The proofs stop at the values that the views are given. Reading the fields, passing the inputs and the right packing to the rules, the drawing, the words, the saving from a cheaper size, undo, links and saved inputs are only tested. Page tests read the figures back and compare them with answers worked out by hand.
+- **Everything on the page.** The proofs stop at the values that the views are given. Reading the fields, passing the inputs and the right packing to the rules, the drawing, the marks for too few staying up, the words, the saving from a cheaper size, undo, links and saved inputs are only tested. Page tests read the figures back and compare them with answers worked out by hand.
 
 ## What it decides where the brief is silent
 
 - The count is for the worst moment, when a zone is down and every service that surges is being updated. A surge is rounded up to whole copies for each service.
 - Overhead is a fixed amount and a share of each machine, added together.
-- Machines are all one size, and are dealt to the zones in turn. When a zone is lost, its machines' loads move whole to spare ones, and the other copies stay put. If a count that's being tried has too few spares, the other lost copies go in any gaps that they fit, those that need the most processors first.
+- Machines are all one size, and are dealt to the zones in turn. When a zone is lost, its machines' loads move whole to spare ones, and the other copies stay put. If a count that's being tried has too few spares, the other lost copies go in any gaps that they fit, those that need the most processors first. With a setting on, the recommended count may have too few spares as well, and where those gaps would leave a copy out, the search's own restart is drawn.
 - At the recommended count or above, the drawing between updates is the update's without its extra copies, so a machine that held only those is spare. It may use more machines than the working's "Pack whole copies", which is the tight packing. A smaller count is drawn with the tight packing, and an update may not be able to start from that.
+- With a setting on, a smaller count is drawn with the copies shared out between the zones that have machines. If that leaves more of them out than a tight packing does with all zones up, the tight one is drawn, and fewer may stay up. A copy that's left out doesn't count as staying up. A tab is marked if too few stay up, even where every copy fits.
+- With a setting on, the line under the working says whether the count is known to be the fewest. Its bound doesn't see which copies can share a machine once they're spread, so it may say that a longer search might find a smaller count where none would, and call such a count "not shown to be resilient".
+- Asking for too much isn't refused, even if it's more than the service has copies. The size table's counts and "Cheapest" are then for keeping the most up.
 - With one zone, the count has no spare machines and is marked as not resilient.
 - Stranded capacity is what no further copies of your services could use on a working machine, because the other resource runs out first. A machine can strand both, if some services are short of one and the rest of the other. A gap that's smaller than any copy needs is counted apart, and so are empty machines.
 - The stranded figure may err low, and never high. Where a whole copy fits in a gap, part of another counts as use too. So a gap with cores for 1.94 copies of 4 GiB has 7.76 GiB free, though copies could use only 4, and the stranded figure is that much lower.
-- A large cluster's count may be slightly high, since a quick answer matters more. A far longer search saved machines for about 1 in 50 drawn plans of up to 12 services, and at most 7, of 354. The page says whenever its packing may not be the tightest, but the size table and "Cheapest" don't.
+- A large cluster's count may be slightly high, since a quick answer matters more. A far longer search saved machines for about 1 in 50 drawn plans of up to 12 services, and at most 7, of 354. The page says whenever its packing may not be the tightest, but the size table and "Cheapest" don't. With settings on, a search 50 times as long saved a machine or two for about 1 in 1,000 drawn plans of 5 services, and 1 in 75 of 10. Above some 300 to 1,000 machines, depending on the zones, the count relies on spares alone, and trying one fewer can turn out resilient.
 - Mebibytes are rounded up, by less than a thousandth of a GiB for each copy, which errs on the safe side. So 64Mi is 0.063, and 128 such copies take two machines of 8 GiB and not one. The answers and proofs are for the rounded figure, which the field shows.
 - It keeps a service's copies apart only where a setting asks it to, and doesn't limit disks, ports or a machine's number of copies. A real scheduler may pack less tightly.
 - A cluster that comes in a link is kept apart from your own until you save it. Changes to it go in the address, so a reload or Back keeps them.
@@ -64,14 +71,14 @@ These are only tested.
 - An example replaces all of the inputs, prices included. The page asks first, unless they're an example that hasn't been changed.
 - The custom size starts with no price entered. A price that's entered, even 0, stays as it is when the size or the other prices change, and keeps the size in the comparison until the field is emptied. In an older link or save, the price counts as entered if the custom size was in its comparison.
 - The starting prices are illustrations, and no provider's list.
-- There can be 12 services of 500 copies each. Every size is packed again at each key, which took under a tenth of a second for a few services, and about 0.7 seconds at those limits.
+- There can be 12 services of 500 copies each. Every size is packed again at each key, which took under a tenth of a second for a few services, and about 0.7 seconds at those limits, or about a second with settings on.
 
 ## The code
 
 | In site/src | |
 |-|-|
-| rules/ | The proved rules. Start at plan.stet. The lemmas for bound.stet are in proofs/. |
-| search/ | Two greedy rules, and a cutting-stock relaxation for when they fall short of the bound. |
+| rules/ | The proved rules. Start at plan.stet. The lemmas for bound.stet and uptime.stet are in proofs/. |
+| search/ | Two greedy rules, and a cutting-stock relaxation for when they fall short of the bound. For the settings, start at apart.stet, which shares a packing out between the zones and then squeezes it onto fewer machines. |
 | sheet.stet, drill.stet | The state: the inputs, and the situation that's drawn. |
 | views/ | The views, each with its styles. |
 | the other files | Plain functions between the rules and the views. |
