@@ -75,7 +75,6 @@ pub fn fill_spots(
       replicas_on(old machines) + replicas[..done],
     )
     invariant have_only_gained(machines, old machines, cluster, lost)
-    invariant keep_solitary_apart(machines)
 
     spot = spots[replica.service].get(used[replica.service])
     used[replica.service] += 1

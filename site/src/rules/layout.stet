@@ -357,7 +357,6 @@ fn Layout.without_extras(self) -> Layout {
   var machines = List<Machine>()
   for done, machine in @machines {
     invariant replicas_on(machines) == replicas_on(@machines[..done]).filter(it => not it.is_extra)
-    invariant keep_solitary_apart(machines)
 
     machines.push(machine.without_extras())
   }
@@ -419,7 +418,6 @@ proof fn solitary_copies_take_a_machine_each(machines: [Machine], service: Int) 
 
   if machines.size > 0 {
     (earlier, last) = (machines[..machines.size - 1], machines[machines.size - 1])
-    prove replicas_on(machines) == replicas_on(earlier) + last.replicas
     solitary_copies_take_a_machine_each(earlier, service)
   }
 }

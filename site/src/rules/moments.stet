@@ -2,7 +2,7 @@
 import ./layout {
   Outages, is_layout_of, is_without_extras, loads_still_move_whole, moves_loads_whole, uses_spares,
 }
-import ./machine { replicas_on }
+import ./machine { replicas_on, solitary_copies_in }
 import ./uptime { keeps_as_many_up, keeps_enough_up }
 import ./working { Working }
 
@@ -82,6 +82,16 @@ pub proof fn no_drawing_doubles_up(working: Working, size: Size, is_updating: Bo
     every replica in machine.replicas {
       replica.service < services.size
         and replica.is_solitary == services[replica.service].is_one_to_a_machine
+    }
+  }
+
+  // So counting such a service's copies is counting its solitary ones, which a layout limits.
+  prove every position, service in services {
+    every machine in drawn.machines {
+      if service.is_one_to_a_machine {
+        machine.replicas.count(it => it.service == position)
+          == solitary_copies_in(machine.replicas, position)
+      }
     }
   }
 }

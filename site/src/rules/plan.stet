@@ -133,6 +133,13 @@ pub fn Plan.outages(self, size: Size) -> Outages {
     return grown
   }
 
+  // With no setting on, a larger count has no fewer machines left by any zone's loss.
+  prove if size >= @cluster.size and @cluster.zones > 1 {
+    every zone in 0..@cluster.zones {
+      Cluster { ..@cluster, size }.survivors(zone) >= @packing.machines.size
+    }
+  }
+
   @fit(@packing, size)
 }
 
@@ -168,9 +175,6 @@ pub proof fn runs_no_more_than_its_copies(plan: Plan, layout: Layout, service: S
 
   spec copies = plan.requirements.services[service].copies
   claim own_copies_in(replicas_on(layout.machines), service) <= copies
-
-  prove own_copies_in(replicas_on(plan.packing.machines), service) == copies
-  prove own_copies_in(replicas_on(layout.machines) + layout.waiting, service) == copies
 }
 
 // The verdict gives a single zone as a reason for "Not resilient".

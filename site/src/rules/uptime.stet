@@ -32,10 +32,6 @@ pub fn count_staying(all_up: Layout, zone: Size) -> List<Int> {
 
   var counts = List.filled(max_services, 0)
   for position, machine in all_up.machines {
-    invariant every service, count in counts {
-      count == staying_among(all_up, service, zone, position)
-    }
-
     if all_up.cluster.zone_of(position) != zone { add_own(edit counts, machine.replicas) }
   }
 

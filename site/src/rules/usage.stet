@@ -138,7 +138,6 @@ pub proof fn table_agrees_with_drawing(plan: Plan, all_up: Layout, resource: Res
   claim all_up.machines.sum(it => stranded_on(it, needs, resource)) == stranded_by(plan, resource)
 
   loaded = plan.machines().size
-  prove all_up.machines == plan.machines() + all_up.machines[loaded..]
   prove all_up.machines[loaded..].sum(it => stranded_on(it, needs, resource)) == 0
 }
 

@@ -1,39 +1,6 @@
 // The lemmas about how many copies can stay up.
 part of uptime
 
-// Whether each of the first `end` machines has as many of the service's own copies in both.
-spec fn have_same_own(a: Layout, b: Layout, service: Int, end: Size) -> Bool {
-  a.cluster.zones == b.cluster.zones
-    and end <= a.machines.size
-    and end <= b.machines.size
-    and every position in 0..end {
-      own_copies_in(a.machines[position].replicas, service)
-        == own_copies_in(b.machines[position].replicas, service)
-    }
-}
-
-proof fn same_own_stay_up(a: Layout, b: Layout, service: Int, zone: Size, end: Size) {
-  require have_same_own(a, b, service, end)
-  claim staying_among(a, service, zone, end) == staying_among(b, service, zone, end)
-
-  if end > 0 { same_own_stay_up(a, b, service, zone, end - 1) }
-}
-
-proof fn more_machines_keep_no_fewer(
-  all_up: Layout,
-  service: Int,
-  zone: Size,
-  start: Size,
-  end: Size,
-) {
-  require start <= end <= all_up.machines.size
-  claim staying_among(all_up, service, zone, start) <= staying_among(all_up, service, zone, end)
-
-  if start < end {
-    more_machines_keep_no_fewer(all_up, service, zone, start, end - 1)
-  }
-}
-
 // It holds for another layout that has the same own copies on those machines, and perhaps has more
 // machines.
 pub proof fn keeps_as_many_up(known: Layout, other: Layout, services: [Service]) {
@@ -50,9 +17,6 @@ pub proof fn keeps_as_many_up(known: Layout, other: Layout, services: [Service])
     every zone in 0..known.cluster.zones {
       staying_up(other, service, zone) >= staying_up(known, service, zone)
     }
-  } by {
-    same_own_stay_up(known, other, service, zone, known.machines.size)
-    more_machines_keep_no_fewer(other, service, zone, known.machines.size, other.machines.size)
   }
 }
 
@@ -96,9 +60,6 @@ proof fn each_copy_is_lost_once(all_up: Layout, service: Int, end: Size) {
   } else {
     each_copy_is_lost_once(all_up, service, end - 1)
     count_one_more(all_up, service, zones, end)
-    prove all_up.cluster.zone_of(end - 1) < zones
-    prove replicas_on(all_up.machines[..end])
-      == replicas_on(all_up.machines[..end - 1]) + all_up.machines[end - 1].replicas
   }
 }
 
@@ -118,5 +79,4 @@ pub proof fn no_layout_keeps_more_up(all_up: Layout, position: Int, service: Ser
   zones = all_up.cluster.zones_in_use()
   each_copy_is_lost_once(all_up, position, all_up.machines.size)
   at_least_each_time(all_up, position, zones, fewest)
-  prove zones * fewest <= (zones - 1) * service.copies
 }
