@@ -24,6 +24,14 @@ The most that can stay up is the copies less a zone's share of them, rounded up.
 
 Each lost zone's tab shows how many of each service's copies stayed up, and marks any with none or too few. Only a setting changes the verdict. Stranded capacity is worked out from the drawing, and ignores the settings.
 
+## When a count is too small
+
+During an update, the services' own copies come first, on every tab. An extra copy is given a place only if no own copy that's left out, of any service, could have had it, or could have had the place of several extra copies on that machine. Extra copies still take whatever room remains. With all zones up, an update leaves out no more own copies than the same count does between updates. A tab on which every copy fits isn't rearranged.
+
+A drawing that leaves out extra copies and no others says "Every service has all of its own copies, so only the update has to wait." Such a count still isn't resilient.
+
+**Open question: should losing a zone stop the extra copies outside it?** Today it doesn't, since losing a zone moves no copy outside it. An extra copy that's already running in another zone keeps its place, even if one of the lost own copies could have used it. So on a lost zone's tab, own copies come first only for the spare machines and the gaps.
+
 ## The rules, and what's proved
 
 These are proved for every answer that's given, in site/src/rules, comparison.stet and scene.stet. That the search always ends with one is only tested.
