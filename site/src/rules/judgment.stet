@@ -1,8 +1,10 @@
 // Whether a count of machines is resilient, and if it isn't, whether any layout could make it so.
 import ./fitting { Resilience, machines_needed, no_layout_needs_fewer, resilience_of }
 import ./layout { Layout, Outages }
+import ./moments { outages_in_update }
 import ./plan { Plan, runs_no_more_than_its_copies }
 import ./uptime { fewest_staying, no_layout_keeps_more_up, staying_up }
+import ./working { Working }
 import ./workload { Service, asking_too_much, max_services }
 
 // A service that has only `staying` copies up when its worst zone is lost, and was asked for more.
@@ -14,8 +16,9 @@ pub type Standing = resilient | not_shown | impossible
 pub data Judgment { standing: Standing, fitting: Resilience, shortfalls: List<Shortfall> }
 
 // A count is judged at the busiest moment, when every service is being updated.
-pub fn judge(plan: Plan, size: Size) -> Judgment {
-  spec drawn = plan.outages(size)
+pub fn judge(working: Working, size: Size) -> Judgment {
+  spec plan = working.plan
+  spec drawn = outages_in_update(working, size)
   spec wanted = plan.requirements.services
   claim (result.standing == :resilient)
     == (drawn.all_fit() and keeps_up_as_asked(drawn.all_up, wanted))
@@ -36,7 +39,7 @@ pub fn judge(plan: Plan, size: Size) -> Judgment {
       }
   }
 
-  (outages, services) = (plan.outages(size), plan.requirements.services)
+  (outages, services) = (outages_in_update(working, size), working.plan.requirements.services)
   fitting = resilience_of(outages)
   shortfalls = shortfalls_in(outages.all_up, services)
   standing: Standing = if fitting.worst == :fits and shortfalls.is_empty() {
@@ -101,10 +104,11 @@ proof fn asks_no_more_than_is_possible(plan: Plan, outages: Outages) {
 }
 
 // A count that's called impossible isn't resilient with any `other` layouts of the same copies.
-pub proof fn impossible_means_no_layout(plan: Plan, other: Outages) {
+pub proof fn impossible_means_no_layout(working: Working, other: Outages) {
+  spec plan = working.plan
   require other.packing == plan.packing and other.cluster.zones == plan.cluster.zones
   require other.all_fit() and keeps_up_as_asked(other.all_up, plan.requirements.services)
-  claim if judge(plan, other.cluster.size) returns judgment { judgment.standing != :impossible }
+  claim if judge(working, other.cluster.size) returns judgment { judgment.standing != :impossible }
 
   asks_no_more_than_is_possible(plan, other)
   prove every layout in other.layouts {

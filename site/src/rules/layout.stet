@@ -6,6 +6,8 @@ import ./packing { Packing }
 import ./resources { Resources }
 import ./workload { Replica }
 
+part own_first
+
 // Every machine of a cluster, by position. `waiting` has the copies that are left without one.
 pub type Layout {
   pub readonly cluster: Cluster,

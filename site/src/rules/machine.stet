@@ -38,14 +38,16 @@ pub fn Machine.add(edit self, replica: Replica) {
   @replicas.push(replica)
 }
 
-// The machine as it is between updates.
-pub fn Machine.without_extras(self) -> Machine {
-  claim result.room == @room and result.replicas == @replicas.filter(it => not it.is_extra)
+// The machine as it is between updates, except that its first `settled` copies all stay.
+pub fn Machine.without_extras(self, settled: Size = 0) -> Machine {
+  proved require settled <= @replicas.size
+  claim result.room == @room
+  claim result.replicas == @replicas[..settled] + @replicas[settled..].filter(it => not it.is_extra)
   claim every service: Int {
     solitary_copies_in(result.replicas, service) <= solitary_copies_in(@replicas, service)
   }
 
-  replicas = @replicas.filter(it => not it.is_extra)
+  replicas = @replicas[..settled] + @replicas[settled..].filter(it => not it.is_extra)
   free = Resources {
     cpu: @room.cpu - replicas.sum(it => it.need.cpu),
     memory: @room.memory - replicas.sum(it => it.need.memory),

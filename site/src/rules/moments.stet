@@ -11,19 +11,26 @@ import ./working { Working }
 pub fn outages_at(working: Working, size: Size, is_updating: Bool) -> Outages {
   claim result.cluster.zones == working.plan.cluster.zones and result.cluster.size == size
   claim result.packing == if is_updating { working.plan.packing } else { working.ordinary }
-  claim if is_updating { result == working.plan.outages(size) }
+  claim if is_updating { result == outages_in_update(working, size) }
   claim if is_updating or size < working.plan.cluster.size { uses_spares(result) }
   claim if size >= working.plan.cluster.size {
     keeps_enough_up(result.all_up, working.plan.requirements.services)
   }
 
   plan = working.plan
-  if is_updating { return plan.outages(size) }
+  if is_updating { return outages_in_update(working, size) }
   if size < plan.cluster.size { return plan.fit(working.ordinary, size) }
   during = plan.outages(size)
   between = during.without_extras(working.ordinary)
   proof keeps_as_many_up(during.all_up, between.all_up, plan.requirements.services)
   between
+}
+
+// At a count that's too small, the extra copies are the first to be left out.
+pub fn outages_in_update(working: Working, size: Size) -> Outages {
+  plain = working.plan.outages(size)
+  if size >= working.plan.cluster.size { return plain }
+  plain.restarting_own_first()
 }
 
 // At the recommended count or above, with that zone lost or with none, starting an update only adds

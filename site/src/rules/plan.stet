@@ -111,7 +111,7 @@ pub fn Plan.machines(self) -> [Machine] {
   if @spread is some(spread) { spread.all_up.machines } else { @packing.machines }
 }
 
-// What happens on `size` machines during an update.
+// What happens on `size` machines during an update, if extra copies are treated like any others.
 pub fn Plan.outages(self, size: Size) -> Outages {
   claim result.packing == @packing and result.cluster == Cluster { ..@cluster, size }
   claim uses_spares(result)

@@ -2,8 +2,10 @@ import random
 import ../rules/cluster { Zones }
 import ../rules/fewest { fewest_possible }
 import ../rules/judgment { judge }
+import ../rules/moments { outages_in_update }
 import ../rules/plan { Plan, Requirements, plan_for, requiring, service }
 import ../rules/uptime { fewest_staying }
+import ../rules/working { work_out }
 
 // The slow model, from the ticket's words. It tries every machine for every copy, and then every
 // way to restart each zone's. A machine is a list of its copies, and has room for 7 cores and 30
@@ -132,11 +134,12 @@ test "a count is called resilient, impossible or the fewest only where the model
   for _ in 0..60 {
     wanted = draw_small(edit rng)
     found = plan_for(wanted)
+    worked = work_out(found)
     is_in_reach = wanted.zones > 1
       and wanted.services.all(it => it.must_stay_up <= it.copies - it.copies.ceil_div(wanted.zones))
     for size in 1..=found.cluster.size + 1 {
       works = size >= found.cluster.size or could_work(wanted.services, wanted.zones, size)
-      standing = judge(found, size).standing
+      standing = judge(worked, size).standing
       expect (standing == :resilient) == (works and is_in_reach)
       if works { expect fewest_possible(found) <= size }
       if standing == :impossible { impossible += 1 }
@@ -181,7 +184,7 @@ test "on larger problems the count is close to the floor, and trying one fewer d
       // A count that's too large to squeeze may be a little high, and then one fewer can fit by
       // luck.
       if found.cluster.size > floor and found.cluster.size * wanted.zones > 2000 { continue }
-      fewer = found.outages(found.cluster.size - 1)
+      fewer = outages_in_update(work_out(found), found.cluster.size - 1)
       staying = fewest_staying(fewer.all_up)
       is_short = List.filled_by(12, i => staying[i] < wanted.services[i].kept_up(wanted.zones))
       expect not fewer.all_fit() or is_short.has(true)

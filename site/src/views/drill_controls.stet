@@ -9,8 +9,8 @@ import ../rules/cluster { Cluster }
 import ../rules/fitting { Fitting, fitting_with }
 import ../rules/judgment { judge }
 import ../rules/layout { Outages }
-import ../rules/plan { Plan }
 import ../rules/uptime { count_staying }
+import ../rules/working { Working }
 import ../rules/workload { Service }
 import ../scene { Scene, batches_of }
 import ../words
@@ -95,10 +95,11 @@ pub view CountStepper(count: Size, recommended: Size) {
 
 // Says whether a count that isn't the recommended one is resilient. It's judged at the busiest
 // moment, as the recommended one is, even if that isn't the moment that's drawn.
-pub view Trial(plan: Plan, count: Size) {
-  live judgment = judge(plan, count)
+pub view Trial(working: Working, count: Size) {
+  live recommended = working.plan.cluster
+  live judgment = judge(working, count)
   live zones = words.either(@judgment.fitting.zones.map(zone => words.zone_letter(zone)))
-  live zones_in_use = Cluster { ..plan.cluster, size: count }.zones_in_use()
+  live zones_in_use = Cluster { ..@recommended, size: count }.zones_in_use()
 
   <div class="trial">
     <p role="status">
@@ -118,8 +119,8 @@ pub view Trial(plan: Plan, count: Size) {
         " {reasons.falling_short(shortfall, @zones_in_use)}"
       }
     </p>
-    <button class="small" on.click={drill.try_count(plan.cluster.size, plan.cluster.size)}>
-      "Back to {plan.cluster.size.with_commas()}"
+    <button class="small" on.click={drill.try_count(@recommended.size, @recommended.size)}>
+      "Back to {@recommended.size.with_commas()}"
     </button>
   </div>
 }

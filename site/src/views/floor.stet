@@ -43,7 +43,7 @@ pub view Floor(working: Working) {
       </div>
     </div>
     <tabs.Panel id="outage" class="panel">
-      if @cluster != @plan.cluster { <Trial plan={@plan} count={@cluster.size}/> }
+      if @cluster != @plan.cluster { <Trial working={working} count={@cluster.size}/> }
       <Fit scene={@scene} fitting={fitting_with(@outages, drill.lost)}/>
       if drill.lost is some(zone) { <StayedUp scene={@scene} zone={zone}/> }
       <Racks scene={@scene}/>

@@ -1,9 +1,9 @@
 import test_tabs { BrowserTab, css, open_tab }
 import ../examples
-import ../helpers { choose, count_shown, keep_only_api, lose, steps_shown }
+import ../helpers { choose, count_shown, keep_only_api, lose, service, steps_shown }
 import ../link
 import ../rules/plan { Requirements }
-import ../rules/resources { Resources }
+import ../rules/resources { Overhead, Resources }
 import ../rules/workload { Service }
 
 with test_tabs
@@ -264,4 +264,68 @@ test "a smaller count is drawn with the tight packing between updates" {
     expect tab.texts(css(".fit p")) == ["All 22 copies fit on the {running} machines running."]
     expect tab.texts(css(".trial b")) == ["Not resilient on 11 machines."]
   }
+}
+
+// A service whose copies each need so many cores, in thousandths, and 1 GiB.
+fn in_place(name: Str, copies: Int, cpu: Int) -> Service { service(0, name, copies, cpu, 1000) }
+
+fn surging(name: Str, copies: Int, cpu: Int) -> Service {
+  Service { ..in_place(name, copies, cpu), surges: true }
+}
+
+// Opens the services on General 8, with 3 zones, no overhead and a surge of 100%.
+fn open_doubling(services: [Service]) -> BrowserTab {
+  var inputs = examples.Example.shop.inputs()
+  inputs.requirements = Requirements {
+    ..inputs.requirements,
+    services: List.filled_by(services.size, id => Service { ..services[id], id }),
+    overhead: Overhead { fixed: Resources { cpu: 0, memory: 0 }, share: 0 },
+    surge: 100,
+  }
+
+  open_tab("/#{link.fragment_for(inputs)}")
+}
+
+// Such as "A1 has 2 × api", for each batch of copies that's drawn.
+fn placed(tab: BrowserTab) -> List<Text> { batches(tab).map(it => "{it.cut(':').0}") }
+
+fn left_out(tab: BrowserTab) -> List<Text> { tab.texts(css(".waiting")) }
+
+test "a lost zone's own copy gets a gap before its extra one" {
+  tab = open_doubling([surging("big", 1, 4000), in_place("small", 3, 1000)])
+  tab.type("Machines to try", "2")
+  expect placed(tab) == ["A1 has 1 × big", "A1 has 1 × big (extra)", "B1 has 3 × small"]
+  expect left_out(tab).is_empty()
+
+  lose(tab, "A")
+  expect placed(tab) == ["B1 has 1 × big", "B1 has 3 × small"]
+  expect left_out(tab) == ["1 × big (extra)"]
+}
+
+test "a spare machine takes a lost zone's own copies, and not a whole load with an extra one" {
+  tab = open_doubling([
+    surging("big", 1, 4000), in_place("mid", 4, 3500), in_place("small", 2, 2000),
+  ])
+  expect count_shown(tab) == ["6 machines"]
+  tab.type("Machines to try", "5")
+  expect placed(tab) == [
+    "A1 has 1 × big",
+    "A1 has 1 × big (extra)",
+    "A2 has 2 × small",
+    "B1 has 2 × mid",
+    "C1 has 2 × mid",
+  ]
+  expect tab.texts(css(".machine.spare b")) == ["B2"] and left_out(tab).is_empty()
+
+  lose(tab, "A")
+  expect placed(tab) == ["B1 has 2 × mid", "B2 has 1 × big", "B2 has 2 × small", "C1 has 2 × mid"]
+  expect left_out(tab) == ["1 × big (extra)"]
+}
+
+test "an extra copy that's running outside the lost zone isn't stopped to make room" {
+  tab = open_doubling([surging("big", 1, 4000), in_place("small", 3, 1000)])
+  tab.type("Machines to try", "2")
+  lose(tab, "B")
+  expect placed(tab) == ["A1 has 1 × big", "A1 has 1 × big (extra)"]
+  expect left_out(tab) == ["3 × small"]
 }

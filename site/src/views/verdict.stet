@@ -10,7 +10,7 @@ import ../sheet
 import ../words
 
 pub view Verdict(quote: Quote, plan: Plan, working: Working) {
-  live is_resilient = judge(plan, plan.cluster.size).standing == :resilient
+  live is_resilient = judge(working, plan.cluster.size).standing == :resilient
   live zones = plan.cluster.zones
   live services = plan.requirements.services
   live out_of_reach = asking_too_much(@services, @zones)
