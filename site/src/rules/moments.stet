@@ -1,6 +1,7 @@
 // Where the copies are during an update, and between updates.
 import ./layout {
-  Outages, is_layout_of, is_without_extras, loads_still_move_whole, moves_loads_whole, uses_spares,
+  Outages, is_layout_of, is_without_extras, loads_still_move_whole, moves_loads_whole, outages_from,
+  uses_spares,
 }
 import ./machine { replicas_on, solitary_copies_in }
 import ./uptime { keeps_as_many_up, keeps_enough_up }
@@ -28,9 +29,14 @@ pub fn outages_at(working: Working, size: Size, is_updating: Bool) -> Outages {
 
 // At a count that's too small, the extra copies are the first to be left out.
 pub fn outages_in_update(working: Working, size: Size) -> Outages {
-  plain = working.plan.outages(size)
-  if size >= working.plan.cluster.size { return plain }
-  plain.restarting_own_first()
+  plan = working.plan
+  plain = plan.outages(size)
+  if size >= plan.cluster.size { return plain }
+  if plain.all_up.waiting.all(it => it.is_extra) { return plain.restarting_own_first() }
+
+  // The own copies go where they are between updates.
+  between = plan.fit(working.ordinary, size).all_up
+  outages_from(between.with_extras(plan.packing), plan.packing, []).restarting_own_first()
 }
 
 // At the recommended count or above, with that zone lost or with none, starting an update only adds

@@ -1,6 +1,9 @@
+import random
+import ./cluster
+import ./layout { Layout }
 import ./plan { Requirements, plan_for, requiring, service }
 import ./working { work_out }
-import ./cluster
+import ./workload { Replica, Service }
 
 type Few = Int where 1 <= it <= 12
 type Cpu = Int where 1 <= it <= 70
@@ -29,4 +32,67 @@ test "an update's extra copies start in the gaps that are drawn between updates"
         == busy.replicas.sorted_by(it => (it.service, it.is_extra))
     }
   }
+}
+
+// The slow model, from the ticket's words. A machine has room for 7 cores and 30 GiB.
+fn fits_beside(replica: Replica, others: [Replica]) -> Bool {
+  others.sum(it => it.need.cpu) + replica.need.cpu <= 7000
+    and others.sum(it => it.need.memory) + replica.need.memory <= 30_000
+    and not (replica.is_solitary and others.any(it => it.service == replica.service))
+}
+
+fn own_left_out(drawn: Layout) -> Int { drawn.waiting.count(it => not it.is_extra) }
+
+// With a zone down, the extra copies that were running outside it have no place to give up.
+fn expect_own_first(drawn: Layout, all_up: Layout) {
+  for position, machine in drawn.machines {
+    if drawn.lost == position % drawn.cluster.zones { continue }
+    var fixed = machine.replicas.filter(it => not it.is_extra)
+    if drawn.lost is not none {
+      fixed.append(all_up.machines[position].replicas.filter(it => it.is_extra))
+    }
+
+    for replica in drawn.waiting {
+      expect not fits_beside(replica, if replica.is_extra { machine.replicas } else { fixed })
+    }
+  }
+}
+
+fn draw_requirements(edit rng: random.Rng) -> Requirements {
+  has_settings = rng.below(2) == 0
+  var services = List<Service>()
+  for _ in 0..=rng.below(4) {
+    services.push(Service {
+      ..service("x", 1 + rng.below(6), 100 + 100 * rng.below(45), 1000 + 1000 * rng.below(18)),
+      surges: rng.below(4) > 0,
+      must_stay_up: if has_settings { rng.below(3) } else { 0 },
+      is_one_to_a_machine: has_settings and rng.below(3) == 0,
+    })
+  }
+
+  Requirements { ..requiring(services), surge: 25 + 25 * rng.below(4), zones: 1 + rng.below(6) }
+}
+
+test "at every count and on every tab, own copies come first, and what fitted is unchanged" {
+  set_time_limit(120s)
+
+  var rng = random.new(29), helped_all_up = 0, helped_restarts = 0
+  for _ in 0..200 {
+    worked = work_out(plan_for(draw_requirements(edit rng)))
+    for size in 1..=worked.plan.cluster.size {
+      (during, plain) = (outages_at(worked, size, true), worked.plan.outages(size))
+      expect own_left_out(during.all_up) <= own_left_out(outages_at(worked, size, false).all_up)
+      for lost in [none] + during.layouts.map(it => it.lost) {
+        (drawn, before) = (during.layout_with(lost), plain.layout_with(lost))
+        expect_own_first(drawn, during.all_up)
+        if before.waiting.is_empty() { expect drawn == before }
+        if own_left_out(drawn) < own_left_out(before) {
+          if lost is none { helped_all_up += 1 }
+          if during.all_up == plain.all_up { helped_restarts += 1 }
+        }
+      }
+    }
+  }
+
+  expect helped_all_up > 100 and helped_restarts > 100
 }

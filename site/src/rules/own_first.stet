@@ -1,6 +1,14 @@
 // Where there's too little room in an update, gives it to the services' own copies first.
 part of layout
 
+// Starts the packing's extra copies in the gaps of a layout of its other ones.
+pub fn Layout.with_extras(self, packing: Packing) -> Layout {
+  var machines = @machines
+  extras = packing.machines.flat_map(it => it.replicas).filter(it => it.is_extra)
+  left = fill_gaps(edit machines, @cluster, @lost, extras)
+  Layout { ..self, machines, waiting: @waiting + left }
+}
+
 // The same outages, but a lost zone's extra copies restart only in what the own ones leave.
 pub fn Outages.restarting_own_first(self) -> Outages {
   var layouts = List<Layout>()

@@ -161,7 +161,7 @@ test "the page doesn't say that there's no room for copies that another packing 
   tab = open_tab("/")
   tab.type("Machines to try", "7")
   expect fit(tab) == [
-    "There isn't room for every copy on the 7 machines running. This packing leaves out 4 of 27 copies:",
+    "There isn't room for every copy on the 7 machines running. This packing leaves out 3 of 27 copies:",
   ]
 }
 

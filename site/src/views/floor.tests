@@ -1,6 +1,6 @@
 import test_tabs { BrowserTab, css, open_tab }
 import ../examples
-import ../helpers { choose, count_shown, keep_only_api, lose, service, steps_shown }
+import ../helpers { choose, cost_shown, count_shown, keep_only_api, lose, service, steps_shown }
 import ../link
 import ../rules/plan { Requirements }
 import ../rules/resources { Overhead, Resources }
@@ -328,4 +328,51 @@ test "an extra copy that's running outside the lost zone isn't stopped to make r
   lose(tab, "B")
   expect placed(tab) == ["A1 has 1 × big", "A1 has 1 × big (extra)"]
   expect left_out(tab) == ["3 × small"]
+}
+
+test "with all zones up, the shop on 7 machines leaves out only extra copies" {
+  tab = open_tab("/")
+  expect count_shown(tab) == ["12 machines"] and cost_shown(tab) == "$3,360"
+  tab.type("Machines to try", "7")
+  expect tab.texts(css(".trial b")) == ["Not resilient on 7 machines."]
+  expect [0, 1, 2, 3].map(id => tab.count(css(".cpu .service-{id}:not(.extra) i"))) == [6, 8, 4, 4]
+  expect not left_out(tab).is_empty() and left_out(tab).all(it => it.ends_with("(extra)"))
+}
+
+test "one machine has the own copies, and then whichever extra ones still fit" {
+  tab = open_doubling([surging("big", 1, 4000), in_place("small", 3, 1000)])
+  expect count_shown(tab) == ["3 machines"]
+  tab.type("Machines to try", "1")
+  expect placed(tab) == ["A1 has 1 × big", "A1 has 3 × small"]
+  expect left_out(tab) == ["1 × big (extra)"]
+
+  lose(tab, "A")
+  expect left_out(tab) == ["1 × big", "3 × small", "1 × big (extra)"]
+
+  tab.click(css("[role=tab]", text: "All up"))
+  tab.click("Surge small in updates")
+  expect placed(tab) == ["A1 has 1 × big", "A1 has 3 × small", "A1 has 1 × small (extra)"]
+  expect left_out(tab) == ["1 × big (extra)", "2 × small (extra)"]
+}
+
+test "an extra copy doesn't get a machine that own copies could share" {
+  tab = open_doubling([surging("big", 1, 6000), in_place("small", 2, 4000)])
+  expect count_shown(tab) == ["5 machines"]
+  tab.type("Machines to try", "2")
+  expect placed(tab) == ["A1 has 1 × big", "B1 has 2 × small"]
+  expect left_out(tab) == ["1 × big (extra)"]
+}
+
+test "a service that's one to a machine has its own copies placed first" {
+  small = Service { ..surging("small", 2, 1000), is_one_to_a_machine: true }
+  tab = open_doubling([surging("big", 1, 4000), small])
+  expect count_shown(tab) == ["6 machines"]
+  tab.type("Machines to try", "2")
+  expect placed(tab)
+    == ["A1 has 1 × big", "A1 has 1 × small", "B1 has 1 × small", "B1 has 1 × big (extra)"]
+  expect left_out(tab) == ["2 × small (extra)"]
+
+  tab.type("Machines to try", "1")
+  expect placed(tab) == ["A1 has 1 × big", "A1 has 1 × small"]
+  expect left_out(tab) == ["1 × small", "1 × big (extra)", "2 × small (extra)"]
 }
