@@ -1,6 +1,11 @@
 // Where there's too little room in an update, gives it to the services' own copies first.
 part of layout
 
+// Whether it leaves out some extra copies, and no others.
+pub fn Layout.only_delays_the_update(self) -> Bool {
+  not @waiting.is_empty() and @waiting.all(it => it.is_extra)
+}
+
 // Starts the packing's extra copies in the gaps of a layout of its other ones.
 pub fn Layout.with_extras(self, packing: Packing) -> Layout {
   var machines = @machines

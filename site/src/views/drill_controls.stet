@@ -151,6 +151,9 @@ pub view Fit(scene: Scene, fitting: Fitting) {
         {describe(scene, batch)}
       </span>
     }
+    if scene.layout.only_delays_the_update() {
+      <p>"Every service has all of its own copies, so only the update has to wait."</p>
+    }
     if not @solitary.is_empty() {
       <small>"No machine may have two copies of {words.either(@solitary)}."</small>
     }

@@ -1,7 +1,8 @@
 import test_tabs { BrowserTab, css, open_tab }
 import ../examples
 import ../helpers {
-  choose, count_shown, keep_only_api, lose, open_four_kept_up, open_services, service,
+  choose, count_shown, keep_only_api, lose, only_the_update, open_four_kept_up, open_services,
+  service,
 }
 import ../link
 import ../rules/resources { Resources }
@@ -49,6 +50,7 @@ test "one machine fewer survives only the loss of the smaller zones" {
   lose(tab, "A")
   expect fit(tab) == [
     "There isn't room for every copy on the 6 machines running. This packing leaves out 1 of 13 copies:",
+    only_the_update,
   ]
   expect tab.texts(css(".waiting")) == ["1 × api (extra)"]
 
@@ -110,6 +112,7 @@ test "a count that a tighter packing might fit isn't said to fail" {
   lose(tab, "A")
   expect fit(tab) == [
     "This packing leaves out 2 of 19 copies, but a tighter one might fit them all on the 5 machines running:",
+    only_the_update,
   ]
 
   // Zones of 3 + 2 + 2 leave 4 machines or 5, and only the 4 are known to be too few.
@@ -162,6 +165,7 @@ test "the page doesn't say that there's no room for copies that another packing 
   tab.type("Machines to try", "7")
   expect fit(tab) == [
     "There isn't room for every copy on the 7 machines running. This packing leaves out 3 of 27 copies:",
+    only_the_update,
   ]
 }
 

@@ -1,6 +1,8 @@
 import test_tabs { BrowserTab, css, open_tab }
 import ../examples
-import ../helpers { choose, cost_shown, count_shown, keep_only_api, lose, service, steps_shown }
+import ../helpers {
+  choose, cost_shown, count_shown, keep_only_api, lose, only_the_update, service, steps_shown,
+}
 import ../link
 import ../rules/plan { Requirements }
 import ../rules/resources { Overhead, Resources }
@@ -289,7 +291,8 @@ fn open_doubling(services: [Service]) -> BrowserTab {
 // Such as "A1 has 2 × api", for each batch of copies that's drawn.
 fn placed(tab: BrowserTab) -> List<Text> { batches(tab).map(it => "{it.cut(':').0}") }
 
-fn left_out(tab: BrowserTab) -> List<Text> { tab.texts(css(".waiting")) }
+// The copies that are listed as left out, and any sentence that follows them.
+fn left_out(tab: BrowserTab) -> List<Text> { tab.texts(css(".waiting, .waiting + p")) }
 
 test "a lost zone's own copy gets a gap before its extra one" {
   tab = open_doubling([surging("big", 1, 4000), in_place("small", 3, 1000)])
@@ -299,7 +302,7 @@ test "a lost zone's own copy gets a gap before its extra one" {
 
   lose(tab, "A")
   expect placed(tab) == ["B1 has 1 × big", "B1 has 3 × small"]
-  expect left_out(tab) == ["1 × big (extra)"]
+  expect left_out(tab) == ["1 × big (extra)", only_the_update]
 }
 
 test "a spare machine takes a lost zone's own copies, and not a whole load with an extra one" {
@@ -319,7 +322,7 @@ test "a spare machine takes a lost zone's own copies, and not a whole load with 
 
   lose(tab, "A")
   expect placed(tab) == ["B1 has 2 × mid", "B2 has 1 × big", "B2 has 2 × small", "C1 has 2 × mid"]
-  expect left_out(tab) == ["1 × big (extra)"]
+  expect left_out(tab) == ["1 × big (extra)", only_the_update]
 }
 
 test "an extra copy that's running outside the lost zone isn't stopped to make room" {
@@ -333,10 +336,16 @@ test "an extra copy that's running outside the lost zone isn't stopped to make r
 test "with all zones up, the shop on 7 machines leaves out only extra copies" {
   tab = open_tab("/")
   expect count_shown(tab) == ["12 machines"] and cost_shown(tab) == "$3,360"
+  expect not tab.is_visible(only_the_update)
   tab.type("Machines to try", "7")
   expect tab.texts(css(".trial b")) == ["Not resilient on 7 machines."]
   expect [0, 1, 2, 3].map(id => tab.count(css(".cpu .service-{id}:not(.extra) i"))) == [6, 8, 4, 4]
-  expect not left_out(tab).is_empty() and left_out(tab).all(it => it.ends_with("(extra)"))
+  expect left_out(tab)
+    == ["1 × web (extra)", "1 × api (extra)", "1 × search (extra)", only_the_update]
+  expect tab.is_visible(only_the_update)
+
+  tab.click("During an update")
+  expect not tab.is_visible(only_the_update)
 }
 
 test "one machine has the own copies, and then whichever extra ones still fit" {
@@ -344,7 +353,7 @@ test "one machine has the own copies, and then whichever extra ones still fit" {
   expect count_shown(tab) == ["3 machines"]
   tab.type("Machines to try", "1")
   expect placed(tab) == ["A1 has 1 × big", "A1 has 3 × small"]
-  expect left_out(tab) == ["1 × big (extra)"]
+  expect left_out(tab) == ["1 × big (extra)", only_the_update]
 
   lose(tab, "A")
   expect left_out(tab) == ["1 × big", "3 × small", "1 × big (extra)"]
@@ -352,7 +361,7 @@ test "one machine has the own copies, and then whichever extra ones still fit" {
   tab.click(css("[role=tab]", text: "All up"))
   tab.click("Surge small in updates")
   expect placed(tab) == ["A1 has 1 × big", "A1 has 3 × small", "A1 has 1 × small (extra)"]
-  expect left_out(tab) == ["1 × big (extra)", "2 × small (extra)"]
+  expect left_out(tab) == ["1 × big (extra)", "2 × small (extra)", only_the_update]
 }
 
 test "an extra copy doesn't get a machine that own copies could share" {
@@ -360,7 +369,7 @@ test "an extra copy doesn't get a machine that own copies could share" {
   expect count_shown(tab) == ["5 machines"]
   tab.type("Machines to try", "2")
   expect placed(tab) == ["A1 has 1 × big", "B1 has 2 × small"]
-  expect left_out(tab) == ["1 × big (extra)"]
+  expect left_out(tab) == ["1 × big (extra)", only_the_update]
 }
 
 test "a service that's one to a machine has its own copies placed first" {
@@ -370,7 +379,7 @@ test "a service that's one to a machine has its own copies placed first" {
   tab.type("Machines to try", "2")
   expect placed(tab)
     == ["A1 has 1 × big", "A1 has 1 × small", "B1 has 1 × small", "B1 has 1 × big (extra)"]
-  expect left_out(tab) == ["2 × small (extra)"]
+  expect left_out(tab) == ["2 × small (extra)", only_the_update]
 
   tab.type("Machines to try", "1")
   expect placed(tab) == ["A1 has 1 × big", "A1 has 1 × small"]
