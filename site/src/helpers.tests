@@ -6,7 +6,8 @@ import ./rules/catalog { Cores }
 import ./rules/resources { Resources }
 import ./rules/workload { Service }
 
-pub const only_the_update = "Every service has all of its own copies, so only the update has to wait."
+pub const only_the_update =
+  "Every service has all of its own copies, so only the update has to wait."
 
 pub fn count_shown(tab: BrowserTab) -> List<Text> { tab.texts(css(".verdict h2")) }
 

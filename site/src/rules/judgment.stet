@@ -15,43 +15,49 @@ pub type Standing = resilient | not_shown | impossible
 
 pub data Judgment { standing: Standing, fitting: Resilience, shortfalls: List<Shortfall> }
 
-// A count is judged at the busiest moment, when every service is being updated.
-pub fn judge(working: Working, size: Size) -> Judgment {
-  spec plan = working.plan
-  spec drawn = outages_in_update(working, size)
+// A count is judged by what's drawn for the busiest moment, when every service is being updated.
+pub fn judge(plan: Plan, drawn: Outages) -> Judgment {
   spec wanted = plan.requirements.services
   claim (result.standing == :resilient)
     == (drawn.all_fit() and keeps_up_as_asked(drawn.all_up, wanted))
 
-  // The recommended count and any larger one are resilient, unless too much was asked.
-  claim if size >= plan.cluster.size and plan.cluster.zones > 1 {
-    result.standing == :resilient or not asking_too_much(wanted, plan.cluster.zones).is_empty()
-  }
-
   claim result.fitting == resilience_of(drawn)
   claim result.shortfalls == shortfalls_in(drawn.all_up, wanted)
   claim if result.standing == :impossible {
-    (any zone in 0..plan.cluster.zones {
-      drawn.cluster.survivors(zone) < machines_needed(plan.packing)
+    (any zone in 0..drawn.cluster.zones {
+      drawn.cluster.survivors(zone) < machines_needed(drawn.packing)
     })
       or any service in wanted {
         service.must_stay_up > service.most_staying(drawn.cluster.zones_in_use())
       }
   }
 
-  (outages, services) = (outages_in_update(working, size), working.plan.requirements.services)
-  fitting = resilience_of(outages)
-  shortfalls = shortfalls_in(outages.all_up, services)
+  services = plan.requirements.services
+  fitting = resilience_of(drawn)
+  shortfalls = shortfalls_in(drawn.all_up, services)
   standing: Standing = if fitting.worst == :fits and shortfalls.is_empty() {
     :resilient
   } else if fitting.worst == :cannot_fit
-      or not asking_too_much(services, outages.cluster.zones_in_use()).is_empty() {
+      or not asking_too_much(services, drawn.cluster.zones_in_use()).is_empty() {
     :impossible
   } else {
     :not_shown
   }
 
   Judgment { standing, fitting, shortfalls }
+}
+
+// The recommended count and any larger one are resilient, unless too much was asked.
+pub proof fn enough_machines_are_resilient(working: Working, size: Size) {
+  spec plan = working.plan
+
+  require size >= plan.cluster.size and plan.cluster.zones > 1
+  require outages_in_update(working, size) returns _
+
+  claim if judge(plan, outages_in_update(working, size)) returns judgment {
+    judgment.standing == :resilient
+      or not asking_too_much(plan.requirements.services, plan.cluster.zones).is_empty()
+  }
 }
 
 pub spec fn keeps_up_as_asked(all_up: Layout, services: [Service]) -> Bool {
@@ -104,11 +110,11 @@ proof fn asks_no_more_than_is_possible(plan: Plan, outages: Outages) {
 }
 
 // A count that's called impossible isn't resilient with any `other` layouts of the same copies.
-pub proof fn impossible_means_no_layout(working: Working, other: Outages) {
-  spec plan = working.plan
-  require other.packing == plan.packing and other.cluster.zones == plan.cluster.zones
+pub proof fn impossible_means_no_layout(plan: Plan, drawn: Outages, other: Outages) {
+  require drawn.packing == plan.packing
+  require other.packing == plan.packing and other.cluster == drawn.cluster
   require other.all_fit() and keeps_up_as_asked(other.all_up, plan.requirements.services)
-  claim if judge(working, other.cluster.size) returns judgment { judgment.standing != :impossible }
+  claim if judge(plan, drawn) returns judgment { judgment.standing != :impossible }
 
   asks_no_more_than_is_possible(plan, other)
   prove every layout in other.layouts {

@@ -139,7 +139,7 @@ test "a count is called resilient, impossible or the fewest only where the model
       and wanted.services.all(it => it.must_stay_up <= it.copies - it.copies.ceil_div(wanted.zones))
     for size in 1..=found.cluster.size + 1 {
       works = size >= found.cluster.size or could_work(wanted.services, wanted.zones, size)
-      standing = judge(worked, size).standing
+      standing = judge(found, outages_in_update(worked, size)).standing
       expect (standing == :resilient) == (works and is_in_reach)
       if works { expect fewest_possible(found) <= size }
       if standing == :impossible { impossible += 1 }

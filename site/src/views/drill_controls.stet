@@ -5,12 +5,11 @@ import ../drill
 import ../entry { Entry }
 import ../inputs { label_of }
 import ../reasons
-import ../rules/cluster { Cluster }
 import ../rules/fitting { Fitting, fitting_with }
 import ../rules/judgment { judge }
 import ../rules/layout { Outages }
+import ../rules/plan { Plan }
 import ../rules/uptime { count_staying }
-import ../rules/working { Working }
 import ../rules/workload { Service }
 import ../scene { Scene, batches_of }
 import ../words
@@ -95,20 +94,20 @@ pub view CountStepper(count: Size, recommended: Size) {
 
 // Says whether a count that isn't the recommended one is resilient. It's judged at the busiest
 // moment, as the recommended one is, even if that isn't the moment that's drawn.
-pub view Trial(working: Working, count: Size) {
-  live recommended = working.plan.cluster
-  live judgment = judge(working, count)
+pub view Trial(plan: Plan, in_update: Outages) {
+  live judgment = judge(plan, in_update)
+  live count = in_update.cluster.size
   live zones = words.either(@judgment.fitting.zones.map(zone => words.zone_letter(zone)))
-  live zones_in_use = Cluster { ..@recommended, size: count }.zones_in_use()
+  live zones_in_use = in_update.cluster.zones_in_use()
 
   <div class="trial">
     <p role="status">
       match @judgment.standing {
-        :resilient => <b class="success">"Resilient on {words.machines(count)}. "</b>
+        :resilient => <b class="success">"Resilient on {words.machines(@count)}. "</b>
         :not_shown => <b class="warning">
-          "Not shown to be resilient on {words.machines(count)}. "
+          "Not shown to be resilient on {words.machines(@count)}. "
         </b>
-        :impossible => <b class="danger">"Not resilient on {words.machines(count)}. "</b>
+        :impossible => <b class="danger">"Not resilient on {words.machines(@count)}. "</b>
       }
       match @judgment.fitting.worst {
         :fits => "Every copy fits with any one zone down, even in an update."
@@ -119,8 +118,8 @@ pub view Trial(working: Working, count: Size) {
         " {reasons.falling_short(shortfall, @zones_in_use)}"
       }
     </p>
-    <button class="small" on.click={drill.try_count(@recommended.size, @recommended.size)}>
-      "Back to {@recommended.size.with_commas()}"
+    <button class="small" on.click={drill.try_count(plan.cluster.size, plan.cluster.size)}>
+      "Back to {plan.cluster.size.with_commas()}"
     </button>
   </div>
 }

@@ -4,7 +4,7 @@ import widgets/tabs
 import ../drill
 import ../inputs { label_of }
 import ../rules/fitting { fitting_with }
-import ../rules/moments { outages_at }
+import ../rules/moments { outages_at, outages_in_update }
 import ../rules/usage { Use }
 import ../rules/working { Working }
 import ../scene { Scene }
@@ -18,7 +18,13 @@ import ./totals { Totals }
 pub view Floor(working: Working) {
   live plan = working.plan
   live cluster = drill.cluster_in_place_of(@plan.cluster)
-  live outages = outages_at(working, @cluster.size, drill.is_updating)
+  live in_update = outages_in_update(working, @cluster.size)
+  live outages = if drill.is_updating {
+    @in_update
+  } else {
+    outages_at(working, @cluster.size, false)
+  }
+
   live scene = Scene {
     layout: @outages.layout_with(drill.lost),
     all_up: @outages.all_up,
@@ -43,7 +49,7 @@ pub view Floor(working: Working) {
       </div>
     </div>
     <tabs.Panel id="outage" class="panel">
-      if @cluster != @plan.cluster { <Trial working={working} count={@cluster.size}/> }
+      if @cluster != @plan.cluster { <Trial plan={@plan} in_update={@in_update}/> }
       <Fit scene={@scene} fitting={fitting_with(@outages, drill.lost)}/>
       if drill.lost is some(zone) { <StayedUp scene={@scene} zone={zone}/> }
       <Racks scene={@scene}/>

@@ -2,6 +2,7 @@
 import icons { Icon }
 import ../reasons
 import ../rules/judgment { judge }
+import ../rules/moments { outages_in_update }
 import ../rules/plan { Plan }
 import ../rules/quotes { Quote }
 import ../rules/working { Working }
@@ -10,7 +11,8 @@ import ../sheet
 import ../words
 
 pub view Verdict(quote: Quote, plan: Plan, working: Working) {
-  live is_resilient = judge(working, plan.cluster.size).standing == :resilient
+  live is_resilient =
+    judge(plan, outages_in_update(working, plan.cluster.size)).standing == :resilient
   live zones = plan.cluster.zones
   live services = plan.requirements.services
   live out_of_reach = asking_too_much(@services, @zones)
