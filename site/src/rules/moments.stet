@@ -4,6 +4,7 @@ import ./layout {
   uses_spares,
 }
 import ./machine { replicas_on, solitary_copies_in }
+import ./spread { Spread }
 import ./uptime { keeps_as_many_up, keeps_enough_up }
 import ./working { Working }
 
@@ -30,13 +31,16 @@ pub fn outages_at(working: Working, size: Size, is_updating: Bool) -> Outages {
 // At a count that's too small, the extra copies are the first to be left out.
 pub fn outages_in_update(working: Working, size: Size) -> Outages {
   plan = working.plan
-  plain = plan.outages(size)
-  if size >= plan.cluster.size { return plain }
-  if plain.all_up.waiting.all(it => it.is_extra) { return plain.restarting_own_first() }
+  if size >= plan.cluster.size { return plan.outages(size) }
 
-  // The own copies go where they are between updates.
-  between = plan.fit(working.ordinary, size).all_up
-  outages_from(between.with_extras(plan.packing), plan.packing, []).restarting_own_first()
+  // If the update's packing leaves own copies out, they go where they are between updates.
+  var start = plan.start(plan.packing, size)
+  if start.all_up.waiting.any(it => not it.is_extra) {
+    between = plan.start(working.ordinary, size).all_up
+    start = Spread { all_up: between.with_extras(plan.packing), restarts: [] }
+  }
+
+  outages_from(start.all_up, plan.packing, start.restarts).restarting_own_first()
 }
 
 // At the recommended count or above, with that zone lost or with none, starting an update only adds

@@ -2,7 +2,9 @@
 import json { Json }
 import ../search/search
 import ./cluster { Cluster, Zones, smallest_for }
-import ./layout { Layout, Outages, is_layout_of, lose_each_zone, uses_spares }
+import ./layout {
+  Layout, Outages, is_layout_of, lay_out, lose_each_zone, outages_from, uses_spares,
+}
 import ./machine { Machine, replicas_on }
 import ./packing { Packing }
 import ./resources { Overhead, Percent, Resources }
@@ -152,8 +154,24 @@ pub fn Plan.fit(self, packing: Packing, size: Size) -> Outages {
   claim result.packing == packing and result.cluster == Cluster { ..@cluster, size }
   claim uses_spares(result)
 
+  if @spread is none { return lose_each_zone(packing, Cluster { ..@cluster, size }) }
+  start = @start(packing, size)
+  outages_from(start.all_up, packing, start.restarts)
+}
+
+// Where that puts the copies with every zone up. It's far quicker than losing each zone too.
+pub fn Plan.start(self, packing: Packing, size: Size) -> Spread {
+  proved require every replica in replicas_on(packing.machines) {
+    replicas_on(@packing.machines).has(replica)
+  }
+
+  claim is_spread_of(result, packing, Cluster { ..@cluster, size })
+
   cluster = Cluster { ..@cluster, size }
-  if @spread is none { return lose_each_zone(packing, cluster) }
+  if @spread is none {
+    return Spread { all_up: lay_out(packing, cluster), restarts: [] }
+  }
+
   make_do(packing, @requirements.services, cluster)
 }
 

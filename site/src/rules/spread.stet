@@ -95,10 +95,9 @@ pub fn Spread.outages(self, packing: Packing, size: Size) -> Outages {
 
 // The best that's found for a count that may be too small. Having a place for every copy comes
 // before keeping enough of them up.
-pub fn make_do(packing: Packing, services: [Service], cluster: Cluster) -> Outages {
-  claim result.packing == packing and result.cluster == cluster and uses_spares(result)
+pub fn make_do(packing: Packing, services: [Service], cluster: Cluster) -> Spread {
+  claim is_spread_of(result, packing, cluster)
 
   spreads = apart.attempts(packing, services, cluster).map(it => follow(it, packing, cluster))
-  best = spreads.min_by(it => it.all_up.waiting.size) else panic("there's always an attempt")
-  outages_from(best.all_up, packing, best.restarts)
+  spreads.min_by(it => it.all_up.waiting.size) else panic("there's always an attempt")
 }
