@@ -14,7 +14,16 @@ pub fn fill_gaps(
   proved require keep_solitary_apart(machines)
   claim is_permutation(replicas_on(machines) + result, replicas_on(old machines) + replicas)
   claim have_only_gained(machines, old machines, cluster, lost) and keep_solitary_apart(machines)
-  claim every replica in result { are_closed_to(replica, machines, cluster, lost) }
+  claim every replica in result {
+    replicas.has(replica) and are_closed_to(replica, machines, cluster, lost)
+  }
+
+  claim every position, machine in machines {
+    every replica in machine.replicas[(old machines)[position].replicas.size..] {
+      replicas.has(replica)
+    }
+  }
+
   claim if replicas.is_empty() { machines == old machines and result.is_empty() }
 
   // The largest go first. A copy like the last one needn't try the machines that had no place for
@@ -28,7 +37,16 @@ pub fn fill_gaps(
     )
     invariant have_only_gained(machines, old machines, cluster, lost)
     invariant keep_solitary_apart(machines)
-    invariant every other in left { are_closed_to(other, machines, cluster, lost) }
+    invariant every position, machine in machines {
+      every other in machine.replicas[(old machines)[position].replicas.size..] {
+        replicas.has(other)
+      }
+    }
+
+    invariant every other in left {
+      replicas.has(other) and are_closed_to(other, machines, cluster, lost)
+    }
+
     invariant if last is some(other) { are_closed_to(other, machines[..next], cluster, lost) }
 
     if not (last is some(other) and kind_of(other) == kind_of(replica)) { next = 0 }

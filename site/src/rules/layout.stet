@@ -1,12 +1,15 @@
 // Lays a packing out over a cluster's zones, with all of them up and with each one lost.
 import ./cluster { Cluster }
 import ./gaps { Spots, are_closed_to, fill_gaps, fill_spots }
-import ./machine { Machine, has_kept, keep_solitary_apart, replicas_on, solitary_copies_in }
+import ./machine {
+  Machine, has_kept, is_closed_to, keep_solitary_apart, replicas_on, solitary_copies_in,
+}
 import ./packing { Packing }
 import ./resources { Resources }
 import ./workload { Replica }
 
 part own_first
+part proofs/own_first
 
 // Every machine of a cluster, by position. `waiting` has the copies that are left without one.
 pub type Layout {

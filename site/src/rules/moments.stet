@@ -1,11 +1,12 @@
 // Where the copies are during an update, and between updates.
+import ./cluster { Cluster }
 import ./layout {
-  Outages, is_layout_of, is_without_extras, loads_still_move_whole, moves_loads_whole, outages_from,
-  uses_spares,
+  a_loss_makes_no_room, own_left_out, restarts_own_first, starts_own_first, Outages, is_layout_of,
+  is_without_extras, loads_still_move_whole, moves_loads_whole, outages_from, uses_spares,
 }
 import ./machine { replicas_on, solitary_copies_in }
 import ./spread { Spread }
-import ./uptime { keeps_as_many_up, keeps_enough_up }
+import ./uptime { keeps_as_many_up, keeps_enough_up, own_copies_in }
 import ./working { Working }
 
 // What happens on `size` machines, at one moment or the other. A count that's enough leaves room
@@ -14,6 +15,10 @@ pub fn outages_at(working: Working, size: Size, is_updating: Bool) -> Outages {
   claim result.cluster.zones == working.plan.cluster.zones and result.cluster.size == size
   claim result.packing == if is_updating { working.plan.packing } else { working.ordinary }
   claim if is_updating { result == outages_in_update(working, size) }
+  claim if not is_updating and size < working.plan.cluster.size {
+    result == working.plan.fit(working.ordinary, size)
+  }
+
   claim if is_updating or size < working.plan.cluster.size { uses_spares(result) }
   claim if size >= working.plan.cluster.size {
     keeps_enough_up(result.all_up, working.plan.requirements.services)
@@ -30,6 +35,20 @@ pub fn outages_at(working: Working, size: Size, is_updating: Bool) -> Outages {
 
 // At a count that's too small, the extra copies are the first to be left out.
 pub fn outages_in_update(working: Working, size: Size) -> Outages {
+  claim result.packing == working.plan.packing and uses_spares(result)
+  claim result.cluster == Cluster { ..working.plan.cluster, size }
+  claim if size >= working.plan.cluster.size { result == working.plan.outages(size) }
+  claim starts_own_first(result.all_up)
+  claim every layout in result.layouts { restarts_own_first(layout, result.all_up) }
+  claim if size < working.plan.cluster.size
+      and working.plan.fit(working.ordinary, size) returns between {
+    own_left_out(result.all_up) <= own_left_out(between.all_up)
+  }
+
+  claim if size < working.plan.cluster.size and working.plan.outages(size) returns plain {
+    if plain.all_up.waiting.is_empty() { result == plain.restarting_own_first() }
+  }
+
   plan = working.plan
   if size >= plan.cluster.size { return plan.outages(size) }
 
@@ -41,6 +60,58 @@ pub fn outages_in_update(working: Working, size: Size) -> Outages {
   }
 
   outages_from(start.all_up, plan.packing, start.restarts).restarting_own_first()
+}
+
+// With all zones up, an update leaves out no more own copies than the same count does between them.
+pub proof fn an_update_leaves_out_no_more_own_copies(working: Working, size: Size) {
+  require outages_at(working, size, false) returns _ and outages_at(working, size, true) returns _
+  claim own_left_out(outages_at(working, size, true).all_up)
+    <= own_left_out(outages_at(working, size, false).all_up)
+}
+
+// Putting own copies first changes no drawing that has a place for every copy without it.
+pub proof fn what_fits_is_not_rearranged(working: Working, size: Size, lost: Size?) {
+  require if lost is some(zone) { zone < working.plan.cluster.zones }
+  require working.plan.outages(size) returns _ and outages_in_update(working, size) returns _
+
+  spec plain = working.plan.outages(size).layout_with(lost)
+  claim if plain.waiting.is_empty() { outages_in_update(working, size).layout_with(lost) == plain }
+
+  outages = working.plan.outages(size)
+  if lost is some(zone) {
+    a_loss_makes_no_room(plain, outages.all_up, outages.packing, zone)
+  }
+}
+
+// Only the update is said to wait exactly when some copy is left out, and every service has all of
+// its own on machines. Such a count isn't resilient.
+pub proof fn only_the_update_waits(working: Working, size: Size, lost: Size?) {
+  require if lost is some(zone) { zone < working.plan.cluster.zones }
+  require outages_in_update(working, size) returns _
+
+  spec drawn = outages_in_update(working, size).layout_with(lost)
+  claim drawn.only_delays_the_update()
+    == (not drawn.waiting.is_empty()
+      and every position, service in working.plan.requirements.services {
+        own_copies_in(replicas_on(drawn.machines), position) == service.copies
+      })
+
+  claim if drawn.only_delays_the_update() { not outages_in_update(working, size).all_fit() }
+
+  outages = outages_in_update(working, size)
+  a_loss_makes_no_room(outages.layouts[0], outages.all_up, outages.packing, 0)
+  prove is_layout_of(drawn, working.plan.packing)
+  prove every position, service in working.plan.requirements.services {
+    own_copies_in(replicas_on(drawn.machines), position) + own_copies_in(drawn.waiting, position)
+      == service.copies
+  }
+
+  prove every replica in drawn.waiting { replica.service < working.plan.requirements.services.size }
+  if drawn.waiting.first_where(it => not it.is_extra) is some(own) {
+    prove own_copies_in(drawn.waiting, own.service) > 0
+    prove own_copies_in(replicas_on(drawn.machines), own.service)
+      < working.plan.requirements.services[own.service].copies
+  }
 }
 
 // At the recommended count or above, with that zone lost or with none, starting an update only adds

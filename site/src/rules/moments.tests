@@ -41,7 +41,7 @@ fn fits_beside(replica: Replica, others: [Replica]) -> Bool {
     and not (replica.is_solitary and others.any(it => it.service == replica.service))
 }
 
-fn own_left_out(drawn: Layout) -> Int { drawn.waiting.count(it => not it.is_extra) }
+fn own_missing(drawn: Layout) -> Int { drawn.waiting.count(it => not it.is_extra) }
 
 // With a zone down, the extra copies that were running outside it have no place to give up.
 fn expect_own_first(drawn: Layout, all_up: Layout) {
@@ -81,12 +81,12 @@ test "at every count and on every tab, own copies come first, and what fitted is
     worked = work_out(plan_for(draw_requirements(edit rng)))
     for size in 1..=worked.plan.cluster.size {
       (during, plain) = (outages_at(worked, size, true), worked.plan.outages(size))
-      expect own_left_out(during.all_up) <= own_left_out(outages_at(worked, size, false).all_up)
+      expect own_missing(during.all_up) <= own_missing(outages_at(worked, size, false).all_up)
       for lost in [none] + during.layouts.map(it => it.lost) {
         (drawn, before) = (during.layout_with(lost), plain.layout_with(lost))
         expect_own_first(drawn, during.all_up)
         if before.waiting.is_empty() { expect drawn == before }
-        if own_left_out(drawn) < own_left_out(before) {
+        if own_missing(drawn) < own_missing(before) {
           if lost is none { helped_all_up += 1 }
           if during.all_up == plain.all_up { helped_restarts += 1 }
         }

@@ -117,6 +117,7 @@ pub fn Plan.machines(self) -> [Machine] {
 pub fn Plan.outages(self, size: Size) -> Outages {
   claim result.packing == @packing and result.cluster == Cluster { ..@cluster, size }
   claim uses_spares(result)
+  claim if size < @cluster.size { result == @fit(@packing, size) }
 
   // The recommended count and any larger one have a place for every copy, and keep enough up.
   claim if size >= @cluster.size {
@@ -153,6 +154,8 @@ pub fn Plan.fit(self, packing: Packing, size: Size) -> Outages {
 
   claim result.packing == packing and result.cluster == Cluster { ..@cluster, size }
   claim uses_spares(result)
+  claim result
+    == outages_from(@start(packing, size).all_up, packing, @start(packing, size).restarts)
 
   if @spread is none { return lose_each_zone(packing, Cluster { ..@cluster, size }) }
   start = @start(packing, size)
