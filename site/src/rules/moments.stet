@@ -1,8 +1,8 @@
 // Where the copies are during an update, and between updates.
 import ./cluster { Cluster }
 import ./layout {
-  a_loss_makes_no_room, own_left_out, restarts_own_first, starts_own_first, Outages, is_layout_of,
-  is_without_extras, loads_still_move_whole, moves_loads_whole, outages_from, uses_spares,
+  Outages, a_loss_makes_no_room, is_layout_of, is_without_extras, loads_still_move_whole,
+  moves_loads_whole, outages_from, own_left_out, restarts_own_first, starts_own_first, uses_spares,
 }
 import ./machine { replicas_on, solitary_copies_in }
 import ./spread { Spread }
@@ -164,6 +164,12 @@ pub proof fn no_drawing_doubles_up(working: Working, size: Size, is_updating: Bo
 
   prove every replica in replicas_on(drawn.machines) {
     replicas_on(working.plan.packing.machines).has(replica)
+  }
+
+  // The plan's packing has only copies of these services, so the drawing has too.
+  prove every replica in replicas_on(drawn.machines) {
+    replica.service < services.size
+      and replica.is_solitary == services[replica.service].is_one_to_a_machine
   }
 
   prove every machine in drawn.machines {

@@ -30,10 +30,7 @@ pub proof fn a_loss_makes_no_room(after: Layout, all_up: Layout, packing: Packin
     replica = all_up.waiting[0]
     no_more_are_placed(after, all_up, replica, after.machines.size)
     (placed, placed_before) = (replicas_on(after.machines), replicas_on(all_up.machines))
-    prove placed.count(it => it == replica) <= placed_before.count(it => it == replica)
     prove is_permutation(placed + after.waiting, placed_before + all_up.waiting)
-    as_many_of(placed + after.waiting, placed_before + all_up.waiting, replica)
-    prove all_up.waiting.count(it => it == replica) > 0
   }
 }
 
@@ -62,16 +59,4 @@ proof fn gains_no_such_copy(now: Machine, before: Machine, replica: Replica) {
     other.need.cpu <= added.sum(it => it.need.cpu)
       and other.need.memory <= added.sum(it => it.need.memory)
   }
-
-  prove every other in added { other.need.fits_in(before.free) }
-  prove if replica.is_solitary and added.has(replica) {
-    solitary_copies_in(added, replica.service) > 0
-  }
-
-  prove not added.has(replica)
-}
-
-proof fn as_many_of(these: [Replica], those: [Replica], replica: Replica) {
-  require is_permutation(these, those)
-  claim these.count(it => it == replica) == those.count(it => it == replica)
 }
