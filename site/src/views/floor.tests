@@ -88,6 +88,11 @@ test "the largest cluster that can be entered is drawn" {
   expect tab.texts(css(".fit p")) == [
     "There isn't room for every copy on the 6,000 machines running. This packing leaves out 6,000 of 12,000 copies:",
   ]
+
+  // There's just a machine for each own copy.
+  tab.click(css("[role=tab]", text: "All up"))
+  tab.type("Machines to try", "6000")
+  expect tab.count(css(".waiting")) == 12 and tab.is_visible(only_the_update)
 }
 
 test "the largest cluster is drawn with both settings on for every service" {
