@@ -46,6 +46,8 @@ These are proved for every answer that's given, in site/src/rules, comparison.st
 - **With a setting on, a count is called the fewest only if no layout could use fewer,** or none in even zones if they're kept even.
 - **Starting an update moves no running copy,** at the recommended count or above, with all zones up or any one down. Between updates, each machine has the copies that it has in the update, less the extra ones. Those all find room, unless the only zone is down.
 - **When a zone is lost, the copies outside it stay put,** at any count. If there are enough spare machines, the lost loads move to them whole, and no other running machine changes. At the recommended count or above, it's the update's spares that have to be enough.
+- **In an update, no own copy is left out that could have had the place of a machine's extra copies,** one of them or all together, at any count. With a zone down, that's of the extra copies that restarted, since the others stay put. With all zones up, an update leaves out no more own copies than the same count does between updates. Putting own copies first changes no drawing in which every copy already fitted.
+- **Only the update is said to wait exactly when some extra copies are left out and no own ones.** Every service then has all of its own copies on running machines, and the count isn't resilient. That the sentence is drawn when the rule says so is only tested.
 - **No machine is added for zone loss without need.** When its largest zone is lost, any smaller cluster has fewer machines left than the packing uses. If the zones are kept even, that's true of any smaller even cluster. That's the count before copies are kept apart. Only a setting adds to it, and even zones stay even.
 - **What's called stranded can't be used.** No further copies of the services could reach it, while those that are there stay put. That covers a machine's figure, the cluster's and the size table's, which is the cluster's at the recommended count in an update with every zone up. A machine's parts, and a cluster's, add up to the whole. How a cluster's total is split between overhead, spare and free room, and between running and extra copies, is only tested.
 - **Each size's count and cost are its own.** Its plan is for that size and these services, its cost is its count times its price, and its row in the table has those figures. A listed size is priced by its cores and its memory. No size's recommended count costs less than the cheapest's.
@@ -63,8 +65,9 @@ These are only tested.
 
 - The count is for the worst moment, when a zone is down and every service that surges is being updated. A surge is rounded up to whole copies for each service.
 - Overhead is a fixed amount and a share of each machine, added together.
-- Machines are all one size, and are dealt to the zones in turn. When a zone is lost, its machines' loads move whole to spare ones, and the other copies stay put. If a count that's being tried has too few spares, the other lost copies go in any gaps that they fit, those that need the most processors first. With a setting on, the recommended count may have too few spares as well, and where those gaps would leave a copy out, the search's own restart is drawn.
+- Machines are all one size, and are dealt to the zones in turn. When a zone is lost, its machines' loads move whole to spare ones, and the other copies stay put. If a count that's being tried has too few spares, the other lost copies go in any gaps that they fit, those that need the most processors first. If that leaves an own copy out, the extra copies that restarted give their places up, and take what's left after the own ones. With a setting on, the recommended count may have too few spares as well, and where those gaps would leave a copy out, the search's own restart is drawn.
 - At the recommended count or above, the drawing between updates is the update's without its extra copies, so a machine that held only those is spare. It may use more machines than the working's "Pack whole copies", which is the tight packing. A smaller count is drawn with the tight packing, and an update may not be able to start from that.
+- If the update's packing would leave an own copy out with all zones up, the own copies are drawn where they are between updates, and the extra ones go in the gaps, those that need the most processors first. Nothing picks the own copies so that the fewest are left out. With a zone down, an update may leave out more of them than the same tab does between updates.
 - With a setting on, a smaller count is drawn with the copies shared out between the zones that have machines. If that leaves more of them out than a tight packing does with all zones up, the tight one is drawn, and fewer may stay up. A copy that's left out doesn't count as staying up. A tab is marked if too few stay up, even where every copy fits.
 - With a setting on, the line under the working says whether the count is known to be the fewest. Its bound doesn't see which copies can share a machine once they're spread, so it may say that a longer search might find a smaller count where none would, and call such a count "not shown to be resilient".
 - Asking for too much isn't refused, even if it's more than the service has copies. The size table's counts and "Cheapest" are then for keeping the most up.
@@ -85,7 +88,7 @@ These are only tested.
 
 | In site/src | |
 |-|-|
-| rules/ | The proved rules. Start at plan.stet. The lemmas for bound.stet and uptime.stet are in proofs/. |
+| rules/ | The proved rules. Start at plan.stet. For a count that's too small, start at moments.stet. The lemmas for bound.stet, own_first.stet and uptime.stet are in proofs/. |
 | search/ | Two greedy rules, and a cutting-stock relaxation for when they fall short of the bound. For the settings, start at apart.stet, which shares a packing out between the zones and then squeezes it onto fewer machines. |
 | sheet.stet, drill.stet | The state: the inputs, and the situation that's drawn. |
 | views/ | The views, each with its styles. |
