@@ -34,32 +34,44 @@ A drawing that leaves out extra copies and no others says "Every service has all
 
 ## The rules, and what's proved
 
-These are proved for every answer that's given, in site/src/rules, comparison.stet and scene.stet. That the search always ends with one is only tested.
+These are proved for every answer that's given, in site/src/rules, comparison.stet and scene.stet. A search proposes the packings, and isn't proved. So a count may be higher than it needs to be, unless the page says that none could be lower.
 
-- **Every recommended count comes with a packing of whole copies that exceeds no machine's limits.** The packing has exactly the copies that the services and their update need, and the one between updates has exactly the services' own. On each machine, they add up to no more than the overhead leaves, of processors and of memory.
-- **A cluster is called resilient only if it fits with each zone removed in turn, and every service has as many staying up as was asked.** For each zone there's a layout with every copy on a machine and none in that zone. With two zones or more, the recommended count and any larger one pass that test unless too much was asked, and with one zone no count does. A tried count names every service that has too few staying up.
-- **No drawing has two copies of a "One to a machine" service on one machine,** at any count, in an update or between them, with all zones up or any one down.
-- **The recommended count and any larger one keep up what was asked, or else the most that's possible,** in an update and between them. No layout could keep more up than that most. A search proposes the layouts, and this rule and their fit are checked on every call, so a faulty search would give no answer and not a false one. That it always passes is only tested.
+**The count**
+
+- **Every recommended count comes with a packing of whole copies that exceeds no machine's limits.** It has exactly the services' own copies and their update's extra ones. Between updates, it has exactly their own. On each machine, they need no more processors or memory than the overhead leaves.
 - **A copy that's too large for the machine is named.** The services named are exactly those that don't fit after overhead. If there are none, there's a count. A copy is called too large for every size exactly when it fits on none that's offered.
-- **No packing could use fewer machines than the page's bound.** The search only proposes that bound. It's checked in whole numbers on every call, by code that's proved to accept no false one. If the check refuses it or runs out of steps, a weaker bound is used.
-- **A count is said not to fit, or not to be resilient, only if no layout would.** The machines that are running are then fewer than the bound, or than the copies of a "One to a machine" service, or they're in too few zones for what must stay up. Otherwise the page says only that this layout fails. Either way, a copy that's left out has a place on none of the running machines as they're drawn. Another arrangement might leave out fewer, so the page gives that number only as this packing's.
-- **With a setting on, a count is called the fewest only if no layout could use fewer,** or none in even zones if they're kept even.
-- **Starting an update moves no running copy,** at the recommended count or above, with all zones up or any one down. Between updates, each machine has the copies that it has in the update, less the extra ones. Those all find room, unless the only zone is down.
-- **When a zone is lost, the copies outside it stay put,** at any count. If there are enough spare machines, the lost loads move to them whole, and no other running machine changes. At the recommended count or above, it's the update's spares that have to be enough.
-- **In an update, no own copy is left out that could have had the place of a machine's extra copies,** one of them or all together, at any count. With a zone down, that's of the extra copies that restarted, since the others stay put. With all zones up, an update leaves out no more own copies than the same count does between updates. Putting own copies first changes no drawing in which every copy already fitted.
-- **Only the update is said to wait exactly when some extra copies are left out and no own ones.** Every service then has all of its own copies on running machines, and the count isn't resilient. That the sentence is drawn when the rule says so is only tested.
-- **No machine is added for zone loss without need.** When its largest zone is lost, any smaller cluster has fewer machines left than the packing uses. If the zones are kept even, that's true of any smaller even cluster. That's the count before copies are kept apart. Only a setting adds to it, and even zones stay even.
-- **What's called stranded can't be used.** No further copies of the services could reach it, while those that are there stay put. That covers a machine's figure, the cluster's and the size table's, which is the cluster's at the recommended count in an update with every zone up. A machine's parts, and a cluster's, add up to the whole. How a cluster's total is split between overhead, spare and free room, and between running and extra copies, is only tested.
-- **Each size's count and cost are its own.** Its plan is for that size and these services, its cost is its count times its price, and its row in the table has those figures. A listed size is priced by its cores and its memory. No size's recommended count costs less than the cheapest's.
-- **A size's price is the one that was entered for it, or follows from the prices of a core and a GiB.** The custom size has the price that was entered, or else its cores and GiB at those prices, with the sum rounded up to a whole cent. With no price entered, it's compared only while it's picked. That a price counts as entered only when someone typed it, or an older link or save compared it, is only tested.
-- **Each step of the working has the count that it names.** The first two are the fewest machines that hold the totals, before and after overhead. The last is the recommended count, and what the steps add comes to that count.
+- **No machine is added for zone loss beyond what the packing needs.** Any smaller count would have fewer machines left than the packing uses, when its largest zone is lost. If the zones are kept even, that's any smaller even count. Only keeping copies apart adds more, and even zones stay even.
+- **No packing could use fewer machines than the page's bound,** which is the figure under the working. With a setting on, that figure is for the whole count, and for even zones if they're kept even.
+- **The working adds up to the recommended count.** Its first two steps are the fewest machines that hold the totals, before and after overhead. The next two count the machines of actual packings, without the extra copies and with them. It isn't proved that the difference is due to the update, and REVIEWS.md has a case where it isn't.
+
+**Losing a zone**
+
+- **A count is called resilient only if, in an update, it fits with each zone removed in turn, and every service has as many staying up as was asked.** With two zones or more, the recommended count and any larger one are resilient, unless too much was asked. With one zone, no count is. A tried count names every service that has too few staying up.
+- **A count is said not to fit, or not to be resilient, only if no layout would.** Otherwise the page says only that this layout fails.
+- **When a zone is lost, the copies outside it stay put,** at any count. If there are enough spare machines, each lost machine's load moves whole to one of them, and no other running machine changes. Between updates at the recommended count or above, there have to be enough spares for the update too.
+- **No drawing has two copies of a "One to a machine" service on one machine,** at any count and on any tab, in an update or between them.
+- **The recommended count and any larger one keep up as many copies as were asked,** in an update and between them. That's checked on every call, so a faulty search would give no answer and not a false one. No layout could keep up more than the page calls possible. That it aims for that most when too much is asked is only tested.
+
+**Updates, and counts that are too small**
+
+- **At the recommended count or above, starting an update moves no running copy,** on any tab. The extra copies all find room beside the running ones, unless the only zone is down. That may not hold on a smaller count, even one that's called resilient.
+- **A copy is left out only if no running machine, as it's drawn, has a place for it.** Another arrangement might leave out fewer.
+- **Own copies come before extra ones.** No own copy is left out that would fit on a machine in place of that machine's extra copies. The exception is a lost zone's tab, where the extra copies that were already running in other zones keep their places. With all zones up, an update leaves out no more own copies than the same count does between updates. Nothing is rearranged where every copy fits.
+- **The page says that only the update has to wait exactly when some extra copies are left out, and no own ones.** Such a count isn't resilient.
+
+**Stranded capacity and cost**
+
+- **What's called stranded can't be used** by any further copies of the services, while those that are there stay put. That covers a machine's figure, the cluster's and the size table's. The table's is for the recommended count, in an update with all zones up. A machine's parts, and a cluster's, add up to the whole.
+- **Each size's count and cost are its own.** Its count is for these services on that size, its cost is that count times its price, and its row in the table has those figures. No size's recommended count costs less than the cheapest's.
+- **A size's price is the one that was entered for it, or follows from the prices of a core and a GiB.** Only the custom size can have one entered. Without one, its price is rounded up to a whole cent, and it's compared only while it's picked.
 
 These are only tested.
 
-- **How tight the packing and the bound are.** A search in site/src/search proposes both, so a poor search can waste machines or say "might fit" too often, but can't overfill a machine or give a false bound. Both are compared with trying every packing on small problems, with small and with real amounts. On large ones, and where the search runs out of steps, tests see that the check accepts its bound.
-- **How few machines keep copies apart.** On small problems, the count is compared with trying every layout and every restart, and has always been the fewest. On large ones, tests see that it's close to the search's own floor.
-- **That no step of the working takes machines away,** and the cost that's shown beside each step.
-- **Everything on the page.** The proofs stop at the values that the views are given. Reading the fields, passing the inputs and the right packing to the rules, the drawing, the marks for too few staying up, the words, the saving from a cheaper size, undo, links and saved inputs are only tested. Page tests read the figures back and compare them with answers worked out by hand.
+- **That the search always ends with an answer.**
+- **How tight the packing and the bound are.** A poor search can waste machines or say "might fit" too often, but can't overfill a machine or give a false bound. Both are compared with trying every packing, on problems of a dozen copies or so. On large ones, tests see that the bound passes its check.
+- **How few machines keep copies apart.** For up to three services of three copies each, the count is compared with trying every layout, and has always been the fewest. On larger problems, tests see that it's close to the search's own floor.
+- **Some of the lesser figures.** Those are the cost beside each step of the working, that no step takes machines away, and how a cluster's total is split between overhead, spare and free room, and running and extra copies.
+- **Everything on the page.** The proofs stop at the values that the views are given. They don't cover reading the fields, whether a price was entered, passing the inputs and the right packing to the rules, the drawing, its marks, which sentence is shown, the saving from a cheaper size, undo, links or saved inputs. Page tests read the figures back and compare them with answers worked out by hand.
 
 ## What it decides where the brief is silent
 
