@@ -42,3 +42,42 @@ README.md names each of these gaps, but they could hurt a user.
 - **Entering and keeping work.** Odd numbers and names, a double click on Remove, two tabs, a frozen tab, full storage, links with Back and Forward, 260 quick keys in a link, saving a link over one's own cluster and undoing that, and a phone's width.
 
 Only Chromium was tried.
+
+## 2027-01-09, a second review, of commit bb78d4c
+
+One more bug was found, and it loses saved work. The bug above is still there, since no code has changed. Cases are written as above, and each was seen on the built page in Chromium.
+
+### Bug: Back after saving a link loses one's own cluster, while the page says that it's untouched
+
+**Input.**
+
+1. Open the shop and press "Copy link". Rename `web` to `mine`, so that you have a cluster of your own.
+2. Open the link in a new tab, and press "Save it in place of mine". It doesn't ask first, but Undo is on, and would bring `mine` back.
+3. Press the browser's Back, as someone might who had meant to press "Back to mine" beside it.
+4. Press "Back to mine".
+
+**The right answer** is that `mine` can still be had, by Undo at least. Back changes nothing that's saved, the page hasn't been reloaded, and README.md keeps a link's cluster apart from one's own. Nor should the page say that a cluster is untouched just after replacing it.
+
+**The page** looks at step 3 as if the save had been taken back. The link's notice returns, and says "your own is untouched". But Undo is now off, and step 4 shows the link's cluster, with `web`. Undo is still off, and `mine` is nowhere in the browser's storage. Forward in place of step 4 ends the same way.
+
+**It also breaks a promise.** With `mine` saved, pick an example and agree to "Replace", whose dialog says "You can undo that until you leave or reload the page." Open a link in the same tab, which doesn't reload it, and press "Back to mine". Undo is off, and `mine` is gone.
+
+### For the owner to decide
+
+1. **May the order of the services change the count?** In 4 zones, take 2 × 1 / 12, 11 × 2 / 1, 7 × 0.1 / 2 (no surge), 4 × 0.5 / 4, 4 × 1.5 / 2 and 2 × 0.5 / 1 (no surge), with the rest surging. That's 10 machines at $2,800, and "General 16 saves $560". Enter the same rows in reverse, and it's 8 at $2,240, and the cheapest. So the third question above reaches a cluster of 30 copies, which pays a quarter more. The line under the working warns of it, but the saving and the size table don't. Reversing the rows changed 38 of 50,000 drawn clusters.
+2. **How high is "slightly high"?** README.md's worst case is 7 machines of 354. Services that were cut from 64 nearly full machines are packed on 72, so the count is 108 where 96 would do. The page does give 64 as its bound, and real needs seldom fit so well. None of these surge, and each line fills its machines evenly:
+   - 18 machines: 162 × 0.219 / 0.466, 324 × 0.204 / 1.322 and 252 × 0.121 / 0.1
+   - 19 machines: 247 × 0.223 / 0.107, 133 × 0.268 / 0.6 and 285 × 0.17 / 1.586
+   - 9 machines: 63 × 0.095 / 3.325, 171 × 0.035 / 0.064 and 18 × 3.006 / 2.45
+   - 18 machines: 270 × 0.163 / 0.07, 198 × 0.098 / 0.763 and 288 × 0.238 / 1.246
+3. **May a tab fit in an update, and not between updates?** README.md names only the reverse. Take 3 × 1 / 6 (2 to stay up, one to a machine), 7 × 0.5 / 4 (4 to stay up, one to a machine), 12 × 3 / 0.5 (8 to stay up), 9 × 4 / 16 (1 to stay up) and 3 × 4 / 4, of which only the last surges. That's 23 machines. With 22 tried and B down, "All 35 copies fit". Turn off "During an update", and it "leaves out 1 of 34 copies". That was 4 tabs in 50,000 drawn clusters, and never at a count that's called resilient.
+4. **Should the drawing show in a high-contrast theme?** With forced colors, every machine's bars and the services' swatches are blank. The figures can still be read.
+
+### What was tried, and held
+
+- **Stale drawings.** There were about 5,000 random clicks and keys, with popovers, sorting, examples, Undo and Redo. After every ten, the answers were the same as on a freshly loaded page, and nothing panicked.
+- **The rules, one against another.** In 130,000 drawn clusters, 80,000 of them with even zones, a smaller count that was called resilient always held between updates too. In the other 50,000, one more machine never made a resilient count fail, and a setting that the drawing already kept never added a machine.
+- **Large clusters with settings on.** None of 18,000 panicked, or was more than 6% above the search's own floor. On the page, with 12 services and up to 6 zones, no key took over half a second.
+- **The browser.** Storage that's refused, coming back to the page after another tab's change, "Copy link" over plain HTTP, links with text added or cut off, each column's sorting, pasted numbers and dark mode.
+
+Only Chromium was tried, and printing and screen readers weren't checked.
