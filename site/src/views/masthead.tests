@@ -141,3 +141,57 @@ test "the notice of a damaged link goes when a sound one is opened" {
   expect tab.count(css(".shared")) == 1
   expect not tab.is_visible("That link is damaged, so this is your own cluster.")
 }
+
+fn first_name(tab: BrowserTab) -> Text { tab.value("Name of service 1") }
+
+// Saves the shop with its web renamed to mine, and gives a link to the shop as it was.
+fn link_the_shop_and_rename(tab: BrowserTab) -> Text {
+  address = link_to(tab) else panic("nothing was copied")
+  tab.type("Name of service 1", "mine")
+  "/#{address.cut('#').1 else panic("the link has no inputs")}"
+}
+
+test "saving a link over someone's own cluster can be undone after the browser's Back" {
+  set_time_limit(120s)
+
+  tab = open_tab(link_the_shop_and_rename(open_tab("/")))
+  tab.click("Save it in place of mine")
+  tab.back()
+  expect tab.count(css(".shared")) == 1 and not tab.screen().contains("untouched")
+  if each(true, false) { tab.click("Back to mine") } else { tab.forward() }
+  expect first_name(tab) == "web"
+  tab.click("Undo")
+  expect first_name(tab) == "mine"
+  tab.reload()
+  expect first_name(tab) == "mine"
+}
+
+fn replace_mine_and_change_a_link() -> BrowserTab {
+  tab = open_tab("/")
+  address = link_the_shop_and_rename(tab)
+  open_example(tab, Example.encoding.title)
+  tab.click("Replace")
+  tab.visit(address)
+  expect tab.is_disabled("Undo")
+  tab.type("Copies of web", "7")
+  expect not tab.is_disabled("Undo")
+  tab
+}
+
+test "an example's Replace can be undone and redone after a visit to a link" {
+  tab = replace_mine_and_change_a_link()
+  tab.click("Back to mine")
+  tab.click("Undo")
+  expect first_name(tab) == "mine"
+  tab.click("Redo")
+  expect first_name(tab) == "encoder"
+}
+
+test "another tab's change while a link is shown ends the Undo of one's own cluster alone" {
+  tab = replace_mine_and_change_a_link()
+  open_tab("/").type("Name of service 1", "theirs")
+  tab.click("Undo")
+  expect tab.value("Copies of web") == "6"
+  tab.click("Back to mine")
+  expect first_name(tab) == "theirs" and tab.is_disabled("Undo")
+}
