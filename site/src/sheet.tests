@@ -1,6 +1,7 @@
 import json
+import random
 import test_tabs { BrowserTab, css, open_blank_tab, open_tab, wait }
-import ./helpers { choose, count_shown, keep_only_api, lose, open_example }
+import ./helpers { choose, count_shown, keep_only_api, lose, open_example, service }
 
 with test_tabs
 
@@ -174,4 +175,128 @@ test "however someone comes to their own cluster, it's either shown or said to b
   expect tab.is_visible(unreadable) == not is_mine
   expect tab.screen().contains("this is your own cluster") == (is_mine and arrival == :damaged_link)
   expect tab.stored(:local, "cluster") == saved
+}
+
+// The slow model of Undo, from the ticket's words. Each version of a cluster is known by the name
+// of its one service, and `at` is the one that's shown.
+data Versions { names: List<Text>, at: Size = 0 }
+
+fn Versions.current(self) -> Text { @names[@at] }
+
+fn Versions.add(edit self, name: Str) {
+  if name == @current() { return }
+  @names.truncate(@at + 1)
+  @names.push(name)
+  @at += 1
+}
+
+// `pages` is the browser's history. It has the name in each link, or none for one's own cluster.
+data Visit { own: Versions, linked: Versions? = none, pages: List<Text?>, page: Size = 0 }
+
+fn Visit.shown(self) -> edit Versions {
+  if edit @linked is some(versions) { versions } else { @own }
+}
+
+fn Visit.go_to(edit self, page: Size) {
+  if @linked is some(left) { @pages[@page] = left.current() }
+  @page = page
+  if @pages[page] != @linked?.current() {
+    @linked = @pages[page].map(name => Versions { names: [name] })
+  }
+}
+
+fn Visit.open(edit self, name: Text?) {
+  @pages.truncate(@page + 1)
+  @pages.push(name)
+  @go_to(@page + 1)
+}
+
+fn cluster_named(name: Str) -> Inputs {
+  var named = Example.shop.inputs()
+  named.requirements.services = [service(0, name, 1, 100, 100)]
+  named
+}
+
+type Move = rename | undo | redo | open_link | back | forward | back_to_mine | save | other_tab
+
+// A move that isn't on offer is skipped. Any cluster that it makes is given the `fresh` name.
+fn make_move(tab: BrowserTab, edit model: Visit, move: Move, fresh: Str) {
+  shown = copy model.shown()
+  match move {
+    :rename => {
+      // The focus stays in the field, so the step is still under way at the next move.
+      tab.focus("Copy link")
+      tab.type("Name of service 1", fresh)
+      model.shown().add(fresh)
+    }
+    :undo if shown.at > 0 => {
+      tab.click("Undo")
+      model.shown().at -= 1
+    }
+    :redo if shown.at + 1 < shown.names.size => {
+      tab.click("Redo")
+      model.shown().at += 1
+    }
+    :open_link => {
+      tab.visit("/#{link.fragment_for(cluster_named(fresh))}")
+      model.open(fresh)
+    }
+    :back if model.page > 0 => {
+      tab.back()
+      model.go_to(model.page - 1)
+    }
+    :forward if model.page + 1 < model.pages.size => {
+      tab.forward()
+      model.go_to(model.page + 1)
+    }
+    :back_to_mine if model.linked is not none => {
+      tab.click("Back to mine")
+      model.open(none)
+    }
+    :save if model.linked is not none => {
+      tab.click("Save it in place of mine")
+      model.open(none)
+      model.own.add(shown.current())
+    }
+    :other_tab => {
+      tab.store(:local, "cluster", json.encode(cluster_named(fresh)))
+      model.own = Versions { names: [fresh] }
+    }
+    else => {}
+  }
+}
+
+test "wherever links, Back and Forward lead, Undo and Redo follow the shown cluster's own steps" {
+  set_time_limit(120s)
+
+  tab = open_blank_tab()
+  tab.store(:local, "cluster", json.encode(cluster_named("mine")))
+  tab.visit("/")
+  var model = Visit { own: Versions { names: ["mine"] }, pages: [none] }
+  var rng = random.new(each(0..8))
+
+  // Another tab's change is the rarest, so that there are steps to lose.
+  moves = Move.all + Move.all.filter(it => it != :other_tab) + [Move.rename, :undo, :undo]
+  for turn in 0..80 {
+    make_move(tab, edit model, moves[rng.below(moves.size)], "{turn}")
+    shown = model.shown()
+    expect tab.value("Name of service 1") == shown.current()
+    expect tab.is_enabled("Undo") == (shown.at > 0)
+    expect tab.is_enabled("Redo") == (shown.at + 1 < shown.names.size)
+    expect tab.stored(:local, "cluster") == json.encode(cluster_named(model.own.current()))
+    expect tab.count(css(".shared")) == (if model.linked is none { 0 } else { 1 })
+    expect tab.count(css(".shared"), showing: "untouched") == 0 or model.own.current() == "mine"
+  }
+}
+
+test "a replaced cluster can be brought back after hundreds of later steps" {
+  set_time_limit(120s)
+
+  tab = open_tab("/")
+  tab.type("Name of service 1", "mine")
+  open_example(tab, Example.blank.title)
+  tab.click("Replace")
+  for _ in 0..250 { tab.click("Keep every zone the same size") }
+  for _ in 0..=250 { tab.click("Undo") }
+  expect tab.value("Name of service 1") == "mine"
 }
