@@ -90,6 +90,7 @@ These are only tested.
 - Mebibytes are rounded up, by less than a thousandth of a GiB for each copy, which errs on the safe side. So 64Mi is 0.063, and 128 such copies take two machines of 8 GiB and not one. The answers and proofs are for the rounded figure, which the field shows.
 - It keeps a service's copies apart only where a setting asks it to, and doesn't limit disks, ports or a machine's number of copies. A real scheduler may pack less tightly.
 - A cluster that comes in a link is kept apart from your own until you save it. Changes to it go in the address, so a reload or Back keeps them.
+- Your own cluster keeps every step of its Undo and Redo until you leave or reload the page, wherever links, Back and Forward take you. Only another tab's change ends them, since Undo would erase it. While a link is shown, Undo changes only the link's cluster, and those steps end when you leave that link.
 - If the saved cluster can't be read, the page shows the shop, with a notice that stays until it's dismissed or something is changed. Dismissing it leaves the saved text alone, so the notice is back at the next visit. A sound link has no notice until "Back to mine".
 - An example replaces all of the inputs, prices included. The page asks first, unless they're an example that hasn't been changed.
 - The custom size starts with no price entered. A price that's entered, even 0, stays as it is when the size or the other prices change, and keeps the size in the comparison until the field is emptied. In an older link or save, the price counts as entered if the custom size was in its comparison.

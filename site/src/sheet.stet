@@ -10,17 +10,18 @@ import ./link
 import ./rules/quotes { Quote, quote_each, quote_for }
 
 // Undoing past another tab's change would erase it.
-live store = storage.slot(
-  "cluster",
-  Example.shop.inputs(),
-  on.outside_change: if not @is_shared { forget_history() },
-)
+live store = storage.slot("cluster", Example.shop.inputs(), on.outside_change: forget_own_history())
 
 // Inputs that came in a link. They're kept apart, so that opening one never replaces saved work.
 // Changes to them are written back to the address.
 var shared: Inputs? = none
 
-var history = undo.History<Inputs>.new(max_steps: 200)
+// The steps of the inputs that are shown. None is dropped for its age, since it may be all that's
+// left of a cluster that was replaced.
+var history = undo.History<Inputs>.new(max_steps: Size.largest())
+
+// The steps of the person's own inputs, which wait here while a link is shown.
+var set_aside: undo.History<Inputs>? = none
 
 // The inputs from before the step that's under way, which isn't in the history yet.
 var step_start: Inputs? = none
@@ -90,9 +91,13 @@ fn put(replacement: Inputs) {
   }
 }
 
-fn forget_history() {
-  @history.clear()
-  @step_start = none
+fn forget_own_history() {
+  if @is_shared {
+    @set_aside = none
+  } else {
+    @history.clear()
+    @step_start = none
+  }
 }
 
 task follow_link {
@@ -123,8 +128,11 @@ task report_unreadable {
 
 fn show_shared(theirs: Inputs?) {
   if theirs == @shared { return }
+  end_step()
+  if not @is_shared { @set_aside = @history }
+  @history.clear()
+  if theirs is none and @set_aside.take() is some(own) { @history = own }
   @shared = theirs
-  forget_history()
 }
 
 // The browser's Back returns to the shared inputs, as they were left.

@@ -57,9 +57,10 @@ action open_example(example: Example) {
   skip if running
 
   if not Example.all.any(other => other.inputs() == sheet.inputs) {
+    ending = if sheet.is_shared { "leave this link" } else { "leave" }
     has_agreed = await dialog.confirm(
       "Replace this cluster?",
-      detail: "Its services, settings and prices will all be replaced. You can undo that until you leave or reload the page. To keep it for longer, copy its link first.",
+      detail: "Its services, settings and prices will all be replaced. You can undo that until you {ending} or reload the page. To keep it for longer, copy its link first.",
       accept: "Replace",
       is_destructive: true,
     )
@@ -85,7 +86,7 @@ action copy_link() {
 view SharedNotice() {
   <aside class="shared row">
     <p>
-      "This cluster came in a link. Changes to it are kept only in the address, and your own is untouched."
+      "This cluster came in a link. Changes to it are kept only in the address, and don't affect your own."
     </p>
     <button class="small primary" on.click={sheet.keep_shared()}>"Save it in place of mine"</button>
     <button class="small" on.click={sheet.leave_shared()}>"Back to mine"</button>

@@ -26,7 +26,12 @@ test "a shared cluster can be changed without touching the saved one" {
   choose(tab, "Zones", "5")
   expect count_shown(tab) == ["10 machines"]
   tab.click("Back to mine")
-  expect count_shown(tab) == ["8 machines"] and tab.is_disabled("Undo")
+  expect count_shown(tab) == ["8 machines"]
+
+  // The only step to undo is their own choice of one zone.
+  tab.click("Undo")
+  expect count_shown(tab) == ["12 machines"] and tab.is_disabled("Undo")
+  tab.click("Redo")
   tab.reload()
   expect count_shown(tab) == ["8 machines"]
 }
@@ -194,4 +199,13 @@ test "another tab's change while a link is shown ends the Undo of one's own clus
   expect tab.value("Copies of web") == "6"
   tab.click("Back to mine")
   expect first_name(tab) == "theirs" and tab.is_disabled("Undo")
+}
+
+test "on a link, Replace promises Undo only for as long as the link is shown" {
+  tab = open_a_friends_link()
+  open_example(tab, Example.encoding.title)
+  expect tab.has_text(css("dialog"), "You can undo that until you leave this link or reload")
+  tab.click("Replace")
+  tab.click("Undo")
+  expect count_shown(tab) == ["16 machines"]
 }
