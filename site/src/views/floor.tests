@@ -390,3 +390,15 @@ test "a service that's one to a machine has its own copies placed first" {
   expect placed(tab) == ["A1 has 1 × big", "A1 has 1 × small"]
   expect left_out(tab) == ["1 × small", "1 × big (extra)", "2 × small (extra)"]
 }
+
+test "an update can start from every tab of a smaller count that's called resilient" {
+  set_time_limit(120s)
+
+  tab = open_a_and_b()
+  tab.click("Keep every zone the same size")
+  tab.type("Machines to try", "5")
+  expect count_shown(tab) == ["6 machines"]
+  expect tab.texts(css(".trial b")) == ["Resilient on 5 machines."]
+  expect_only_extras_to_go(tab, [4, 3], [1, 1])
+  expect tab.texts(css(".trial b")) == ["Resilient on 5 machines."]
+}
