@@ -1,5 +1,6 @@
 // Where the copies are during an update, and between updates.
 import ./cluster { Cluster }
+import ./judgment { judge }
 import ./layout {
   Outages, a_loss_makes_no_room, is_layout_of, is_without_extras, loads_still_move_whole,
   moves_loads_whole, outages_from, own_left_out, restarts_own_first, starts_own_first, uses_spares,
@@ -114,12 +115,15 @@ pub proof fn only_the_update_waits(working: Working, size: Size, lost: Size?) {
   }
 }
 
-// At the recommended count or above, with that zone lost or with none, starting an update only adds
-// extra copies to each machine. They all find room, unless the only zone is lost.
+// On any count that's called resilient, and at the recommended count or above, starting an update
+// only adds extra copies to each machine, with that zone lost or with none. They all find room,
+// unless the only zone is lost.
 pub proof fn an_update_moves_no_running_copy(working: Working, size: Size, lost: Size?) {
-  require size >= working.plan.cluster.size
   require if lost is some(zone) { zone < working.plan.cluster.zones }
   require outages_at(working, size, false) returns _ and outages_at(working, size, true) returns _
+  require size >= working.plan.cluster.size
+    or (judge(working.plan, outages_at(working, size, true)) returns _
+      and judge(working.plan, outages_at(working, size, true)).standing == :resilient)
 
   spec before = outages_at(working, size, false).layout_with(lost)
   spec during = outages_at(working, size, true).layout_with(lost)

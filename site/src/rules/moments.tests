@@ -96,3 +96,30 @@ test "at every count and on every tab, own copies come first, and what fitted is
 
   expect helped_all_up > 100 and helped_restarts > 100
 }
+
+test "a smaller count is drawn from its update if it's called resilient, and else packed tightly" {
+  set_time_limit(120s)
+
+  var rng = random.new(31), resilient = 0, fit_but_fell_short = 0
+  for _ in 0..100 {
+    worked =
+      work_out(plan_for(Requirements { ..draw_requirements(edit rng), has_even_zones: true }))
+    for size in 1..worked.plan.cluster.size {
+      (before, during) = (outages_at(worked, size, false), outages_at(worked, size, true))
+      if judge(worked.plan, during).standing != :resilient {
+        expect before == worked.plan.fit(worked.ordinary, size)
+        if during.all_fit() { fit_but_fell_short += 1 }
+        continue
+      }
+
+      resilient += 1
+      for lost in [none] + during.layouts.map(it => it.lost) {
+        running =
+          during.layout_with(lost).machines.map(it => it.replicas.filter(one => not one.is_extra))
+        expect before.layout_with(lost).machines.map(it => it.replicas) == running
+      }
+    }
+  }
+
+  expect resilient > 20 and fit_but_fell_short > 5
+}
