@@ -54,7 +54,7 @@ These are proved for every answer that's given, in site/src/rules, comparison.st
 
 **Updates, and counts that are too small**
 
-- **At the recommended count or above, starting an update moves no running copy,** on any tab. The extra copies all find room beside the running ones, unless the only zone is down. That may not hold on a smaller count, even one that's called resilient.
+- **On any count that's called resilient, starting an update moves no running copy,** on any tab. The same goes for the recommended count and any larger one, resilient or not. The extra copies all find room beside the running ones, unless the only zone is down.
 - **A copy is left out only if no running machine, as it's drawn, has a place for it.** Another arrangement might leave out fewer.
 - **Own copies come before extra ones.** No own copy is left out that would fit on a machine in place of that machine's extra copies. The exception is a lost zone's tab, where the extra copies that were already running in other zones keep their places. With all zones up, an update leaves out no more own copies than the same count does between updates. Nothing is rearranged where every copy fits.
 - **The page says that only the update has to wait exactly when some extra copies are left out, and no own ones.** Such a count isn't resilient.
@@ -78,7 +78,7 @@ These are only tested.
 - The count is for the worst moment, when a zone is down and every service that surges is being updated. A surge is rounded up to whole copies for each service.
 - Overhead is a fixed amount and a share of each machine, added together.
 - Machines are all one size, and are dealt to the zones in turn. When a zone is lost, its machines' loads move whole to spare ones, and the other copies stay put. If a count that's being tried has too few spares, the other lost copies go in any gaps that they fit, those that need the most processors first. If that leaves an own copy out, the extra copies that restarted give their places up, and take what's left after the own ones. With a setting on, the recommended count may have too few spares as well, and where those gaps would leave a copy out, the search's own restart is drawn.
-- At the recommended count or above, the drawing between updates is the update's without its extra copies, so a machine that held only those is spare. It may use more machines than the working's "Pack whole copies", which is the tight packing. A smaller count is drawn with the tight packing, and an update may not be able to start from that.
+- At the recommended count or above, and on a smaller one that's called resilient, the drawing between updates is the update's without its extra copies, so a machine that held only those is spare. It may use more machines than the working's "Pack whole copies", which is the tight packing. Any other count is drawn with the tight packing, and an update may not be able to start from that.
 - If the update's packing would leave an own copy out with all zones up, the own copies are drawn where they are between updates, and the extra ones go in the gaps, those that need the most processors first. Nothing picks the own copies so that the fewest are left out. With a zone down, an update may leave out more of them than the same tab does between updates.
 - With a setting on, a smaller count is drawn with the copies shared out between the zones that have machines. If that leaves more of them out than a tight packing does with all zones up, the tight one is drawn, and fewer may stay up. A copy that's left out doesn't count as staying up. A tab is marked if too few stay up, even where every copy fits.
 - With a setting on, the line under the working says whether the count is known to be the fewest. Its bound doesn't see which copies can share a machine once they're spread, so it may say that a longer search might find a smaller count where none would, and call such a count "not shown to be resilient".

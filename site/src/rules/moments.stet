@@ -9,30 +9,7 @@ import ./machine { replicas_on, solitary_copies_in }
 import ./spread { Spread }
 import ./uptime { keeps_as_many_up, keeps_enough_up, own_copies_in }
 import ./working { Working }
-
-// What happens on `size` machines, at one moment or the other. A count that's enough leaves room
-// for the extra copies between updates too. A smaller one is packed as tightly as it can be.
-pub fn outages_at(working: Working, size: Size, is_updating: Bool) -> Outages {
-  claim result.cluster.zones == working.plan.cluster.zones and result.cluster.size == size
-  claim result.packing == if is_updating { working.plan.packing } else { working.ordinary }
-  claim if is_updating { result == outages_in_update(working, size) }
-  claim if not is_updating and size < working.plan.cluster.size {
-    result == working.plan.fit(working.ordinary, size)
-  }
-
-  claim if is_updating or size < working.plan.cluster.size { uses_spares(result) }
-  claim if size >= working.plan.cluster.size {
-    keeps_enough_up(result.all_up, working.plan.requirements.services)
-  }
-
-  plan = working.plan
-  if is_updating { return outages_in_update(working, size) }
-  if size < plan.cluster.size { return plan.fit(working.ordinary, size) }
-  during = plan.outages(size)
-  between = during.without_extras(working.ordinary)
-  proof keeps_as_many_up(during.all_up, between.all_up, plan.requirements.services)
-  between
-}
+import ./plan { Plan }
 
 // At a count that's too small, the extra copies are the first to be left out.
 pub fn outages_in_update(working: Working, size: Size) -> Outages {
@@ -63,11 +40,56 @@ pub fn outages_in_update(working: Working, size: Size) -> Outages {
   outages_from(start.all_up, plan.packing, start.restarts).restarting_own_first()
 }
 
+// What happens between updates, given what happens `during` one. A count that's enough leaves room
+// for the extra copies then too. Any other is packed as tightly as it can be.
+pub fn outages_between(working: Working, during: Outages) -> Outages {
+  require during.packing == working.plan.packing
+  require during.cluster.zones == working.plan.cluster.zones
+  require if during.cluster.size >= working.plan.cluster.size {
+    during.all_up.waiting.is_empty() and (during.cluster.zones == 1 or during.all_fit())
+  }
+
+  claim result.cluster == during.cluster and result.packing == working.ordinary
+  claim if is_enough(working.plan, during) {
+    during.all_up.waiting.is_empty() and result == during.without_extras(working.ordinary)
+  } else {
+    result == working.plan.fit(working.ordinary, during.cluster.size) and uses_spares(result)
+  }
+
+  if not is_enough(working.plan, during) {
+    return working.plan.fit(working.ordinary, during.cluster.size)
+  }
+
+  proof a_loss_makes_no_room(during.layouts[0], during.all_up, during.packing, 0)
+  during.without_extras(working.ordinary)
+}
+
+// The recommended count is enough even if it isn't resilient, as with one zone.
+fn is_enough(plan: Plan, during: Outages) -> Bool {
+  during.cluster.size >= plan.cluster.size or judge(plan, during).standing == :resilient
+}
+
+// The recommended count and any larger one keep enough up, in an update and between updates.
+pub proof fn enough_stay_up_at_both_moments(working: Working, size: Size) {
+  require size >= working.plan.cluster.size
+  require outages_in_update(working, size) returns _
+  require outages_between(working, outages_in_update(working, size)) returns _
+
+  spec during = outages_in_update(working, size)
+  spec before = outages_between(working, during)
+  spec services = working.plan.requirements.services
+  claim keeps_enough_up(during.all_up, services) and keeps_enough_up(before.all_up, services)
+
+  keeps_as_many_up(during.all_up, before.all_up, services)
+}
+
 // With all zones up, an update leaves out no more own copies than the same count does between them.
 pub proof fn an_update_leaves_out_no_more_own_copies(working: Working, size: Size) {
-  require outages_at(working, size, false) returns _ and outages_at(working, size, true) returns _
-  claim own_left_out(outages_at(working, size, true).all_up)
-    <= own_left_out(outages_at(working, size, false).all_up)
+  require outages_in_update(working, size) returns _
+  require outages_between(working, outages_in_update(working, size)) returns _
+
+  spec during = outages_in_update(working, size)
+  claim own_left_out(during.all_up) <= own_left_out(outages_between(working, during).all_up)
 }
 
 // Putting own copies first changes no drawing that has a place for every copy without it.
@@ -120,13 +142,13 @@ pub proof fn only_the_update_waits(working: Working, size: Size, lost: Size?) {
 // unless the only zone is lost.
 pub proof fn an_update_moves_no_running_copy(working: Working, size: Size, lost: Size?) {
   require if lost is some(zone) { zone < working.plan.cluster.zones }
-  require outages_at(working, size, false) returns _ and outages_at(working, size, true) returns _
+  require outages_in_update(working, size) returns _
+  require outages_between(working, outages_in_update(working, size)) returns _
   require size >= working.plan.cluster.size
-    or (judge(working.plan, outages_at(working, size, true)) returns _
-      and judge(working.plan, outages_at(working, size, true)).standing == :resilient)
+    or judge(working.plan, outages_in_update(working, size)).standing == :resilient
 
-  spec before = outages_at(working, size, false).layout_with(lost)
-  spec during = outages_at(working, size, true).layout_with(lost)
+  spec before = outages_between(working, outages_in_update(working, size)).layout_with(lost)
+  spec during = outages_in_update(working, size).layout_with(lost)
   claim is_without_extras(before, during)
   claim if lost is none or working.plan.cluster.zones > 1 { during.waiting.is_empty() }
 }
@@ -134,10 +156,11 @@ pub proof fn an_update_moves_no_running_copy(working: Working, size: Size, lost:
 // If the update has enough spare machines, a lost zone's loads move whole between updates too.
 pub proof fn spares_take_whole_loads(working: Working, size: Size, zone: Size) {
   require size >= working.plan.cluster.size and zone < working.plan.cluster.zones
-  require outages_at(working, size, false) returns _ and outages_at(working, size, true) returns _
+  require outages_in_update(working, size) returns _
+  require outages_between(working, outages_in_update(working, size)) returns _
 
-  spec before = outages_at(working, size, false)
-  spec during = outages_at(working, size, true)
+  spec during = outages_in_update(working, size)
+  spec before = outages_between(working, during)
   claim if during.all_up.has_spares_for(zone) {
     moves_loads_whole(before.layouts[zone], before.all_up)
   }
@@ -149,9 +172,12 @@ pub proof fn spares_take_whole_loads(working: Working, size: Size, zone: Size) {
 // service that's one to a machine.
 pub proof fn no_drawing_doubles_up(working: Working, size: Size, is_updating: Bool, lost: Size?) {
   require if lost is some(zone) { zone < working.plan.cluster.zones }
-  require outages_at(working, size, is_updating) returns _
+  require outages_in_update(working, size) returns _
+  require is_updating or outages_between(working, outages_in_update(working, size)) returns _
 
-  spec drawn = outages_at(working, size, is_updating).layout_with(lost)
+  spec during = outages_in_update(working, size)
+  spec outages = if is_updating { during } else { outages_between(working, during) }
+  spec drawn = outages.layout_with(lost)
   claim every position, service in working.plan.requirements.services {
     if service.is_one_to_a_machine {
       every machine in drawn.machines { machine.replicas.count(it => it.service == position) <= 1 }
@@ -159,7 +185,7 @@ pub proof fn no_drawing_doubles_up(working: Working, size: Size, is_updating: Bo
   }
 
   services = working.plan.requirements.services
-  packing = outages_at(working, size, is_updating).packing
+  packing = outages.packing
   prove is_layout_of(drawn, packing)
   prove every replica in replicas_on(drawn.machines) { replicas_on(packing.machines).has(replica) }
   prove every replica in replicas_on(packing.machines) {

@@ -20,7 +20,8 @@ test "an update's extra copies start in the gaps that are drawn between updates"
   services = rows[..min(rows.size, 4)].map(row => service("x", row.0, row.1 * 100, row.2 * 1000))
   worked = work_out(plan_for(Requirements { ..requiring(services), zones }))
   size = worked.plan.cluster.size + more
-  (before, during) = (outages_at(worked, size, false), outages_at(worked, size, true))
+  during = outages_in_update(worked, size)
+  before = outages_between(worked, during)
   for lost in [none] + during.layouts.map(it => it.lost) {
     for position, busy in during.layout_with(lost).machines {
       var started = copy before.layout_with(lost).machines[position]
@@ -80,8 +81,8 @@ test "at every count and on every tab, own copies come first, and what fitted is
   for _ in 0..200 {
     worked = work_out(plan_for(draw_requirements(edit rng)))
     for size in 1..=worked.plan.cluster.size {
-      (during, plain) = (outages_at(worked, size, true), worked.plan.outages(size))
-      expect own_missing(during.all_up) <= own_missing(outages_at(worked, size, false).all_up)
+      (during, plain) = (outages_in_update(worked, size), worked.plan.outages(size))
+      expect own_missing(during.all_up) <= own_missing(outages_between(worked, during).all_up)
       for lost in [none] + during.layouts.map(it => it.lost) {
         (drawn, before) = (during.layout_with(lost), plain.layout_with(lost))
         expect_own_first(drawn, during.all_up)
@@ -105,7 +106,8 @@ test "a smaller count is drawn from its update if it's called resilient, and els
     worked =
       work_out(plan_for(Requirements { ..draw_requirements(edit rng), has_even_zones: true }))
     for size in 1..worked.plan.cluster.size {
-      (before, during) = (outages_at(worked, size, false), outages_at(worked, size, true))
+      during = outages_in_update(worked, size)
+      before = outages_between(worked, during)
       if judge(worked.plan, during).standing != :resilient {
         expect before == worked.plan.fit(worked.ordinary, size)
         if during.all_fit() { fit_but_fell_short += 1 }

@@ -1,5 +1,5 @@
 import ./cluster { Zones }
-import ./moments { outages_at }
+import ./moments { outages_between, outages_in_update }
 import ./plan { Requirements, plan_for, recommend, requiring, service }
 import ./resources { Need, Overhead, Percent, Resources }
 import ./working { work_out }
@@ -48,7 +48,8 @@ test "the recommended count and any larger one keep both settings, and no count 
 
   recommended = worked.plan.cluster.size
   for size in [recommended, tried] {
-    outages = outages_at(worked, size, is_updating)
+    during = outages_in_update(worked, size)
+    outages = if is_updating { during } else { outages_between(worked, during) }
     for position, wanted in services {
       for layout in outages.layouts + [outages.all_up] {
         on_each =

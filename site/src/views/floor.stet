@@ -4,7 +4,7 @@ import widgets/tabs
 import ../drill
 import ../inputs { label_of }
 import ../rules/fitting { fitting_with }
-import ../rules/moments { outages_at, outages_in_update }
+import ../rules/moments { outages_between, outages_in_update }
 import ../rules/usage { Use }
 import ../rules/working { Working }
 import ../scene { Scene }
@@ -19,11 +19,7 @@ pub view Floor(working: Working) {
   live plan = working.plan
   live cluster = drill.cluster_in_place_of(@plan.cluster)
   live in_update = outages_in_update(working, @cluster.size)
-  live outages = if drill.is_updating {
-    @in_update
-  } else {
-    outages_at(working, @cluster.size, false)
-  }
+  live outages = if drill.is_updating { @in_update } else { outages_between(working, @in_update) }
 
   live scene = Scene {
     layout: @outages.layout_with(drill.lost),
