@@ -3,6 +3,7 @@ import ../helpers {
   choose, cost_shown, count_shown, keep_only_api, lose, open_four_kept_up, open_services, service,
   stayed_up, steps_shown, widths,
 }
+import ../rules/workload { Service }
 
 with test_tabs
 
@@ -133,4 +134,22 @@ test "the last step says when it's zones that are needed, and when nothing can b
   tab.type("Copies of a", "1")
   expect last_reason(tab) == "No layout could keep up any of the copies that you asked for."
   expect tab.texts(css(".step .added")).last() == "+0"
+}
+
+test "an update with no extra copies adds no machine" {
+  services = [
+    service(0, "web", 15, 500, 3000),
+    service(1, "api", 4, 1000, 2000),
+    service(2, "search", 9, 500, 12_000),
+    service(3, "cache", 4, 2500, 2000),
+  ]
+
+  // Either no service surges, or they all do and the surge is 0%.
+  surges = each(false, true)
+  tab = open_services(services.map(it => Service { ..it, surges }), 8)
+  if surges { tab.type("Surge in percent", "0") }
+  choose(tab, "Zones", "2")
+  expect steps_shown(tab) == ["6", "6", "6", "6", "12"]
+  expect count_shown(tab) == ["12 machines"] and cost_shown(tab) == "$3,360"
+  expect tab.is_visible("Every service is updated in place, with no extra copies.")
 }
