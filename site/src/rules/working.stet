@@ -33,6 +33,11 @@ pub fn work_out(plan: Plan) -> Working {
     is_count_after(step.machines, step.stage, plan, result.ordinary)
   }
 
+  // An update that starts no extra copies adds no machine.
+  claim if plan.requirements.services.all(it => it.extra_copies(plan.requirements.surge) == 0) {
+    every step in result.steps { step.stage != :updates or step.added == 0 }
+  }
+
   // Between updates, each service has just its own copies, on the same size of machine.
   claim result.ordinary.room == plan.packing.room
   claim are_copies_of(replicas_on(result.ordinary.machines), plan.requirements.services, 0)

@@ -162,3 +162,18 @@ test "the check confirms the search's bound on large problems, and the packing i
 
   expect above_plain_bound > 0 and unsettled > 0
 }
+
+// Another order seldom changes how many machines there are, so this compares what's left on each.
+test "the same copies are packed alike, and get the same bound, in any order" {
+  set_time_limit(120s)
+
+  var rng = random.new(37)
+  for _ in 0..300 {
+    var all = draw_copies(real_rooms[1], 6, 12, 8, edit rng)
+    first = plan.pack_tightly(all, real_rooms[1])
+    rng.shuffle(edit all)
+    second = plan.pack_tightly(all, real_rooms[1])
+    expect second.machines.map(it => it.free) == first.machines.map(it => it.free)
+    expect second.at_least == first.at_least
+  }
+}
