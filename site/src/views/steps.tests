@@ -153,3 +153,41 @@ test "an update with no extra copies adds no machine" {
   expect count_shown(tab) == ["12 machines"] and cost_shown(tab) == "$3,360"
   expect tab.is_visible("Every service is updated in place, with no extra copies.")
 }
+
+// Opens the services in the order that's given, or in reverse.
+fn open_either_way(services: [Service]) -> BrowserTab {
+  open_services(if each(false, true) { services.reversed() } else { services.list() }, 8)
+}
+
+fn surging(id: Int, copies: Int, cpu: Int, memory: Int) -> Service {
+  Service { ..service(id, "", copies, cpu, memory), surges: true }
+}
+
+test "the order of the rows doesn't change the count, or promise a saving" {
+  tab = open_either_way([
+    surging(0, 2, 1000, 12_000),
+    surging(1, 11, 2000, 1000),
+    service(2, "", 7, 100, 2000),
+    surging(3, 4, 500, 4000),
+    surging(4, 4, 1500, 2000),
+    service(5, "", 2, 500, 1000),
+  ])
+
+  choose(tab, "Zones", "4")
+  expect steps_shown(tab) == ["5", "5", "5", "6", "8"]
+  expect count_shown(tab) == ["8 machines"] and cost_shown(tab) == "$2,240"
+  expect tab.texts(css(".saving dd")) == ["This one"]
+}
+
+test "the order of the rows doesn't change the count that keeps copies apart" {
+  tab = open_either_way([
+    Service { ..surging(0, 2, 3000, 6000), must_stay_up: 1 },
+    surging(1, 12, 250, 500),
+    Service { ..surging(2, 1, 3000, 4000), is_one_to_a_machine: true },
+    surging(3, 11, 2500, 8000),
+    surging(4, 7, 2000, 8000),
+  ])
+
+  expect steps_shown(tab) == ["7", "8", "8", "10", "15", "15"]
+  expect count_shown(tab) == ["15 machines"] and cost_shown(tab) == "$4,200"
+}
