@@ -42,7 +42,8 @@ These are proved for every answer that's given, in site/src/rules, comparison.st
 - **A copy that's too large for the machine is named.** The services named are exactly those that don't fit after overhead. If there are none, there's a count. A copy is called too large for every size exactly when it fits on none that's offered.
 - **No machine is added for zone loss beyond what the packing needs.** Any smaller count would have fewer machines left than the packing uses, when its largest zone is lost. If the zones are kept even, that's any smaller even count. Only keeping copies apart adds more, and even zones stay even.
 - **No packing could use fewer machines than the page's bound,** which is the figure under the working. With a setting on, that figure is for the whole count, and for even zones if they're kept even.
-- **The working adds up to the recommended count.** Its first two steps are the fewest machines that hold the totals, before and after overhead. The next two count the machines of actual packings, without the extra copies and with them. It isn't proved that the difference is due to the update, and REVIEWS.md has a case where it isn't.
+- **The working adds up to the recommended count.** Its first two steps are the fewest machines that hold the totals, before and after overhead. The next two count the machines of actual packings, without the extra copies and with them. Where there are extra copies, it isn't proved that no tighter packing would close the difference.
+- **An update with no extra copies adds no machine,** and the count follows from the packing in "Pack whole copies".
 
 **Losing a zone**
 

@@ -111,8 +111,15 @@ fn ordinary_packing(plan: Plan) -> Packing {
     replicas_on(result.machines),
     replicas_on(plan.packing.machines).filter(it => not it.is_extra),
   )
+  claim if plan.requirements.services.all(it => it.extra_copies(plan.requirements.surge) == 0) {
+    result == plan.packing
+  }
 
-  running = plan.packing.machines.flat_map(it => it.replicas).filter(it => not it.is_extra)
+  copies = plan.packing.machines.flat_map(it => it.replicas)
+  extra = copies.first_where(it => it.is_extra) else return plan.packing
+  prove copies.count(it => it.service == extra.service and it.is_extra) > 0
+
+  running = copies.filter(it => not it.is_extra)
   searched = pack_tightly(running, plan.packing.room)
   if searched.machines.size <= plan.packing.machines.size { return searched }
   pack_in_order(running, plan.packing.room, at_least: searched.at_least)

@@ -43,10 +43,13 @@ pub fn shorter(take first: List<Mix>, take second: List<Mix>) -> List<Mix> {
   if second.size < first.size { second } else { first }
 }
 
+// The search breaks ties by the order of the kinds, so that mustn't come from the order of the
+// copies.
 fn positions_by_need(replicas: [Replica]) -> Map<Need, List<Size>> {
   var positions = Map<Need, List<Size>>()
   for position, replica in replicas { positions.get_or_insert(replica.need, []).push(position) }
-  positions
+  kinds = positions.map((need, found) => (need, copy found))
+  Map.of(kinds.sorted_by(it => (-it.0.cpu, -it.0.memory)), it => it)
 }
 
 fn backlog_of(kinds: Map<Need, List<Size>>, room: Resources) -> Backlog {
