@@ -95,7 +95,9 @@ pub fn recommend(requirements: Requirements, size: Resources) -> Outcome {
   too_large = requirements.services.filter(service => not service.need.fits_in(room))
   if not too_large.is_empty() { return :too_large(too_large) }
 
-  packed = pack_tightly(workload.replicas(requirements.services, requirements.surge), room)
+  ranks = workload.search_ranks(requirements.services)
+  copies = workload.replicas(requirements.services, requirements.surge)
+  packed = pack_tightly(copies.sorted_by(it => ranks[it.service]), room)
   for_room = cluster_for(packed.machines.size, requirements)
   apart = if requirements.has_setting() {
     some(keep_apart(packed, requirements.services, for_room, requirements.has_even_zones))

@@ -61,6 +61,29 @@ pub fn Service.zones_needed(self, zones: Zones) -> Size {
 // One copy's need for each service.
 pub fn needs_of(services: [Service]) -> List<Need> { services.map(service => service.need) }
 
+// The services' positions, in the order that a search takes them. It goes by all that a count can
+// depend on and nothing else, so that no count depends on the order of the rows, or on their names.
+pub fn search_order(services: [Service]) -> List<Size> {
+  List.filled_by(services.size, position => Size(position)).sorted_by(position => {
+    it = services[position]
+    (
+      -it.need.cpu,
+      -it.need.memory,
+      -it.copies,
+      -it.must_stay_up,
+      not it.is_one_to_a_machine,
+      not it.surges,
+    )
+  })
+}
+
+// Each service's place in that order.
+pub fn search_ranks(services: [Service]) -> List<Size> {
+  var ranks = List.filled(services.size, Size(0))
+  for rank, position in search_order(services) { ranks[position] = rank }
+  ranks
+}
+
 // All the copies that run while every service is being updated. With a surge of 0, they're the
 // ones that run on an ordinary day.
 pub fn replicas(services: [Service], surge: Percent) -> List<Replica> {

@@ -2,21 +2,24 @@
 import ../rules/cluster { Zones }
 import ../rules/gaps { Spots }
 import ../rules/packing { Packing }
-import ../rules/workload { Service }
+import ../rules/workload { Service, search_order, search_ranks }
 import ./mixes { Backlog, Mix }
 
-// Each service is a kind of its own in the backlog. A zone may have `most_in_a_zone` of its own
-// copies, and any of its `extras`.
-pub data Demand { backlog: Backlog, zones: Zones, most_in_a_zone: List<Int>, extras: List<Int> }
+// Each service is a kind of its own in the backlog. They're numbered in the search's order, and
+// `positions` has their rows. A zone may have `most_in_a_zone` of a service's own copies, and any of
+// its `extras`.
+pub data Demand { backlog: Backlog, zones: Zones, positions: List<Size>, most_in_a_zone: List<Int>, extras: List<Int> }
 
 // For the copies that are in the packing, whose loads it also gives.
-pub fn demand_of(packing: Packing, services: [Service], zones: Zones) -> (Demand, List<Mix>) {
+pub fn demand_of(packing: Packing, rows: [Service], zones: Zones) -> (Demand, List<Mix>) {
+  (positions, ranks) = (search_order(rows), search_ranks(rows))
+  services = positions.map(position => rows[position])
   var counts = List.filled(services.size, 0), loads = List<Mix>()
   for machine in packing.machines {
     var load = List.filled(services.size, 0)
     for replica in machine.replicas {
-      load[replica.service] += 1
-      counts[replica.service] += 1
+      load[ranks[replica.service]] += 1
+      counts[ranks[replica.service]] += 1
     }
 
     loads.push(load)
@@ -31,7 +34,7 @@ pub fn demand_of(packing: Packing, services: [Service], zones: Zones) -> (Demand
   }
 
   most_in_a_zone = services.map(it => it.copies - it.kept_up(zones))
-  (Demand { backlog, zones, most_in_a_zone, extras }, loads)
+  (Demand { backlog, zones, positions, most_in_a_zone, extras }, loads)
 }
 
 // How many of a service's own copies are too many for their zones, if each zone has this share of
@@ -44,15 +47,15 @@ pub fn Demand.excess(self, service: Size, shares: [Int]) -> Int {
 // at `refuge`, or where there's none, with the rest of its load on a spare machine.
 pub data Bundle { service: Size, count: Int, home: Size, refuge: Size? = none }
 
-pub data Placement { zones: Zones, size: Size, services: Size, bundles: List<Bundle> }
+pub data Placement { zones: Zones, size: Size, positions: List<Size>, bundles: List<Bundle> }
 
 // Where the copies run. Each service's spots go round the zones, so that its own copies, which get
 // the first ones, are as evenly spread as they can be.
 pub fn Placement.homes(self) -> Spots {
-  var by_zone = List.filled(@services, List.filled(@zones, List<Size>()))
+  var by_zone = List.filled(@positions.size, List.filled(@zones, List<Size>()))
   for bundle in @bundles {
     for _ in 0..bundle.count {
-      by_zone[bundle.service][bundle.home % @zones].push(bundle.home)
+      by_zone[@positions[bundle.service]][bundle.home % @zones].push(bundle.home)
     }
   }
 
@@ -72,10 +75,10 @@ fn in_turn(lists: List<List<Size>>) -> List<Size> {
 
 // Where the zone's copies restart.
 pub fn Placement.refuges(self, zone: Size) -> Spots {
-  var spots = List.filled(@services, List<Size>())
+  var spots = List.filled(@positions.size, List<Size>())
   for bundle in @bundles {
     if bundle.home % @zones == zone and bundle.refuge is some(refuge) {
-      for _ in 0..bundle.count { spots[bundle.service].push(refuge) }
+      for _ in 0..bundle.count { spots[@positions[bundle.service]].push(refuge) }
     }
   }
 

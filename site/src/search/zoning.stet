@@ -82,5 +82,5 @@ fn placement_of(demand: Demand, racks: [Rack]) -> Placement {
     }
   }
 
-  Placement { zones: demand.zones, size, services: demand.extras.size, bundles }
+  Placement { zones: demand.zones, size, positions: demand.positions, bundles }
 }
