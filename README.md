@@ -71,6 +71,7 @@ These are only tested.
 - **That the search always ends with an answer.**
 - **How tight the packing and the bound are.** A poor search can waste machines or say "might fit" too often, but can't overfill a machine or give a false bound. Both are compared with trying every packing, on problems of a dozen copies or so. On large ones, tests see that the bound passes its check.
 - **How few machines keep copies apart.** For up to three services of three copies each, the count is compared with trying every layout, and has always been the fewest. On larger problems, tests see that it's close to the search's own floor.
+- **That neither the order of the services nor their names changes a count or a cost,** with or without settings. The searches take the services in an order of their own, by their needs, copies and settings. Tests shuffle and rename drawn services, and compare the working and the verdict on each smaller count. Drawings may differ.
 - **Some of the lesser figures.** Those are the cost beside each step of the working, that no step takes machines away, and how a cluster's total is split between overhead, spare and free room, and running and extra copies.
 - **Everything on the page.** The proofs stop at the values that the views are given. They don't cover reading the fields, whether a price was entered, passing the inputs and the right packing to the rules, the drawing, its marks, which sentence is shown, the saving from a cheaper size, undo, links or saved inputs. Page tests read the figures back and compare them with answers worked out by hand.
 

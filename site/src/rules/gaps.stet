@@ -26,9 +26,8 @@ pub fn fill_gaps(
 
   claim if replicas.is_empty() { machines == old machines and result.is_empty() }
 
-  // The largest go first. A copy like the last one needn't try the machines that had no place for
-  // it.
-  queue = replicas.sorted_by(kind_of)
+  // A copy like the last one needn't try the machines that had no place for it.
+  queue = largest_first(replicas)
   var left = List<Replica>(), next: Size = 0, last: Replica? = none
   for done, replica in queue {
     invariant is_permutation(
@@ -62,6 +61,21 @@ pub fn fill_gaps(
   }
 
   left
+}
+
+// Solitary copies with the same need go a service at a time, in the order that the services come up
+// here, so that their rows don't decide which are left out.
+fn largest_first(replicas: [Replica]) -> List<Replica> {
+  claim is_permutation(result, replicas)
+
+  var turns = Map<Size, Int>()
+  for replica in replicas {
+    if replica.is_solitary and not turns.has(replica.service) {
+      turns[replica.service] = turns.size
+    }
+  }
+
+  replicas.sorted_by(it => (-it.need.cpu, -it.need.memory, turns.get(it.service) else turns.size))
 }
 
 // Copies of one kind have a place on the same machines.

@@ -6,9 +6,15 @@ import ../rules/workload { Service, search_order, search_ranks }
 import ./mixes { Backlog, Mix }
 
 // Each service is a kind of its own in the backlog. They're numbered in the search's order, and
-// `positions` has their rows. A zone may have `most_in_a_zone` of a service's own copies, and any of
-// its `extras`.
-pub data Demand { backlog: Backlog, zones: Zones, positions: List<Size>, most_in_a_zone: List<Int>, extras: List<Int> }
+// `positions` has their rows. A zone may have `most_in_a_zone` of a service's own copies, and any
+// of its `extras`.
+pub data Demand {
+  backlog: Backlog,
+  zones: Zones,
+  positions: List<Size>,
+  most_in_a_zone: List<Int>,
+  extras: List<Int>,
+}
 
 // For the copies that are in the packing, whose loads it also gives.
 pub fn demand_of(packing: Packing, rows: [Service], zones: Zones) -> (Demand, List<Mix>) {
