@@ -32,17 +32,17 @@ test "no stage takes machines away" (rows: List<(Few, Cpu, Memory)>) {
 }
 
 test "an update doesn't seem to save a machine, where the search does worse without its copy" {
-  rows = [(1, 1750, 1), (7, 1250, 13), (3, 3000, 16), (1, 1500, 8), (5, 4000, 1), (5, 2000, 10)]
+  rows = [(1, 1250, 1), (5, 500, 10), (2, 2250, 2), (1, 2000, 3), (4, 750, 15)]
   var services =
     rows.map(row => Service { ..plan.service("x", row.0, row.1, row.2 * 1000), surges: false })
   services[0].surges = true
   found = plan.plan_for(plan.requiring(services))
   running = found.packing.machines.flat_map(it => it.replicas).filter(it => not it.is_extra)
   searched = pack_tightly(running, found.packing.room)
-  expect (searched.machines.size, found.packing.machines.size) == (9, 8)
+  expect (searched.machines.size, found.packing.machines.size) == (5, 4)
 
   ordinary = work_out(found).ordinary
-  expect ordinary.machines.size == 8 and ordinary.at_least == searched.at_least
+  expect ordinary.machines.size == 4 and ordinary.at_least == searched.at_least
 }
 
 test "any amounts within the limits get an answer that the bound doesn't contradict" (

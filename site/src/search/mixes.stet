@@ -14,6 +14,11 @@ pub fn Backlog.is_empty(self) -> Bool { @counts.all(count => count == 0) }
 
 pub fn Backlog.empty_mix(self) -> Mix { List.filled(@needs.size, 0) }
 
+// The same copies, with their kinds in the opposite order.
+pub fn Backlog.reversed(self) -> Backlog {
+  Backlog { room: @room, needs: @needs.reversed(), counts: @counts.reversed(), are_solitary: @are_solitary.reversed() }
+}
+
 // How many copies of one kind a machine could hold by themselves.
 pub fn Backlog.most_of(self, kind: Size) -> Int {
   if @are_solitary[kind] { return 1 }

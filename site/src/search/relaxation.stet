@@ -38,9 +38,22 @@ pub fn Bound.weighing(self, backlog: Backlog) -> Weighing {
   Weighing { weights, limit: (total_weight - 1) / (@machines - 1) }
 }
 
+// The order of the kinds breaks ties, and can cost a machine. So if the bound is missed, any steps
+// that are left go to trying the opposite order.
+pub fn round_relaxation(backlog: Backlog) -> Rounded {
+  var steps_left = step_budget
+  first = round_in_order(backlog, edit steps_left)
+  if steps_left <= 0 or first.mixes.size <= max(first.bound.machines, backlog.plain_bound()) {
+    return first
+  }
+
+  second = round_in_order(backlog.reversed(), edit steps_left).mixes.map(mix => mix.reversed())
+  if second.size < first.mixes.size { Rounded { ..first, mixes: second } } else { first }
+}
+
 // Loads the machines that the easier problem is surest of, and solves it again for what's left.
-pub fn round_relaxation(take backlog: Backlog) -> Rounded {
-  var loaded = List<Mix>(), bound = Bound {}, steps_left = step_budget
+fn round_in_order(take backlog: Backlog, edit steps_left: Int) -> Rounded {
+  var loaded = List<Mix>(), bound = Bound {}
   while not backlog.is_empty() and steps_left > 0 {
     relaxed = relax(backlog, edit steps_left)
     if loaded.is_empty() { bound = relaxed.bound }

@@ -42,3 +42,20 @@ test "the bound is confirmed even where the knapsack search runs out of steps" {
   expect not richest_mix(backlog, prices).is_best
   expect bound_confirmed(relaxed.bound, backlog) == relaxed.bound.machines
 }
+
+test "a packing that one order of the kinds misses is found in the opposite one" {
+  rows = [(5, 4000, 1), (3, 3000, 16), (5, 2000, 10), (1, 1750, 1), (1, 1500, 8), (7, 1250, 13)]
+  backlog = Backlog {
+    room: Resources { cpu: 7000, memory: 30_000 },
+    needs: rows.map(row => Need(Resources { cpu: row.1, memory: row.2 * 1000 })),
+    counts: rows.map(row => row.0),
+    are_solitary: List.filled(rows.size, false),
+  }
+
+  var steps_left = step_budget
+  expect round_in_order(backlog, edit steps_left).mixes.size == 9
+
+  found = round_relaxation(backlog).mixes
+  expect found.size == 8
+  expect List.filled_by(rows.size, kind => found.sum(mix => mix[kind])) == backlog.counts
+}
