@@ -8,13 +8,14 @@ import json
 import os
 import shutil
 import signal
+import statistics
 import subprocess
 import sys
 import tempfile
 import threading
 import time
 
-# Each match's box, from a picture of the window, as the color of each of its pixels.
+# The color of each pixel in each of the boxes, from a picture of the window.
 PIXELS = """async (picture, boxes) => {
   const bytes = Uint8Array.from(atob(picture), letter => letter.charCodeAt(0))
   const image = await createImageBitmap(new Blob([bytes]))
@@ -133,10 +134,14 @@ def stands_out(pixels, background):
     return max(contrast(pixel, background) for pixel in set(pixels))
 
 
+def look_of(area):
+    """Each channel's average and its spread, which tells a hatched area from a flat one."""
+    measures = (statistics.fmean, statistics.pstdev)
+    return [measure(channel) for channel in zip(*map(channels, area)) for measure in measures]
+
+
 def distance(first, second):
-    """How far apart two areas' average colors are, in the channel where they differ most."""
-    averages = [[sum(it) / len(area) for it in zip(*map(channels, area))] for area in (first, second)]
-    return max(abs(a - b) for a, b in zip(*averages))
+    return max(abs(a - b) for a, b in zip(look_of(first), look_of(second)))
 
 
 # What the shop's legend and totals have a swatch for, and the parts that each stands for.
@@ -171,6 +176,50 @@ def check_the_shop(tab, scheme):
         yield "the picked size's name is hard to read"
 
 
+# Labels each element that shows nothing but its background, each that has only text, and each icon.
+LABEL = """() => {
+  const labels = new Set()
+  const leaves = "body *:not(:has(*), input, svg *, :disabled, .sr-only), :not(:disabled) > svg"
+  for (const element of document.querySelectorAll(leaves)) {
+    const style = getComputedStyle(element)
+    const isPainted = style.backgroundImage != "none" || style.backgroundColor != "rgba(0, 0, 0, 0)"
+    const kind = element.matches("svg") ? "icon" : element.textContent.trim() ? "text" : isPainted && "mark"
+    if (!kind || !element.checkVisibility()) continue
+    element.dataset.checked = `${kind} ${element.closest("[class]:not(svg)").className}`
+    labels.add(element.dataset.checked)
+  }
+  return [...labels]
+}"""
+
+# Takes a zone down on a count that's too small, so that the other kinds of mark are drawn.
+CAUSE_AN_OUTAGE = """async () => {
+  for (const control of ["[aria-label*='Pack whole copies']", "[role=tab]:nth-child(2)"]) {
+    document.querySelector(control).click()
+    await new Promise(requestAnimationFrame)
+  }
+  scrollTo({ top: 0, behavior: "instant" })
+  return document.querySelectorAll(".waiting").length
+}"""
+
+
+def check_everything_shows(tab, scheme):
+    """Gives whatever the ordinary look paints or writes, and that doesn't stand out when forced."""
+    tab.take_picture(scheme, is_forced=False)
+    labels = tab.run(LABEL)
+    assert {label.split()[0] for label in labels} == {"mark", "text", "icon"}
+    tab.take_picture(scheme, is_forced=True)
+    page = commonest(tab.pixels(".masthead")[0])
+    for label in labels:
+        selector = f"[data-checked='{label}']"
+        if label.startswith("mark"):
+            if any(stands_out(mark, page) < 3 for mark in tab.pixels(selector, margin=1)):
+                yield f"{label} can't be seen"
+        else:
+            least = 3 if label.startswith("icon") else 4.5
+            if any(stands_out(it, commonest(it)) < least for it in tab.pixels(selector, margin=-2)):
+                yield f"{label} is hard to read"
+
+
 def main():
     chromium = os.environ.get("CHROME_PATH") or shutil.which("chromium") or shutil.which("google-chrome")
     if not chromium:
@@ -184,7 +233,10 @@ def main():
     with open_tab(chromium) as tab:
         for scheme in ["light", "dark"]:
             tab.visit(f"{address}?{scheme}")
-            faults += [f"{scheme}: {fault}" for fault in check_the_shop(tab, scheme)]
+            found = [*check_the_shop(tab, scheme), *check_everything_shows(tab, scheme)]
+            assert tab.run(CAUSE_AN_OUTAGE) > 0
+            found += check_everything_shows(tab, scheme)
+            faults += [f"{scheme}: {fault}" for fault in found]
 
     if faults:
         sys.exit("\n".join(dict.fromkeys(faults)))
