@@ -73,6 +73,7 @@ These are only tested.
 - **How few machines keep copies apart.** For up to three services of three copies each, the count is compared with trying every layout, and has always been the fewest. On larger problems, tests see that it's close to the search's own floor.
 - **That neither the order of the services nor their names changes a count or a cost,** with or without settings. The searches take the services in an order of their own, by their needs, copies and settings. Tests shuffle and rename drawn services, and compare the working and the verdict on each smaller count. Drawings may differ.
 - **Some of the lesser figures.** Those are the cost beside each step of the working, that no step takes machines away, and how a cluster's total is split between overhead, spare and free room, and running and extra copies.
+- **That the drawing shows with forced colors.** test/forced_colors.py measures its pixels in Chromium, in a light theme and a dark one. It needs Python, and `stet test --scripts` runs it.
 - **Everything on the page.** The proofs stop at the values that the views are given. They don't cover reading the fields, whether a price was entered, passing the inputs and the right packing to the rules, the drawing, its marks, which sentence is shown, the saving from a cheaper size, undo, links or saved inputs. Page tests read the figures back and compare them with answers worked out by hand.
 
 ## What it decides where the brief is silent
@@ -96,6 +97,7 @@ These are only tested.
 - If the saved cluster can't be read, the page shows the shop, with a notice that stays until it's dismissed or something is changed. Dismissing it leaves the saved text alone, so the notice is back at the next visit. A sound link has no notice until "Back to mine".
 - An example replaces all of the inputs, prices included. The page asks first, unless they're an example that hasn't been changed.
 - The custom size starts with no price entered. A price that's entered, even 0, stays as it is when the size or the other prices change, and keeps the size in the comparison until the field is emptied. In an older link or save, the price counts as entered if the custom size was in its comparison.
+- With forced colors, as in a high-contrast theme, the bars, swatches and lamps keep their own colors, in a frame of the theme's, since a theme has too few to tell 12 services apart. Everything else follows the theme.
 - The starting prices are illustrations, and no provider's list.
 - There can be 12 services of 500 copies each. Every size is packed again at each key, which took under a tenth of a second for a few services, and about 0.7 seconds at those limits, or about a second with settings on.
 

@@ -81,3 +81,12 @@ h2 { font-size: 1.0625rem }
 .use-free { background: #0a0f1b }
 .use-spare { background: #24406e }
 .use-down { background: #7a2833 }
+
+/* Forced colors take backgrounds away, and these are nothing else, so they keep their own. */
+@media (forced-colors: active) {
+  .bar, .swatch { forced-color-adjust: none; box-shadow: 0 0 0 1px CanvasText }
+
+  /* A bar shows through these parts, so their swatches need its color behind them too. */
+  .swatch:is(.use-stranded, .use-offcut) { background-color: #0a0f1b }
+  .swatch.use-extra { background: color-mix(in srgb, #d5def2 20%, #0a0f1b) }
+}

@@ -58,7 +58,9 @@ class Tab:
 
     def run(self, function, *arguments):
         code = f"({function})(...{json.dumps(arguments)})"
-        reply = self.call("Runtime.evaluate", expression=code, awaitPromise=True, returnByValue=True)
+        reply = self.call(
+            "Runtime.evaluate", expression=code, awaitPromise=True, returnByValue=True,
+        )
         assert "exceptionDetails" not in reply, reply
         return reply["result"].get("value")
 
@@ -104,7 +106,8 @@ def serve(folder):
         def log_message(self, *_):
             pass
 
-    server = http.server.ThreadingHTTPServer(("127.0.0.1", 0), functools.partial(Files, directory=folder))
+    handler = functools.partial(Files, directory=folder)
+    server = http.server.ThreadingHTTPServer(("127.0.0.1", 0), handler)
     threading.Thread(target=server.serve_forever, daemon=True).start()
     return f"http://127.0.0.1:{server.server_port}/"
 
@@ -183,7 +186,8 @@ LABEL = """() => {
   for (const element of document.querySelectorAll(leaves)) {
     const style = getComputedStyle(element)
     const isPainted = style.backgroundImage != "none" || style.backgroundColor != "rgba(0, 0, 0, 0)"
-    const kind = element.matches("svg") ? "icon" : element.textContent.trim() ? "text" : isPainted && "mark"
+    const hasText = element.textContent.trim() != ""
+    const kind = element.matches("svg") ? "icon" : hasText ? "text" : isPainted && "mark"
     if (!kind || !element.checkVisibility()) continue
     element.dataset.checked = `${kind} ${element.closest("[class]:not(svg)").className}`
     labels.add(element.dataset.checked)
@@ -221,7 +225,8 @@ def check_everything_shows(tab, scheme):
 
 
 def main():
-    chromium = os.environ.get("CHROME_PATH") or shutil.which("chromium") or shutil.which("google-chrome")
+    names = [os.environ.get("CHROME_PATH", ""), "chromium", "chromium-browser", "google-chrome"]
+    chromium = next(filter(None, map(shutil.which, names)), None)
     if not chromium:
         with open(os.environ["SKIP_FILE"], "w") as reason:
             reason.write("Chromium wasn't found")

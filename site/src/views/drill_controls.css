@@ -1,4 +1,5 @@
 .mark { display: inline-flex }
+@media (forced-colors: active) { .mark { color: inherit } }
 
 .stepper { display: grid; grid-template-columns: auto 8.5rem auto; gap: 0.25rem; width: min-content }
 

@@ -24,6 +24,7 @@ button.machine:hover, .machine[aria-expanded="true"] { border-color: #8ea3cf }
 .plate { display: flex; flex-wrap: wrap; gap: 0 0.4rem; align-items: center; font-size: 0.75rem; line-height: 1.5; container-type: inline-size }
 @container (max-width: 13.5rem) { .moved span { display: none } }
 .lamp { width: 6px; height: 6px; border-radius: 50%; background: var(--lamp); box-shadow: 0 0 6px var(--lamp) }
+@media (forced-colors: active) { .lamp { forced-color-adjust: none; box-shadow: 0 0 0 1px CanvasText } }
 .alike { padding: 0 0.35rem; border-radius: 0.25rem; background: #39466a; color: #fff; font-weight: 600 }
 .moved { display: flex; gap: 0.15rem; align-items: center; color: #9ad2ff }
 .note { margin-left: auto; opacity: 0.75 }

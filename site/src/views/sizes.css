@@ -11,6 +11,11 @@ p { margin: 0; font-size: 0.8125rem }
 .track i { display: block; height: 100%; border-radius: 2px; background: var(--primary) }
 .misfit { display: inline-block; max-width: 14rem; color: var(--muted-foreground); white-space: normal; overflow-wrap: anywhere }
 
+@media (forced-colors: active) {
+  .track i { background: CanvasText }
+  .sizes .row-link[aria-current="true"] { background: Highlight; color: HighlightText }
+}
+
 /* On a wide screen it keeps to one line, in all the room that the other columns can give up. Only
    a very long name is cut short, and picking the size gives it whole. */
 @container (width > 42rem) {

@@ -18,6 +18,10 @@ p { margin: 0; color: var(--muted-foreground); font-size: 0.8125rem; overflow-wr
 .stair span { display: flex; flex: none }
 .stair i { flex: 1; margin-right: 2px; border-radius: 3px; background: var(--accent) }
 .stair .new i { background: var(--primary) }
+@media (forced-colors: active) {
+  .stair i { outline: 1px solid CanvasText; outline-offset: -1px }
+  .stair .new i { background: CanvasText }
+}
 
 .added { color: var(--primary-text); font-weight: 600; text-align: end }
 .count { display: grid; font-variant-numeric: tabular-nums; line-height: 1.2; text-align: end }
