@@ -49,7 +49,7 @@ These are proved for every answer that's given, in site/src/rules, comparison.st
 
 - **A count is called resilient only if, in an update, it fits with each zone removed in turn, and every service has as many staying up as was asked.** With two zones or more, the recommended count and any larger one are resilient, unless too much was asked. With one zone, no count is. A tried count names every service that has too few staying up.
 - **A count is said not to fit, or not to be resilient, only if no layout would.** Otherwise the page says only that this layout fails.
-- **When a zone is lost, the copies outside it stay put,** at any count. If there are enough spare machines, each lost machine's load moves whole to one of them, and no other running machine changes. Between updates at the recommended count or above, there have to be enough spares for the update too.
+- **When a zone is lost, the copies outside it stay put,** at any count. If there are enough spare machines, each lost machine's load moves whole to one of them, and no other running machine changes. Between updates at the recommended count or above, or on one that's called resilient, there have to be enough spares for the update too.
 - **No drawing has two copies of a "One to a machine" service on one machine,** at any count and on any tab, in an update or between them.
 - **The recommended count and any larger one keep up as many copies as were asked,** in an update and between them. That's checked on every call, so a faulty search would give no answer and not a false one. No layout could keep up more than the page calls possible. That it aims for that most when too much is asked is only tested.
 

@@ -155,9 +155,10 @@ pub proof fn an_update_moves_no_running_copy(working: Working, size: Size, lost:
 
 // If the update has enough spare machines, a lost zone's loads move whole between updates too.
 pub proof fn spares_take_whole_loads(working: Working, size: Size, zone: Size) {
-  require size >= working.plan.cluster.size and zone < working.plan.cluster.zones
+  require zone < working.plan.cluster.zones
   require outages_in_update(working, size) returns _
   require outages_between(working, outages_in_update(working, size)) returns _
+  require is_enough(working.plan, outages_in_update(working, size))
 
   spec during = outages_in_update(working, size)
   spec before = outages_between(working, during)

@@ -16,7 +16,12 @@ pub fn Backlog.empty_mix(self) -> Mix { List.filled(@needs.size, 0) }
 
 // The same copies, with their kinds in the opposite order.
 pub fn Backlog.reversed(self) -> Backlog {
-  Backlog { room: @room, needs: @needs.reversed(), counts: @counts.reversed(), are_solitary: @are_solitary.reversed() }
+  Backlog {
+    room: @room,
+    needs: @needs.reversed(),
+    counts: @counts.reversed(),
+    are_solitary: @are_solitary.reversed(),
+  }
 }
 
 // How many copies of one kind a machine could hold by themselves.

@@ -57,7 +57,7 @@ pub fn squeeze(demand: Demand, start: Placement, size: Size, edit steps_left: In
 
   bundles = search.settle(split(demand, with_refuges(start, size)), steps_left)
   steps_left -= search.steps
-  Placement { zones: start.zones, size, positions: start.positions, bundles: try bundles }
+  Placement { zones: start.zones, size, positions: demand.positions, bundles: try bundles }
 }
 
 // Sends each load that has no refuge to a spare machine, as far as they go.
