@@ -30,7 +30,7 @@ During an update, the services' own copies come first, on every tab. An extra co
 
 A drawing that leaves out extra copies and no others says "Every service has all of its own copies, so only the update has to wait." Such a count still isn't resilient.
 
-**Open question: should losing a zone stop the extra copies outside it?** Today it doesn't, since losing a zone moves no copy outside it. An extra copy that's already running in another zone keeps its place, even if one of the lost own copies could have used it. So on a lost zone's tab, own copies come first only for the spare machines and the gaps.
+Losing a zone doesn't stop the extra copies outside it. That's a decision: they keep their places, even where a lost own copy is left out. So on a lost zone's tab, own copies come first only for the spare machines and the gaps.
 
 ## The rules, and what's proved
 
@@ -83,13 +83,17 @@ These are only tested.
 - Machines are all one size, and are dealt to the zones in turn. When a zone is lost, its machines' loads move whole to spare ones, and the other copies stay put. If a count that's being tried has too few spares, the other lost copies go in any gaps that they fit, those that need the most processors first. If that leaves an own copy out, the extra copies that restarted give their places up, and take what's left after the own ones. With a setting on, the recommended count may have too few spares as well, and where those gaps would leave a copy out, the search's own restart is drawn.
 - At the recommended count or above, and on a smaller one that's called resilient, the drawing between updates is the update's without its extra copies, so a machine that held only those is spare. It may use more machines than the working's "Pack whole copies", which is the tight packing. Any other count is drawn with the tight packing, and an update may not be able to start from that.
 - If the update's packing would leave an own copy out with all zones up, the own copies are drawn where they are between updates, and the extra ones go in the gaps, those that need the most processors first. Nothing picks the own copies so that the fewest are left out. With a zone down, an update may leave out more of them than the same tab does between updates.
+- On a count that isn't resilient, a tab may fit in an update and not between updates, since the two moments are packed separately.
 - With a setting on, a smaller count is drawn with the copies shared out between the zones that have machines. If that leaves more of them out than a tight packing does with all zones up, the tight one is drawn, and fewer may stay up. A copy that's left out doesn't count as staying up. A tab is marked if too few stay up, even where every copy fits.
 - With a setting on, the line under the working says whether the count is known to be the fewest. Its bound doesn't see which copies can share a machine once they're spread, so it may say that a longer search might find a smaller count where none would, and call such a count "not shown to be resilient".
 - Asking for too much isn't refused, even if it's more than the service has copies. The size table's counts and "Cheapest" are then for keeping the most up.
 - With one zone, the count has no spare machines and is marked as not resilient.
 - Stranded capacity is what no further copies of your services could use on a working machine, because the other resource runs out first. A machine can strand both, if some services are short of one and the rest of the other. A gap that's smaller than any copy needs is counted apart, and so are empty machines.
 - The stranded figure may err low, and never high. Where a whole copy fits in a gap, part of another counts as use too. So a gap with cores for 1.94 copies of 4 GiB has 7.76 GiB free, though copies could use only 4, and the stranded figure is that much lower.
-- A large cluster's count may be slightly high, since a quick answer matters more. A far longer search saved machines for about 1 in 50 drawn plans of up to 12 services, and at most 7, of 354. The page says whenever its packing may not be the tightest, but the size table and "Cheapest" don't. With settings on, a search 50 times as long saved a machine or two for about 1 in 1,000 drawn plans of 5 services, and 1 in 75 of 10. Above some 300 to 1,000 machines, depending on the zones, the count relies on spares alone, and trying one fewer can turn out resilient.
+- The search needn't find the fewest machines, since a quick answer matters more. It usually does, but a count of any size may be high, and not always slightly. The page says whenever its packing may not be the tightest, but the size table and "Cheapest" don't.
+  - A cluster of about 20 machines can be one or two high. A smaller tried count can turn out resilient at that size too, such as 20 where 21 are recommended, or 16 in place of 18 in even zones.
+  - A nearly perfect fit can be missed by almost an eighth. The services in REVIEWS.md that were cut from 64 full machines get 107, where 96 would do.
+  - With a setting on, and above some 300 to 1,000 machines, depending on the zones, the count relies on spares alone.
 - Mebibytes are rounded up, by less than a thousandth of a GiB for each copy, which errs on the safe side. So 64Mi is 0.063, and 128 such copies take two machines of 8 GiB and not one. The answers and proofs are for the rounded figure, which the field shows.
 - It keeps a service's copies apart only where a setting asks it to, and doesn't limit disks, ports or a machine's number of copies. A real scheduler may pack less tightly.
 - A cluster that comes in a link is kept apart from your own until you save it. Changes to it go in the address, so a reload or Back keeps them.
@@ -106,7 +110,7 @@ These are only tested.
 | In site/src | |
 |-|-|
 | rules/ | The proved rules. Start at plan.stet. For a count that's too small, start at moments.stet. The lemmas for bound.stet, own_first.stet and uptime.stet are in proofs/. |
-| search/ | Two greedy rules, and a cutting-stock relaxation for when they fall short of the bound. For the settings, start at apart.stet, which shares a packing out between the zones and then squeezes it onto fewer machines. |
+| search/ | Two greedy rules, and a cutting-stock relaxation for when they fall short of the bound. `search_order`, in rules/workload.stet, keeps the rows' order out of them. For the settings, start at apart.stet, which shares a packing out between the zones and then squeezes it onto fewer machines. |
 | sheet.stet, drill.stet | The state: the inputs, and the situation that's drawn. |
 | views/ | The views, each with its styles. |
 | the other files | Plain functions between the rules and the views. |
