@@ -6,10 +6,10 @@ import ./layout {
   moves_loads_whole, outages_from, own_left_out, restarts_own_first, starts_own_first, uses_spares,
 }
 import ./machine { replicas_on, solitary_copies_in }
+import ./plan { Plan }
 import ./spread { Spread }
 import ./uptime { keeps_as_many_up, keeps_enough_up, own_copies_in }
 import ./working { Working }
-import ./plan { Plan }
 
 // At a count that's too small, the extra copies are the first to be left out.
 pub fn outages_in_update(working: Working, size: Size) -> Outages {

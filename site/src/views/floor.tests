@@ -402,3 +402,14 @@ test "an update can start from every tab of a smaller count that's called resili
   expect_only_extras_to_go(tab, [4, 3], [1, 1])
   expect tab.texts(css(".trial b")) == ["Resilient on 5 machines."]
 }
+
+test "the drawing between updates follows the inputs as a count stops being resilient" {
+  tab = open_a_and_b()
+  tab.click("During an update")
+  tab.click("Keep every zone the same size")
+  tab.type("Machines to try", "5")
+  choose(tab, "Zones", "2")
+  expect tab.texts(css(".trial b")) == ["Not resilient on 5 machines."]
+  tab.click("Remove b")
+  expect tab.texts(css(".fit p")) == ["All 4 copies fit on the 5 machines running."]
+}
