@@ -1,4 +1,5 @@
-import ./rules/plan { Requirements, plan_for, requiring, service }
+import ./rules/fixtures { plan_for, requiring, service }
+import ./rules/plan { Requirements }
 
 test "a packing that may not be the tightest is never called that" {
   // Twelve kinds of copy in their hundreds are more than the search can settle.

@@ -1,10 +1,8 @@
 import ./rules/cluster { Cluster }
 import ./rules/layout { lose_each_zone }
-import ./rules/plan { plan_for, requiring, service }
+import ./rules/fixtures { Cpu, Memory, drawn_service, plan_for, requiring }
 
 type Few = Int where 1 <= it <= 40
-type Cpu = Int where 1 <= it <= 70
-type Memory = Int where 1 <= it <= 30
 type Count = Int where 1 <= it <= 120
 type Zone = Int where 0 <= it <= 2
 
@@ -15,7 +13,7 @@ test "whatever the count and the zone that's lost, each machine and copy is show
 ) {
   set_time_limit(120s)
 
-  services = rows[..min(rows.size, 4)].map(row => service("x", row.0, row.1 * 100, row.2 * 1000))
+  services = rows[..min(rows.size, 4)].map(row => drawn_service(row.0, row.1, row.2))
   plan = plan_for(requiring(services))
   outages = lose_each_zone(plan.packing, Cluster { zones: 3, size })
   scene = Scene { layout: outages.layouts[lost], all_up: outages.all_up, size: plan.size, services }

@@ -1,12 +1,10 @@
+import ./fixtures { copies }
+
 const room = Resources { cpu: 12, memory: 12 }
 
 type Side = Int where 1 <= it <= 12
 type Small = Int where 0 <= it <= 5
 data Batch { cpu: Side, memory: Side, count: Small, weight: Small }
-
-fn copies(count: Int, need: Need) -> List<Replica> {
-  List.filled(count, Replica { service: 0, need, is_extra: false })
-}
 
 // The slow model, which tries taking and leaving each copy.
 fn heaviest_load(all: [Replica], weights: Map<Need, Weight>, cpu: Int, memory: Int) -> Int {
@@ -21,7 +19,7 @@ test "a true limit is accepted, and one that's too low by 1 is refused" (drawn: 
   var all = List<Replica>(), weights = Map<Need, Weight>()
   for batch in drawn[..min(drawn.size, 3)] {
     need = Resources { cpu: batch.cpu, memory: batch.memory }
-    all.append(copies(batch.count, need))
+    all.append(copies(batch.count, batch.cpu, batch.memory))
     weights[need] = batch.weight
   }
 
@@ -38,8 +36,8 @@ test "a wrong weighing gives way to the next" {
   need: Need = Resources { cpu: 5, memory: 1 }
   weights = Map.of([need], it => (it, Weight(1)))
   weighings = [1, 2, 3].map(limit => Weighing { weights, limit })
-  expect first_bound_shown(copies(7, need), room, weighings) == 4
-  expect first_bound_shown(copies(7, need), room, []) == 0
+  expect first_bound_shown(copies(7, need.cpu, need.memory), room, weighings) == 4
+  expect first_bound_shown(copies(7, need.cpu, need.memory), room, []) == 0
 }
 
 test "a check that runs out of steps accepts nothing" {

@@ -1,3 +1,5 @@
+import ./fixtures { copies, cpu_on_each }
+
 // Each copy fills a machine, and is of a service of its own, numbered from 1.
 fn packing_on(count: Size) -> Packing {
   room = Resources { cpu: 1, memory: 1 }
@@ -26,35 +28,26 @@ test "with too few machines, no healthy one gives up its load for a lost one's" 
 
 // Packs copies with these needs of processors, in order, on machines that have 10.
 fn packing_of(needs: [Int]) -> Packing {
-  all = needs.map(cpu => Replica {
-    service: 0,
-    need: Resources { cpu, memory: 1 },
-    is_extra: false,
-  })
-
+  all = needs.flat_map(cpu => copies(1, cpu, 1))
   packing.pack_in_order(all, Resources { cpu: 10, memory: 10 })
-}
-
-fn cpu_on_each(layout: Layout) -> List<List<Int>> {
-  layout.machines.map(machine => machine.replicas.map(it => Int(it.need.cpu)))
 }
 
 test "with no spare machine, a lost one's copies go in the gaps that they fit" {
   layout = lose_each_zone(packing_of([2, 5, 3, 7, 8]), Cluster { zones: 3, size: 3 }).layouts[0]
-  expect cpu_on_each(layout) == [[], [7, 3], [8, 2]]
+  expect cpu_on_each(layout.machines) == [[], [7, 3], [8, 2]]
   expect layout.waiting.map(it => it.need.cpu) == [5]
 }
 
 test "a count that's below the packing's fills its gaps before any copy is left out" {
   layout = lay_out(packing_of([6, 7, 4, 4]), Cluster { zones: 2, size: 2 })
-  expect cpu_on_each(layout) == [[6, 4], [7]]
+  expect cpu_on_each(layout.machines) == [[6, 4], [7]]
   expect layout.waiting.map(it => it.need.cpu) == [4]
 }
 
 test "gaps can save a loose packing from one zone's loss, which doesn't make it resilient" {
   outages = lose_each_zone(packing_of([6, 5, 5, 4]), Cluster { zones: 3, size: 3 })
   expect outages.packing.machines.size == 3
-  expect cpu_on_each(outages.layouts[2]) == [[6, 4], [5, 5], []]
+  expect cpu_on_each(outages.layouts[2].machines) == [[6, 4], [5, 5], []]
   expect not outages.all_fit()
 }
 
@@ -115,5 +108,5 @@ test "a proposed restart is used where the first gaps would leave a copy out, at
   size = each(3, 4)
   restart = restart_at(all_up, tight, 0, [[2, 1, 1]]).grown(tight.room, size)
   layout = outages_from(all_up.grown(tight.room, size), tight, [restart]).layouts[0]
-  expect cpu_on_each(layout)[..3] == [[], [4, 3, 3], [6, 4]] and layout.waiting.is_empty()
+  expect cpu_on_each(layout.machines)[..3] == [[], [4, 3, 3], [6, 4]] and layout.waiting.is_empty()
 }

@@ -1,13 +1,12 @@
 import random
 import ./cluster
 import ./layout { Layout }
-import ./plan { Requirements, plan_for, requiring, service }
+import ./fixtures { Cpu, Memory, drawn_service, plan_for, requiring, service }
+import ./plan { Requirements }
 import ./working { work_out }
 import ./workload { Replica, Service }
 
 type Few = Int where 1 <= it <= 12
-type Cpu = Int where 1 <= it <= 70
-type Memory = Int where 1 <= it <= 30
 type More = Int where 0 <= it <= 4
 
 test "an update's extra copies start in the gaps that are drawn between updates" (
@@ -17,7 +16,7 @@ test "an update's extra copies start in the gaps that are drawn between updates"
 ) {
   set_time_limit(120s)
 
-  services = rows[..min(rows.size, 4)].map(row => service("x", row.0, row.1 * 100, row.2 * 1000))
+  services = rows[..min(rows.size, 4)].map(row => drawn_service(row.0, row.1, row.2))
   worked = work_out(plan_for(Requirements { ..requiring(services), zones }))
   size = worked.plan.cluster.size + more
   during = outages_in_update(worked, size)
@@ -35,7 +34,8 @@ test "an update's extra copies start in the gaps that are drawn between updates"
   }
 }
 
-// The slow model, from the ticket's words. A machine has room for 7 cores and 30 GiB.
+// The slow model of README.md's rule that own copies come before extra ones. A machine has room for
+// 7 cores and 30 GiB.
 fn fits_beside(replica: Replica, others: [Replica]) -> Bool {
   others.sum(it => it.need.cpu) + replica.need.cpu <= 7000
     and others.sum(it => it.need.memory) + replica.need.memory <= 30_000

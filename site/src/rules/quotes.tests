@@ -1,5 +1,5 @@
 import ./catalog { Catalog }
-import ./plan { requiring, service }
+import ./fixtures { requiring, service }
 import ./resources { Resources }
 
 const prices = Catalog {

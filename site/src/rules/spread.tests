@@ -1,13 +1,12 @@
 import ./cluster { Zones }
 import ./moments { outages_between, outages_in_update }
-import ./plan { Requirements, plan_for, recommend, requiring, service }
-import ./resources { Need, Overhead, Percent, Resources }
+import ./fixtures { Cpu, Memory, drawn_service, no_overhead, plan_for, requiring, scaled_service }
+import ./plan { Requirements }
+import ./resources { Need, Percent }
 import ./working { work_out }
 import ./workload { Copies, Staying }
 
 type Few = Int where 1 <= it <= 12
-type Cpu = Int where 1 <= it <= 70
-type Memory = Int where 1 <= it <= 30
 type Asked = Int where 0 <= it <= 13
 type Count = Int where 1 <= it <= 30
 
@@ -15,7 +14,7 @@ data Row { copies: Few, cpu: Cpu, memory: Memory, asked: Asked, is_solitary: Boo
 
 fn services_from(rows: [Row]) -> List<Service> {
   rows[..min(rows.size, 4)].map(row => Service {
-    ..service("x", row.copies, row.cpu * 100, row.memory * 1000),
+    ..drawn_service(row.copies, row.cpu, row.memory),
     surges: row.surges,
     must_stay_up: row.asked,
     is_one_to_a_machine: row.is_solitary,
@@ -80,14 +79,11 @@ test "any amounts and settings within the limits get a count, which passes its c
 ) {
   set_time_limit(120s)
 
-  // The needs are scaled into the machine, since one that's too large would skip the search.
   services = rows[..min(rows.size, 12)].map(((copies, need, must_stay_up, is_one_to_a_machine)) => {
-    scaled = service("x", copies, 1 + need.cpu % size.cpu, 1 + need.memory % size.memory)
-    Service { ..scaled, must_stay_up, is_one_to_a_machine }
+    Service { ..scaled_service(copies, need, size), must_stay_up, is_one_to_a_machine }
   })
 
-  overhead = Overhead { fixed: Resources { cpu: 0, memory: 0 }, share: 0 }
-  requirements = Requirements { services, overhead, surge, zones, has_even_zones }
-  :planned(found) = recommend(requirements, size) else panic("every copy fits")
+  requirements = Requirements { services, overhead: no_overhead, surge, zones, has_even_zones }
+  found = plan_for(requirements, size: size)
   expect found.cluster.size >= found.for_room.size
 }

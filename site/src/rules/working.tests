@@ -1,42 +1,41 @@
 import random
+import ./fixtures {
+  Cpu, Memory, drawn_service, no_overhead, plan_for, requiring, scaled_service, service,
+}
 import ./judgment { judge }
 import ./moments { outages_in_update }
 import ./plan { Requirements }
 
-type Cpu = Int where 1 <= it <= 70
-type Memory = Int where 1 <= it <= 30
 type Few = Int where 1 <= it <= 20
 
 fn counts(requirements: Requirements) -> List<Int> {
-  work_out(plan.plan_for(requirements)).steps.map(step => step.machines)
+  work_out(plan_for(requirements)).steps.map(step => step.machines)
 }
 
 test "each stage adds its own machines" {
   // 25 cores are 4 machines of 8, and 4 of 7. Two copies fit on each, so it's 5, and then 7.
-  api = plan.requiring([plan.service("api", 10, 2500, 1000)])
+  api = requiring([service("api", 10, 2500, 1000)])
   expect counts(api) == [4, 4, 5, 7, 11]
   expect counts(Requirements { ..api, has_even_zones: true }) == [4, 4, 5, 7, 11, 12]
   expect counts(Requirements { ..api, zones: 1 }) == [4, 4, 5, 7]
-  expect work_out(plan.plan_for(api)).steps.map(step => step.added) == [4, 0, 1, 2, 4]
+  expect work_out(plan_for(api)).steps.map(step => step.added) == [4, 0, 1, 2, 4]
 }
 
 test "memory can be what sets the totals" {
   // 128 GiB are 4 machines of 32, and 5 of 30.
-  expect counts(plan.requiring([plan.service("cache", 8, 100, 16_000)])) == [4, 5, 8, 10, 15]
+  expect counts(requiring([service("cache", 8, 100, 16_000)])) == [4, 5, 8, 10, 15]
 }
 
 test "no stage takes machines away" (rows: List<(Few, Cpu, Memory)>) {
-  services =
-    rows[..min(rows.size, 6)].map(row => plan.service("x", row.0, row.1 * 100, row.2 * 1000))
-  expect work_out(plan.plan_for(plan.requiring(services))).steps.all(step => step.added >= 0)
+  services = rows[..min(rows.size, 6)].map(row => drawn_service(row.0, row.1, row.2))
+  expect work_out(plan_for(requiring(services))).steps.all(step => step.added >= 0)
 }
 
 test "an update doesn't seem to save a machine, where the search does worse without its copy" {
   rows = [(1, 1250, 1), (5, 500, 10), (2, 2250, 2), (1, 2000, 3), (4, 750, 15)]
-  var services =
-    rows.map(row => Service { ..plan.service("x", row.0, row.1, row.2 * 1000), surges: false })
+  var services = rows.map(row => service("x", row.0, row.1, row.2 * 1000, surges: false))
   services[0].surges = true
-  found = plan.plan_for(plan.requiring(services))
+  found = plan_for(requiring(services))
   running = found.packing.machines.flat_map(it => it.replicas).filter(it => not it.is_extra)
   searched = pack_tightly(running, found.packing.room)
   expect (searched.machines.size, found.packing.machines.size) == (5, 4)
@@ -52,14 +51,9 @@ test "any amounts within the limits get an answer that the bound doesn't contrad
 ) {
   set_time_limit(120s)
 
-  // The needs are scaled into the machine, since one that's too large would skip the search.
-  services = rows[..min(rows.size, 12)].map(((copies, need)) => {
-    plan.service("x", copies, 1 + need.cpu % size.cpu, 1 + need.memory % size.memory)
-  })
-
-  overhead = resources.Overhead { fixed: Resources { cpu: 0, memory: 0 }, share: 0 }
-  requirements = Requirements { ..plan.requiring(services), overhead, surge }
-  :planned(found) = plan.recommend(requirements, size) else panic("every copy fits")
+  services = rows[..min(rows.size, 12)].map(((copies, need)) => scaled_service(copies, need, size))
+  requirements = Requirements { ..requiring(services), overhead: no_overhead, surge }
+  found = plan_for(requirements, size: size)
   expect found.packing.at_least <= found.packing.machines.size
 
   // A check that refused every weighing would be sound, but would give less than the totals do.
@@ -74,18 +68,14 @@ fn draw_alike(edit rng: random.Rng) -> Requirements {
   for _ in 0..2 + rng.below(5) {
     (cpu, memory) = ([500, 2000, 3000][rng.below(3)], [2000, 13_000][rng.below(2)])
     services.push(Service {
-      ..plan.service("", 1 + rng.below(5), cpu, memory),
+      ..service("", 1 + rng.below(5), cpu, memory),
       surges: rng.below(2) == 0,
       must_stay_up: if has_settings { rng.below(3) } else { 0 },
       is_one_to_a_machine: has_settings and rng.below(2) == 0,
     })
   }
 
-  Requirements {
-    ..plan.requiring(services),
-    zones: 1 + rng.below(6),
-    has_even_zones: rng.below(4) == 0,
-  }
+  Requirements { ..requiring(services), zones: 1 + rng.below(6), has_even_zones: rng.below(4) == 0 }
 }
 
 fn gaps_on(machines: [machine.Machine]) -> List<Resources> { machines.map(it => it.free) }
@@ -97,13 +87,13 @@ test "neither the order of the services nor their names changes a count, or what
   var rng = random.new(41)
   for _ in 0..400 {
     var wanted = draw_alike(edit rng)
-    first = work_out(plan.plan_for(wanted))
+    first = work_out(plan_for(wanted))
     rng.shuffle(edit wanted.services)
-    for edit service in wanted.services {
-      (service.id, service.name) = (rng.below(12), "{rng.below(99)}")
+    for edit renamed in wanted.services {
+      (renamed.id, renamed.name) = (rng.below(12), "{rng.below(99)}")
     }
 
-    second = work_out(plan.plan_for(wanted))
+    second = work_out(plan_for(wanted))
 
     expect second.steps == first.steps
     expect gaps_on(second.plan.machines()) == gaps_on(first.plan.machines())

@@ -3,13 +3,14 @@ import ../rules/cluster { Zones }
 import ../rules/fewest { fewest_possible }
 import ../rules/judgment { judge }
 import ../rules/moments { outages_in_update }
-import ../rules/plan { Plan, Requirements, plan_for, requiring, service }
+import ../rules/fixtures { plan_for, requiring, service }
+import ../rules/plan { Requirements }
 import ../rules/uptime { fewest_staying }
 import ../rules/working { work_out }
 
-// The slow model, from the ticket's words. It tries every machine for every copy, and then every
-// way to restart each zone's. A machine is a list of its copies, and has room for 7 cores and 30
-// GiB.
+// The slow model of the two settings, as "Keeping copies apart" in README.md gives them. It tries
+// every machine for every copy, and then every way to restart each zone's. A machine is a list of
+// its copies, and has room for 7 cores and 30 GiB.
 data Copy { service: Size, cpu: Int, memory: Int, is_extra: Bool, is_alone: Bool }
 
 fn copies_of(services: [Service]) -> List<Copy> {

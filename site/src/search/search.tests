@@ -1,4 +1,5 @@
 import random
+import ../rules/fixtures { copies }
 import ../rules/packing { pack }
 import ../rules/plan
 
@@ -7,10 +8,6 @@ const room = Resources { cpu: 12, memory: 12 }
 type Side = Int where 1 <= it <= 12
 type Few = Int where 1 <= it <= 3
 data Batch { cpu: Side, memory: Side, count: Few }
-
-fn copies(count: Int, cpu: Int, memory: Int) -> List<Replica> {
-  List.filled(count, Replica { service: 0, need: Resources { cpu, memory }, is_extra: false })
-}
 
 fn copies_of(batches: [Batch]) -> List<Replica> {
   batches[..min(batches.size, 4)].flat_map(it => copies(it.count, it.cpu, it.memory))

@@ -1,13 +1,9 @@
+import ../rules/fixtures { service }
 import ../rules/cluster { Zones }
 import ../rules/plan { pack_tightly }
 import ../rules/resources { Resources }
 import ../rules/workload { Service, replicas }
 import ./placement { demand_of }
-
-fn service(copies: Int, cpu: Int, must_stay_up: Int, is_one_to_a_machine: Bool = false) -> Service {
-  need = Resources { cpu, memory: 1 }
-  Service { id: 0, name: "", copies, need, must_stay_up, is_one_to_a_machine }
-}
 
 // On machines that have room for 10.
 fn shared_out(services: [Service], zones: Zones, surge: Int = 0) -> Placement {
@@ -17,16 +13,17 @@ fn shared_out(services: [Service], zones: Zones, surge: Int = 0) -> Placement {
 }
 
 test "copies move to other zones only as far as they have to" {
-  expect shared_out([service(6, 1, 0)], 3).homes() == [[0, 0, 0, 0, 0, 0]]
-  expect shared_out([service(6, 1, 3)], 3).homes() == [[0, 1, 2, 0, 1, 0]]
-  expect shared_out([service(6, 1, 4)], 3).homes() == [[0, 1, 2, 0, 1, 2]]
+  expect shared_out([service("", 6, 1, 1)], 3).homes() == [[0, 0, 0, 0, 0, 0]]
+  expect shared_out([service("", 6, 1, 1, must_stay_up: 3)], 3).homes() == [[0, 1, 2, 0, 1, 0]]
+  expect shared_out([service("", 6, 1, 1, must_stay_up: 4)], 3).homes() == [[0, 1, 2, 0, 1, 2]]
 }
 
 test "an update's extra copies may be in a zone that has its share, and get the last spots" {
-  expect shared_out([service(2, 1, 1)], 2, surge: 100).homes() == [[0, 1, 0, 0]]
+  expect shared_out([service("", 2, 1, 1, must_stay_up: 1)], 2, surge: 100).homes()
+    == [[0, 1, 0, 0]]
 }
 
 test "solitary copies get a machine each, and there's a spare for each load that can be lost" {
-  placement = shared_out([service(4, 1, 0, is_one_to_a_machine: true), service(2, 9, 0)], 3)
+  placement = shared_out([service("", 4, 1, 1, is_one_to_a_machine: true), service("", 2, 9, 1)], 3)
   expect placement.homes()[0] == [0, 1, 2, 3] and placement.size == 6
 }
