@@ -1,7 +1,6 @@
 import test_tabs { BrowserTab, css, open_tab, wait }
+import ./helpers { choose, count_shown, keep_only_api, lose, open_link, window_widths }
 import ./examples { Example }
-import ./helpers { choose, count_shown, keep_only_api, lose }
-import ./link
 import ./rules/catalog { Catalog }
 import ./rules/resources { Resources }
 
@@ -12,7 +11,7 @@ with test_tabs
 // hold 7, so that's 8 machines, and 12 over three zones. One costs 8 × $23 + 32 × $3 = $280.
 test "the first screen answers for the shop" {
   tab = open_tab("/")
-  expect tab.texts(css(".verdict h2")) == ["12 machines"]
+  expect count_shown(tab) == ["12 machines"]
   expect tab.texts(css(".verdict div:not(.saving) > dd")) == ["5 machines", "$3,360"]
   expect tab.is_visible("General 8, with 8 cores and 32 GiB each")
   expect tab.is_visible("Resilient: every copy fits with any one of the 3 zones down")
@@ -130,8 +129,6 @@ test "nothing that someone clicks or types makes the page panic" {
   open_tab("/").run_random_steps(80)
 }
 
-const window_widths: List<Int> = [360, 600, 830, 1050, 1280, 1400]
-
 test "no name is long enough to push anything out of sight" {
   set_time_limit(120s)
 
@@ -144,7 +141,7 @@ test "no name is long enough to push anything out of sight" {
   inputs.requirements.services[0].must_stay_up = 500
   inputs.requirements.services[0].is_one_to_a_machine = true
   inputs.model = :listed(:general, each(2, 8))
-  tab = open_tab("/#{link.fragment_for(inputs)}")
+  tab = open_link(inputs)
   if tab.count("One machine fewer") == 1 {
     tab.type("Machines to try", "3")
     lose(tab, "A")
@@ -184,7 +181,7 @@ test "every field shows the whole of a number with all its decimal places, at an
   }
 
   inputs.model = :custom
-  tab = open_tab("/#{link.fragment_for(inputs)}")
+  tab = open_link(inputs)
   tab.type("Machines to try", "30000")
   for width in window_widths + [450, 961] {
     tab.resize(width, 800)

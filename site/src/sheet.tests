@@ -1,7 +1,11 @@
 import json
 import random
 import test_tabs { BrowserTab, css, open_blank_tab, open_tab, wait }
-import ./helpers { choose, count_shown, keep_only_api, lose, open_example, service }
+import ./helpers {
+  choose, count_shown, keep_only_api, link_to, lose, open_example, open_saved, save_text,
+  saved_text, shop_with,
+}
+import ./rules/fixtures { service }
 
 with test_tabs
 
@@ -16,8 +20,8 @@ test "the inputs are still there after a reload" {
 test "saved text that can't be read gives way to the shop" {
   tab = open_tab("/")
   keep_only_api(tab)
-  saved = tab.stored(:local, "cluster") else panic("nothing was saved")
-  tab.store(:local, "cluster", saved.replace("2500", "0"))
+  saved = saved_text(tab)
+  save_text(tab, saved.replace("2500", "0"))
   tab.reload()
   expect count_shown(tab) == ["12 machines"]
 }
@@ -80,8 +84,8 @@ test "an example is drawn at its own count, and opening it can be undone" {
 const unreadable = "Your saved cluster couldn't be read, so this is an example."
 
 fn cut_the_save_short(tab: BrowserTab) {
-  saved = tab.stored(:local, "cluster") else panic("nothing was saved")
-  tab.store(:local, "cluster", saved.first_bytes(saved.size - 5))
+  saved = saved_text(tab)
+  save_text(tab, saved.first_bytes(saved.size - 5))
 }
 
 fn open_a_damaged_save() -> BrowserTab {
@@ -122,9 +126,9 @@ test "the notice goes at a change, even one that can't be saved" {
 test "neither a first visit nor a sound link has the notice, even for a moment" {
   tab = open_tab("/")
   expect not tab.is_visible(unreadable)
-  tab.store(:local, "cluster", "\{")
+  save_text(tab, "\{")
   expect tab.is_visible(unreadable)
-  tab.visit("/#{link.fragment_for(Example.caching.inputs())}")
+  tab.visit(link_to(Example.caching.inputs()))
   always(() => not tab.is_visible(unreadable), () => tab.reload())
 
   tab.click("Save it in place of mine")
@@ -152,12 +156,12 @@ test "however someone comes to their own cluster, it's either shown or said to b
 
   arrival = each(Arrival.all)
   tab = if arrival == :other_tab { open_tab("/") } else { open_blank_tab() }
-  tab.store(:local, "cluster", saved)
+  save_text(tab, saved)
   match arrival {
     :reload => tab.visit("/")
     :other_tab => {}
     :back_from_a_link => {
-      tab.visit("/#{link.fragment_for(Example.caching.inputs())}")
+      tab.visit(link_to(Example.caching.inputs()))
       choose(tab, "Zones", "4")
       expect not tab.is_visible(unreadable)
       tab.click("Back to mine")
@@ -174,7 +178,7 @@ test "however someone comes to their own cluster, it's either shown or said to b
   expect count_shown(tab) == [if is_mine { "21 machines" } else { "12 machines" }]
   expect tab.is_visible(unreadable) == not is_mine
   expect tab.screen().contains("this is your own cluster") == (is_mine and arrival == :damaged_link)
-  expect tab.stored(:local, "cluster") == saved
+  expect saved_text(tab) == saved
 }
 
 // The slow model of Undo, from the ticket's words. Each version of a cluster is known by the name
@@ -211,11 +215,7 @@ fn Visit.open(edit self, name: Text?) {
   @go_to(@page + 1)
 }
 
-fn cluster_named(name: Str) -> Inputs {
-  var named = Example.shop.inputs()
-  named.requirements.services = [service(0, name, 1, 100, 100)]
-  named
-}
+fn cluster_named(name: Str) -> Inputs { shop_with([service(name, 1, 100, 100, surges: false)]) }
 
 type Move = rename | undo | redo | open_link | back | forward | back_to_mine | save | other_tab
 
@@ -238,7 +238,7 @@ fn make_move(tab: BrowserTab, edit model: Visit, move: Move, fresh: Str) {
       model.shown().at += 1
     }
     :open_link => {
-      tab.visit("/#{link.fragment_for(cluster_named(fresh))}")
+      tab.visit(link_to(cluster_named(fresh)))
       model.open(fresh)
     }
     :back if model.page > 0 => {
@@ -259,7 +259,7 @@ fn make_move(tab: BrowserTab, edit model: Visit, move: Move, fresh: Str) {
       model.own.add(shown.current())
     }
     :other_tab => {
-      tab.store(:local, "cluster", json.encode(cluster_named(fresh)))
+      save_text(tab, json.encode(cluster_named(fresh)))
       model.own = Versions { names: [fresh] }
     }
     else => {}
@@ -269,9 +269,7 @@ fn make_move(tab: BrowserTab, edit model: Visit, move: Move, fresh: Str) {
 test "wherever links, Back and Forward lead, Undo and Redo follow the shown cluster's own steps" {
   set_time_limit(120s)
 
-  tab = open_blank_tab()
-  tab.store(:local, "cluster", json.encode(cluster_named("mine")))
-  tab.visit("/")
+  tab = open_saved(cluster_named("mine"))
   var model = Visit { own: Versions { names: ["mine"] }, pages: [none] }
   var rng = random.new(each(0..8))
 
@@ -283,7 +281,7 @@ test "wherever links, Back and Forward lead, Undo and Redo follow the shown clus
     expect tab.value("Name of service 1") == shown.current()
     expect tab.is_enabled("Undo") == (shown.at > 0)
     expect tab.is_enabled("Redo") == (shown.at + 1 < shown.names.size)
-    expect tab.stored(:local, "cluster") == json.encode(cluster_named(model.own.current()))
+    expect saved_text(tab) == json.encode(cluster_named(model.own.current()))
     expect tab.count(css(".shared")) == (if model.linked is none { 0 } else { 1 })
     expect tab.count(css(".shared"), showing: "untouched") == 0 or model.own.current() == "mine"
   }

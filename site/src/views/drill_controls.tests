@@ -1,12 +1,9 @@
 import test_tabs { BrowserTab, css, open_tab }
-import ../examples
 import ../helpers {
-  choose, count_shown, keep_only_api, lose, only_the_update, open_four_kept_up, open_services,
-  service,
+  choose, count_shown, fit_shown, keep_only_api, lose, only_the_update, open_four_kept_up,
+  open_services,
 }
-import ../link
-import ../rules/resources { Resources }
-import ../rules/workload { Service }
+import ../rules/fixtures { service }
 
 with test_tabs
 
@@ -22,8 +19,6 @@ fn marks(tab: BrowserTab) -> List<Text> {
   })
 }
 
-fn fit(tab: BrowserTab) -> List<Text> { tab.texts(css(".fit p")) }
-
 test "with any zone down, every copy is drawn in the other zones" {
   tab = open_tab("/")
   expect marks(tab) == [yes, yes, yes, yes]
@@ -31,7 +26,7 @@ test "with any zone down, every copy is drawn in the other zones" {
   // The 8 loaded machines are dealt to the zones in turn.
   for (zone, loaded) in [("A", 3), ("B", 3), ("C", 2)] {
     lose(tab, zone)
-    expect fit(tab) == ["All 27 copies fit on the 8 machines running."]
+    expect fit_shown(tab) == ["All 27 copies fit on the 8 machines running."]
     expect tab.texts(css(".rack.down h3")) == ["Zone {zone} 4 machines"]
     expect tab.count(css(".rack.down .batch")) == 0 and tab.count(css(".taken-over")) == loaded
     expect [0, 1, 2, 3].map(id => tab.count(css(".cpu .service-{id} i"))) == [8, 10, 5, 4]
@@ -48,7 +43,7 @@ test "one machine fewer survives only the loss of the smaller zones" {
   expect count_shown(tab) == ["11 machines"]
 
   lose(tab, "A")
-  expect fit(tab) == [
+  expect fit_shown(tab) == [
     "There isn't room for every copy on the 6 machines running. This packing leaves out 1 of 13 copies:",
     only_the_update,
   ]
@@ -56,7 +51,7 @@ test "one machine fewer survives only the loss of the smaller zones" {
 
   // Between updates it would fit, but that doesn't make it resilient.
   tab.click("During an update")
-  expect fit(tab) == ["All 10 copies fit on the 6 machines running."]
+  expect fit_shown(tab) == ["All 10 copies fit on the 6 machines running."]
   expect marks(tab) == [yes, yes, yes, yes]
   expect tab.texts(css(".trial b")) == ["Not resilient on 10 machines."]
 
@@ -71,7 +66,7 @@ test "with too few machines, a healthy one keeps its copy and takes another in i
   // A3 has the last extra copy and room for one more. B1 and B2 have two each, and B3 is the spare.
   tab.type("Machines to try", "8")
   lose(tab, "B")
-  expect fit(tab) == [
+  expect fit_shown(tab) == [
     "There isn't room for every copy on the 5 machines running. This packing leaves out 3 of 13 copies:",
   ]
   expect tab.texts(css(".waiting")) == ["3 × api"]
@@ -84,18 +79,8 @@ test "a count that a tighter packing might fit isn't said to fail" {
   set_time_limit(120s)
 
   // An update's 19 copies need 34.5 cores, so at least 5 machines, and the search packs them on 6.
-  var inputs = examples.Example.shop.inputs()
   rows = [(3, 1000, 4000), (4, 3000, 3000), (2, 2250, 1000), (5, 1250, 13_000)]
-  inputs.requirements.services = List.filled_by(4, id => {
-    Service {
-      id,
-      name: "",
-      copies: rows[id].0,
-      need: Resources { cpu: rows[id].1, memory: rows[id].2 },
-    }
-  })
-
-  tab = open_tab("/#{link.fragment_for(inputs)}")
+  tab = open_services(rows.map(row => service("", row.0, row.1, row.2)))
   expect count_shown(tab) == ["9 machines"]
   expect tab.texts(css(".tightness")) == [
     "The update's packing uses 6 machines. A longer search might find a tighter one, but none with fewer than 5.",
@@ -110,7 +95,7 @@ test "a count that a tighter packing might fit isn't said to fail" {
 
   // The spare takes A1's load, and the gap on C2 has room for one of A2's three copies.
   lose(tab, "A")
-  expect fit(tab) == [
+  expect fit_shown(tab) == [
     "This packing leaves out 2 of 19 copies, but a tighter one might fit them all on the 5 machines running:",
     only_the_update,
   ]
@@ -145,7 +130,7 @@ test "taking away the zone that's down brings the others back up" {
   expect tab.texts(css("[role=tab][aria-selected=true]")) == ["All up"]
   expect marks(tab) == [yes, no]
   lose(tab, "A")
-  expect fit(tab) == [
+  expect fit_shown(tab) == [
     "There isn't room for every copy on the 0 machines running. This packing leaves out 27 of 27 copies:",
   ]
 }
@@ -163,7 +148,7 @@ test "the page doesn't say that there's no room for copies that another packing 
   // cache and 2 api, two with 3 api and a web, and one with 2 api and 3 web.
   tab = open_tab("/")
   tab.type("Machines to try", "7")
-  expect fit(tab) == [
+  expect fit_shown(tab) == [
     "There isn't room for every copy on the 7 machines running. This packing leaves out 3 of 27 copies:",
     only_the_update,
   ]
@@ -178,7 +163,7 @@ test "at any count and with any zone down, the number left out is given as this 
   for count in 1..=12 {
     tab.type("Machines to try", "{count}")
     left_out = tab.texts(css(".waiting")).sum(it => it.cut(' ').0.to_int() else panic("no count"))
-    counting = fit(tab)[0].split_text(". ").list().filter(it => it.contains(" of 27"))
+    counting = fit_shown(tab)[0].split_text(". ").list().filter(it => it.contains(" of 27"))
     expect counting.size == min(left_out, 1)
     expect counting.all(it => it.starts_with("This packing leaves out {left_out} of 27"))
   }
@@ -214,8 +199,8 @@ test "a tab is marked if too few stay up, and a count isn't ruled out for one la
   set_time_limit(120s)
 
   // Two zones have an a, and b can't share a machine with one.
-  a = Service { ..service(0, "a", 3, 2000, 1000), must_stay_up: 1 }
-  tab = open_services([a, service(1, "b", 1, 6000, 1000)], 8)
+  a = service("a", 3, 2000, 1000, surges: false, must_stay_up: 1)
+  tab = open_services([a, service("b", 1, 6000, 1000, surges: false)])
   tab.type("Machines to try", "3")
   expect tab.texts(css(".trial b")) == ["Not shown to be resilient on 3 machines."]
 

@@ -1,11 +1,10 @@
 import test_tabs { BrowserTab, css, open_tab }
-import ../examples
 import ../helpers {
-  choose, cost_shown, count_shown, keep_only_api, lose, only_the_update, service, steps_shown,
+  choose, cost_shown, count_shown, fit_shown, keep_only_api, lose, only_the_update, open_link,
+  open_services, pick_tab, shop_with, steps_shown,
 }
-import ../link
+import ../rules/fixtures { no_overhead, service }
 import ../rules/plan { Requirements }
-import ../rules/resources { Overhead, Resources }
 import ../rules/workload { Service }
 
 with test_tabs
@@ -72,25 +71,22 @@ test "the largest cluster that can be entered is drawn" {
   set_time_limit(120s)
 
   // Each of 12 × 1,000 copies needs a machine, and two zones double that.
-  var largest = examples.Example.shop.inputs()
-  need = Resources { cpu: 4000, memory: 1000 }
-  services = List.filled_by(12, id => Service { id, name: "", copies: 500, need })
-  largest.requirements = Requirements { ..largest.requirements, services, surge: 100, zones: 2 }
-
-  tab = open_tab("/#{link.fragment_for(largest)}")
-  expect tab.texts(css(".verdict h2")) == ["24,000 machines"]
-  expect tab.texts(css(".fit p")) == ["All 12,000 copies fit on the 24,000 machines running."]
+  var largest = shop_with(List.filled(12, service("", 500, 4000, 1000)))
+  largest.requirements = Requirements { ..largest.requirements, surge: 100, zones: 2 }
+  tab = open_link(largest)
+  expect count_shown(tab) == ["24,000 machines"]
+  expect fit_shown(tab) == ["All 12,000 copies fit on the 24,000 machines running."]
   expect tab.count(css(".machine")) == 2 * (12 * 2 + 1)
 
   // With half as many there's no spare, so each lost copy has to look for a gap.
   tab.type("Machines to try", "12000")
   lose(tab, "B")
-  expect tab.texts(css(".fit p")) == [
+  expect fit_shown(tab) == [
     "There isn't room for every copy on the 6,000 machines running. This packing leaves out 6,000 of 12,000 copies:",
   ]
 
   // There's just a machine for each own copy.
-  tab.click(css("[role=tab]", text: "All up"))
+  pick_tab(tab, "All up")
   tab.type("Machines to try", "6000")
   expect tab.count(css(".waiting")) == 12 and tab.is_visible(only_the_update)
 }
@@ -99,17 +95,13 @@ test "the largest cluster is drawn with both settings on for every service" {
   set_time_limit(120s)
 
   // Each of 12 × 1,000 copies needs a machine anyway. Losing one of six zones leaves 12,000.
-  var largest = examples.Example.shop.inputs()
-  need = Resources { cpu: 4000, memory: 1000 }
-  services = List.filled_by(12, id => {
-    Service { id, name: "", copies: 500, need, must_stay_up: 416, is_one_to_a_machine: true }
-  })
-
-  largest.requirements = Requirements { ..largest.requirements, services, surge: 100, zones: 6 }
-  tab = open_tab("/#{link.fragment_for(largest)}")
+  kept_apart = service("", 500, 4000, 1000, must_stay_up: 416, is_one_to_a_machine: true)
+  var largest = shop_with(List.filled(12, kept_apart))
+  largest.requirements = Requirements { ..largest.requirements, surge: 100, zones: 6 }
+  tab = open_link(largest)
   expect count_shown(tab) == ["14,400 machines"] and tab.count(css(".resilience.success")) == 1
   lose(tab, "A")
-  expect tab.texts(css(".fit p")) == ["All 12,000 copies fit on the 12,000 machines running."]
+  expect fit_shown(tab) == ["All 12,000 copies fit on the 12,000 machines running."]
   expect tab.count(css(".stayed-up li")) == 12 and tab.count(css(".stayed-up .marked")) == 0
 }
 
@@ -164,7 +156,7 @@ fn batches(tab: BrowserTab) -> List<Text> {
 // The counts are by service.
 fn expect_only_extras_to_go(tab: BrowserTab, running: [Int], extra: [Int]) {
   for title in ["All up", "A down", "B down", "C down"] {
-    tab.click(css("[role=tab]", text: title))
+    pick_tab(tab, title)
     during = batches(tab)
     for id, count in extra { expect tab.count(css(".cpu .service-{id}.extra i")) == count }
 
@@ -177,13 +169,7 @@ fn expect_only_extras_to_go(tab: BrowserTab, running: [Int], extra: [Int]) {
 
 // Leaves 4 copies of a, with 2.5 cores and 3 GiB, and 3 of b, with 2 cores and 16 GiB, on Memory 8.
 fn open_a_and_b() -> BrowserTab {
-  var inputs = examples.Example.shop.inputs()
-  inputs.requirements.services = [
-    Service { id: 0, name: "a", copies: 4, need: Resources { cpu: 2500, memory: 3000 } },
-    Service { id: 1, name: "b", copies: 3, need: Resources { cpu: 2000, memory: 16_000 } },
-  ]
-
-  tab = open_tab("/#{link.fragment_for(inputs)}")
+  tab = open_services([service("a", 4, 2500, 3000), service("b", 3, 2000, 16_000)])
   choose(tab, "Kind", "Memory")
   tab
 }
@@ -193,7 +179,7 @@ test "an update that needs every gap can start from the drawing between updates"
 
   tab = open_a_and_b()
   expect count_shown(tab) == ["5 machines"] and tab.texts(css(".step small")).last() == "$1,880"
-  expect tab.texts(css(".step strong")) == ["2", "3", "3", "3", "5"]
+  expect steps_shown(tab) == ["2", "3", "3", "3", "5"]
   expect_only_extras_to_go(tab, [4, 3], [1, 1])
 }
 
@@ -252,7 +238,7 @@ test "losing the only zone between updates leaves out just the services' own cop
   choose(tab, "Zones", "1")
   lose(tab, "A")
   tab.click("During an update")
-  expect tab.texts(css(".fit p")) == [
+  expect fit_shown(tab) == [
     "There isn't room for every copy on the 0 machines running. This packing leaves out 22 of 22 copies:",
   ]
 }
@@ -263,34 +249,21 @@ test "a smaller count is drawn with the tight packing between updates" {
   tab = open_tab("/")
   tab.click("During an update")
   tab.type("Machines to try", "7")
-  expect tab.texts(css(".fit p")) == ["All 22 copies fit on the 7 machines running."]
+  expect fit_shown(tab) == ["All 22 copies fit on the 7 machines running."]
 
   tab.type("Machines to try", "11")
   for (title, running) in [("All up", 11), ("A down", 7), ("B down", 7), ("C down", 8)] {
-    tab.click(css("[role=tab]", text: title))
-    expect tab.texts(css(".fit p")) == ["All 22 copies fit on the {running} machines running."]
+    pick_tab(tab, title)
+    expect fit_shown(tab) == ["All 22 copies fit on the {running} machines running."]
     expect tab.texts(css(".trial b")) == ["Not resilient on 11 machines."]
   }
 }
 
-// A service whose copies each need so many cores, in thousandths, and 1 GiB.
-fn in_place(name: Str, copies: Int, cpu: Int) -> Service { service(0, name, copies, cpu, 1000) }
-
-fn surging(name: Str, copies: Int, cpu: Int) -> Service {
-  Service { ..in_place(name, copies, cpu), surges: true }
-}
-
 // Opens the services on General 8, with 3 zones, no overhead and a surge of 100%.
 fn open_doubling(services: [Service]) -> BrowserTab {
-  var inputs = examples.Example.shop.inputs()
-  inputs.requirements = Requirements {
-    ..inputs.requirements,
-    services: List.filled_by(services.size, id => Service { ..services[id], id }),
-    overhead: Overhead { fixed: Resources { cpu: 0, memory: 0 }, share: 0 },
-    surge: 100,
-  }
-
-  open_tab("/#{link.fragment_for(inputs)}")
+  var inputs = shop_with(services)
+  inputs.requirements = Requirements { ..inputs.requirements, overhead: no_overhead, surge: 100 }
+  open_link(inputs)
 }
 
 // Such as "A1 has 2 × api", for each batch of copies that's drawn.
@@ -300,7 +273,10 @@ fn placed(tab: BrowserTab) -> List<Text> { batches(tab).map(it => "{it.cut(':').
 fn left_out(tab: BrowserTab) -> List<Text> { tab.texts(css(".waiting, .waiting + p")) }
 
 test "a lost zone's own copy gets a gap before its extra one" {
-  tab = open_doubling([surging("big", 1, 4000), in_place("small", 3, 1000)])
+  tab = open_doubling([
+    service("big", 1, 4000, 1000),
+    service("small", 3, 1000, 1000, surges: false),
+  ])
   tab.type("Machines to try", "2")
   expect placed(tab) == ["A1 has 1 × big", "A1 has 1 × big (extra)", "B1 has 3 × small"]
   expect left_out(tab).is_empty()
@@ -312,7 +288,9 @@ test "a lost zone's own copy gets a gap before its extra one" {
 
 test "a spare machine takes a lost zone's own copies, and not a whole load with an extra one" {
   tab = open_doubling([
-    surging("big", 1, 4000), in_place("mid", 4, 3500), in_place("small", 2, 2000),
+    service("big", 1, 4000, 1000),
+    service("mid", 4, 3500, 1000, surges: false),
+    service("small", 2, 2000, 1000, surges: false),
   ])
   expect count_shown(tab) == ["6 machines"]
   tab.type("Machines to try", "5")
@@ -331,7 +309,10 @@ test "a spare machine takes a lost zone's own copies, and not a whole load with 
 }
 
 test "an extra copy that's running outside the lost zone isn't stopped to make room" {
-  tab = open_doubling([surging("big", 1, 4000), in_place("small", 3, 1000)])
+  tab = open_doubling([
+    service("big", 1, 4000, 1000),
+    service("small", 3, 1000, 1000, surges: false),
+  ])
   tab.type("Machines to try", "2")
   lose(tab, "B")
   expect placed(tab) == ["A1 has 1 × big", "A1 has 1 × big (extra)"]
@@ -354,7 +335,10 @@ test "with all zones up, the shop on 7 machines leaves out only extra copies" {
 }
 
 test "one machine has the own copies, and then whichever extra ones still fit" {
-  tab = open_doubling([surging("big", 1, 4000), in_place("small", 3, 1000)])
+  tab = open_doubling([
+    service("big", 1, 4000, 1000),
+    service("small", 3, 1000, 1000, surges: false),
+  ])
   expect count_shown(tab) == ["3 machines"]
   tab.type("Machines to try", "1")
   expect placed(tab) == ["A1 has 1 × big", "A1 has 3 × small"]
@@ -363,14 +347,17 @@ test "one machine has the own copies, and then whichever extra ones still fit" {
   lose(tab, "A")
   expect left_out(tab) == ["1 × big", "3 × small", "1 × big (extra)"]
 
-  tab.click(css("[role=tab]", text: "All up"))
+  pick_tab(tab, "All up")
   tab.click("Surge small in updates")
   expect placed(tab) == ["A1 has 1 × big", "A1 has 3 × small", "A1 has 1 × small (extra)"]
   expect left_out(tab) == ["1 × big (extra)", "2 × small (extra)", only_the_update]
 }
 
 test "an extra copy doesn't get a machine that own copies could share" {
-  tab = open_doubling([surging("big", 1, 6000), in_place("small", 2, 4000)])
+  tab = open_doubling([
+    service("big", 1, 6000, 1000),
+    service("small", 2, 4000, 1000, surges: false),
+  ])
   expect count_shown(tab) == ["5 machines"]
   tab.type("Machines to try", "2")
   expect placed(tab) == ["A1 has 1 × big", "B1 has 2 × small"]
@@ -378,8 +365,8 @@ test "an extra copy doesn't get a machine that own copies could share" {
 }
 
 test "a service that's one to a machine has its own copies placed first" {
-  small = Service { ..surging("small", 2, 1000), is_one_to_a_machine: true }
-  tab = open_doubling([surging("big", 1, 4000), small])
+  small = service("small", 2, 1000, 1000, is_one_to_a_machine: true)
+  tab = open_doubling([service("big", 1, 4000, 1000), small])
   expect count_shown(tab) == ["6 machines"]
   tab.type("Machines to try", "2")
   expect placed(tab)
@@ -411,5 +398,5 @@ test "the drawing between updates follows the inputs as a count stops being resi
   choose(tab, "Zones", "2")
   expect tab.texts(css(".trial b")) == ["Not resilient on 5 machines."]
   tab.click("Remove b")
-  expect tab.texts(css(".fit p")) == ["All 4 copies fit on the 5 machines running."]
+  expect fit_shown(tab) == ["All 4 copies fit on the 5 machines running."]
 }

@@ -1,7 +1,7 @@
 import json
-import test_tabs { BrowserTab, css, open_blank_tab, open_tab, wait }
+import test_tabs { BrowserTab, css, open_tab, wait }
+import ../helpers { choose, copy_link, count_shown, link_to, open_example, open_saved, saved_text }
 import ../changes { Change }
-import ../helpers { choose, count_shown, open_example }
 
 with test_tabs
 
@@ -9,14 +9,12 @@ with test_tabs
 fn open_a_friends_link() -> BrowserTab {
   friend = open_tab("/", browser: "friend")
   choose(friend, "Zones", "2")
-  friend.click("Copy link")
+  address = copy_link(friend)
   expect friend.is_visible("Copied a link to this cluster.")
 
   tab = open_tab("/")
   choose(tab, "Zones", "1")
-  address = friend.copied() else panic("nothing was copied")
-  (_, fragment) = address.cut('#')
-  tab.visit("/#{fragment else panic("the link has no inputs")}")
+  tab.visit(address)
   expect count_shown(tab) == ["16 machines"] and tab.is_disabled("Undo")
   tab
 }
@@ -75,12 +73,10 @@ test "whatever someone has entered stays saved until they agree to replace it" {
   turn = each(0..own_changes.size)
   var mine = Example.shop.inputs()
   changes.apply(edit mine, own_changes[turn])
-  tab = open_blank_tab()
-  tab.store(:local, "cluster", json.encode(mine))
-  tab.visit("/")
+  tab = open_saved(mine)
   open_example(tab, Example.all[turn % Example.all.size].title)
   tab.press("escape")
-  expect tab.stored(:local, "cluster") == json.encode(mine)
+  expect saved_text(tab) == json.encode(mine)
 }
 
 test "an example replaces someone's own cluster once they agree, and that can be undone" {
@@ -103,16 +99,11 @@ test "changes to a shared cluster outlast a reload" {
 type Edit = type_copies | remove_service | pick_zones | undo | redo
 type Detour = reload | back_and_forward | mine_and_back
 
-fn link_to(tab: BrowserTab) -> Text? {
-  tab.click("Copy link")
-  tab.copied()
-}
-
 test "a shared cluster is as it was left, however someone leaves it and comes back" {
   set_time_limit(120s)
 
   tab = open_a_friends_link()
-  mine = tab.stored(:local, "cluster")
+  mine = saved_text(tab)
   for change in Edit.all[..each(0..=Edit.all.size)] {
     match change {
       :type_copies => tab.type("Copies of web", "10")
@@ -123,7 +114,7 @@ test "a shared cluster is as it was left, however someone leaves it and comes ba
     }
   }
 
-  left = link_to(tab)
+  left = copy_link(tab)
   match each(Detour.all) {
     :reload => tab.reload()
     :back_and_forward => {
@@ -136,13 +127,13 @@ test "a shared cluster is as it was left, however someone leaves it and comes ba
     }
   }
 
-  expect link_to(tab) == left and tab.count(css(".shared")) == 1
-  expect tab.stored(:local, "cluster") == mine
+  expect copy_link(tab) == left and tab.count(css(".shared")) == 1
+  expect saved_text(tab) == mine
 }
 
 test "the notice of a damaged link goes when a sound one is opened" {
   tab = open_tab("/#cluster=eyJyZXF1")
-  tab.visit("/#{link.fragment_for(Example.caching.inputs())}")
+  tab.visit(link_to(Example.caching.inputs()))
   expect tab.count(css(".shared")) == 1
   expect not tab.is_visible("That link is damaged, so this is your own cluster.")
 }
@@ -151,9 +142,9 @@ fn first_name(tab: BrowserTab) -> Text { tab.value("Name of service 1") }
 
 // Saves the shop with its web renamed to mine, and gives a link to the shop as it was.
 fn link_the_shop_and_rename(tab: BrowserTab) -> Text {
-  address = link_to(tab) else panic("nothing was copied")
+  address = copy_link(tab)
   tab.type("Name of service 1", "mine")
-  "/#{address.cut('#').1 else panic("the link has no inputs")}"
+  address
 }
 
 test "saving a link over someone's own cluster can be undone after the browser's Back" {

@@ -1,7 +1,6 @@
-import codec
-import test_tabs { BrowserTab, css, open_blank_tab, open_tab, wait }
+import test_tabs { BrowserTab, css, open_tab, wait }
+import ../helpers { Source, copy_link, cost_shown, count_shown, open_text }
 import ../examples { Example }
-import ../helpers { cost_shown, count_shown }
 
 with test_tabs
 
@@ -32,9 +31,7 @@ test "undo, saving and links keep both settings" {
   tab.reload()
   expect settings_of(tab, "api") == ("5", true) and settings_of(tab, "web") == ("0", false)
 
-  tab.click("Copy link")
-  copied = tab.copied() else panic("nothing was copied")
-  other = open_tab("/#{copied.cut('#').1 else ""}", browser: "phone")
+  other = open_tab(copy_link(tab), browser: "phone")
   expect settings_of(other, "api") == ("5", true)
 }
 
@@ -60,15 +57,9 @@ test "a bad number to stay up is refused, and an empty field is 0" {
 const older_shop = `{"requirements":{"services":[{"id":0,"name":"web","copies":6,"need":{"cpu":1000,"memory":2000},"surges":true},{"id":1,"name":"api","copies":8,"need":{"cpu":2000,"memory":4000},"surges":true},{"id":2,"name":"search","copies":4,"need":{"cpu":4000,"memory":6000},"surges":true},{"id":3,"name":"cache","copies":4,"need":{"cpu":500,"memory":20000},"surges":false}],"overhead":{"fixed":{"cpu":250,"memory":1000},"share":5},"surge":25,"zones":3,"has_even_zones":false},"catalog":{"stet_version":2,"per_core":2300,"per_gib":300,"custom_size":{"cpu":24000,"memory":96000}},"model":{"listed":["general",8]}}`
 
 test "an older link or save opens with no setting on" {
-  tab = open_blank_tab()
-  if each(true, false) {
-    tab.visit("/#cluster={codec.base64_url(older_shop)}")
-    expect tab.is_visible("Back to mine")
-  } else {
-    tab.store(:local, "cluster", older_shop)
-    tab.visit("/")
-  }
-
+  source = each(Source.all)
+  tab = open_text(older_shop, source)
+  expect tab.is_visible("Back to mine") == (source == :link)
   expect tab.count("OK") == 0
   expect count_shown(tab) == ["12 machines"] and cost_shown(tab) == "$3,360"
   for name in ["web", "api", "search", "cache"] { expect settings_of(tab, name) == ("0", false) }

@@ -1,20 +1,16 @@
-import codec
 import random
-import test_tabs { BrowserTab, css, open_blank_tab, open_tab, wait }
+import test_tabs { BrowserTab, css, open_tab, wait }
+import ../helpers {
+  Source, choose, copy_link, cost_shown, count_shown, open_link, open_text, saving_shown,
+}
 import ../entry { Entry }
 import ../examples { Example }
-import ../helpers { choose, count_shown }
-import ../link
 import ../rules/catalog { Cents }
 import ../words
 
 with test_tabs
 
 const price_field = "Custom price a month"
-
-fn cost(tab: BrowserTab) -> Text { tab.texts(css(".verdict dd"))[1] }
-
-fn saving(tab: BrowserTab) -> Text { tab.texts(css(".saving dd"))[0] }
 
 // The cost in the custom size's row, if it has one.
 fn custom_cost(tab: BrowserTab) -> Text? {
@@ -32,9 +28,9 @@ fn look_at_custom_and_double_the_prices() -> BrowserTab {
 }
 
 fn expect_only_listed_sizes(tab: BrowserTab) {
-  expect count_shown(tab) == ["12 machines"] and cost(tab) == "$6,720"
+  expect count_shown(tab) == ["12 machines"] and cost_shown(tab) == "$6,720"
   expect tab.is_visible("General 8, with 8 cores and 32 GiB each")
-  expect saving(tab) == "This one"
+  expect saving_shown(tab) == ["This one"]
   expect tab.count(css(".sizes tbody tr")) == 18 and custom_cost(tab) is none
 }
 
@@ -47,14 +43,14 @@ test "the custom size stays in the comparison for as long as it has a price" {
 
   tab = look_at_custom_and_double_the_prices()
   choose(tab, "Kind", "Custom")
-  expect count_shown(tab) == ["5 machines"] and cost(tab) == "$8,400"
-  expect saving(tab) == "General 8 saves $1,680" and tab.value(price_field) == ""
+  expect count_shown(tab) == ["5 machines"] and cost_shown(tab) == "$8,400"
+  expect saving_shown(tab) == ["General 8 saves $1,680"] and tab.value(price_field) == ""
 
   tab.type(price_field, "840")
   choose(tab, "Kind", "General")
-  expect custom_cost(tab) == "$4,200" and saving(tab) == "Custom saves $2,520"
+  expect custom_cost(tab) == "$4,200" and saving_shown(tab) == ["Custom saves $2,520"]
   tab.reload()
-  expect custom_cost(tab) == "$4,200" and saving(tab) == "Custom saves $2,520"
+  expect custom_cost(tab) == "$4,200" and saving_shown(tab) == ["Custom saves $2,520"]
 
   choose(tab, "Kind", "Custom")
   tab.type(price_field, "")
@@ -74,7 +70,7 @@ test "a custom size with no price is priced by its cores and GiB, rounded up to 
   tab.type("Custom GiB", "7.001")
 
   // That's $57.50 + $21.003.
-  expect count_shown(tab) == ["1 machine"] and cost(tab) == "$78.51"
+  expect count_shown(tab) == ["1 machine"] and cost_shown(tab) == "$78.51"
 }
 
 test "the page gives the custom price that's in use, where it comes from and how to take it out" {
@@ -85,7 +81,7 @@ test "the page gives the custom price that's in use, where it comes from and how
   ]
 
   tab.type(price_field, "0")
-  expect cost(tab) == "$0"
+  expect cost_shown(tab) == "$0"
     and tab.texts(css(".custom-price")) == [
       "It stays in the comparison at this price. To take it out, empty the price and pick another size.",
     ]
@@ -104,16 +100,16 @@ test "a mistyped or abandoned custom price goes back to what it was, even if tha
   tab.focus("Custom GiB")
   tab.type(price_field, " ")
   wait(1s)
-  expect cost(tab) == "$4,200" and tab.count(css(".advice")) == 0
+  expect cost_shown(tab) == "$4,200" and tab.count(css(".advice")) == 0
   tab.press("escape")
-  expect tab.value(price_field) == "600" and cost(tab) == "$3,000"
+  expect tab.value(price_field) == "600" and cost_shown(tab) == "$3,000"
 }
 
 test "no other price can be left empty" {
   tab = open_tab("/")
   tab.type("Price of a core", "")
   wait(1s)
-  expect tab.has_text(css(".advice"), "Still using 23.") and cost(tab) == "$3,360"
+  expect tab.has_text(css(".advice"), "Still using 23.") and cost_shown(tab) == "$3,360"
 }
 
 // At the starting prices, the custom size's cores and GiB come to $840 too.
@@ -132,33 +128,23 @@ test "undo, a reload and a link all keep whether a price was entered" {
   tab.reload()
   expect tab.value(price_field) == typed
 
-  tab.click("Copy link")
-  (_, fragment) = (tab.copied() else panic("nothing was copied")).cut('#')
-  friend = open_tab("/#{fragment else panic("the link has no inputs")}", browser: "friend")
-  expect friend.value(price_field) == typed and cost(friend) == "$4,200"
+  friend = open_tab(copy_link(tab), browser: "friend")
+  expect friend.value(price_field) == typed and cost_shown(friend) == "$4,200"
 }
 
 // The shop at $46 a core and $6 a GiB, as it was written when the custom size always had a price.
 const first_version = `{"requirements":{"services":[{"id":0,"name":"web","copies":6,"need":{"cpu":1000,"memory":2000},"surges":true},{"id":1,"name":"api","copies":8,"need":{"cpu":2000,"memory":4000},"surges":true},{"id":2,"name":"search","copies":4,"need":{"cpu":4000,"memory":6000},"surges":true},{"id":3,"name":"cache","copies":4,"need":{"cpu":500,"memory":20000},"surges":false}],"overhead":{"fixed":{"cpu":250,"memory":1000},"share":5},"surge":25,"zones":3,"has_even_zones":false},"catalog":{"per_core":4600,"per_gib":600,"custom_size":{"cpu":24000,"memory":96000},"custom_price":84000,"has_custom":true},"model":{"listed":["general",8]}}`
 
-fn open_text(text: Str, is_link: Bool) -> BrowserTab {
-  if is_link { return open_tab("/#cluster={codec.base64_url(text)}") }
-  tab = open_blank_tab()
-  tab.store(:local, "cluster", text)
-  tab.visit("/")
-  tab
-}
-
 test "in an older link or save, a custom size that was compared has its price entered" {
-  tab = open_text(first_version, each(true, false))
-  expect cost(tab) == "$6,720" and custom_cost(tab) == "$4,200"
+  tab = open_text(first_version, each(Source.all))
+  expect cost_shown(tab) == "$6,720" and custom_cost(tab) == "$4,200"
   choose(tab, "Kind", "Custom")
   expect tab.value(price_field) == "840"
 }
 
 test "in an older link or save, a custom size that was never picked has no price" {
   text = first_version.replace(`"has_custom":true`, `"has_custom":false`)
-  tab = open_text(text, each(true, false))
+  tab = open_text(text, each(Source.all))
   expect_only_listed_sizes(tab)
   choose(tab, "Kind", "Custom")
   expect tab.value(price_field) == ""
@@ -215,7 +201,7 @@ test "whatever someone does, each price was entered for its size or follows from
   // One small service fits every size, and is quick to pack.
   var inputs = Example.shop.inputs()
   inputs.requirements.services.truncate(1)
-  tab = open_tab("/#{link.fragment_for(inputs)}")
+  tab = open_link(inputs)
   var entered = Entered {}, earlier = List<Entered>()
 
   // A price or a size can only be typed while Custom is picked.

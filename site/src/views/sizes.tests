@@ -1,9 +1,10 @@
 import test_tabs { BrowserTab, css, open_tab }
-import ../examples { Example }
 import ../helpers {
   choose, count_shown, keep_only_api, open_example, open_four_kept_up, open_four_services,
-  open_services, service, widths,
+  open_services, saving_shown, widths, window_widths,
 }
+import ../rules/fixtures { service }
+import ../examples { Example }
 
 with test_tabs
 
@@ -28,13 +29,13 @@ test "the sizes are listed from the cheapest, and those that are too small come 
   expect tab.texts(css(".sizes tr:has(.badge) button")) == ["Compute 4", "Compute 16"]
   tab.click("Compute 16")
   expect count_shown(tab) == ["5 machines"]
-  expect tab.texts(css(".saving dd")) == ["This one"]
+  expect saving_shown(tab) == ["This one"]
 }
 
 test "the recommendation points to a cheaper size" {
   tab = open_tab("/")
   keep_only_api(tab)
-  expect tab.texts(css(".saving dd")) == ["Compute 4 saves $760"]
+  expect saving_shown(tab) == ["Compute 4 saves $760"]
   tab.click(css(".saving button"))
   expect count_shown(tab) == ["20 machines"]
 }
@@ -58,7 +59,7 @@ test "the custom size is compared once it has been priced" {
   choose(tab, "Kind", "General")
 
   // An update needs 50 cores, which is 3 machines of 22.55, and 5 over three zones.
-  expect tab.texts(css(".saving dd")) == ["Custom saves $360"]
+  expect saving_shown(tab) == ["Custom saves $360"]
 }
 
 test "a size's cost is drawn to the scale of the highest" {
@@ -68,7 +69,7 @@ test "a size's cost is drawn to the scale of the highest" {
 
 test "no column is cut off, whatever the window's width" {
   tab = open_tab("/")
-  for width in [360, 600, 830, 1050, 1280, 1400] {
+  for width in window_widths {
     tab.resize(width, 800)
     expect tab.bounding_box(css(".sizes table")).width
       <= tab.bounding_box(css(".sizes > div")).width
@@ -108,10 +109,10 @@ test "the size table and the cheapest size follow the settings" {
   expect tab.texts(css(".total h3 strong")) == ["{cells[6]} GiB", "{cells[5]} cores"]
 
   // Compute 4 holds all three copies for $116, and Compute 2 holds one for $58, on five machines.
-  small = open_services([service(0, "a", 3, 1000, 1000)], 8)
-  expect small.texts(css(".saving dd")) == ["Compute 4 saves $328"]
+  small = open_services([service("a", 3, 1000, 1000, surges: false)])
+  expect saving_shown(small) == ["Compute 4 saves $328"]
   small.type("Must stay up for a", "2")
-  expect small.texts(css(".saving dd")) == ["Compute 2 saves $550"]
+  expect saving_shown(small) == ["Compute 2 saves $550"]
 }
 
 test "on a wide screen, “Too small for…” keeps to one line, and only a very long name is cut" {

@@ -1,15 +1,16 @@
 import test_tabs { BrowserTab, css, open_tab }
 import ../helpers {
-  choose, cost_shown, count_shown, keep_only_api, lose, open_four_kept_up, open_services, service,
-  stayed_up, steps_shown, widths,
+  choose, copy_link, cost_shown, count_shown, fit_shown, keep_only_api, lose, open_four_kept_up,
+  open_link, open_services, saving_shown, shop_with, stayed_up, steps_shown, widths,
 }
+import ../rules/fixtures { service }
 import ../rules/workload { Service }
 
 with test_tabs
 
 test "the working for the shop gives each step's reason, count and cost" {
   tab = open_tab("/")
-  expect tab.texts(css(".step strong")) == ["5", "6", "7", "8", "12"]
+  expect steps_shown(tab) == ["5", "6", "7", "8", "12"]
   expect tab.texts(css(".step small")) == ["$1,400", "$1,680", "$1,960", "$2,240", "$3,360"]
   expect tab.texts(css(".step p")) == [
     "The copies need 40 cores and 148 GiB. That's 5 by processors and 4.63 by memory.",
@@ -40,7 +41,7 @@ test "trying a step's count shows what it does and doesn't hold" {
   expect tab.is_focused(css("#floor")) and tab.count(css(".machine")) == 7
   expect tab.has_text(css(".fit"), "There isn't room for every copy")
   tab.click("During an update")
-  expect tab.texts(css(".fit p")) == ["All 22 copies fit on the 7 machines running."]
+  expect fit_shown(tab) == ["All 22 copies fit on the 7 machines running."]
 }
 
 test "each stair is drawn to the scale of the final count" {
@@ -74,7 +75,7 @@ test "three machines keep the four services up, with a share of each on every on
     lose(tab, zone)
     expect stayed_up(tab) == ["2 of 3 etcd", "2 of 3 postgres", "4 of 6 api", "2 of 3 ingress"]
     expect tab.count(css(".stayed-up .marked")) == 0 and tab.count(css(".cpu .batch i")) == 18
-    expect tab.texts(css(".fit p")) == ["All 18 copies fit on the 2 machines running."]
+    expect fit_shown(tab) == ["All 18 copies fit on the 2 machines running."]
   }
 }
 
@@ -83,10 +84,9 @@ test "one to a machine takes a running machine for each copy, extra ones include
 
   tab = open_four_kept_up()
   tab.click("One to a machine for etcd")
-  tab.click("Copy link")
-  copied = tab.copied() else panic("nothing was copied")
+  copied = copy_link(tab)
   tab.reload()
-  for shown in [tab, open_tab("/#{copied.cut('#').1 else ""}", browser: "phone")] {
+  for shown in [tab, open_tab(copied, browser: "phone")] {
     expect count_shown(shown) == ["5 machines"] and cost_shown(shown) == "$2,800"
     expect steps_shown(shown) == ["2", "2", "2", "2", "3", "5"]
   }
@@ -113,7 +113,10 @@ test "one to a machine takes a running machine for each copy, extra ones include
 }
 
 test "a copy that can't share with those that are spread needs spare machines to restart on" {
-  tab = open_services([service(0, "a", 3, 2000, 1000), service(1, "b", 1, 6000, 1000)], 8)
+  tab = open_services([
+    service("a", 3, 2000, 1000, surges: false),
+    service("b", 1, 6000, 1000, surges: false),
+  ])
   expect count_shown(tab) == ["3 machines"]
   tab.type("Must stay up for a", "2")
   expect count_shown(tab) == ["5 machines"] and cost_shown(tab) == "$1,400"
@@ -128,7 +131,7 @@ test "a copy that can't share with those that are spread needs spare machines to
 }
 
 test "the last step says when it's zones that are needed, and when nothing can be kept up" {
-  tab = open_services([service(0, "a", 3, 1000, 1000)], 8)
+  tab = open_services([service("a", 3, 1000, 1000, surges: false)])
   tab.type("Must stay up for a", "2")
   expect last_reason(tab) == "Keeping 2 of a up takes machines in 3 zones."
   tab.type("Copies of a", "1")
@@ -138,15 +141,15 @@ test "the last step says when it's zones that are needed, and when nothing can b
 
 test "an update with no extra copies adds no machine" {
   services = [
-    service(0, "web", 15, 500, 3000),
-    service(1, "api", 4, 1000, 2000),
-    service(2, "search", 9, 500, 12_000),
-    service(3, "cache", 4, 2500, 2000),
+    service("web", 15, 500, 3000),
+    service("api", 4, 1000, 2000),
+    service("search", 9, 500, 12_000),
+    service("cache", 4, 2500, 2000),
   ]
 
   // Either no service surges, or they all do and the surge is 0%.
   surges = each(false, true)
-  tab = open_services(services.map(it => Service { ..it, surges }), 8)
+  tab = open_services(services.map(it => Service { ..it, surges }))
   if surges { tab.type("Surge in percent", "0") }
   choose(tab, "Zones", "2")
   expect steps_shown(tab) == ["6", "6", "6", "6", "12"]
@@ -156,36 +159,34 @@ test "an update with no extra copies adds no machine" {
 
 // Opens the services in the order that's given, or in reverse.
 fn open_either_way(services: [Service]) -> BrowserTab {
-  open_services(if each(false, true) { services.reversed() } else { services.list() }, 8)
-}
-
-fn surging(id: Int, copies: Int, cpu: Int, memory: Int) -> Service {
-  Service { ..service(id, "", copies, cpu, memory), surges: true }
+  var inputs = shop_with(services)
+  if each(false, true) { inputs.requirements.services.reverse() }
+  open_link(inputs)
 }
 
 test "the order of the rows doesn't change the count, or promise a saving" {
   tab = open_either_way([
-    surging(0, 2, 1000, 12_000),
-    surging(1, 11, 2000, 1000),
-    service(2, "", 7, 100, 2000),
-    surging(3, 4, 500, 4000),
-    surging(4, 4, 1500, 2000),
-    service(5, "", 2, 500, 1000),
+    service("", 2, 1000, 12_000),
+    service("", 11, 2000, 1000),
+    service("", 7, 100, 2000, surges: false),
+    service("", 4, 500, 4000),
+    service("", 4, 1500, 2000),
+    service("", 2, 500, 1000, surges: false),
   ])
 
   choose(tab, "Zones", "4")
   expect steps_shown(tab) == ["5", "5", "5", "6", "8"]
   expect count_shown(tab) == ["8 machines"] and cost_shown(tab) == "$2,240"
-  expect tab.texts(css(".saving dd")) == ["This one"]
+  expect saving_shown(tab) == ["This one"]
 }
 
 test "the order of the rows doesn't change the count that keeps copies apart" {
   tab = open_either_way([
-    Service { ..surging(0, 2, 3000, 6000), must_stay_up: 1 },
-    surging(1, 12, 250, 500),
-    Service { ..surging(2, 1, 3000, 4000), is_one_to_a_machine: true },
-    surging(3, 11, 2500, 8000),
-    surging(4, 7, 2000, 8000),
+    service("", 2, 3000, 6000, must_stay_up: 1),
+    service("", 12, 250, 500),
+    service("", 1, 3000, 4000, is_one_to_a_machine: true),
+    service("", 11, 2500, 8000),
+    service("", 7, 2000, 8000),
   ])
 
   expect steps_shown(tab) == ["7", "8", "8", "10", "15", "15"]

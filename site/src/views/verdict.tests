@@ -1,8 +1,8 @@
 import test_tabs { BrowserTab, css }
 import ../helpers {
-  choose, cost_shown, count_shown, lose, open_four_kept_up, open_services, service, stayed_up,
+  choose, cost_shown, count_shown, lose, open_four_kept_up, open_services, stayed_up,
 }
-import ../rules/workload { Service }
+import ../rules/fixtures { service }
 
 with test_tabs
 
@@ -52,7 +52,7 @@ test "asking for too much gets a count that keeps the most up, and names each se
 test "three small copies need a third zone only when two must stay up" {
   set_time_limit(120s)
 
-  tab = open_services([service(0, "a", 3, 1000, 1000)], 8)
+  tab = open_services([service("a", 3, 1000, 1000, surges: false)])
   for (asked, count) in [("0", "2 machines"), ("1", "2 machines"), ("2", "3 machines")] {
     tab.type("Must stay up for a", asked)
     expect count_shown(tab) == [count] and is_resilient(tab)
@@ -72,10 +72,7 @@ test "three small copies need a third zone only when two must stay up" {
 }
 
 test "an update's extra copies don't count toward those that must stay up" {
-  tab = open_services(
-    [Service { ..service(0, "a", 2, 1000, 1000), surges: true, must_stay_up: 2 }],
-    8,
-  )
+  tab = open_services([service("a", 2, 1000, 1000, must_stay_up: 2)])
   tab.type("Surge in percent", "100")
   expect count_shown(tab) == ["2 machines"] and not is_resilient(tab)
   expect named(tab)
