@@ -121,3 +121,20 @@ pub fn widths(tab: BrowserTab, parent: Str) -> List<Text> {
     style.replace("width: ", "").replace(";", "")
   })
 }
+
+// What each part of one of a machine's bars says that it is, and how wide it's drawn.
+pub fn parts(tab: BrowserTab, machine: Str, resource: Str) -> List<Text> {
+  bar = "[data-machine={machine}] .{resource} .bar"
+  List.filled_by(tab.count(css("{bar} > *")), i => {
+    part = css("{bar} > :nth-child({i + 1})")
+    "{tab.attribute(part, "data-tip") else ""}, {tab.attribute(part, "style") else ""}"
+  })
+}
+
+// Such as "A1 has 2 × api: 4 cores", for each batch of copies that's drawn.
+pub fn batches(tab: BrowserTab) -> List<Text> {
+  tab.texts(css(".machine:not(.down) .plate b")).flat_map(machine => {
+    found = parts(tab, machine, "cpu").filter(part => part.contains(" × "))
+    found.map(part => "{machine} has {part.cut(',').0}")
+  })
+}

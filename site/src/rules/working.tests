@@ -1,9 +1,6 @@
-import random
 import ./fixtures {
   Cpu, Memory, drawn_service, no_overhead, plan_for, requiring, scaled_service, service,
 }
-import ./judgment { judge }
-import ./moments { outages_in_update }
 import ./plan { Requirements }
 
 type Few = Int where 1 <= it <= 20
@@ -59,49 +56,4 @@ test "any amounts within the limits get an answer that the bound doesn't contrad
   // A check that refused every weighing would be sound, but would give less than the totals do.
   expect found.packing.at_least >= by_totals(services, size)
   expect work_out(found).steps.all(step => step.added >= 0)
-}
-
-// There are few amounts to draw from, so that services often differ in just one thing.
-fn draw_alike(edit rng: random.Rng) -> Requirements {
-  has_settings = rng.below(3) > 0
-  var services = List<Service>()
-  for _ in 0..2 + rng.below(5) {
-    (cpu, memory) = ([500, 2000, 3000][rng.below(3)], [2000, 13_000][rng.below(2)])
-    services.push(Service {
-      ..service("", 1 + rng.below(5), cpu, memory),
-      surges: rng.below(2) == 0,
-      must_stay_up: if has_settings { rng.below(3) } else { 0 },
-      is_one_to_a_machine: has_settings and rng.below(2) == 0,
-    })
-  }
-
-  Requirements { ..requiring(services), zones: 1 + rng.below(6), has_even_zones: rng.below(4) == 0 }
-}
-
-fn gaps_on(machines: [machine.Machine]) -> List<Resources> { machines.map(it => it.free) }
-
-// Another order seldom changes a count, so this also compares what's left on each machine.
-test "neither the order of the services nor their names changes a count, or what's said of one" {
-  set_time_limit(120s)
-
-  var rng = random.new(41)
-  for _ in 0..400 {
-    var wanted = draw_alike(edit rng)
-    first = work_out(plan_for(wanted))
-    rng.shuffle(edit wanted.services)
-    for edit renamed in wanted.services {
-      (renamed.id, renamed.name) = (rng.below(12), "{rng.below(99)}")
-    }
-
-    second = work_out(plan_for(wanted))
-
-    expect second.steps == first.steps
-    expect gaps_on(second.plan.machines()) == gaps_on(first.plan.machines())
-    expect gaps_on(second.ordinary.machines) == gaps_on(first.ordinary.machines)
-    for size in 1..first.plan.cluster.size {
-      (before, after) = (outages_in_update(first, size), outages_in_update(second, size))
-      expect judge(second.plan, after).standing == judge(first.plan, before).standing
-      expect after.layouts.map(it => it.waiting.size) == before.layouts.map(it => it.waiting.size)
-    }
-  }
 }

@@ -92,7 +92,7 @@ test "the bound sees that copies of different kinds can't share" {
 
 // What the usual overhead leaves of Compute 2, General 8 and Memory 64, and two sizes at the
 // limits.
-const real_rooms: List<Resources> = [
+pub const real_rooms: List<Resources> = [
   Resources { cpu: 1650, memory: 2800 },
   Resources { cpu: 7350, memory: 29_400 },
   Resources { cpu: 60_550, memory: 485_400 },
@@ -107,7 +107,7 @@ fn amount_within(whole: Int, smallest_part: Int, edit rng: random.Rng) -> Int {
   max(if rng.below(2) == 0 { part - 1 + rng.below(3) } else { part / 2 + rng.below(part + 1) }, 1)
 }
 
-fn draw_copies(
+pub fn draw_copies(
   each: Resources,
   kinds: Int,
   most: Int,
@@ -158,19 +158,4 @@ test "the check confirms the search's bound on large problems, and the packing i
   }
 
   expect above_plain_bound > 0 and unsettled > 0
-}
-
-// Another order seldom changes how many machines there are, so this compares what's left on each.
-test "the same copies are packed alike, and get the same bound, in any order" {
-  set_time_limit(120s)
-
-  var rng = random.new(37)
-  for _ in 0..300 {
-    var all = draw_copies(real_rooms[1], 6, 12, 8, edit rng)
-    first = plan.pack_tightly(all, real_rooms[1])
-    rng.shuffle(edit all)
-    second = plan.pack_tightly(all, real_rooms[1])
-    expect second.machines.map(it => it.free) == first.machines.map(it => it.free)
-    expect second.at_least == first.at_least
-  }
 }

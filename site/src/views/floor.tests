@@ -1,22 +1,12 @@
 import test_tabs { BrowserTab, css, open_tab }
 import ../helpers {
-  choose, cost_shown, count_shown, fit_shown, keep_only_api, lose, only_the_update, open_link,
-  open_services, pick_tab, shop_with, steps_shown,
+  count_shown, fit_shown, keep_only_api, lose, only_the_update, open_link, parts, pick_tab,
+  shop_with,
 }
-import ../rules/fixtures { no_overhead, service }
+import ../rules/fixtures { service }
 import ../rules/plan { Requirements }
-import ../rules/workload { Service }
 
 with test_tabs
-
-// What each part of one of a machine's bars says that it is, and how wide it's drawn.
-fn parts(tab: BrowserTab, machine: Str, resource: Str) -> List<Text> {
-  bar = "[data-machine={machine}] .{resource} .bar"
-  List.filled_by(tab.count(css("{bar} > *")), i => {
-    part = css("{bar} > :nth-child({i + 1})")
-    "{tab.attribute(part, "data-tip") else ""}, {tab.attribute(part, "style") else ""}"
-  })
-}
 
 test "a machine with full processors shows its stranded memory, to scale" {
   tab = open_tab("/")
@@ -142,261 +132,4 @@ test "whatever a machine strands has one explanation, which gives every amount" 
   explanations = tab.texts(css(".details p"))
   expect explanations.size == min(amounts.size, 1)
   expect amounts.all(amount => explanations[0].contains(" {amount}"))
-}
-
-// Such as "A1 has 2 × api: 4 cores", for each batch of copies that's drawn.
-fn batches(tab: BrowserTab) -> List<Text> {
-  tab.texts(css(".machine:not(.down) .plate b")).flat_map(machine => {
-    found = parts(tab, machine, "cpu").filter(part => part.contains(" × "))
-    found.map(part => "{machine} has {part.cut(',').0}")
-  })
-}
-
-// On each of the four tabs, the end of an update takes away its extra copies and moves no other.
-// The counts are by service.
-fn expect_only_extras_to_go(tab: BrowserTab, running: [Int], extra: [Int]) {
-  for title in ["All up", "A down", "B down", "C down"] {
-    pick_tab(tab, title)
-    during = batches(tab)
-    for id, count in extra { expect tab.count(css(".cpu .service-{id}.extra i")) == count }
-
-    tab.click("During an update")
-    expect batches(tab) == during.filter(batch => not batch.contains("(extra)"))
-    for id, count in running { expect tab.count(css(".cpu .service-{id} i")) == count }
-    tab.click("During an update")
-  }
-}
-
-// Leaves 4 copies of a, with 2.5 cores and 3 GiB, and 3 of b, with 2 cores and 16 GiB, on Memory 8.
-fn open_a_and_b() -> BrowserTab {
-  tab = open_services([service("a", 4, 2500, 3000), service("b", 3, 2000, 16_000)])
-  choose(tab, "Kind", "Memory")
-  tab
-}
-
-test "an update that needs every gap can start from the drawing between updates" {
-  set_time_limit(120s)
-
-  tab = open_a_and_b()
-  expect count_shown(tab) == ["5 machines"] and tab.texts(css(".step small")).last() == "$1,880"
-  expect steps_shown(tab) == ["2", "3", "3", "3", "5"]
-  expect_only_extras_to_go(tab, [4, 3], [1, 1])
-}
-
-test "the shop's update moves no copy, at the recommended count or a larger one" {
-  set_time_limit(120s)
-
-  tab = open_tab("/")
-  tab.type("Machines to try", each("12", "14"))
-  expect_only_extras_to_go(tab, [6, 8, 4, 4], [2, 2, 1, 0])
-}
-
-test "the shop keeps most of its copies up on the same machines, and its update moves none" {
-  set_time_limit(120s)
-
-  tab = open_tab("/")
-  for (name, count) in [("web", 4), ("api", 5), ("search", 2), ("cache", 2)] {
-    tab.type("Must stay up for {name}", "{count}")
-  }
-
-  expect count_shown(tab) == ["12 machines"] and tab.count(css(".resilience.success")) == 1
-  expect steps_shown(tab) == ["5", "6", "7", "8", "12", "12"]
-  tab.type("Machines to try", each("12", "14"))
-  expect_only_extras_to_go(tab, [6, 8, 4, 4], [2, 2, 1, 0])
-}
-
-test "the figures between updates are those of the copies that are drawn" {
-  tab = open_a_and_b()
-  tab.click("During an update")
-
-  // Of 59.8 GiB each, A1 and B1 use 35 and 22, and have no cores for another copy. C1 has one a,
-  // and its other 4.85 cores could reach 38.8 of its other 56.8 GiB.
-  expect tab.texts(css(".total.memory li")) == [
-    "System overhead 21",
-    "Running copies 60",
-    "Stranded 80.6",
-    "Free 38.8",
-    "Spare machines 119.6",
-  ]
-}
-
-test "a machine that held only extra copies is empty between updates, and takes nothing over" {
-  tab = open_tab("/")
-  keep_only_api(tab)
-
-  // C2 and A3 have the three extra copies. When zone A is down, B4 takes over A3's.
-  lose(tab, "A")
-  expect tab.texts(css(".taken-over b")) == ["B3", "B4", "C3"]
-  expect tab.count(css(".machine.spare")) == 0
-  tab.click("During an update")
-  expect tab.texts(css(".machine.spare b")) == ["B4", "C2"]
-  expect tab.texts(css(".taken-over b")) == ["B3", "C3"]
-}
-
-test "losing the only zone between updates leaves out just the services' own copies" {
-  tab = open_tab("/")
-  choose(tab, "Zones", "1")
-  lose(tab, "A")
-  tab.click("During an update")
-  expect fit_shown(tab) == [
-    "There isn't room for every copy on the 0 machines running. This packing leaves out 22 of 22 copies:",
-  ]
-}
-
-test "a smaller count is drawn with the tight packing between updates" {
-  set_time_limit(120s)
-
-  tab = open_tab("/")
-  tab.click("During an update")
-  tab.type("Machines to try", "7")
-  expect fit_shown(tab) == ["All 22 copies fit on the 7 machines running."]
-
-  tab.type("Machines to try", "11")
-  for (title, running) in [("All up", 11), ("A down", 7), ("B down", 7), ("C down", 8)] {
-    pick_tab(tab, title)
-    expect fit_shown(tab) == ["All 22 copies fit on the {running} machines running."]
-    expect tab.texts(css(".trial b")) == ["Not resilient on 11 machines."]
-  }
-}
-
-// Opens the services on General 8, with 3 zones, no overhead and a surge of 100%.
-fn open_doubling(services: [Service]) -> BrowserTab {
-  var inputs = shop_with(services)
-  inputs.requirements = Requirements { ..inputs.requirements, overhead: no_overhead, surge: 100 }
-  open_link(inputs)
-}
-
-// Such as "A1 has 2 × api", for each batch of copies that's drawn.
-fn placed(tab: BrowserTab) -> List<Text> { batches(tab).map(it => "{it.cut(':').0}") }
-
-// The copies that are listed as left out, and any sentence that follows them.
-fn left_out(tab: BrowserTab) -> List<Text> { tab.texts(css(".waiting, .waiting + p")) }
-
-test "a lost zone's own copy gets a gap before its extra one" {
-  tab = open_doubling([
-    service("big", 1, 4000, 1000),
-    service("small", 3, 1000, 1000, surges: false),
-  ])
-  tab.type("Machines to try", "2")
-  expect placed(tab) == ["A1 has 1 × big", "A1 has 1 × big (extra)", "B1 has 3 × small"]
-  expect left_out(tab).is_empty()
-
-  lose(tab, "A")
-  expect placed(tab) == ["B1 has 1 × big", "B1 has 3 × small"]
-  expect left_out(tab) == ["1 × big (extra)", only_the_update]
-}
-
-test "a spare machine takes a lost zone's own copies, and not a whole load with an extra one" {
-  tab = open_doubling([
-    service("big", 1, 4000, 1000),
-    service("mid", 4, 3500, 1000, surges: false),
-    service("small", 2, 2000, 1000, surges: false),
-  ])
-  expect count_shown(tab) == ["6 machines"]
-  tab.type("Machines to try", "5")
-  expect placed(tab) == [
-    "A1 has 1 × big",
-    "A1 has 1 × big (extra)",
-    "A2 has 2 × small",
-    "B1 has 2 × mid",
-    "C1 has 2 × mid",
-  ]
-  expect tab.texts(css(".machine.spare b")) == ["B2"] and left_out(tab).is_empty()
-
-  lose(tab, "A")
-  expect placed(tab) == ["B1 has 2 × mid", "B2 has 1 × big", "B2 has 2 × small", "C1 has 2 × mid"]
-  expect left_out(tab) == ["1 × big (extra)", only_the_update]
-}
-
-test "an extra copy that's running outside the lost zone isn't stopped to make room" {
-  tab = open_doubling([
-    service("big", 1, 4000, 1000),
-    service("small", 3, 1000, 1000, surges: false),
-  ])
-  tab.type("Machines to try", "2")
-  lose(tab, "B")
-  expect placed(tab) == ["A1 has 1 × big", "A1 has 1 × big (extra)"]
-  expect left_out(tab) == ["3 × small"]
-}
-
-test "with all zones up, the shop on 7 machines leaves out only extra copies" {
-  tab = open_tab("/")
-  expect count_shown(tab) == ["12 machines"] and cost_shown(tab) == "$3,360"
-  expect not tab.is_visible(only_the_update)
-  tab.type("Machines to try", "7")
-  expect tab.texts(css(".trial b")) == ["Not resilient on 7 machines."]
-  expect [0, 1, 2, 3].map(id => tab.count(css(".cpu .service-{id}:not(.extra) i"))) == [6, 8, 4, 4]
-  expect left_out(tab)
-    == ["1 × web (extra)", "1 × api (extra)", "1 × search (extra)", only_the_update]
-  expect tab.is_visible(only_the_update)
-
-  tab.click("During an update")
-  expect not tab.is_visible(only_the_update)
-}
-
-test "one machine has the own copies, and then whichever extra ones still fit" {
-  tab = open_doubling([
-    service("big", 1, 4000, 1000),
-    service("small", 3, 1000, 1000, surges: false),
-  ])
-  expect count_shown(tab) == ["3 machines"]
-  tab.type("Machines to try", "1")
-  expect placed(tab) == ["A1 has 1 × big", "A1 has 3 × small"]
-  expect left_out(tab) == ["1 × big (extra)", only_the_update]
-
-  lose(tab, "A")
-  expect left_out(tab) == ["1 × big", "3 × small", "1 × big (extra)"]
-
-  pick_tab(tab, "All up")
-  tab.click("Surge small in updates")
-  expect placed(tab) == ["A1 has 1 × big", "A1 has 3 × small", "A1 has 1 × small (extra)"]
-  expect left_out(tab) == ["1 × big (extra)", "2 × small (extra)", only_the_update]
-}
-
-test "an extra copy doesn't get a machine that own copies could share" {
-  tab = open_doubling([
-    service("big", 1, 6000, 1000),
-    service("small", 2, 4000, 1000, surges: false),
-  ])
-  expect count_shown(tab) == ["5 machines"]
-  tab.type("Machines to try", "2")
-  expect placed(tab) == ["A1 has 1 × big", "B1 has 2 × small"]
-  expect left_out(tab) == ["1 × big (extra)", only_the_update]
-}
-
-test "a service that's one to a machine has its own copies placed first" {
-  small = service("small", 2, 1000, 1000, is_one_to_a_machine: true)
-  tab = open_doubling([service("big", 1, 4000, 1000), small])
-  expect count_shown(tab) == ["6 machines"]
-  tab.type("Machines to try", "2")
-  expect placed(tab)
-    == ["A1 has 1 × big", "A1 has 1 × small", "B1 has 1 × small", "B1 has 1 × big (extra)"]
-  expect left_out(tab) == ["2 × small (extra)", only_the_update]
-
-  tab.type("Machines to try", "1")
-  expect placed(tab) == ["A1 has 1 × big", "A1 has 1 × small"]
-  expect left_out(tab) == ["1 × small", "1 × big (extra)", "2 × small (extra)"]
-}
-
-test "an update can start from every tab of a smaller count that's called resilient" {
-  set_time_limit(120s)
-
-  tab = open_a_and_b()
-  tab.click("Keep every zone the same size")
-  tab.type("Machines to try", "5")
-  expect count_shown(tab) == ["6 machines"]
-  expect tab.texts(css(".trial b")) == ["Resilient on 5 machines."]
-  expect_only_extras_to_go(tab, [4, 3], [1, 1])
-  expect tab.texts(css(".trial b")) == ["Resilient on 5 machines."]
-}
-
-test "the drawing between updates follows the inputs as a count stops being resilient" {
-  tab = open_a_and_b()
-  tab.click("During an update")
-  tab.click("Keep every zone the same size")
-  tab.type("Machines to try", "5")
-  choose(tab, "Zones", "2")
-  expect tab.texts(css(".trial b")) == ["Not resilient on 5 machines."]
-  tab.click("Remove b")
-  expect fit_shown(tab) == ["All 4 copies fit on the 5 machines running."]
 }
