@@ -53,6 +53,20 @@ pub fn copy_link(tab: BrowserTab) -> Text {
   "/#{address.cut('#').1 else panic("the link has no inputs")}"
 }
 
+// Someone whose own cluster is 8 machines in one zone opens a link to one of 16 in two.
+pub fn open_a_friends_link() -> BrowserTab {
+  friend = open_tab("/", browser: "friend")
+  choose(friend, "Zones", "2")
+  address = copy_link(friend)
+  expect friend.is_visible("Copied a link to this cluster.")
+
+  tab = open_tab("/")
+  choose(tab, "Zones", "1")
+  tab.visit(address)
+  expect count_shown(tab) == ["16 machines"] and tab.is_disabled("Undo")
+  tab
+}
+
 pub fn open_four_services() -> BrowserTab {
   four = [
     service("etcd", 3, 1000, 4000, surges: false),

@@ -1,30 +1,16 @@
+// Undo and Redo, of one's own cluster and of a link's.
 import json
 import random
-import test_tabs { BrowserTab, css, open_blank_tab, open_tab, wait }
+import test_tabs { BrowserTab, css, open_tab, wait }
+import ./examples { Example }
 import ./helpers {
-  choose, count_shown, keep_only_api, link_to, lose, open_example, open_saved, save_text,
+  choose, copy_link, count_shown, link_to, open_a_friends_link, open_example, open_saved, save_text,
   saved_text, shop_with,
 }
+import ./inputs { Inputs }
 import ./rules/fixtures { service }
 
 with test_tabs
-
-test "the inputs are still there after a reload" {
-  tab = open_tab("/")
-  keep_only_api(tab)
-  tab.type("Name of service 2", "billing")
-  tab.reload()
-  expect count_shown(tab) == ["11 machines"] and tab.value("Cores for billing") == "2.5"
-}
-
-test "saved text that can't be read gives way to the shop" {
-  tab = open_tab("/")
-  keep_only_api(tab)
-  saved = saved_text(tab)
-  save_text(tab, saved.replace("2500", "0"))
-  tab.reload()
-  expect count_shown(tab) == ["12 machines"]
-}
 
 test "each visit to a field, and each click, is one step to undo" {
   tab = open_tab("/")
@@ -70,115 +56,88 @@ test "another tab's change shows here, and can't be undone from here" {
   expect first.has_text(css(".resilience"), "Not resilient") and first.is_disabled("Undo")
 }
 
-test "an example is drawn at its own count, and opening it can be undone" {
-  tab = open_tab("/")
-  tab.click("One machine fewer")
+test "a replaced cluster can be brought back after hundreds of later steps" {
+  set_time_limit(120s)
 
-  // Each of the monolith's 6 + 2 copies needs its own machine, and 3 + 3 + 3 + 2 always leave 8.
-  open_example(tab, "Copies of just over half a machine")
-  expect count_shown(tab) == ["11 machines"] and tab.count(css(".rack")) == 4
+  tab = open_tab("/")
+  tab.type("Name of service 1", "mine")
+  open_example(tab, Example.blank.title)
+  tab.click("Replace")
+  for _ in 0..250 { tab.click("Keep every zone the same size") }
+  for _ in 0..=250 { tab.click("Undo") }
+  expect tab.value("Name of service 1") == "mine"
+}
+
+test "a shared cluster can be saved, and that can be undone" {
+  tab = open_a_friends_link()
+  tab.click("Save it in place of mine")
+  expect not tab.is_visible("Back to mine")
+  expect count_shown(open_tab("/")) == ["16 machines"]
   tab.click("Undo")
-  expect count_shown(tab) == ["12 machines"] and tab.count(css(".trial")) == 0
+  expect count_shown(tab) == ["8 machines"]
 }
 
-const unreadable = "Your saved cluster couldn't be read, so this is an example."
+fn first_name(tab: BrowserTab) -> Text { tab.value("Name of service 1") }
 
-fn cut_the_save_short(tab: BrowserTab) {
-  saved = saved_text(tab)
-  save_text(tab, saved.first_bytes(saved.size - 5))
+// Saves the shop with its web renamed to mine, and gives a link to the shop as it was.
+fn link_the_shop_and_rename(tab: BrowserTab) -> Text {
+  address = copy_link(tab)
+  tab.type("Name of service 1", "mine")
+  address
 }
 
-fn open_a_damaged_save() -> BrowserTab {
-  tab = open_tab("/")
-  tab.type("Copies of web", "40")
-  expect count_shown(tab) == ["21 machines"]
-  cut_the_save_short(tab)
+test "saving a link over someone's own cluster can be undone after the browser's Back" {
+  set_time_limit(120s)
+
+  tab = open_tab(link_the_shop_and_rename(open_tab("/")))
+  tab.click("Save it in place of mine")
+  tab.back()
+  expect tab.count(css(".shared")) == 1 and not tab.screen().contains("untouched")
+  if each(true, false) { tab.click("Back to mine") } else { tab.forward() }
+  expect first_name(tab) == "web"
+  tab.click("Undo")
+  expect first_name(tab) == "mine"
   tab.reload()
+  expect first_name(tab) == "mine"
+}
+
+fn replace_mine_and_change_a_link() -> BrowserTab {
+  tab = open_tab("/")
+  address = link_the_shop_and_rename(tab)
+  open_example(tab, Example.encoding.title)
+  tab.click("Replace")
+  tab.visit(address)
+  expect tab.is_disabled("Undo")
+  tab.type("Copies of web", "7")
+  expect not tab.is_disabled("Undo")
   tab
 }
 
-test "the page says that the saved cluster couldn't be read, until something is changed" {
-  tab = open_a_damaged_save()
-  wait(10m)
-  expect count_shown(tab) == ["12 machines"] and tab.is_visible(unreadable)
-  tab.type("Copies of web", "7")
-  expect not tab.is_visible(unreadable)
-  tab.reload()
-  expect tab.value("Copies of web") == "7" and not tab.is_visible(unreadable)
+test "an example's Replace can be undone and redone after a visit to a link" {
+  tab = replace_mine_and_change_a_link()
+  tab.click("Back to mine")
+  tab.click("Undo")
+  expect first_name(tab) == "mine"
+  tab.click("Redo")
+  expect first_name(tab) == "encoder"
 }
 
-test "the notice can be dismissed, which doesn't make the example someone's own" {
-  tab = open_a_damaged_save()
-  tab.click("OK")
-  lose(tab, "A")
-  expect not tab.is_visible(unreadable)
-  tab.reload()
-  expect tab.is_visible(unreadable)
+test "another tab's change while a link is shown ends the Undo of one's own cluster alone" {
+  tab = replace_mine_and_change_a_link()
+  open_tab("/").type("Name of service 1", "theirs")
+  tab.click("Undo")
+  expect tab.value("Copies of web") == "6"
+  tab.click("Back to mine")
+  expect first_name(tab) == "theirs" and tab.is_disabled("Undo")
 }
 
-test "the notice goes at a change, even one that can't be saved" {
-  tab = open_a_damaged_save()
-  tab.set_storage_full(true)
-  tab.type("Copies of web", "40")
-  expect count_shown(tab) == ["21 machines"] and not tab.is_visible(unreadable)
-}
-
-test "neither a first visit nor a sound link has the notice, even for a moment" {
-  tab = open_tab("/")
-  expect not tab.is_visible(unreadable)
-  save_text(tab, "\{")
-  expect tab.is_visible(unreadable)
-  tab.visit(link_to(Example.caching.inputs()))
-  always(() => not tab.is_visible(unreadable), () => tab.reload())
-
-  tab.click("Save it in place of mine")
-  expect not tab.is_visible(unreadable)
-  tab.reload()
-  expect not tab.is_visible(unreadable)
-}
-
-type Harm = intact | cut_short | emptied | over_a_limit | from_a_later_page
-type Arrival = reload | other_tab | back_from_a_link | damaged_link
-
-test "however someone comes to their own cluster, it's either shown or said to be unreadable" {
-  set_time_limit(120s)
-
-  var mine = Example.shop.inputs()
-  mine.requirements.services[0].copies = 40
-  (sound, harm) = (json.encode(mine), each(Harm.all))
-  saved: Text = match harm {
-    :intact => sound
-    :cut_short => sound.first_bytes(sound.size / 2)
-    :emptied => ""
-    :over_a_limit => sound.replace(`"copies":40`, `"copies":501`)
-    :from_a_later_page => sound.replace(`"stet_version":2`, `"stet_version":99`)
-  }
-
-  arrival = each(Arrival.all)
-  tab = if arrival == :other_tab { open_tab("/") } else { open_blank_tab() }
-  save_text(tab, saved)
-  match arrival {
-    :reload => tab.visit("/")
-    :other_tab => {}
-    :back_from_a_link => {
-      tab.visit(link_to(Example.caching.inputs()))
-      choose(tab, "Zones", "4")
-      expect not tab.is_visible(unreadable)
-      tab.click("Back to mine")
-    }
-    :damaged_link => tab.visit("/#cluster=eyJyZXF1")
-  }
-
-  // None of these changes the cluster.
-  choose(tab, "Zones", "3")
-  tab.type("Copies of api", "x")
-  lose(tab, "A")
-
-  is_mine = harm == :intact
-  expect count_shown(tab) == [if is_mine { "21 machines" } else { "12 machines" }]
-  expect tab.is_visible(unreadable) == not is_mine
-  expect tab.screen().contains("this is your own cluster") == (is_mine and arrival == :damaged_link)
-  expect saved_text(tab) == saved
+test "on a link, Replace promises Undo only for as long as the link is shown" {
+  tab = open_a_friends_link()
+  open_example(tab, Example.encoding.title)
+  expect tab.has_text(css("dialog"), "You can undo that until you leave this link or reload")
+  tab.click("Replace")
+  tab.click("Undo")
+  expect count_shown(tab) == ["16 machines"]
 }
 
 // The slow model of Undo, from the ticket's words. Each version of a cluster is known by the name
@@ -285,16 +244,4 @@ test "wherever links, Back and Forward lead, Undo and Redo follow the shown clus
     expect tab.count(css(".shared")) == (if model.linked is none { 0 } else { 1 })
     expect tab.count(css(".shared"), showing: "untouched") == 0 or model.own.current() == "mine"
   }
-}
-
-test "a replaced cluster can be brought back after hundreds of later steps" {
-  set_time_limit(120s)
-
-  tab = open_tab("/")
-  tab.type("Name of service 1", "mine")
-  open_example(tab, Example.blank.title)
-  tab.click("Replace")
-  for _ in 0..250 { tab.click("Keep every zone the same size") }
-  for _ in 0..=250 { tab.click("Undo") }
-  expect tab.value("Name of service 1") == "mine"
 }
