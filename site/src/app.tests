@@ -1,6 +1,6 @@
 import test_tabs { BrowserTab, css, open_tab, wait }
-import ./helpers { choose, count_shown, keep_only_api, lose, open_link, window_widths }
 import ./examples { Example }
+import ./helpers { choose, count_shown, keep_only_api, lose, open_link, window_widths }
 import ./rules/catalog { Catalog }
 import ./rules/resources { Resources }
 
@@ -54,6 +54,20 @@ test "copies that are too large are named, and no count is given" {
     "One copy of web needs 7.351 cores.",
     "One copy of cache needs 600 GiB. It's too large for every size of machine.",
   ]
+}
+
+test "overhead that takes the whole machine leaves every copy too large for every size" {
+  tab = open_tab("/")
+  tab.type("Overhead in percent", "100")
+  expect count_shown(tab).is_empty()
+  expect tab.has_text(css(".too-large"), "the overhead leaves 0 cores and 0 GiB on each.")
+  expect tab.texts(css(".too-large li strong")) == ["web", "api", "search", "cache"]
+  expect tab.texts(css(".too-large li"))
+    .all(it => it.ends_with("too large for every size of machine."))
+  expect tab.texts(css(".misfit")) == List.filled(18, Text("Too small for web and 3 more"))
+
+  tab.resize(360, 740)
+  expect tab.texts(css(".peek")) == ["A copy is too large for this size"]
 }
 
 test "services can all be removed, and added up to the limit" {

@@ -209,3 +209,13 @@ test "a tab is marked if too few stay up, and a count isn't ruled out for one la
   tab.type("Machines to try", "2")
   expect marks(tab) == [yes, too_few, yes, yes]
 }
+
+test "a tried count names the service that its layout keeps too few of" {
+  a = service("a", 3, 2000, 1000, surges: false, must_stay_up: 1)
+  tab = open_services([a, service("b", 1, 6000, 1000, surges: false)])
+  expect count_shown(tab) == ["4 machines"]
+  tab.type("Machines to try", "3")
+  expect tab.texts(css(".trial p")) == [
+    "Not shown to be resilient on 3 machines. Every copy fits with any one zone down, even in an update. You asked for 1 of a to stay up, but this layout keeps 0.",
+  ]
+}

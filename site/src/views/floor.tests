@@ -1,7 +1,7 @@
 import test_tabs { BrowserTab, css, open_tab }
 import ../helpers {
-  count_shown, fit_shown, keep_only_api, lose, only_the_update, open_link, parts, pick_tab,
-  shop_with,
+  count_shown, fit_shown, keep_only_api, lose, only_the_update, open_link, open_services, parts,
+  pick_tab, shop_with,
 }
 import ../rules/fixtures { service }
 import ../rules/plan { Requirements }
@@ -55,6 +55,19 @@ test "a large cluster draws machines with the same load as one" {
   tab.type("Copies of api", "400")
   expect tab.texts(css("[aria-label='Zone A'] .alike")) == ["×67", "×17", "×41"]
   expect tab.texts(css("[aria-label='Zone C'] .alike")) == ["×66", "×17", "×42"]
+}
+
+test "the sums of machines that are drawn as one say how many they stand for" {
+  tab = open_services([service("api", 400, 2500, 4000)])
+  expect count_shown(tab) == ["375 machines"]
+  tab.click(css("[data-machine=A1]"))
+  expect tab.texts(css(".details h3")) == ["Machine A1, and 66 more like it"]
+  expect tab.texts(css(".details li span")) == [
+    "System overhead", "0.65 cores", "2.6 GiB",
+    "2 × api", "5 cores", "8 GiB",
+    "Left over", "2.35 cores", "21.4 GiB",
+    "In all", "8 cores", "32 GiB",
+  ]
 }
 
 test "the largest cluster that can be entered is drawn" {

@@ -1,7 +1,8 @@
 // On a count that's too small, the services' own copies get a place before an update's extra ones.
 import test_tabs { BrowserTab, css, open_tab }
 import ../helpers {
-  batches, cost_shown, count_shown, lose, only_the_update, open_link, pick_tab, shop_with,
+  batches, cost_shown, count_shown, fit_shown, lose, only_the_update, open_link, pick_tab,
+  shop_with,
 }
 import ../rules/fixtures { no_overhead, service }
 import ../rules/plan { Requirements }
@@ -126,4 +127,15 @@ test "a service that's one to a machine has its own copies placed first" {
   tab.type("Machines to try", "1")
   expect placed(tab) == ["A1 has 1 × big", "A1 has 1 × small"]
   expect left_out(tab) == ["1 × small", "1 × big (extra)", "2 × small (extra)"]
+}
+
+test "the shop on 10 machines keeps its extra copies with C down, and leaves own ones out" {
+  tab = open_tab("/")
+  tab.type("Machines to try", "10")
+  lose(tab, "C")
+  expect left_out(tab) == ["1 × web", "3 × api"] and not tab.is_visible(only_the_update)
+  expect tab.count(css(".cpu .batch.extra i")) == 5
+
+  tab.click("During an update")
+  expect fit_shown(tab) == ["All 22 copies fit on the 7 machines running."]
 }

@@ -1,10 +1,10 @@
 import test_tabs { BrowserTab, css, open_tab }
+import ../examples { Example }
 import ../helpers {
   choose, count_shown, keep_only_api, open_example, open_four_kept_up, open_four_services,
   open_services, saving_shown, widths, window_widths,
 }
 import ../rules/fixtures { service }
-import ../examples { Example }
 
 with test_tabs
 
@@ -30,6 +30,13 @@ test "the sizes are listed from the cheapest, and those that are too small come 
   tab.click("Compute 16")
   expect count_shown(tab) == ["5 machines"]
   expect saving_shown(tab) == ["This one"]
+}
+
+test "sorted by machines, the sizes that are too small still come last" {
+  tab = open_tab("/")
+  tab.click(css(".sizes th button", text: "Machines"))
+  expect tab.texts(css(".sizes tbody tr > :nth-child(2)")).join(" ")
+    == "2 2 3 3 3 5 6 6 9 12 12 – – – – – – –"
 }
 
 test "the recommendation points to a cheaper size" {

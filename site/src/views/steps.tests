@@ -52,6 +52,19 @@ test "each stair is drawn to the scale of the final count" {
 
 fn last_reason(tab: BrowserTab) -> Text { tab.texts(css(".step:last-child p"))[0] }
 
+test "one copy needs two machines, however many zones there are" {
+  tab = open_services([service("a", 1, 1000, 1000, surges: false)])
+  choose(tab, "Zones", "6")
+  expect count_shown(tab) == ["2 machines"] and cost_shown(tab) == "$560"
+  expect tab.texts(css(".resilience"))
+    == ["Resilient: every copy fits with any one of the 6 zones down"]
+  expect last_reason(tab)
+    == "Zones of 1 + 1 + 0 + 0 + 0 + 0 leave 1 machine when the largest is down."
+
+  lose(tab, "A")
+  expect fit_shown(tab) == ["The one copy fits on the 1 machine running."]
+}
+
 test "three machines keep the four services up, with a share of each on every one" {
   set_time_limit(120s)
 

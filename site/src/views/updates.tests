@@ -1,4 +1,5 @@
 // The drawing between updates, and how an update starts from it.
+
 import test_tabs { BrowserTab, css, open_tab }
 import ../helpers {
   batches, choose, count_shown, fit_shown, keep_only_api, lose, open_services, pick_tab,
@@ -136,4 +137,23 @@ test "the drawing between updates follows the inputs as a count stops being resi
   expect tab.texts(css(".trial b")) == ["Not resilient on 5 machines."]
   tab.click("Remove b")
   expect fit_shown(tab) == ["All 4 copies fit on the 5 machines running."]
+}
+
+test "on a count that isn't resilient, a tab may fit in an update and not between updates" {
+  set_time_limit(120s)
+
+  tab = open_services([
+    service("", 3, 1000, 6000, surges: false, must_stay_up: 2, is_one_to_a_machine: true),
+    service("", 7, 500, 4000, surges: false, must_stay_up: 4, is_one_to_a_machine: true),
+    service("", 12, 3000, 500, surges: false, must_stay_up: 8),
+    service("", 9, 4000, 16_000, surges: false, must_stay_up: 1),
+    service("", 3, 4000, 4000),
+  ])
+
+  expect count_shown(tab) == ["23 machines"]
+  tab.type("Machines to try", "22")
+  lose(tab, "B")
+  expect fit_shown(tab) == ["All 35 copies fit on the 15 machines running."]
+  tab.click("During an update")
+  expect fit_shown(tab)[0].contains("leaves out 1 of 34 copies")
 }
