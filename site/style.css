@@ -74,7 +74,7 @@ h2 { font-size: 1.0625rem }
 @media (prefers-reduced-motion: reduce) { .part { transition: none } }
 
 .use-overhead { background: #56627d }
-.use-running { background: #d5def2 }
+.use-own { background: #d5def2 }
 .use-extra { background: #d5def233; outline: 1.5px solid #d5def2; outline-offset: -1.5px }
 .use-stranded { background: repeating-linear-gradient(-45deg, var(--stranded) 0 2px, #ffbf4726 2px 6px) }
 .use-offcut { background: repeating-linear-gradient(45deg, #66748f 0 1px, transparent 1px 3px) }

@@ -150,7 +150,7 @@ def distance(first, second):
 # What the shop's legend and totals have a swatch for, and the parts that each stands for.
 PARTS = {f"service-{id}": f".service-{id}:not(.extra) i" for id in range(4)} | {
     f"use-{use}": f".part.use-{use}"
-    for use in ["overhead", "running", "extra", "stranded", "offcut", "spare"]
+    for use in ["overhead", "own", "extra", "stranded", "offcut", "spare"]
 }
 
 

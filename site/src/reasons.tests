@@ -13,6 +13,6 @@ test "a packing that may not be the tightest is never called that" {
 }
 
 test "an update with no surge says that it starts no copies" {
-  calm = plan_for(Requirements { ..requiring([service("api", 10, 2500, 1000)]), surge: 0 })
-  expect surge_reason(calm) == "Every service is updated in place, with no extra copies."
+  in_place = plan_for(Requirements { ..requiring([service("api", 10, 2500, 1000)]), surge: 0 })
+  expect surge_reason(in_place) == "Every service is updated in place, with no extra copies."
 }

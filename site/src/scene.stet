@@ -60,7 +60,7 @@ fn merge_alike(units: [Unit]) -> List<Unit> {
   merged.values()
 }
 
-// The ordinary copies come first, in the order of their services, and then the extra ones.
+// The own copies come first, in the order of their services, and then the extra ones.
 pub fn batches_of(replicas: [Replica]) -> List<Batch> {
   claim every batch in result { batch.count == replicas.count(it => it == batch.replica) }
   claim every replica in replicas { result.any(batch => batch.replica == replica) }

@@ -27,7 +27,7 @@ pub fn fill_gaps(
   claim if replicas.is_empty() { machines == old machines and result.is_empty() }
 
   // A copy like the last one needn't try the machines that had no place for it.
-  queue = largest_first(replicas)
+  queue = queue_for_gaps(replicas)
   var left = List<Replica>(), next: Size = 0, last: Replica? = none
   for done, replica in queue {
     invariant is_permutation(
@@ -65,7 +65,7 @@ pub fn fill_gaps(
 
 // Solitary copies with the same need go a service at a time, in the order that the services come up
 // here, so that their rows don't decide which are left out.
-fn largest_first(replicas: [Replica]) -> List<Replica> {
+fn queue_for_gaps(replicas: [Replica]) -> List<Replica> {
   claim is_permutation(result, replicas)
 
   var turns = Map<Size, Int>()

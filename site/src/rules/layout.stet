@@ -324,19 +324,19 @@ pub spec fn is_without_extras(between: Layout, during: Layout) -> Bool {
     }
 }
 
-// The same outages between updates, with every other copy left where it is. `ordinary` is a packing
-// of those copies, and gives the bound for them.
-pub fn Outages.without_extras(self, ordinary: Packing) -> Outages {
-  proved require ordinary.room == @packing.room
+// The same outages between updates, with every other copy left where it is. `own_packing` is a
+// packing of those copies, and gives the bound for them.
+pub fn Outages.without_extras(self, own_packing: Packing) -> Outages {
+  proved require own_packing.room == @packing.room
   proved require is_permutation(
-    replicas_on(ordinary.machines),
+    replicas_on(own_packing.machines),
     replicas_on(@packing.machines).filter(it => not it.is_extra),
   )
 
   // A copy that was left out might fit where an extra one was.
   proved require @all_up.waiting.is_empty() and (@cluster.zones == 1 or @all_fit())
 
-  claim result.packing == ordinary and result.cluster == @cluster
+  claim result.packing == own_packing and result.cluster == @cluster
   claim is_without_extras(result.all_up, @all_up)
   claim every zone in 0..@cluster.zones { is_without_extras(result.layouts[zone], @layouts[zone]) }
   claim result.all_up.waiting.is_empty() and (@cluster.zones == 1 or result.all_fit())
@@ -345,12 +345,12 @@ pub fn Outages.without_extras(self, ordinary: Packing) -> Outages {
   var layouts = List<Layout>()
   for zone, during in @layouts {
     between = during.without_extras()
-    prove is_layout_of(between, ordinary)
+    prove is_layout_of(between, own_packing)
     prove stays_put(between, all_up)
     layouts.push(between)
   }
 
-  Outages { packing: ordinary, cluster: @cluster, all_up, layouts }
+  Outages { packing: own_packing, cluster: @cluster, all_up, layouts }
 }
 
 fn Layout.without_extras(self) -> Layout {
@@ -373,11 +373,11 @@ fn Layout.without_extras(self) -> Layout {
 pub proof fn loads_still_move_whole(
   after: Layout,
   before: Layout,
-  calm_after: Layout,
-  calm_before: Layout,
+  own_after: Layout,
+  own_before: Layout,
 ) {
-  require is_without_extras(calm_after, after) and is_without_extras(calm_before, before)
-  claim if moves_loads_whole(after, before) { moves_loads_whole(calm_after, calm_before) }
+  require is_without_extras(own_after, after) and is_without_extras(own_before, before)
+  claim if moves_loads_whole(after, before) { moves_loads_whole(own_after, own_before) }
 }
 
 // With that zone lost, or with none.

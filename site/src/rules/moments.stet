@@ -19,7 +19,7 @@ pub fn outages_in_update(working: Working, size: Size) -> Outages {
   claim starts_own_first(result.all_up)
   claim every layout in result.layouts { restarts_own_first(layout, result.all_up) }
   claim if size < working.plan.cluster.size
-      and working.plan.fit(working.ordinary, size) returns between {
+      and working.plan.fit(working.own_packing, size) returns between {
     own_left_out(result.all_up) <= own_left_out(between.all_up)
   }
 
@@ -33,7 +33,7 @@ pub fn outages_in_update(working: Working, size: Size) -> Outages {
   // If the update's packing leaves own copies out, they go where they are between updates.
   var start = plan.start(plan.packing, size)
   if start.all_up.waiting.any(it => not it.is_extra) {
-    between = plan.start(working.ordinary, size).all_up
+    between = plan.start(working.own_packing, size).all_up
     start = Spread { all_up: between.with_extras(plan.packing), restarts: [] }
   }
 
@@ -49,19 +49,19 @@ pub fn outages_between(working: Working, during: Outages) -> Outages {
     during.all_up.waiting.is_empty() and (during.cluster.zones == 1 or during.all_fit())
   }
 
-  claim result.cluster == during.cluster and result.packing == working.ordinary
+  claim result.cluster == during.cluster and result.packing == working.own_packing
   claim if is_enough(working.plan, during) {
-    during.all_up.waiting.is_empty() and result == during.without_extras(working.ordinary)
+    during.all_up.waiting.is_empty() and result == during.without_extras(working.own_packing)
   } else {
-    result == working.plan.fit(working.ordinary, during.cluster.size) and uses_spares(result)
+    result == working.plan.fit(working.own_packing, during.cluster.size) and uses_spares(result)
   }
 
   if not is_enough(working.plan, during) {
-    return working.plan.fit(working.ordinary, during.cluster.size)
+    return working.plan.fit(working.own_packing, during.cluster.size)
   }
 
   proof a_loss_makes_no_room(during.layouts[0], during.all_up, during.packing, 0)
-  during.without_extras(working.ordinary)
+  during.without_extras(working.own_packing)
 }
 
 // The recommended count is enough even if it isn't resilient, as with one zone.
@@ -140,7 +140,7 @@ pub proof fn only_the_update_waits(working: Working, size: Size, lost: Size?) {
 // On any count that's called resilient, and at the recommended count or above, starting an update
 // only adds extra copies to each machine, with that zone lost or with none. They all find room,
 // unless the only zone is lost.
-pub proof fn an_update_moves_no_running_copy(working: Working, size: Size, lost: Size?) {
+pub proof fn an_update_moves_no_own_copy(working: Working, size: Size, lost: Size?) {
   require if lost is some(zone) { zone < working.plan.cluster.zones }
   require outages_in_update(working, size) returns _
   require outages_between(working, outages_in_update(working, size)) returns _

@@ -109,16 +109,16 @@ test "a smaller count is drawn from its update if it's called resilient, and els
       during = outages_in_update(worked, size)
       before = outages_between(worked, during)
       if judge(worked.plan, during).standing != :resilient {
-        expect before == worked.plan.fit(worked.ordinary, size)
+        expect before == worked.plan.fit(worked.own_packing, size)
         if during.all_fit() { fit_but_fell_short += 1 }
         continue
       }
 
       resilient += 1
       for lost in [none] + during.layouts.map(it => it.lost) {
-        running =
-          during.layout_with(lost).machines.map(it => it.replicas.filter(one => not one.is_extra))
-        expect before.layout_with(lost).machines.map(it => it.replicas) == running
+        own = during.layout_with(lost).machines
+          .map(it => it.replicas.filter(one => not one.is_extra))
+        expect before.layout_with(lost).machines.map(it => it.replicas) == own
       }
     }
   }

@@ -48,7 +48,7 @@ test "neither the order of the services nor their names changes a count, or what
 
     expect second.steps == first.steps
     expect gaps_on(second.plan.machines()) == gaps_on(first.plan.machines())
-    expect gaps_on(second.ordinary.machines) == gaps_on(first.ordinary.machines)
+    expect gaps_on(second.own_packing.machines) == gaps_on(first.own_packing.machines)
     for size in 1..first.plan.cluster.size {
       (before, after) = (outages_in_update(first, size), outages_in_update(second, size))
       expect judge(second.plan, after).standing == judge(first.plan, before).standing

@@ -7,16 +7,16 @@ import ./resources { Need, Resource, Resources }
 import ./stranding { nothing_is_used_beyond_reach, reach }
 import ./workload { needs_of }
 
-// - `extra` is used by the copies that only run during an update.
+// - `own` is used by the services' own copies, and `extra` by those that only run in an update.
 // - `stranded` is out of reach because the other resource runs out first.
 // - `offcut` is a gap that's smaller than any copy needs.
 // - `free` is the rest of a working machine's gap, and `spare` is the room on an empty one.
 // - `down` is the whole of a machine in the lost zone.
-pub type Use = overhead | running | extra | stranded | offcut | free | spare | down
+pub type Use = overhead | own | extra | stranded | offcut | free | spare | down
 
 pub data Usage {
   overhead: Int = 0,
-  running: Int = 0,
+  own: Int = 0,
   extra: Int = 0,
   stranded: Int = 0,
   offcut: Int = 0,
@@ -31,7 +31,7 @@ pub fn Usage.of(self, use: Use) -> Int {
 
   match use {
     :overhead => @overhead
-    :running => @running
+    :own => @own
     :extra => @extra
     :stranded => @stranded
     :offcut => @offcut
@@ -42,7 +42,7 @@ pub fn Usage.of(self, use: Use) -> Int {
 }
 
 pub spec fn Usage.total(self) -> Int {
-  @overhead + @running + @extra + @stranded + @offcut + @free + @spare + @down
+  @overhead + @own + @extra + @stranded + @offcut + @free + @spare + @down
 }
 
 // So a bar or a list that has every use accounts for the whole.
@@ -69,7 +69,7 @@ pub fn machine_usage(
 ) -> Usage {
   claim result.total() == size.of(resource)
   claim result.overhead == size.of(resource) - machine.room.of(resource) and result.down == 0
-  claim result.running + result.extra == machine.replicas.sum(it => it.need.of(resource))
+  claim result.own + result.extra == machine.replicas.sum(it => it.need.of(resource))
   claim result.extra == machine.replicas.filter(it => it.is_extra).sum(it => it.need.of(resource))
   claim result.spare == if machine.replicas.is_empty() { machine.room.of(resource) } else { 0 }
   claim result.stranded + result.offcut == unusable_on(machine, needs, resource)
@@ -86,7 +86,7 @@ pub fn machine_usage(
 
   extra = machine.replicas.sum(it => if it.is_extra { it.need.of(resource) } else { 0 })
   free = reach(machine.free, needs, resource)
-  usage = Usage { overhead, running: room - gap - extra, extra, free }
+  usage = Usage { overhead, own: room - gap - extra, extra, free }
   if needs.any(need => need.of(resource) <= gap) {
     Usage { ..usage, stranded: gap - free }
   } else {
@@ -99,7 +99,7 @@ pub fn cluster_usage(layout: Layout, size: Resources, needs: [Need], resource: R
   claim result.stranded == layout.machines.sum(it => stranded_on(it, needs, resource))
   claim result.stranded + result.offcut
     == layout.machines.sum(it => unusable_on(it, needs, resource))
-  claim result.running + result.extra
+  claim result.own + result.extra
     == layout.machines.sum(machine => machine.replicas.sum(it => it.need.of(resource)))
   claim result.down
     == (layout.cluster.size - layout.cluster.survivors(layout.lost)) * size.of(resource)
@@ -173,7 +173,7 @@ spec fn unused_after(machine: Machine, added: [Need], resource: Resource) -> Int
 
 fn Usage.add(edit self, other: Usage) {
   @overhead += other.overhead
-  @running += other.running
+  @own += other.own
   @extra += other.extra
   @stranded += other.stranded
   @offcut += other.offcut

@@ -11,15 +11,15 @@ pub type Stage = naive | overhead | whole_copies | updates | zone_loss | even_zo
 // The count after a stage, and how many machines that stage has added.
 pub data Step { key stage: Stage, machines: Int, added: Int }
 
-// `ordinary` is a tight packing of the plan's copies without the extra ones.
+// `own_packing` is a tight packing of the services' own copies, without an update's extra ones.
 pub type Working {
   pub readonly plan: Plan,
-  pub readonly ordinary: Packing,
+  pub readonly own_packing: Packing,
   pub readonly steps: List<Step>,
 }
-  claim @ordinary.room == @plan.packing.room
+  claim @own_packing.room == @plan.packing.room
   claim is_permutation(
-    replicas_on(@ordinary.machines),
+    replicas_on(@own_packing.machines),
     replicas_on(@plan.packing.machines).filter(it => not it.is_extra),
   )
 
@@ -30,7 +30,7 @@ pub fn work_out(plan: Plan) -> Working {
   claim result.steps.size >= 4 and result.steps[0].stage == :naive
   claim (result.steps.last()?.stage == :apart) == plan.requirements.has_setting()
   claim every step in result.steps {
-    is_count_after(step.machines, step.stage, plan, result.ordinary)
+    is_count_after(step.machines, step.stage, plan, result.own_packing)
   }
 
   // An update that starts no extra copies adds no machine.
@@ -39,16 +39,16 @@ pub fn work_out(plan: Plan) -> Working {
   }
 
   // Between updates, each service has just its own copies, on the same size of machine.
-  claim result.ordinary.room == plan.packing.room
-  claim are_copies_of(replicas_on(result.ordinary.machines), plan.requirements.services, 0)
+  claim result.own_packing.room == plan.packing.room
+  claim are_copies_of(replicas_on(result.own_packing.machines), plan.requirements.services, 0)
 
   (services, zones) = (plan.requirements.services, plan.requirements.zones)
-  ordinary = ordinary_packing(plan)
+  own_packing = pack_own_copies(plan)
 
   var steps = List<Step>()
   add_step(edit steps, :naive, by_totals(services, plan.size))
   add_step(edit steps, :overhead, by_totals(services, plan.packing.room))
-  add_step(edit steps, :whole_copies, ordinary.machines.size)
+  add_step(edit steps, :whole_copies, own_packing.machines.size)
   add_step(edit steps, :updates, plan.packing.machines.size)
   if zones > 1 {
     add_step(edit steps, :zone_loss, sparing_a_zone(plan.packing.machines.size, zones).size)
@@ -57,15 +57,15 @@ pub fn work_out(plan: Plan) -> Working {
 
   if plan.requirements.has_setting() { add_step(edit steps, :apart, plan.cluster.size) }
 
-  Working { plan, ordinary, steps }
+  Working { plan, own_packing, steps }
 }
 
-spec fn is_count_after(count: Int, stage: Stage, plan: Plan, ordinary: Packing) -> Bool {
+spec fn is_count_after(count: Int, stage: Stage, plan: Plan, own_packing: Packing) -> Bool {
   (services, needed) = (plan.requirements.services, plan.packing.machines.size)
   match stage {
     :naive => just_holds_totals(count, services, plan.size)
     :overhead => just_holds_totals(count, services, plan.packing.room)
-    :whole_copies => count == ordinary.machines.size
+    :whole_copies => count == own_packing.machines.size
     :updates => count == needed
     :zone_loss =>
       plan.cluster.zones > 1 and count == sparing_a_zone(needed, plan.cluster.zones).size
@@ -105,7 +105,7 @@ fn by_totals(services: [Service], each: Resources) -> Int {
 
 // A search can do worse with fewer copies. If it does, the plan's own order is kept, so that an
 // update never seems to save machines.
-fn ordinary_packing(plan: Plan) -> Packing {
+fn pack_own_copies(plan: Plan) -> Packing {
   claim result.room == plan.packing.room
   claim is_permutation(
     replicas_on(result.machines),
@@ -119,8 +119,8 @@ fn ordinary_packing(plan: Plan) -> Packing {
   extra = copies.first_where(it => it.is_extra) else return plan.packing
   prove copies.count(it => it.service == extra.service and it.is_extra) > 0
 
-  running = copies.filter(it => not it.is_extra)
-  searched = pack_tightly(running, plan.packing.room)
+  own = copies.filter(it => not it.is_extra)
+  searched = pack_tightly(own, plan.packing.room)
   if searched.machines.size <= plan.packing.machines.size { return searched }
-  pack_in_order(running, plan.packing.room, at_least: searched.at_least)
+  pack_in_order(own, plan.packing.room, at_least: searched.at_least)
 }

@@ -33,12 +33,12 @@ test "an update doesn't seem to save a machine, where the search does worse with
   var services = rows.map(row => service("x", row.0, row.1, row.2 * 1000, surges: false))
   services[0].surges = true
   found = plan_for(requiring(services))
-  running = found.packing.machines.flat_map(it => it.replicas).filter(it => not it.is_extra)
-  searched = pack_tightly(running, found.packing.room)
+  own = found.packing.machines.flat_map(it => it.replicas).filter(it => not it.is_extra)
+  searched = pack_tightly(own, found.packing.room)
   expect (searched.machines.size, found.packing.machines.size) == (5, 4)
 
-  ordinary = work_out(found).ordinary
-  expect ordinary.machines.size == 4 and ordinary.at_least == searched.at_least
+  own_packing = work_out(found).own_packing
+  expect own_packing.machines.size == 4 and own_packing.at_least == searched.at_least
 }
 
 test "any amounts within the limits get an answer that the bound doesn't contradict" (

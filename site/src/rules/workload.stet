@@ -84,8 +84,8 @@ pub fn search_ranks(services: [Service]) -> List<Size> {
   ranks
 }
 
-// All the copies that run while every service is being updated. With a surge of 0, they're the
-// ones that run on an ordinary day.
+// All the copies that run while every service is being updated. With a surge of 0, they're just
+// the services' own.
 pub fn replicas(services: [Service], surge: Percent) -> List<Replica> {
   claim are_copies_of(result, services, surge)
 
@@ -93,15 +93,15 @@ pub fn replicas(services: [Service], surge: Percent) -> List<Replica> {
   for position, service in services {
     invariant are_copies_of(all, services[..position], surge)
 
-    running = Replica {
+    own = Replica {
       service: position,
       need: service.need,
       is_extra: false,
       is_solitary: service.is_one_to_a_machine,
     }
 
-    all.append(List.filled(service.copies, running))
-    all.append(List.filled(service.extra_copies(surge), Replica { ..running, is_extra: true }))
+    all.append(List.filled(service.copies, own))
+    all.append(List.filled(service.extra_copies(surge), Replica { ..own, is_extra: true }))
   }
 
   all

@@ -5,7 +5,7 @@ import ../words
 
 pub table name_of(use: Use) -> Str {
   :overhead => "System overhead"
-  :running  => "Running copies"
+  :own      => "Running copies"
   :extra    => "Extra copies for updates"
   :stranded => "Stranded"
   :offcut   => "Too small for any copy"

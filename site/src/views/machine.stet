@@ -16,7 +16,7 @@ const most_copies_outlined = 24
 pub view MachineCard(scene: Scene, unit: Unit) {
   live machine = scene.layout.machines[unit.position]
   live name = scene.name_of(unit.position)
-  live stranded = stranded_on(scene, @machine)
+  live stranded = describe_stranded(scene, @machine)
   live is_spare = @machine.replicas.is_empty()
 
   <menus.Popover
@@ -66,7 +66,7 @@ view Nameplate(name: Str, count: Int) {
   if count > 1 { <span class="alike">"×{count.with_commas()}"</span> }
 }
 
-fn stranded_on(scene: Scene, machine: Machine) -> Text {
+fn describe_stranded(scene: Scene, machine: Machine) -> Text {
   resources = Resource.all.filter(resource => scene.usage(machine, resource).stranded > 0)
   resources
     .map(resource => words.amount(scene.usage(machine, resource).stranded, resource))

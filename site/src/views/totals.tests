@@ -35,7 +35,7 @@ test "the totals account for all the memory and cores of the cluster that's draw
 test "the bar of totals is drawn to scale" {
   tab = open_tab("/")
 
-  // Of the shop's 96 cores: 7.8 overhead, 40 running, 10 extra, 7.4 stranded, 1.4 offcuts, 29.4
+  // Of the shop's 96 cores: 7.8 overhead, 40 own, 10 extra, 7.4 stranded, 1.4 offcuts, 29.4
   // spare.
   expect widths(tab, ".total.cpu .bar")
     == ["8.125%", "41.667%", "10.417%", "7.708%", "1.458%", "30.625%"]

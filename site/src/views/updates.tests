@@ -11,7 +11,7 @@ with test_tabs
 
 // On each of the four tabs, the end of an update takes away its extra copies and moves no other.
 // The counts are by service.
-fn expect_only_extras_to_go(tab: BrowserTab, running: [Int], extra: [Int]) {
+fn expect_only_extras_to_go(tab: BrowserTab, own: [Int], extra: [Int]) {
   for title in ["All up", "A down", "B down", "C down"] {
     pick_tab(tab, title)
     during = batches(tab)
@@ -19,7 +19,7 @@ fn expect_only_extras_to_go(tab: BrowserTab, running: [Int], extra: [Int]) {
 
     tab.click("During an update")
     expect batches(tab) == during.filter(batch => not batch.contains("(extra)"))
-    for id, count in running { expect tab.count(css(".cpu .service-{id} i")) == count }
+    for id, count in own { expect tab.count(css(".cpu .service-{id} i")) == count }
     tab.click("During an update")
   }
 }
