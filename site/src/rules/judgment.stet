@@ -85,7 +85,7 @@ fn shortfalls_in(all_up: Layout, services: [Service]) -> List<Shortfall> {
   staying = fewest_staying(all_up)
   var found = List<Shortfall>()
   for position, service in services {
-    if staying[position] < service.must_stay_up {
+    if service.is_short_with(staying[position]) {
       found.push(Shortfall { service, staying: staying[position] })
     }
   }

@@ -49,6 +49,21 @@ fn add_own(edit counts: List<Int>, replicas: [Replica]) {
   }
 }
 
+// Whether the zone's loss leaves any service with fewer copies up than was asked.
+pub fn leaves_too_few_up(all_up: Layout, services: [Service], zone: Size) -> Bool {
+  require services.size <= max_services
+  claim result == any position, service in services {
+    staying_up(all_up, position, zone) < service.must_stay_up
+  }
+
+  counts = count_staying(all_up, zone)
+  for position, service in services {
+    if service.is_short_with(counts[position]) { return true }
+  }
+
+  false
+}
+
 // How many stay up whichever zone is lost, by the service's position.
 pub fn fewest_staying(all_up: Layout) -> List<Int> {
   claim result.size == max_services

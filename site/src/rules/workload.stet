@@ -36,6 +36,9 @@ pub fn Service.extra_copies(self, surge: Percent) -> Size {
 
 pub fn Service.has_setting(self) -> Bool { @must_stay_up > 0 or @is_one_to_a_machine }
 
+// Whether `staying` copies up are fewer than were asked for.
+pub fn Service.is_short_with(self, staying: Int) -> Bool { staying < @must_stay_up }
+
 // The most that can stay up whichever zone is lost: the copies less a zone's share, rounded up.
 pub fn Service.most_staying(self, zones: Zones) -> Size {
   claim (@copies - result - 1) * zones < @copies <= (@copies - result) * zones

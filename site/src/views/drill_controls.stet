@@ -9,7 +9,7 @@ import ../rules/fitting { Fitting, fitting_with }
 import ../rules/judgment { judge }
 import ../rules/layout { Outages }
 import ../rules/plan { Plan }
-import ../rules/uptime { count_staying }
+import ../rules/uptime { leaves_too_few_up }
 import ../rules/workload { Service }
 import ../scene { Scene, batches_of }
 import ../words
@@ -27,20 +27,13 @@ pub view ZoneTabs(outages: Outages, services: [Service]) {
     on.select={drill.lose(value)}
   >
     view label(lost) {
-      <Mark fitting={fitting_with(outages, lost)} is_short={is_short(outages, services, lost)}/>
+      <Mark
+        fitting={fitting_with(outages, lost)}
+        is_short={lost is some(zone) and leaves_too_few_up(outages.all_up, services, zone)}
+      />
       if lost is some(zone) { "{words.zone_letter(zone)} down" } else { "All up" }
     }
   </tabs.Tabs>
-}
-
-// Whether the zone's loss leaves any service with fewer copies up than was asked.
-fn is_short(outages: Outages, services: [Service], lost: Size?) -> Bool {
-  counts = count_staying(outages.all_up, lost else return false)
-  for position, service in services {
-    if counts[position] < service.must_stay_up { return true }
-  }
-
-  false
 }
 
 view Mark(fitting: Fitting, is_short: Bool) {

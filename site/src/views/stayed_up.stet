@@ -12,10 +12,11 @@ pub view StayedUp(scene: Scene, zone: Size) {
     <ul aria-labelledby="stayed-up">
       for position, service in scene.services {
         count = @counts[position]
-        <li class.marked={count == 0 or count < service.must_stay_up}>
+        is_short = service.is_short_with(count)
+        <li class.marked={count == 0 or is_short}>
           <i class="swatch service-{service.id}"></i>
           "{count} of {service.copies} {label_of(service)}"
-          if count < service.must_stay_up {
+          if is_short {
             <b><Icon name={icons.triangle_alert}/>" you asked for {service.must_stay_up}"</b>
           } else if count == 0 {
             <b><Icon name={icons.triangle_alert}/>" all down"</b>
