@@ -1,10 +1,11 @@
 // What can be said for certain about a layout that leaves copies out, and about a count that does.
-import ./layout {
-  Layout, Outages, fits_only_above_the_bound, fits_only_one_to_a_machine, is_layout_of,
-}
-import ./machine { replicas_on, solitary_copies_in }
+import ./cluster { Cluster }
+import ./layout { Layout, Outages, is_layout_of }
+import ./machine { Machine, keep_solitary_apart, replicas_on, solitary_copies_in }
 import ./packing { Packing }
 import ./workload { max_services }
+
+part proofs/fitting
 
 // The running machines that the packing's copies are known to need, for their room or because a
 // service that's one to a machine has that many.
@@ -24,20 +25,6 @@ pub fn machines_needed(packing: Packing) -> Int {
   }
 
   needed
-}
-
-// So no layout that has a place for every copy runs on fewer.
-pub proof fn no_layout_needs_fewer(layout: Layout, packing: Packing) {
-  require is_layout_of(layout, packing) and layout.waiting.is_empty()
-  claim layout.cluster.survivors(layout.lost) >= machines_needed(packing)
-
-  fits_only_above_the_bound(layout, packing)
-  prove every service in 0..max_services {
-    layout.cluster.survivors(layout.lost)
-      >= solitary_copies_in(replicas_on(packing.machines), service)
-  } by {
-    fits_only_one_to_a_machine(layout, packing, service)
-  }
 }
 
 // The search's packing may not be the tightest. If it leaves copies out, and the bound doesn't rule
