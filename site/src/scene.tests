@@ -1,6 +1,5 @@
 import ./rules/cluster { Cluster }
-import ./rules/layout { lose_each_zone }
-import ./rules/fixtures { Cpu, Memory, drawn_service, plan_for, requiring }
+import ./rules/fixtures { Cpu, Memory, drawn_service, outages_of, plan_for, requiring }
 
 type Few = Int where 1 <= it <= 40
 type Count = Int where 1 <= it <= 120
@@ -15,7 +14,7 @@ test "whatever the count and the zone that's lost, each machine and copy is show
 
   services = rows[..min(rows.size, 4)].map(row => drawn_service(row.0, row.1, row.2))
   plan = plan_for(requiring(services))
-  outages = lose_each_zone(plan.packing, Cluster { zones: 3, size })
+  outages = outages_of(plan.packing, Cluster { zones: 3, size })
   scene = Scene { layout: outages.layouts[lost], all_up: outages.all_up, size: plan.size, services }
 
   var shown = List.filled(services.size, 0)

@@ -39,7 +39,7 @@ pub fn fewest_possible(plan: Plan) -> Size {
 pub proof fn no_layout_uses_fewer(plan: Plan, other: Outages) {
   require other.packing == plan.packing and other.cluster.zones == plan.cluster.zones
   require if plan.requirements.has_even_zones { other.cluster.size % other.cluster.zones == 0 }
-  require other.all_up.waiting.is_empty() and (other.cluster.zones == 1 or other.all_fit())
+  require other.places_every_copy()
   require keeps_enough_up(other.all_up, plan.requirements.services)
   claim other.cluster.size >= fewest_possible(plan)
 

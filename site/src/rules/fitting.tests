@@ -1,6 +1,6 @@
 import ./bound { Weighing, Weight }
 import ./cluster { Cluster }
-import ./layout { lose_each_zone }
+import ./fixtures { outages_of }
 import ./resources { Need, Resources }
 import ./workload { Replica }
 
@@ -14,9 +14,7 @@ fn loose_packing() -> Packing {
   ])
 }
 
-fn on_machines(size: Size) -> Outages {
-  lose_each_zone(loose_packing(), Cluster { zones: 3, size })
-}
+fn on_machines(size: Size) -> Outages { outages_of(loose_packing(), Cluster { zones: 3, size }) }
 
 test "only a count that's below the bound is said not to fit" {
   // Zones of 2 + 2 + 1 leave 3 machines or 4.

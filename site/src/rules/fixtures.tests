@@ -1,5 +1,8 @@
 // The services, copies and plans that tests start from. The page's steps are in ../helpers.tests.
+import ./cluster { Cluster }
+import ./layout { Outages, arrange_as_packed }
 import ./machine { Machine }
+import ./packing { Packing }
 import ./plan { Plan, Requirements, recommend }
 import ./resources { Need, Overhead, Resources }
 import ./workload { Replica, Service }
@@ -49,6 +52,10 @@ pub fn drawn_service(count: Int, cpu: Cpu, memory: Memory) -> Service {
 // Any need is scaled into the machine, since one that's too large would skip the search.
 pub fn scaled_service(count: Int, need: Need, size: Need) -> Service {
   service("x", count, 1 + need.cpu % size.cpu, 1 + need.memory % size.memory)
+}
+
+pub fn outages_of(packing: Packing, cluster: Cluster) -> Outages {
+  arrange_as_packed(packing, cluster).lose_each_zone(packing)
 }
 
 pub fn cpu_on_each(machines: [Machine]) -> List<List<Int>> {

@@ -9,7 +9,7 @@ import ./packing { Packing }
 import ./resources { Resources }
 import ./workload { Replica }
 
-part layout/zone_loss, layout/outages, layout/without_extras, layout/own_first
+part layout/zone_loss, layout/arrangement, layout/outages, layout/without_extras, layout/own_first
 part proofs/own_first, proofs/without_extras
 
 // Every machine of a cluster, by position. `waiting` has the copies that are left without one.

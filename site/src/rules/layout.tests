@@ -1,4 +1,4 @@
-import ./fixtures { copies, cpu_on_each }
+import ./fixtures { copies, cpu_on_each, outages_of }
 
 // Each copy fills a machine, and is of a service of its own, numbered from 1.
 fn packing_on(count: Size) -> Packing {
@@ -13,7 +13,7 @@ fn services_on(layout: Layout) -> List<Int> {
 }
 
 test "spare machines take over from a lost zone, and the other copies stay where they are" {
-  outages = lose_each_zone(packing_on(4), Cluster { zones: 3, size: 6 })
+  outages = outages_of(packing_on(4), Cluster { zones: 3, size: 6 })
   expect services_on(outages.all_up) == [1, 2, 3, 4, 0, 0]
   expect services_on(outages.layouts[0]) == [0, 2, 3, 0, 1, 4]
   expect services_on(outages.layouts[1]) == [1, 0, 3, 4, 0, 2]
@@ -21,7 +21,7 @@ test "spare machines take over from a lost zone, and the other copies stay where
 }
 
 test "with too few machines, no healthy one gives up its load for a lost one's" {
-  layout = lose_each_zone(packing_on(4), Cluster { zones: 3, size: 5 }).layouts[1]
+  layout = outages_of(packing_on(4), Cluster { zones: 3, size: 5 }).layouts[1]
   expect services_on(layout) == [1, 0, 3, 4, 0]
   expect layout.waiting.map(it => it.service) == [2]
 }
@@ -33,7 +33,7 @@ fn packing_of(needs: [Int]) -> Packing {
 }
 
 test "with no spare machine, a lost one's copies go in the gaps that they fit" {
-  layout = lose_each_zone(packing_of([2, 5, 3, 7, 8]), Cluster { zones: 3, size: 3 }).layouts[0]
+  layout = outages_of(packing_of([2, 5, 3, 7, 8]), Cluster { zones: 3, size: 3 }).layouts[0]
   expect cpu_on_each(layout.machines) == [[], [7, 3], [8, 2]]
   expect layout.waiting.map(it => it.need.cpu) == [5]
 }
@@ -45,20 +45,20 @@ test "a count that's below the packing's fills its gaps before any copy is left 
 }
 
 test "gaps can save a loose packing from one zone's loss, which doesn't make it resilient" {
-  outages = lose_each_zone(packing_of([6, 5, 5, 4]), Cluster { zones: 3, size: 3 })
+  outages = outages_of(packing_of([6, 5, 5, 4]), Cluster { zones: 3, size: 3 })
   expect outages.packing.machines.size == 3
   expect cpu_on_each(outages.layouts[2].machines) == [[6, 4], [5, 5], []]
   expect not outages.all_fit()
 }
 
 test "a cluster that survives only the loss of its smallest zone isn't resilient" {
-  outages = lose_each_zone(packing_on(4), Cluster { zones: 3, size: 5 })
+  outages = outages_of(packing_on(4), Cluster { zones: 3, size: 5 })
   expect outages.layouts.map(layout => layout.waiting.size) == [1, 1, 0]
   expect not outages.all_fit()
 }
 
 test "one zone is never resilient, however many machines it has" {
-  expect not lose_each_zone(packing_on(1), Cluster { zones: 1, size: 100 }).all_fit()
+  expect not outages_of(packing_on(1), Cluster { zones: 1, size: 100 }).all_fit()
 }
 
 // Three copies of a service that's one to a machine, the last of them extra, and two of another.
@@ -87,14 +87,14 @@ test "no proposal puts two solitary copies together, and one with no place is le
 
 test "a spare machine takes over a whole load, wherever in the cluster it is" {
   all_up = lay_out_at(with_solitary(), Cluster { zones: 3, size: 6 }, [[3, 4, 5], [3, 5]])
-  outages = outages_from(all_up, with_solitary(), [])
+  outages = Arrangement { all_up }.lose_each_zone(with_solitary())
   expect services_on_each(outages.layouts[0]) == [[], [0, 1], [], [], [0], [1, 0]]
   expect outages.all_fit()
 }
 
 test "a solitary copy doesn't restart beside another, though there's room" {
   all_up = lay_out_at(with_solitary(), Cluster { zones: 3, size: 3 }, [[0, 1, 2], [0, 0]])
-  layout = outages_from(all_up, with_solitary(), []).layouts[0]
+  layout = Arrangement { all_up }.lose_each_zone(with_solitary()).layouts[0]
   expect services_on_each(layout) == [[], [0, 1, 1], [0]]
   expect layout.waiting.map(it => it.service) == [0]
 }
@@ -102,11 +102,12 @@ test "a solitary copy doesn't restart beside another, though there's room" {
 test "a proposed restart is used where the first gaps would leave a copy out, at any larger count" {
   tight = packing_of([4, 3, 3, 4, 6])
   all_up = lay_out_at(tight, Cluster { zones: 3, size: 3 }, [[0, 0, 0, 1, 2]])
-  expect outages_from(all_up, tight, []).layouts[0].waiting.size == 1
+  expect Arrangement { all_up }.lose_each_zone(tight).layouts[0].waiting.size == 1
 
   // The fourth machine is in the zone that's lost.
   size = each(3, 4)
   restart = restart_at(all_up, tight, 0, [[2, 1, 1]]).grown(tight.room, size)
-  layout = outages_from(all_up.grown(tight.room, size), tight, [restart]).layouts[0]
+  grown = Arrangement { all_up: all_up.grown(tight.room, size), restarts: [restart] }
+  layout = grown.lose_each_zone(tight).layouts[0]
   expect cpu_on_each(layout.machines)[..3] == [[], [4, 3, 3], [6, 4]] and layout.waiting.is_empty()
 }

@@ -1,7 +1,7 @@
 import random
 import ./cluster
-import ./layout { Layout }
 import ./fixtures { Cpu, Memory, drawn_service, plan_for, requiring, service }
+import ./layout { Layout }
 import ./plan { Requirements }
 import ./working { work_out }
 import ./workload { Replica, Service }
@@ -81,7 +81,7 @@ test "at every count and on every tab, own copies come first, and what fitted is
   for _ in 0..200 {
     worked = work_out(plan_for(draw_requirements(edit rng)))
     for size in 1..=worked.plan.cluster.size {
-      (during, plain) = (outages_in_update(worked, size), worked.plan.outages(size))
+      (during, plain) = (outages_in_update(worked, size), baseline_outages(worked.plan, size))
       expect own_missing(during.all_up) <= own_missing(outages_between(worked, during).all_up)
       for lost in [none] + during.layouts.map(it => it.lost) {
         (drawn, before) = (during.layout_with(lost), plain.layout_with(lost))
@@ -109,7 +109,8 @@ test "a smaller count is drawn from its update if it's called resilient, and els
       during = outages_in_update(worked, size)
       before = outages_between(worked, during)
       if judge(worked.plan, during).standing != :resilient {
-        expect before == worked.plan.fit(worked.own_packing, size)
+        tight = worked.plan.arrange_on_fewer(worked.own_packing, size)
+        expect before == tight.lose_each_zone(worked.own_packing)
         if during.all_fit() { fit_but_fell_short += 1 }
         continue
       }

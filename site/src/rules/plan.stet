@@ -2,13 +2,11 @@
 import json { Json }
 import ../search/search
 import ./cluster { Cluster, Zones, smallest_for }
-import ./layout {
-  Layout, Outages, is_layout_of, lay_out, lose_each_zone, outages_from, uses_spares,
-}
+import ./layout { Arrangement, Layout, Outages, arrange_as_packed, is_arrangement_of, is_layout_of }
 import ./machine { Machine, replicas_on }
 import ./packing { Packing }
 import ./resources { Overhead, Percent, Resources }
-import ./spread { Spread, is_spread_of, keep_apart, make_do }
+import ./spread { keep_apart, make_do }
 import ./uptime { keeps_as_many_up, keeps_enough_up, own_copies_in }
 import ./workload { Replica, Service, are_copies_of, max_services }
 
@@ -26,14 +24,14 @@ pub fn Requirements.has_setting(self) -> Bool { @services.any(service => service
 
 // `packing` is of the busiest moment, when every service is being updated. It ignores the settings
 // that keep copies apart, as does `for_room`, which is the count for it. `cluster` is the count
-// that's recommended, and if any setting is on, `spread` has the layouts that back it.
+// that's recommended, and if any setting is on, `spread` is the arrangement that backs it.
 pub type Plan {
   pub readonly requirements: Requirements,
   pub readonly size: Resources,
   pub readonly packing: Packing,
   pub readonly for_room: Cluster,
   pub readonly cluster: Cluster,
-  pub readonly spread: Spread?,
+  pub readonly spread: Arrangement?,
 }
   claim @packing.room == @requirements.overhead.room_in(@size)
   claim are_copies_of(replicas_on(@packing.machines), @requirements.services, @requirements.surge)
@@ -68,8 +66,8 @@ pub type Plan {
   claim @cluster.zones == @for_room.zones and @cluster.size >= @for_room.size
   claim if @requirements.has_even_zones { @cluster.size % @cluster.zones == 0 }
   claim if @spread is some(spread) {
-    is_spread_of(spread, @packing, @cluster)
-      and spread.has_every_copy()
+    is_arrangement_of(spread, @packing, @cluster)
+      and spread.places_every_copy()
       and keeps_enough_up(spread.all_up, @requirements.services)
   }
 
@@ -115,68 +113,40 @@ pub fn Plan.machines(self) -> [Machine] {
   if @spread is some(spread) { spread.all_up.machines } else { @packing.machines }
 }
 
-// What happens on `size` machines during an update, if extra copies are treated like any others.
-pub fn Plan.outages(self, size: Size) -> Outages {
-  claim result.packing == @packing and result.cluster == Cluster { ..@cluster, size }
-  claim uses_spares(result)
-  claim if size < @cluster.size { result == @fit(@packing, size) }
+// The recommended count's arrangement for an update, with spare machines added if `size` is larger.
+pub fn Plan.arrange_as_recommended(self, size: Size) -> Arrangement {
+  proved require size >= @cluster.size
+  claim is_arrangement_of(result, @packing, Cluster { ..@cluster, size })
+  claim result.places_every_copy() and keeps_enough_up(result.all_up, @requirements.services)
+  claim result.all_up.machines[..@machines().size] == @machines()
+  claim every spare in result.all_up.machines[@machines().size..] { spare.replicas.is_empty() }
 
-  // The recommended count and any larger one have a place for every copy, and keep enough up.
-  claim if size >= @cluster.size {
-    result.all_up.waiting.is_empty() and (@cluster.zones == 1 or result.all_fit())
-  }
-
-  claim if size >= @cluster.size { keeps_enough_up(result.all_up, @requirements.services) }
-  claim if size >= @cluster.size {
-    result.all_up.machines[..@machines().size] == @machines()
-      and every spare in result.all_up.machines[@machines().size..] { spare.replicas.is_empty() }
-  }
-
-  if @spread is some(spread) and size >= @cluster.size {
-    grown = spread.outages(@packing, size)
+  if @spread is some(spread) {
+    grown = spread.grown(@packing, size)
     proof keeps_as_many_up(spread.all_up, grown.all_up, @requirements.services)
     return grown
   }
 
   // With no setting on, a larger count has no fewer machines left by any zone's loss.
-  prove if size >= @cluster.size and @cluster.zones > 1 {
-    every zone in 0..@cluster.zones {
-      Cluster { ..@cluster, size }.survivors(zone) >= @packing.machines.size
-    }
+  cluster = Cluster { ..@cluster, size }
+  prove if cluster.zones > 1 {
+    every zone in 0..cluster.zones { cluster.survivors(zone) >= @packing.machines.size }
   }
 
-  @fit(@packing, size)
+  arrange_as_packed(@packing, cluster)
 }
 
-// Fits a packing of the plan's copies, with or without the extra ones, on `size` machines.
-pub fn Plan.fit(self, packing: Packing, size: Size) -> Outages {
+// The best that's found on a count that may be too small. `packing` is of the plan's copies, with
+// or without the extra ones.
+pub fn Plan.arrange_on_fewer(self, packing: Packing, size: Size) -> Arrangement {
   proved require every replica in replicas_on(packing.machines) {
     replicas_on(@packing.machines).has(replica)
   }
 
-  claim result.packing == packing and result.cluster == Cluster { ..@cluster, size }
-  claim uses_spares(result)
-  claim result
-    == outages_from(@start(packing, size).all_up, packing, @start(packing, size).restarts)
-
-  if @spread is none { return lose_each_zone(packing, Cluster { ..@cluster, size }) }
-  start = @start(packing, size)
-  outages_from(start.all_up, packing, start.restarts)
-}
-
-// Where that puts the copies with every zone up. It's far quicker than losing each zone too.
-pub fn Plan.start(self, packing: Packing, size: Size) -> Spread {
-  proved require every replica in replicas_on(packing.machines) {
-    replicas_on(@packing.machines).has(replica)
-  }
-
-  claim is_spread_of(result, packing, Cluster { ..@cluster, size })
+  claim is_arrangement_of(result, packing, Cluster { ..@cluster, size })
 
   cluster = Cluster { ..@cluster, size }
-  if @spread is none {
-    return Spread { all_up: lay_out(packing, cluster), restarts: [] }
-  }
-
+  if @spread is none { return arrange_as_packed(packing, cluster) }
   make_do(packing, @requirements.services, cluster)
 }
 

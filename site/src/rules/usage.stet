@@ -131,8 +131,8 @@ pub fn stranded_by(plan: Plan, resource: Resource) -> Int {
 
 // So the size table has the same figure as the drawing of that moment.
 pub proof fn table_agrees_with_drawing(plan: Plan, all_up: Layout, resource: Resource) {
-  require plan.outages(plan.cluster.size) returns _
-  require all_up == plan.outages(plan.cluster.size).all_up
+  require plan.arrange_as_recommended(plan.cluster.size) returns _
+  require all_up == plan.arrange_as_recommended(plan.cluster.size).all_up
 
   spec needs = plan.requirements.services.map(it => it.need)
   claim all_up.machines.sum(it => stranded_on(it, needs, resource)) == stranded_by(plan, resource)

@@ -1,5 +1,5 @@
-import ./fixtures { copies }
 import ./cluster { Cluster }
+import ./fixtures { copies, outages_of }
 import ./packing { pack_in_order }
 import ./workload { Replica }
 
@@ -31,11 +31,8 @@ test "what a small service could still use isn't stranded, and the rest is" {
 
 test "an empty machine is spare and not stranded, and a lost one is all down" {
   api = Resources { cpu: 4, memory: 3 }
-  down = layout.lose_each_zone(pack_in_order(copies(2, api.cpu, api.memory), room), Cluster {
-    zones: 3,
-    size: 3,
-  }).layouts[0]
-
+  packed = pack_in_order(copies(2, api.cpu, api.memory), room)
+  down = outages_of(packed, Cluster { zones: 3, size: 3 }).layouts[0]
   expect cluster_usage(down, size, [api], :memory)
     == Usage { overhead: 4, own: 6, stranded: 32, spare: 38, down: 40 }
 }

@@ -36,6 +36,15 @@ pub fn Outages.all_fit(self) -> Bool {
   @layouts.all(layout => layout.waiting.is_empty())
 }
 
+// Whether every copy has a place on every tab, unless the only zone is down.
+pub fn Outages.places_every_copy(self) -> Bool {
+  claim result
+    == (@all_up.waiting.is_empty()
+      and every layout in @layouts { layout.waiting.is_empty() or @cluster.zones == 1 })
+
+  @all_up.waiting.is_empty() and (@cluster.zones == 1 or @all_fit())
+}
+
 // Whether the lost loads move whole for each zone that has enough spare machines outside it.
 pub spec fn uses_spares(outages: Outages) -> Bool {
   every zone, layout in outages.layouts {
@@ -43,56 +52,4 @@ pub spec fn uses_spares(outages: Outages) -> Bool {
       layout.waiting.is_empty() and moves_loads_whole(layout, outages.all_up)
     }
   }
-}
-
-// With the packing's own loads.
-pub fn lose_each_zone(packing: Packing, cluster: Cluster) -> Outages {
-  proved require keep_solitary_apart(packing.machines)
-  claim result.packing == packing and result.cluster == cluster and uses_spares(result)
-  claim result.all_up == lay_out(packing, cluster)
-  claim if cluster.size >= packing.machines.size { result.all_up.waiting.is_empty() }
-  claim every zone in 0..cluster.zones {
-    if cluster.survivors(zone) >= packing.machines.size {
-      result.layouts[zone].waiting.is_empty()
-        and moves_loads_whole(result.layouts[zone], result.all_up)
-    }
-  }
-
-  claim if every zone in 0..cluster.zones { cluster.survivors(zone) >= packing.machines.size } {
-    result.all_fit()
-  }
-
-  outages_from(lay_out(packing, cluster), packing, [])
-}
-
-// Whether each of the layouts has a place for every copy, after the loss of some zone.
-pub spec fn are_restarts_of(restarts: [Layout], all_up: Layout, packing: Packing) -> Bool {
-  every restart in restarts {
-    restart.waiting.is_empty()
-      and restart.lost is some(zone)
-      and is_loss_of(restart, all_up, packing, zone)
-  }
-}
-
-// Where a zone's loss would leave copies out, it uses that zone's layout in `restarts`, if any.
-pub fn outages_from(all_up: Layout, packing: Packing, restarts: [Layout]) -> Outages {
-  proved require all_up.lost is none and is_layout_of(all_up, packing)
-  proved require are_restarts_of(restarts, all_up, packing)
-  claim result.packing == packing and result.all_up == all_up and uses_spares(result)
-  claim every zone, layout in result.layouts {
-    if restarts.any(it => it.lost == zone) { layout.waiting.is_empty() }
-  }
-
-  var layouts = List<Layout>()
-  for zone in 0..all_up.cluster.zones {
-    plain = lose_zone(all_up, packing, zone)
-    if not plain.waiting.is_empty()
-        and restarts.first_where(it => it.lost == zone) is some(better) {
-      layouts.push(better)
-    } else {
-      layouts.push(plain)
-    }
-  }
-
-  Outages { packing, cluster: all_up.cluster, all_up, layouts }
 }

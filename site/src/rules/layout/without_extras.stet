@@ -21,12 +21,12 @@ pub fn Outages.without_extras(self, own_packing: Packing) -> Outages {
   )
 
   // A copy that was left out might fit where an extra one was.
-  proved require @all_up.waiting.is_empty() and (@cluster.zones == 1 or @all_fit())
+  proved require @places_every_copy()
 
   claim result.packing == own_packing and result.cluster == @cluster
   claim is_without_extras(result.all_up, @all_up)
   claim every zone in 0..@cluster.zones { is_without_extras(result.layouts[zone], @layouts[zone]) }
-  claim result.all_up.waiting.is_empty() and (@cluster.zones == 1 or result.all_fit())
+  claim result.places_every_copy()
 
   all_up = @all_up.without_extras()
   var layouts = List<Layout>()
