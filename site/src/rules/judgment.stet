@@ -1,10 +1,8 @@
 // Whether a count of machines is resilient, and if it isn't, whether any layout could make it so.
-import ./fitting { Resilience, machines_needed, no_layout_needs_fewer, resilience_of }
+import ./fitting { Resilience, machines_needed, resilience_of }
 import ./layout { Layout, Outages }
-import ./moments { outages_in_update }
-import ./plan { Plan, runs_no_more_than_its_copies }
-import ./uptime { fewest_staying, no_layout_keeps_more_up, staying_up }
-import ./working { Working }
+import ./plan { Plan }
+import ./uptime { fewest_staying, staying_up }
 import ./workload { Service, asking_too_much, max_services }
 
 // A service that has only `staying` copies up when its worst zone is lost, and was asked for more.
@@ -47,19 +45,6 @@ pub fn judge(plan: Plan, drawn: Outages) -> Judgment {
   Judgment { standing, fitting, shortfalls }
 }
 
-// The recommended count and any larger one are resilient, unless too much was asked.
-pub proof fn enough_machines_are_resilient(working: Working, size: Size) {
-  spec plan = working.plan
-
-  require size >= plan.cluster.size and plan.cluster.zones > 1
-  require outages_in_update(working, size) returns _
-
-  claim if judge(plan, outages_in_update(working, size)) returns judgment {
-    judgment.standing == :resilient
-      or not asking_too_much(plan.requirements.services, plan.cluster.zones).is_empty()
-  }
-}
-
 pub spec fn keeps_up_as_asked(all_up: Layout, services: [Service]) -> Bool {
   every position, service in services {
     every zone in 0..all_up.cluster.zones {
@@ -91,35 +76,4 @@ fn shortfalls_in(all_up: Layout, services: [Service]) -> List<Shortfall> {
   }
 
   found
-}
-
-// Any layouts of the plan's copies that keep up what was asked are in enough zones for it.
-proof fn asks_no_more_than_is_possible(plan: Plan, outages: Outages) {
-  require outages.packing == plan.packing
-  require keeps_up_as_asked(outages.all_up, plan.requirements.services)
-  claim every service in plan.requirements.services {
-    service.must_stay_up <= service.most_staying(outages.cluster.zones_in_use())
-  }
-
-  prove every position, service in plan.requirements.services {
-    service.must_stay_up <= service.most_staying(outages.cluster.zones_in_use())
-  } by {
-    runs_no_more_than_its_copies(plan, outages.all_up, position)
-    no_layout_keeps_more_up(outages.all_up, position, service, service.must_stay_up)
-  }
-}
-
-// A count that's called impossible isn't resilient with any `other` layouts of the same copies.
-pub proof fn impossible_means_no_layout(plan: Plan, drawn: Outages, other: Outages) {
-  require drawn.packing == plan.packing
-  require other.packing == plan.packing and other.cluster == drawn.cluster
-  require other.all_fit() and keeps_up_as_asked(other.all_up, plan.requirements.services)
-  claim if judge(plan, drawn) returns judgment { judgment.standing != :impossible }
-
-  asks_no_more_than_is_possible(plan, other)
-  prove every layout in other.layouts {
-    other.cluster.survivors(layout.lost) >= machines_needed(plan.packing)
-  } by {
-    no_layout_needs_fewer(layout, plan.packing)
-  }
 }

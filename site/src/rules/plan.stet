@@ -2,13 +2,15 @@
 import json { Json }
 import ../search/search
 import ./cluster { Cluster, Zones, smallest_for }
-import ./layout { Arrangement, Layout, Outages, arrange_as_packed, is_arrangement_of, is_layout_of }
-import ./machine { Machine, replicas_on }
+import ./layout { Arrangement, Layout, arrange_as_packed, is_arrangement_of, is_layout_of }
+import ./machine { Machine, replicas_on, solitary_copies_in }
 import ./packing { Packing }
 import ./resources { Overhead, Percent, Resources }
 import ./spread { keep_apart, make_do }
 import ./uptime { keeps_as_many_up, keeps_enough_up, own_copies_in }
 import ./workload { Replica, Service, are_copies_of, max_services }
+
+part proofs/plan
 
 pub data Requirements {
   services: List<Service>,
@@ -161,19 +163,4 @@ pub fn pack_tightly(replicas: [Replica], room: Resources) -> Packing {
 fn cluster_for(needed: Size, requirements: Requirements) -> Cluster {
   smallest = smallest_for(needed, requirements.zones)
   if requirements.has_even_zones { smallest.evened() } else { smallest }
-}
-
-pub proof fn runs_no_more_than_its_copies(plan: Plan, layout: Layout, service: Size) {
-  require is_layout_of(layout, plan.packing) and service < plan.requirements.services.size
-
-  spec copies = plan.requirements.services[service].copies
-  claim own_copies_in(replicas_on(layout.machines), service) <= copies
-}
-
-// The verdict gives a single zone as a reason for "Not resilient".
-pub proof fn one_zone_is_never_resilient(outages: Outages) {
-  require outages.cluster.zones == 1 and not outages.packing.machines.is_empty()
-  claim not outages.all_fit()
-
-  prove replicas_on(outages.layouts[0].machines).is_empty()
 }
