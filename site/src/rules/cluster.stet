@@ -1,5 +1,7 @@
 // How many machines each zone has, and how many it takes to spare a zone.
 
+part proofs/cluster
+
 pub const max_zones = 6
 
 pub type Zones = Int where 1 <= it <= max_zones
@@ -17,17 +19,6 @@ pub fn Cluster.size_of_zone(self, zone: Size) -> Size {
 
   if zone >= @zones { return 0 }
   @size / @zones + (if zone < @size % @zones { 1 } else { 0 })
-}
-
-// A zone's size is the number of positions that are dealt to it.
-pub proof fn zone_sizes_count_positions(cluster: Cluster, zone: Size) {
-  claim cluster.size_of_zone(zone)
-    == range_list(0, cluster.size).count(position => position % cluster.zones == zone)
-  decreases cluster.size
-
-  if cluster.size > 0 {
-    zone_sizes_count_positions(Cluster { ..cluster, size: cluster.size - 1 }, zone)
-  }
 }
 
 // How many machines are still running when a zone is lost, or when none is.

@@ -20,7 +20,18 @@ import ./working { Working }
 pub fn outages_in_update(working: Working, size: Size) -> Outages {
   claim result.packing == working.plan.packing and uses_spares(result)
   claim result.cluster == Cluster { ..working.plan.cluster, size }
-  claim if size >= working.plan.cluster.size { result == baseline_outages(working.plan, size) }
+
+  // The recommended count and any larger one have a place for every copy, and keep enough up.
+  claim if size >= working.plan.cluster.size {
+    result.places_every_copy()
+      and keeps_enough_up(result.all_up, working.plan.requirements.services)
+  }
+
+  claim if size >= working.plan.cluster.size {
+    result.all_up == working.plan.arrange_as_recommended(size).all_up
+      and result == baseline_outages(working.plan, size)
+  }
+
   claim starts_own_first(result.all_up)
   claim every layout in result.layouts { restarts_own_first(layout, result.all_up) }
   claim if size < working.plan.cluster.size
@@ -83,11 +94,6 @@ pub fn is_enough(plan: Plan, during: Outages) -> Bool {
 pub fn baseline_outages(plan: Plan, size: Size) -> Outages {
   claim result.packing == plan.packing and result.cluster == Cluster { ..plan.cluster, size }
   claim uses_spares(result)
-
-  // The recommended count and any larger one have a place for every copy, and keep enough up.
-  claim if size >= plan.cluster.size {
-    result.places_every_copy() and keeps_enough_up(result.all_up, plan.requirements.services)
-  }
 
   if size >= plan.cluster.size {
     return plan.arrange_as_recommended(size).lose_each_zone(plan.packing)

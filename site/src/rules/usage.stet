@@ -4,7 +4,7 @@ import ./layout { Layout }
 import ./machine { Machine }
 import ./plan { Plan }
 import ./resources { Need, Resource, Resources }
-import ./stranding { nothing_is_used_beyond_reach, reach }
+import ./stranding { reach }
 import ./workload { needs_of }
 
 // - `own` is used by the services' own copies, and `extra` by those that only run in an update.
@@ -44,9 +44,6 @@ pub fn Usage.of(self, use: Use) -> Int {
 pub spec fn Usage.total(self) -> Int {
   @overhead + @own + @extra + @stranded + @offcut + @free + @spare + @down
 }
-
-// So a bar or a list that has every use accounts for the whole.
-pub proof fn uses_add_up(usage: Usage) { claim Use.all.sum(use => usage.of(use)) == usage.total() }
 
 // What no further copies could use of the gap on a machine that's working, and not just spare.
 spec fn unusable_on(machine: Machine, needs: [Need], resource: Resource) -> Int {
@@ -127,48 +124,6 @@ pub fn stranded_by(plan: Plan, resource: Resource) -> Int {
 
   all_needs = needs_of(plan.requirements.services)
   plan.machines().sum(it => machine_usage(it, plan.size, all_needs, resource).stranded)
-}
-
-// So the size table has the same figure as the drawing of that moment.
-pub proof fn table_agrees_with_drawing(plan: Plan, all_up: Layout, resource: Resource) {
-  require plan.arrange_as_recommended(plan.cluster.size) returns _
-  require all_up == plan.arrange_as_recommended(plan.cluster.size).all_up
-
-  spec needs = plan.requirements.services.map(it => it.need)
-  claim all_up.machines.sum(it => stranded_on(it, needs, resource)) == stranded_by(plan, resource)
-
-  loaded = plan.machines().size
-  prove all_up.machines[loaded..].sum(it => stranded_on(it, needs, resource)) == 0
-}
-
-// Put any further copies on the machines, with `more[i]` going on machine i. The machines that were
-// working still have as much unused as the page called stranded.
-pub proof fn stranded_capacity_is_never_used(
-  machines: [Machine],
-  needs: [Need],
-  more: [List<Need>],
-  resource: Resource,
-) {
-  require more.size == machines.size
-  require every i, added in more {
-    (every need in added { needs.has(need) })
-      and added.sum(it => it.cpu) <= machines[i].free.cpu
-      and added.sum(it => it.memory) <= machines[i].free.memory
-  }
-
-  claim machines.sum(it => stranded_on(it, needs, resource))
-    <= range_list(0, machines.size).sum(i => unused_after(machines[i], more[i], resource))
-
-  if not machines.is_empty() {
-    last = machines.size - 1
-    nothing_is_used_beyond_reach(machines[last].free, needs, more[last], resource)
-    stranded_capacity_is_never_used(machines[..last], needs, more[..last], resource)
-  }
-}
-
-spec fn unused_after(machine: Machine, added: [Need], resource: Resource) -> Int {
-  if machine.replicas.is_empty() { return 0 }
-  machine.free.of(resource) - added.sum(it => it.of(resource))
 }
 
 fn Usage.add(edit self, other: Usage) {

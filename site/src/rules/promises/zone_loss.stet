@@ -63,7 +63,7 @@ pub proof fn spares_take_whole_loads(
 }
 
 // At any count and either moment, with that zone lost or with none, no machine has two copies of a
-// service that's one to a machine.
+// service that's one to a machine. `drawn` is the update's outages, or those between updates.
 pub proof fn no_drawing_doubles_up(working: Working, during: Outages, drawn: Outages, lost: Size?) {
   require is_drawn_in_update(working, drawn) or are_drawn(working, during, drawn)
   require if lost is some(zone) { zone < working.plan.cluster.zones }
