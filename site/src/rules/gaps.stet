@@ -1,6 +1,7 @@
 // Finds a place for copies that have no machine of their own to go to.
 import ./cluster { Cluster }
 import ./machine { Machine, has_kept, is_closed_to, keep_solitary_apart, replicas_on }
+import ./order { queue_for_gaps }
 import ./workload { Replica }
 
 // Puts each copy on the first running machine that has a place for it, and gives those that are
@@ -48,7 +49,7 @@ pub fn fill_gaps(
 
     invariant if last is some(other) { are_closed_to(other, machines[..next], cluster, lost) }
 
-    if not (last is some(other) and kind_of(other) == kind_of(replica)) { next = 0 }
+    if not (last is some(other) and have_the_same_places(other, replica)) { next = 0 }
     last = replica
     while next < machines.size
         and (cluster.zone_of(next) == lost or not machines[next].has_place_for(replica)) {
@@ -63,28 +64,15 @@ pub fn fill_gaps(
   left
 }
 
-// Solitary copies with the same need go a service at a time, in the order that the services come up
-// here, so that their rows don't decide which are left out.
-fn queue_for_gaps(replicas: [Replica]) -> List<Replica> {
-  claim is_permutation(result, replicas)
-
-  var turns = Map<Size, Int>()
-  for replica in replicas {
-    if replica.is_solitary and not turns.has(replica.service) {
-      turns[replica.service] = turns.size
-    }
-  }
-
-  replicas.sorted_by(it => (-it.need.cpu, -it.need.memory, turns.get(it.service) else turns.size))
+// Whether any machine that has a place for one of the copies has one for the other.
+fn have_the_same_places(one: Replica, other: Replica) -> Bool {
+  one.need == other.need
+    and one.is_solitary == other.is_solitary
+    and (not one.is_solitary or one.service == other.service)
 }
 
-// Copies of one kind have a place on the same machines.
-fn kind_of(replica: Replica) -> (Int, Int, Bool, Int) {
-  rivals = if replica.is_solitary { replica.service } else { 0 }
-  (-replica.need.cpu, -replica.need.memory, not replica.is_solitary, rivals)
-}
-
-// For each service, the positions of the machines that a search has proposed for its copies.
+// For each row of the services, the positions of the machines that a search has proposed for its
+// copies.
 pub type Spots = List<List<Size>>
 
 // Puts each copy on the next of its service's spots, and gives those that had no place there. So a

@@ -1,4 +1,3 @@
-// No count depends on the order of the services, or of their copies.
 import random
 import ../search/search { draw_copies, real_rooms }
 import ./cluster { Cluster }

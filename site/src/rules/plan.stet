@@ -4,6 +4,7 @@ import ../search/search
 import ./cluster { Cluster, Zones, smallest_for }
 import ./layout { Arrangement, Layout, arrange_as_packed, is_arrangement_of, is_layout_of }
 import ./machine { Machine, replicas_on, solitary_copies_in }
+import ./order { Ranking }
 import ./packing { Packing }
 import ./resources { Overhead, Percent, Resources }
 import ./spread { keep_apart, make_do }
@@ -95,9 +96,8 @@ pub fn recommend(requirements: Requirements, size: Resources) -> Outcome {
   too_large = requirements.services.filter(service => not service.need.fits_in(room))
   if not too_large.is_empty() { return :too_large(too_large) }
 
-  ranks = workload.search_ranks(requirements.services)
   copies = workload.replicas(requirements.services, requirements.surge)
-  packed = pack_tightly(copies.sorted_by(it => ranks[it.service]), room)
+  packed = pack_tightly(Ranking(requirements.services).sorted(copies), room)
   for_room = cluster_for(packed.machines.size, requirements)
   apart = if requirements.has_setting() {
     some(keep_apart(packed, requirements.services, for_room, requirements.has_even_zones))

@@ -4,19 +4,25 @@ import ../search/apart
 import ../search/placement { Placement }
 import ./cluster { Cluster }
 import ./layout { Arrangement, Layout, is_arrangement_of, lay_out_at, restart_at }
+import ./order { Ranking }
 import ./packing { Packing }
 import ./uptime { fewest_staying, keeps_enough_up }
 import ./workload { Service, max_services }
 
 // Every size in the table has one of these, so it has no restart for a loss that spares cover.
-fn follow(placement: Placement, packing: Packing, cluster: Cluster) -> Arrangement {
+fn follow(
+  placement: Placement,
+  ranking: Ranking,
+  packing: Packing,
+  cluster: Cluster,
+) -> Arrangement {
   claim is_arrangement_of(result, packing, cluster)
 
-  all_up = lay_out_at(packing, cluster, placement.homes())
+  all_up = lay_out_at(packing, cluster, placement.homes(ranking))
   var restarts = List<Layout>()
   for zone in 0..cluster.zones {
     if cluster.zones == 1 or all_up.has_spares_for(zone) { continue }
-    restart = restart_at(all_up, packing, zone, placement.refuges(zone))
+    restart = restart_at(all_up, packing, zone, placement.refuges(ranking, zone))
     if restart.waiting.is_empty() { restarts.push(restart) }
   }
 
@@ -38,9 +44,10 @@ pub fn keep_apart(
   claim is_arrangement_of(result, packing, found)
   claim result.places_every_copy() and keeps_enough_up(result.all_up, services)
 
-  placement = apart.fewest(packing, services, least.zones, is_even)
+  ranking = Ranking(services)
+  placement = apart.fewest(packing, ranking, least.zones, is_even)
   enough = Cluster { ..least, size: max(placement.size, least.size) }
-  spread = follow(placement, packing, if is_even { enough.evened() } else { enough })
+  spread = follow(placement, ranking, packing, if is_even { enough.evened() } else { enough })
 
   if not spread.places_every_copy() { panic("the search left a copy out") }
   staying = fewest_staying(spread.all_up)
@@ -56,6 +63,8 @@ pub fn keep_apart(
 pub fn make_do(packing: Packing, services: [Service], cluster: Cluster) -> Arrangement {
   claim is_arrangement_of(result, packing, cluster)
 
-  spreads = apart.attempts(packing, services, cluster).map(it => follow(it, packing, cluster))
+  ranking = Ranking(services)
+  spreads =
+    apart.attempts(packing, ranking, cluster).map(it => follow(it, ranking, packing, cluster))
   spreads.min_by(it => it.all_up.waiting.size) else panic("there's always an attempt")
 }

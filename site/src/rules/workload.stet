@@ -23,7 +23,7 @@ pub data Service {
 
 pub Service is Json
 
-// One whole copy. `service` is a position in the list of services, and an extra copy is one that
+// One whole copy. `service` is its service's row, counted from 0, and an extra copy is one that
 // only runs during a rolling update. A solitary one is of a service that's one to a machine.
 pub data Replica { service: Size, need: Need, is_extra: Bool, is_solitary: Bool = false }
 
@@ -63,29 +63,6 @@ pub fn Service.zones_needed(self, zones: Zones) -> Size {
 
 // One copy's need for each service.
 pub fn needs_of(services: [Service]) -> List<Need> { services.map(service => service.need) }
-
-// The services' positions, in the order that a search takes them. It goes by all that a count can
-// depend on and nothing else, so that no count depends on the order of the rows, or on their names.
-pub fn search_order(services: [Service]) -> List<Size> {
-  List.filled_by(services.size, position => Size(position)).sorted_by(position => {
-    it = services[position]
-    (
-      -it.need.cpu,
-      -it.need.memory,
-      -it.copies,
-      -it.must_stay_up,
-      not it.is_one_to_a_machine,
-      not it.surges,
-    )
-  })
-}
-
-// Each service's place in that order.
-pub fn search_ranks(services: [Service]) -> List<Size> {
-  var ranks = List.filled(services.size, Size(0))
-  for rank, position in search_order(services) { ranks[position] = rank }
-  ranks
-}
 
 // All the copies that run while every service is being updated. With a surge of 0, they're just
 // the services' own.

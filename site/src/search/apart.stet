@@ -1,8 +1,8 @@
 // Looks for a placement that keeps copies apart on few machines. As with search.stet, nothing here
 // is proved: rules/spread.stet does the placing, and checks what comes of it.
 import ../rules/cluster { Cluster, Zones, smallest_for }
+import ../rules/order { Ranking }
 import ../rules/packing { Packing }
-import ../rules/workload { Service }
 import ./mixes { Mix }
 import ./placement { Demand, Placement, demand_of }
 import ./squeeze { squeeze }
@@ -16,14 +16,14 @@ data Start { demand: Demand, tight: List<Mix>, floor: Size }
 
 // A placement of the packing's copies that works. If the zones are to be even, it only squeezes
 // them onto counts that are.
-pub fn fewest(packing: Packing, services: [Service], zones: Zones, is_even: Bool) -> Placement {
-  start_from(packing, services, zones).shrink(if is_even { zones } else { 1 })
+pub fn fewest(packing: Packing, ranking: Ranking, zones: Zones, is_even: Bool) -> Placement {
+  start_from(packing, ranking, zones).shrink(if is_even { zones } else { 1 })
 }
 
 // Placements for a count that may be too small, from the one that keeps most up to the tightest.
 // It searches just as `fewest` does, so that trying a count seldom undercuts the recommended one.
-pub fn attempts(packing: Packing, services: [Service], cluster: Cluster) -> List<Placement> {
-  start = start_from(packing, services, cluster.zones_in_use())
+pub fn attempts(packing: Packing, ranking: Ranking, cluster: Cluster) -> List<Placement> {
+  start = start_from(packing, ranking, cluster.zones_in_use())
   if cluster.size >= start.floor {
     found = start.shrink(1)
     if found.size <= cluster.size { return [found] }
@@ -32,11 +32,11 @@ pub fn attempts(packing: Packing, services: [Service], cluster: Cluster) -> List
   [zoning.share_out(start.demand, start.tight), zoning.deal(start.demand, start.tight)]
 }
 
-fn start_from(packing: Packing, services: [Service], zones: Zones) -> Start {
-  (demand, loads) = demand_of(packing, services, zones)
+fn start_from(packing: Packing, ranking: Ranking, zones: Zones) -> Start {
+  (demand, loads) = demand_of(packing, ranking, zones)
   tight = zoning.with_solitary_apart(demand.backlog, loads)
   needed = max(packing.machines.size, max(tight.bound.machines, demand.backlog.plain_bound()))
-  in_enough_zones = services.map(it => it.zones_needed(zones)).max() else 0
+  in_enough_zones = ranking.services.map(it => it.zones_needed(zones)).max() else 0
   Start {
     demand,
     tight: tight.mixes,

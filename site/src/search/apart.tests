@@ -1,12 +1,13 @@
 import random
 import ../rules/cluster { Zones }
 import ../rules/fewest { fewest_possible }
+import ../rules/fixtures { plan_for, requiring, service }
 import ../rules/judgment { judge }
 import ../rules/moments { outages_in_update }
-import ../rules/fixtures { plan_for, requiring, service }
 import ../rules/plan { Requirements }
 import ../rules/uptime { fewest_staying }
 import ../rules/working { work_out }
+import ../rules/workload { Service }
 
 // The slow model of the two settings, as "Keeping copies apart" in README.md gives them. It tries
 // every machine for every copy, and then every way to restart each zone's. A machine is a list of
@@ -178,7 +179,7 @@ test "on larger problems the count is close to the floor, and trying one fewer d
     for _ in 0..4 {
       wanted = draw_large(most, smallest_part, edit rng)
       found = plan_for(wanted)
-      floor = start_from(found.packing, wanted.services, wanted.zones).floor
+      floor = start_from(found.packing, Ranking(wanted.services), wanted.zones).floor
       expect found.cluster.size <= floor + 1 + floor / 50
       if found.cluster.size > floor { above_floor += 1 }
 

@@ -1,37 +1,31 @@
 // The search's view of keeping copies apart: what's asked of it, and the form of its answer.
 import ../rules/cluster { Zones }
 import ../rules/gaps { Spots }
+import ../rules/order { Ranking }
 import ../rules/packing { Packing }
-import ../rules/workload { Service, search_order, search_ranks }
 import ./mixes { Backlog, Mix }
 
-// Each service is a kind of its own in the backlog. They're numbered in the search's order, and
-// `positions` has their rows. A zone may have `most_in_a_zone` of a service's own copies, and any
-// of its `extras`.
-pub data Demand {
-  backlog: Backlog,
-  zones: Zones,
-  positions: List<Size>,
-  most_in_a_zone: List<Int>,
-  extras: List<Int>,
-}
+// Each service is a kind of its own in the backlog, and is numbered by its rank, as
+// rules/order.stet explains. A zone may have `most_in_a_zone` of a service's own copies, and any of
+// its `extras`.
+pub data Demand { backlog: Backlog, zones: Zones, most_in_a_zone: List<Int>, extras: List<Int> }
 
 // For the copies that are in the packing, whose loads it also gives.
-pub fn demand_of(packing: Packing, rows: [Service], zones: Zones) -> (Demand, List<Mix>) {
-  (positions, ranks) = (search_order(rows), search_ranks(rows))
-  services = positions.map(position => rows[position])
+pub fn demand_of(packing: Packing, ranking: Ranking, zones: Zones) -> (Demand, List<Mix>) {
+  services = ranking.services
   var counts = List.filled(services.size, 0), loads = List<Mix>()
   for machine in packing.machines {
     var load = List.filled(services.size, 0)
     for replica in machine.replicas {
-      load[ranks[replica.service]] += 1
-      counts[ranks[replica.service]] += 1
+      rank = ranking.rank_of(replica.service)
+      load[rank] += 1
+      counts[rank] += 1
     }
 
     loads.push(load)
   }
 
-  extras = List.filled_by(services.size, i => counts[i] - services[i].copies)
+  extras = List.filled_by(services.size, rank => counts[rank] - services[rank].copies)
   backlog = Backlog {
     room: packing.room,
     needs: services.map(it => it.need),
@@ -40,28 +34,28 @@ pub fn demand_of(packing: Packing, rows: [Service], zones: Zones) -> (Demand, Li
   }
 
   most_in_a_zone = services.map(it => it.copies - it.kept_up(zones))
-  (Demand { backlog, zones, positions, most_in_a_zone, extras }, loads)
+  (Demand { backlog, zones, most_in_a_zone, extras }, loads)
 }
 
 // How many of a service's own copies are too many for their zones, if each zone has this share of
 // its copies. Copies are alike, so any that are over a zone's limit can be the extra ones.
-pub fn Demand.excess(self, service: Size, shares: [Int]) -> Int {
-  max(shares.sum(share => max(share - @most_in_a_zone[service], 0)) - @extras[service], 0)
+pub fn Demand.excess(self, rank: Size, shares: [Int]) -> Int {
+  max(shares.sum(share => max(share - @most_in_a_zone[rank], 0)) - @extras[rank], 0)
 }
 
 // `count` copies of a service that run on the machine at `home`. If its zone is lost they restart
 // at `refuge`, or where there's none, with the rest of its load on a spare machine.
-pub data Bundle { service: Size, count: Int, home: Size, refuge: Size? = none }
+pub data Bundle { rank: Size, count: Int, home: Size, refuge: Size? = none }
 
-pub data Placement { zones: Zones, size: Size, positions: List<Size>, bundles: List<Bundle> }
+pub data Placement { zones: Zones, size: Size, bundles: List<Bundle> }
 
 // Where the copies run. Each service's spots go round the zones, so that its own copies, which get
 // the first ones, are as evenly spread as they can be.
-pub fn Placement.homes(self) -> Spots {
-  var by_zone = List.filled(@positions.size, List.filled(@zones, List<Size>()))
+pub fn Placement.homes(self, ranking: Ranking) -> Spots {
+  var by_zone = List.filled(ranking.services.size, List.filled(@zones, List<Size>()))
   for bundle in @bundles {
     for _ in 0..bundle.count {
-      by_zone[@positions[bundle.service]][bundle.home % @zones].push(bundle.home)
+      by_zone[ranking.row_of(bundle.rank)][bundle.home % @zones].push(bundle.home)
     }
   }
 
@@ -80,11 +74,11 @@ fn in_turn(lists: List<List<Size>>) -> List<Size> {
 }
 
 // Where the zone's copies restart.
-pub fn Placement.refuges(self, zone: Size) -> Spots {
-  var spots = List.filled(@positions.size, List<Size>())
+pub fn Placement.refuges(self, ranking: Ranking, zone: Size) -> Spots {
+  var spots = List.filled(ranking.services.size, List<Size>())
   for bundle in @bundles {
     if bundle.home % @zones == zone and bundle.refuge is some(refuge) {
-      for _ in 0..bundle.count { spots[@positions[bundle.service]].push(refuge) }
+      for _ in 0..bundle.count { spots[ranking.row_of(bundle.rank)].push(refuge) }
     }
   }
 

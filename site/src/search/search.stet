@@ -2,6 +2,7 @@
 // proposes a machine for each copy and some weighings. rules/packing.stet does the placing, and
 // rules/bound.stet checks the weighings.
 import ../rules/bound { Weighing }
+import ../rules/order { group_by_need }
 import ../rules/resources { Need, Resources }
 import ../rules/workload { Replica }
 import ./mixes { Backlog, Mix }
@@ -16,7 +17,7 @@ pub data Proposal { homes: List<Int>, weighings: List<Weighing> }
 pub fn propose(replicas: [Replica], room: Resources) -> Proposal {
   if replicas.is_empty() { return Proposal { homes: [], weighings: [] } }
 
-  kinds = positions_by_need(replicas)
+  kinds = group_by_need(replicas)
   backlog = backlog_of(kinds, room)
   best = tightest(backlog)
   var weighings: List<Weighing> = [backlog.plain_weighing()]
@@ -41,15 +42,6 @@ pub fn greedy(backlog: Backlog) -> List<Mix> {
 
 pub fn shorter(take first: List<Mix>, take second: List<Mix>) -> List<Mix> {
   if second.size < first.size { second } else { first }
-}
-
-// The search breaks ties by the order of the kinds, so that mustn't come from the order of the
-// copies.
-fn positions_by_need(replicas: [Replica]) -> Map<Need, List<Size>> {
-  var positions = Map<Need, List<Size>>()
-  for position, replica in replicas { positions.get_or_insert(replica.need, []).push(position) }
-  kinds = positions.map((need, found) => (need, copy found))
-  Map.of(kinds.sorted_by(it => (-it.0.cpu, -it.0.memory)), it => it)
 }
 
 fn backlog_of(kinds: Map<Need, List<Size>>, room: Resources) -> Backlog {

@@ -78,7 +78,7 @@ test "the search finds the true minimum of 300 small problems, where greedy rule
     expect machines_found(all) == fewest
     expect bound_shown(all) <= fewest
 
-    backlog = backlog_of(positions_by_need(all), room)
+    backlog = backlog_of(group_by_need(all), room)
     if greedy(backlog).size > fewest { missed_by_greed += 1 }
   }
 
@@ -133,7 +133,7 @@ test "on real amounts, the packing and its bound both meet the true minimum of s
       all = draw_copies(real, 4, 3, 5, edit rng)
       (found, fewest) = (plan.pack_tightly(all, real), fewest_possible(all, each: real))
       expect (found.at_least, found.machines.size) == (fewest, fewest)
-      if backlog_of(positions_by_need(all), real).plain_bound() < fewest { above_plain_bound += 1 }
+      if backlog_of(group_by_need(all), real).plain_bound() < fewest { above_plain_bound += 1 }
     }
   }
 
@@ -147,7 +147,7 @@ test "the check confirms the search's bound on large problems, and the packing i
   for real in real_rooms {
     for smallest_part in [4, 8, 16, 40] {
       all = draw_copies(real, 12, 300, smallest_part, edit rng)
-      backlog = backlog_of(positions_by_need(all), real)
+      backlog = backlog_of(group_by_need(all), real)
       proposed = relaxation.round_relaxation(backlog).bound.machines
       found = plan.pack_tightly(all, real)
       expect found.at_least == max(proposed, backlog.plain_bound())

@@ -28,7 +28,7 @@ data Cell { cpu: Int = 0, memory: Int = 0, held: List<Int>, doubles: Int = 0, we
 // How many copies of a service each zone has, and how many of them are too many.
 data Shares { counts: List<Int>, excess: Int = 0, weight: F64 = 1.0 }
 
-data Item { service: Size, count: Int, cpu: Int, memory: Int, is_solitary: Bool }
+data Item { rank: Size, count: Int, cpu: Int, memory: Int, is_solitary: Bool }
 
 data Seat { home: Size, refuge: Size }
 
@@ -57,7 +57,7 @@ pub fn squeeze(demand: Demand, start: Placement, size: Size, edit steps_left: In
 
   bundles = search.settle(split(demand, with_refuges(start, size)), steps_left)
   steps_left -= search.steps
-  Placement { zones: start.zones, size, positions: demand.positions, bundles: try bundles }
+  Placement { zones: start.zones, size, bundles: try bundles }
 }
 
 // Sends each load that has no refuge to a spare machine, as far as they go.
@@ -81,8 +81,8 @@ fn with_refuges(start: Placement, size: Size) -> List<Bundle> {
 fn split(demand: Demand, bundles: [Bundle]) -> List<Bundle> {
   var parts = List<Bundle>()
   for bundle in bundles {
-    service = bundle.service
-    most = max(min(demand.backlog.most_of(service) / 16, demand.backlog.counts[service] / 24), 1)
+    rank = bundle.rank
+    most = max(min(demand.backlog.most_of(rank) / 16, demand.backlog.counts[rank] / 24), 1)
     for done in 0..bundle.count by most {
       parts.push(Bundle { ..bundle, count: min(most, bundle.count - done) })
     }
@@ -93,7 +93,7 @@ fn split(demand: Demand, bundles: [Bundle]) -> List<Bundle> {
 }
 
 fn bulk_of(demand: Demand, bundle: Bundle) -> F64 {
-  F64(bundle.count) * demand.backlog.bulk_of(bundle.service)
+  F64(bundle.count) * demand.backlog.bulk_of(bundle.rank)
 }
 
 fn Search.settle(edit self, bundles: [Bundle], max_steps: Int) -> List<Bundle>? {
@@ -136,13 +136,13 @@ fn Search.settle(edit self, bundles: [Bundle], max_steps: Int) -> List<Bundle>? 
 }
 
 fn Search.item_for(self, bundle: Bundle) -> Item {
-  need = @demand.backlog.needs[bundle.service]
+  need = @demand.backlog.needs[bundle.rank]
   Item {
-    service: bundle.service,
+    rank: bundle.rank,
     count: bundle.count,
     cpu: bundle.count * need.cpu,
     memory: bundle.count * need.memory,
-    is_solitary: @demand.backlog.are_solitary[bundle.service],
+    is_solitary: @demand.backlog.are_solitary[bundle.rank],
   }
 }
 
@@ -156,18 +156,18 @@ fn Search.add(edit self, item: Item, seat: Seat, sign: Int) {
     cell.cpu += sign * item.cpu
     cell.memory += sign * item.memory
     if item.is_solitary {
-      before = cell.held[item.service]
-      cell.held[item.service] += sign
+      before = cell.held[item.rank]
+      cell.held[item.rank] += sign
       cell.doubles += max(before + sign - 1, 0) - max(before - 1, 0)
     }
 
     if cell.is_in_trouble(room) { @troubles += 1 }
   }
 
-  edit shares = @shares[item.service]
+  edit shares = @shares[item.rank]
   @troubles -= shares.excess
   shares.counts[seat.home % zones] += sign * item.count
-  shares.excess = @demand.excess(item.service, shares.counts)
+  shares.excess = @demand.excess(item.rank, shares.counts)
   @troubles += shares.excess
   @steps += zones
 }
@@ -189,8 +189,8 @@ fn Search.is_in_trouble(edit self, item: Item, seat: Seat) -> Bool {
     if cell.is_in_trouble(@demand.backlog.room) { return true }
   }
 
-  shares = @shares[item.service]
-  shares.excess > 0 and shares.counts[seat.home % zones] > @demand.most_in_a_zone[item.service]
+  shares = @shares[item.rank]
+  shares.excess > 0 and shares.counts[seat.home % zones] > @demand.most_in_a_zone[item.rank]
 }
 
 // Ties go to whichever comes first from a random start, so that the search doesn't go in circles.
@@ -224,7 +224,7 @@ fn Search.cheapest_seat(edit self, item: Item) -> Seat {
 
 // How much more trouble the cell would be in with the item.
 fn Cell.cost_of(self, item: Item, room: Resources) -> F64 {
-  doubles = if item.is_solitary and @held[item.service] > 0 { @doubles + 1 } else { @doubles }
+  doubles = if item.is_solitary and @held[item.rank] > 0 { @doubles + 1 } else { @doubles }
   after = trouble(@cpu + item.cpu, @memory + item.memory, doubles, room)
   if after == 0.0 { 0.0 } else { @weight * (after - trouble(@cpu, @memory, @doubles, room)) }
 }
@@ -239,11 +239,11 @@ fn trouble(cpu: Int, memory: Int, doubles: Int, room: Resources) -> F64 {
 
 // The same, for the zone's share of the item's service.
 fn Search.crowding_cost(self, item: Item, zone: Size) -> F64 {
-  shares = @shares[item.service]
-  if shares.counts[zone] + item.count <= @demand.most_in_a_zone[item.service] { return 0.0 }
+  shares = @shares[item.rank]
+  if shares.counts[zone] + item.count <= @demand.most_in_a_zone[item.rank] { return 0.0 }
   var counts = copy shares.counts
   counts[zone] += item.count
-  shares.weight * one_too_many * F64(@demand.excess(item.service, counts) - shares.excess)
+  shares.weight * one_too_many * F64(@demand.excess(item.rank, counts) - shares.excess)
 }
 
 fn Search.reweigh(edit self) {

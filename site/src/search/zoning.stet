@@ -28,7 +28,7 @@ pub fn deal(demand: Demand, loads: [Mix]) -> Placement {
 // Deals the loads, and then moves copies out of any zone that has too many of a service.
 pub fn share_out(demand: Demand, loads: [Mix]) -> Placement {
   dealt = racks_of(demand, loads)
-  shares = List.filled_by(demand.extras.size, service => fair_shares(demand, service, dealt))
+  shares = List.filled_by(demand.extras.size, rank => fair_shares(demand, rank, dealt))
   racks = List.filled_by(demand.zones, zone => {
     repack(dealt[zone], Backlog { ..copy demand.backlog, counts: shares.map(it => it[zone]) })
   })
@@ -44,9 +44,9 @@ fn racks_of(demand: Demand, loads: [Mix]) -> List<Rack> {
 }
 
 // How many of the service's copies each zone should have, as near as can be to what it was dealt.
-fn fair_shares(demand: Demand, service: Size, racks: [Rack]) -> List<Int> {
-  var shares = racks.map(rack => rack.sum(load => load[service]))
-  for _ in 0..demand.excess(service, shares) {
+fn fair_shares(demand: Demand, rank: Size, racks: [Rack]) -> List<Int> {
+  var shares = racks.map(rack => rack.sum(load => load[rank]))
+  for _ in 0..demand.excess(rank, shares) {
     var fullest = 0, emptiest = 0
     for zone, share in shares {
       if share > shares[fullest] { fullest = zone }
@@ -76,11 +76,11 @@ fn placement_of(demand: Demand, racks: [Rack]) -> Placement {
     for row, load in rack {
       home = row * demand.zones + zone
       size = max(size, home + 1)
-      for service, count in load {
-        if count > 0 { bundles.push(Bundle { service, count, home }) }
+      for rank, count in load {
+        if count > 0 { bundles.push(Bundle { rank, count, home }) }
       }
     }
   }
 
-  Placement { zones: demand.zones, size, positions: demand.positions, bundles }
+  Placement { zones: demand.zones, size, bundles }
 }
