@@ -1,8 +1,8 @@
 // A calculator for how many machines a cluster needs after overhead, rolling updates and the loss
 // of a zone.
 import widgets/dialog
-import widgets/toasts
 import widgets/tooltips
+import ./answers
 import ./rules/plan { Plan }
 import ./rules/quotes { Quote }
 import ./rules/working { work_out }
@@ -10,6 +10,7 @@ import ./sheet
 import ./views/assumptions { Assumptions }
 import ./views/floor { Floor }
 import ./views/masthead { Masthead }
+import ./views/notices { Notices }
 import ./views/services { Services }
 import ./views/settings { HeadroomSettings, MachineSettings, PriceSettings }
 import ./views/sizes { Sizes }
@@ -28,19 +29,19 @@ view Page() {
       <Peek/>
     </div>
     <div id="results" class="results">
-      match sheet.chosen.outcome {
+      match answers.chosen.outcome {
         _ if sheet.services.is_empty() => <p class="empty">
           "Add a service to see how many machines it needs."
         </p>
-        :planned(plan) => <Answer quote={sheet.chosen} plan={plan}/>
-        :too_large(services) => <TooLarge offer={sheet.chosen.offer} services={services}/>
+        :planned(plan) => <Answer quote={answers.chosen} plan={plan}/>
+        :too_large(services) => <TooLarge offer={answers.chosen.offer} services={services}/>
       }
       if not sheet.services.is_empty() { <Sizes/> }
       <Assumptions/>
     </div>
   </main>
   <dialog.ConfirmDialog/>
-  <toasts.ToastList/>
+  <Notices/>
   <tooltips.Tooltips/>
 }
 

@@ -1,4 +1,5 @@
 // The situation that the drawn machines are put in. None of it changes the recommendation.
+import ./answers
 import ./rules/cluster { Cluster }
 import ./sheet
 
@@ -16,7 +17,7 @@ pub live lost: Size? = if @zone_picked is some(zone) and zone < sheet.requiremen
 
 // A count of one size of machine means nothing for another.
 task forget_count {
-  restart on sheet.chosen.offer.size
+  restart on answers.chosen.offer.size
 
   @count_tried = none
 }

@@ -1,7 +1,6 @@
 // Saving one's own cluster, and what's said when it can't be read.
 import json
 import test_tabs { BrowserTab, open_blank_tab, open_tab, wait }
-import ./examples { Example }
 import ./helpers { choose, count_shown, keep_only_api, link_to, lose, save_text, saved_text }
 
 with test_tabs

@@ -7,7 +7,6 @@ import ./helpers {
   choose, copy_link, count_shown, link_to, open_a_friends_link, open_example, open_saved, save_text,
   saved_text, shop_with,
 }
-import ./inputs { Inputs }
 import ./rules/fixtures { service }
 
 with test_tabs
@@ -140,8 +139,8 @@ test "on a link, Replace promises Undo only for as long as the link is shown" {
   expect count_shown(tab) == ["16 machines"]
 }
 
-// The slow model of Undo, from the ticket's words. Each version of a cluster is known by the name
-// of its one service, and `at` is the one that's shown.
+// The slow model of Undo, as "Saving, links and Undo" in README.md gives it. Each version of a
+// cluster is known by the name of its one service, and `at` is the one that's shown.
 data Versions { names: List<Text>, at: Size = 0 }
 
 fn Versions.current(self) -> Text { @names[@at] }

@@ -8,6 +8,7 @@ import widgets/toasts
 import ../drill
 import ../examples { Example }
 import ../link
+import ../linked_cluster
 import ../sheet
 
 pub view Masthead() {
@@ -40,7 +41,7 @@ pub view Masthead() {
       <button on.click={copy_link()}><Icon name={icons.link}/>"Copy link"</button>
     </div>
   </header>
-  if sheet.is_shared { <SharedNotice/> }
+  if linked_cluster.is_shown { <SharedNotice/> }
 }
 
 view Examples() {
@@ -57,7 +58,7 @@ action open_example(example: Example) {
   skip if running
 
   if not Example.all.any(other => other.inputs() == sheet.inputs) {
-    ending = if sheet.is_shared { "leave this link" } else { "leave" }
+    ending = if linked_cluster.is_shown { "leave this link" } else { "leave" }
     has_agreed = await dialog.confirm(
       "Replace this cluster?",
       detail: "Its services, settings and prices will all be replaced. You can undo that until you {ending} or reload the page. To keep it for longer, copy its link first.",
@@ -88,7 +89,7 @@ view SharedNotice() {
     <p>
       "This cluster came in a link. Changes to it are kept only in the address, and don't affect your own."
     </p>
-    <button class="small primary" on.click={sheet.keep_shared()}>"Save it in place of mine"</button>
-    <button class="small" on.click={sheet.leave_shared()}>"Back to mine"</button>
+    <button class="small primary" on.click={sheet.keep_link()}>"Save it in place of mine"</button>
+    <button class="small" on.click={linked_cluster.leave()}>"Back to mine"</button>
   </aside>
 }

@@ -1,4 +1,5 @@
 // The machine size, the zones, the update's surge and the overhead.
+import ../answers
 import ../rules/catalog { Cores, Family, Model, core_counts }
 import ../rules/cluster { max_zones }
 import ../sheet
@@ -100,7 +101,7 @@ view ZoneSettings() {
 
 pub view HeadroomSettings() {
   live overhead = sheet.requirements.overhead
-  live room = @overhead.room_in(sheet.chosen.offer.size)
+  live room = @overhead.room_in(answers.chosen.offer.size)
 
   <section aria-labelledby="headroom">
     <h2 id="headroom">"Headroom"</h2>

@@ -1,5 +1,6 @@
 // The table that compares the sizes of machine.
 import extra/data_table { column }
+import ../answers
 import ../comparison { SizeRow, row_for }
 import ../rules/workload { asking_too_much }
 import ../sheet
@@ -7,7 +8,7 @@ import ../words
 import ./bar { percent }
 
 pub view Sizes() {
-  live rows = sheet.quotes.map(quote => row_for(quote))
+  live rows = answers.quotes.map(quote => row_for(quote))
   live dearest = @rows.filter_map(row => row.cost).max() else 0
   live columns = [
     column("name", "Size"),
@@ -57,7 +58,7 @@ view Name(row: SizeRow) {
   <button class="link row-link" aria-current={row.model == sheet.inputs.model} on.click={pick()}>
     {row.name}
   </button>
-  if row.cost is not none and row.cost == sheet.cheapest?.cost() {
+  if row.cost is not none and row.cost == answers.cheapest?.cost() {
     " "
     <span class="badge success">"Cheapest"</span>
   }

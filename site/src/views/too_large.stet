@@ -1,4 +1,5 @@
 // Names the copies that don't fit on the chosen size of machine.
+import ../answers
 import ../inputs { label_of }
 import ../rules/catalog { Offer }
 import ../rules/quotes { fits_nowhere }
@@ -19,11 +20,11 @@ pub view TooLarge(offer: Offer, services: [Service]) {
       for service in services {
         <li>
           "One copy of " <strong>{label_of(service)}</strong> " needs {excess(service, @room)}."
-          if fits_nowhere(service, sheet.quotes) { " It's too large for every size of machine." }
+          if fits_nowhere(service, answers.quotes) { " It's too large for every size of machine." }
         </li>
       }
     </ul>
-    if sheet.cheapest is some(quote) {
+    if answers.cheapest is some(quote) {
       <button class="primary" on.click={sheet.change(:model(quote.offer.model))}>
         "Use {quote.offer.name}, the cheapest size that fits"
       </button>

@@ -1,5 +1,6 @@
 // The answer in a few lines.
 import icons { Icon }
+import ../answers
 import ../reasons
 import ../rules/judgment { judge }
 import ../rules/moments { outages_in_update }
@@ -57,7 +58,7 @@ pub view Verdict(quote: Quote, plan: Plan, working: Working) {
 }
 
 view Saving(cost: Int) {
-  cheapest = sheet.cheapest else return
+  cheapest = answers.cheapest else return
   saving = cost - (cheapest.cost() else return)
 
   <div class="saving">
@@ -80,10 +81,10 @@ pub view Peek() {
   if sheet.services.is_empty() { return }
 
   <button class="peek primary" on.click={Window.scroll_to("results")}>
-    match sheet.chosen.outcome {
+    match answers.chosen.outcome {
       :planned(
         plan
-      ) => "{words.machines(plan.cluster.size)}, {words.money(sheet.chosen.cost() else 0)} a month"
+      ) => "{words.machines(plan.cluster.size)}, {words.money(answers.chosen.cost() else 0)} a month"
       :too_large(_) => "A copy is too large for this size"
     }
     <Icon name={icons.arrow_down}/>
