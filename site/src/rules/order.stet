@@ -42,10 +42,12 @@ pub fn Ranking.rank_of(self, row: Size) -> Size { @ranks[row] }
 
 pub fn Ranking.row_of(self, rank: Size) -> Size { @rows[rank] }
 
-pub fn Ranking.sorted(self, replicas: [Replica]) -> List<Replica> {
-  claim is_permutation(result, replicas)
+// This runs for every size at each key, so it sorts in place, and makes no call for a rank.
+pub fn Ranking.sort(self, edit replicas: List<Replica>) {
+  claim is_permutation(replicas, old replicas)
 
-  replicas.sorted_by(it => @rank_of(it.service))
+  ranks = @ranks
+  replicas.sort_by(it => ranks[it.service])
 }
 
 // The positions of the copies that have each need, from the largest need down.

@@ -96,8 +96,9 @@ pub fn recommend(requirements: Requirements, size: Resources) -> Outcome {
   too_large = requirements.services.filter(service => not service.need.fits_in(room))
   if not too_large.is_empty() { return :too_large(too_large) }
 
-  copies = workload.replicas(requirements.services, requirements.surge)
-  packed = pack_tightly(Ranking(requirements.services).sorted(copies), room)
+  var copies = workload.replicas(requirements.services, requirements.surge)
+  Ranking(requirements.services).sort(edit copies)
+  packed = pack_tightly(copies, room)
   for_room = cluster_for(packed.machines.size, requirements)
   apart = if requirements.has_setting() {
     some(keep_apart(packed, requirements.services, for_room, requirements.has_even_zones))
