@@ -1,6 +1,9 @@
 import test_tabs { BrowserTab, css, open_tab, wait }
 import ./examples { Example }
-import ./helpers { choose, count_shown, keep_only_api, lose, open_link, window_widths }
+import ./helpers {
+  choose, cost_shown, count_shown, fit_shown, keep_only_api, lose, open_example, open_link,
+  saving_shown, steps_shown, window_widths,
+}
 import ./rules/catalog { Catalog }
 import ./rules/resources { Resources }
 
@@ -15,6 +18,30 @@ test "the first screen answers for the shop" {
   expect tab.texts(css(".verdict div:not(.saving) > dd")) == ["5 machines", "$3,360"]
   expect tab.is_visible("General 8, with 8 cores and 32 GiB each")
   expect tab.is_visible("Resilient: every copy fits with any one of the 3 zones down")
+}
+
+test "the example under “Size a cluster” in README.md works as it's shown" {
+  tab = open_tab("/")
+  open_example(tab, "Start with no services")
+  tab.click("Add a service")
+  tab.type("Name of service 1", "api")
+  tab.type("Copies of api", "10")
+  (cores, gib) = each(("2.5", "4"), ("2500m", "4096Mi"))
+  tab.type("Cores for api", cores)
+  tab.type("GiB for api", gib)
+  expect count_shown(tab) == ["11 machines"] and cost_shown(tab) == "$3,080"
+  expect steps_shown(tab) == ["4", "4", "5", "7", "11"]
+
+  tab.click(css("[data-machine=A1]"))
+  expect tab.has_text(css(".details p"), "no further copies could use 21.4 GiB of its memory")
+  tab.press("escape")
+  lose(tab, "A")
+  expect fit_shown(tab) == ["All 13 copies fit on the 7 machines running."]
+
+  tab.click("One machine fewer")
+  expect tab.texts(css(".trial b")) == ["Not resilient on 10 machines."]
+  expect tab.texts(css(".waiting")) == ["1 × api (extra)"]
+  expect saving_shown(tab) == ["Compute 4 saves $760"]
 }
 
 test "the count follows each field of a service" {

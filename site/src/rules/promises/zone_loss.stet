@@ -1,4 +1,4 @@
-// The promises under "Losing a zone" in README.md.
+// The promises under "Losing a zone" and "Keeping copies apart" in README.md.
 import ../fitting { machines_needed, no_layout_needs_fewer }
 import ../judgment { judge, keeps_up_as_asked }
 import ../layout { Outages, loads_still_move_whole, moves_loads_whole }
