@@ -35,6 +35,8 @@ pub fn fill_gaps(
       replicas_on(machines) + left,
       replicas_on(old machines) + queue[..done],
     )
+
+    // The machines have only gained some of these copies, and none has doubled up.
     invariant have_only_gained(machines, old machines, cluster, lost)
     invariant keep_solitary_apart(machines)
     invariant every position, machine in machines {

@@ -25,7 +25,6 @@ pub proof fn own_copies_are_placed_or_left_out(plan: Plan, layout: Layout) {
   prove every replica in layout.waiting { replica.service < services.size }
   if layout.waiting.first_where(it => not it.is_extra) is some(own) {
     prove own_copies_in(layout.waiting, own.service) > 0
-    prove own_copies_in(replicas_on(layout.machines), own.service) < services[own.service].copies
   }
 }
 
@@ -41,11 +40,6 @@ pub proof fn no_layout_doubles_up(plan: Plan, layout: Layout, packing: Packing) 
     if service.is_one_to_a_machine {
       every machine in layout.machines { machine.replicas.count(it => it.service == position) <= 1 }
     }
-  }
-
-  prove every replica in replicas_on(layout.machines) { replicas_on(packing.machines).has(replica) }
-  prove every replica in replicas_on(layout.machines) {
-    replicas_on(plan.packing.machines).has(replica)
   }
 
   // The plan's packing has only copies of these services, so the layout has too.

@@ -15,6 +15,8 @@ pub proof fn nothing_is_used_beyond_reach(
 
   most = reach(gap, needs, resource)
   other = resource.other()
+
+  // The copies fit in the gap by both resources.
   prove more.sum(it => it.of(resource)) <= gap.of(resource)
   prove more.sum(it => it.of(other)) <= gap.of(other)
   if most < gap.of(resource) and not more.is_empty() {
